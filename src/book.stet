@@ -1,0 +1,82 @@
+// Reads the book of open loans, which is a CSV file for one security.
+import csv
+import unicode
+import ./loans { Loan, Lot, Rate, Shares, max_shares }
+
+pub type Percent = Decimal(4)
+
+// What's wrong with a file, in words for the trader.
+pub data BadFile { message: Text }
+
+const columns: List<Text> = ["loan", "borrower", "open_quantity", "rebate_rate", "lot_size"]
+
+// Passes each row's cells to `handle`, trimmed and in the order of `names`. An unknown column is
+// refused, since ignoring one such as "security" would recall the wrong shares.
+pub fn each_row(text: Str, names: [Text], handle: fn([Text]) fails BadFile) {
+  {
+    var reader = csv.named_reader(text, ',')
+    reader.rename_columns(name => name.trim().lower_ascii())
+    if reader.names.sorted() != names.sorted() {
+      fail BadFile { message: "the first line must name these columns: {names.join(",")}" }
+    }
+
+    while reader.next() {
+      cells = names.map(name => Text(unicode.trim(reader.get(name) else panic("it was checked"))))
+      handle(cells) catch e { fail BadFile { message: "line {reader.line}: {e.message}" } }
+    }
+  } catch csv.ParseError(e) {
+    fail BadFile { message: "{e}" }
+  }
+}
+
+// Reads a number of shares, such as 2500 or 2,500.
+pub fn parse_shares(text: Str) -> Shares? {
+  shares = try Shares.of(try text.replace(",", "").parse_digits(10))
+  if text.has(',') and text != shares.with_commas() { return none }
+  shares
+}
+
+fn parse_rate(text: Str) -> Rate? { Rate.of((try Percent.read(text.trim_suffix("%"))).units) }
+
+fn is_name(text: Str) -> Bool {
+  not text.is_empty() and not text.chars.any(char => char.is_unsafe_to_print())
+}
+
+fn bad_cell(column: Str, expected: Str) -> BadFile {
+  BadFile { message: "{column} must be {expected}" }
+}
+
+fn parse_loan(cells: [Text]) -> Loan {
+  [id, borrower, open, rate, lot] = cells else panic("there's a cell for each column")
+  if not is_name(id) { fail bad_cell("loan", "a printable name") }
+  if not is_name(borrower) { fail bad_cell("borrower", "a printable name") }
+  Loan {
+    id,
+    borrower,
+    open: parse_shares(open)
+      else fail bad_cell("open_quantity", "a whole number from 0 to a trillion"),
+    rate: parse_rate(rate)
+      else fail bad_cell("rebate_rate", "a percentage from 0 to 100, with at most 4 decimals"),
+    lot: Lot.of(parse_shares(lot) else 0)
+      else fail bad_cell("lot_size", "a whole number from 1 to a trillion"),
+  }
+}
+
+// Returns the loans in the file's order. A borrower whose name is written in several ways gets its
+// first spelling everywhere, so that excluding it covers all of its loans.
+pub fn parse(text: Str) -> List<Loan> {
+  var book = List<Loan>(), ids = Set<Text>(), spellings = Map<Text, Text>(), total: Shares = 0
+  each_row(text, columns, cells => {
+    var loan = parse_loan(cells)
+    if not ids.add(loan.id) { fail BadFile { message: "loan {loan.id} is listed twice" } }
+    total = Shares.of(total + loan.open)
+      else fail BadFile { message: "the book has more than {max_shares.with_commas()} shares" }
+    loan.borrower = spellings.get_or_insert(borrower_key(loan.borrower), loan.borrower)
+    book.push(loan)
+  })
+
+  book
+}
+
+// Names that differ only in case or spacing are the same borrower.
+pub fn borrower_key(name: Str) -> Text { unicode.name_key(unicode.words(name).list().join(" ")) }

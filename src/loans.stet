@@ -1,0 +1,26 @@
+// Open loans, and the quantities that may be recalled from them.
+
+// These two limits keep any amount of rebate inside an Int.
+pub const max_shares = 1_000_000_000_000
+pub const max_rate = 1_000_000
+
+pub type Shares = Int where 0 <= it <= max_shares
+pub type Lot = Int where 1 <= it <= max_shares
+
+// A yearly rate in millionths, so 12,500 is 1.25%.
+pub type Rate = Int where 0 <= it <= max_rate
+
+pub data Loan { id: Text, borrower: Text, open: Shares, rate: Rate, lot: Lot }
+
+// Whether the loan may be recalled for this many shares. Zero leaves it alone.
+pub fn Loan.allows(self, quantity: Int) -> Bool {
+  0 <= quantity <= @open and (quantity % @lot == 0 or quantity == @open)
+}
+
+pub fn Loan.whole_lots(self) -> Shares { @open / @lot }
+
+// The shares beyond the last whole lot, which only come back with the entire loan.
+pub fn Loan.odd_shares(self) -> Shares { @open % @lot }
+
+// The smallest recall of at least `wanted` shares, or the entire loan if it has fewer.
+pub fn Loan.round_up(self, wanted: Shares) -> Shares { min(wanted.round_up(@lot), @open) }

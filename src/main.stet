@@ -1,0 +1,2 @@
+// The recall queue console.
+fn main() {}
