@@ -1,0 +1,107 @@
+// The set of totals that some loans can be recalled for.
+//
+// Loans with millions of shares reach millions of totals, but mostly in unbroken runs a lot apart.
+// So the set is kept as runs, and its size depends on the lot size and not on the quantities.
+import ./loans { Loan, Lot }
+
+// The totals from `first` to `last` that leave `residue` when they're divided by the set's step.
+data Run { residue: Int, first: Int, last: Int }
+
+pub type Totals { step: Lot, runs: List<Run> }
+
+// The totals of no loans. Any `step` gives the same answers, but a common lot size is fastest.
+pub fn Totals.new(step: Lot) -> Totals {
+  Totals { step, runs: [Run { residue: 0, first: 0, last: 0 }] }
+}
+
+// The first number from `low` on that's in line with the run. It may be past the run's end.
+fn Run.next_from(self, low: Int, step: Lot) -> Int {
+  start = max(low, @first)
+  start + (@residue - start).floor_mod(step)
+}
+
+pub fn Totals.least_from(self, low: Int) -> Int? {
+  var least: Int? = none
+  for run in @runs {
+    total = run.next_from(low, @step)
+    if total <= run.last { least = min(least else total, total) }
+  }
+
+  least
+}
+
+pub fn Totals.has(self, total: Int) -> Bool { @least_from(total) == total }
+
+// Lists the totals from `low` to `high`, in no particular order.
+pub fn Totals.between(self, low: Int, high: Int) -> List<Int> {
+  var found = List<Int>()
+  for run in @runs {
+    var total = run.next_from(low, @step)
+    while total <= min(run.last, high) {
+      found.push(total)
+      total += @step
+    }
+  }
+
+  found
+}
+
+fn Run.plus(self, shares: Int, step: Lot) -> Run {
+  Run { residue: (@residue + shares).floor_mod(step), first: @first + shares, last: @last + shares }
+}
+
+// Adds each total of `other`, plus `shares`.
+fn Totals.with_shifted(self, other: Totals, shares: Int) -> Totals {
+  var runs = @runs + other.runs.map(run => run.plus(shares, @step))
+  runs.sort_by(run => (run.residue, run.first))
+  Totals { step: @step, runs: joined(runs, @step) }
+}
+
+// Joins the neighbors that overlap or touch. The runs are in order of residue and then first.
+fn joined(runs: [Run], step: Lot) -> List<Run> {
+  var kept = List<Run>()
+  var current = runs.first() else return kept
+  for run in runs {
+    if run.residue == current.residue and current.first <= run.first <= current.last + step {
+      current.last = max(current.last, run.last)
+    } else {
+      kept.push(current)
+      current = run
+    }
+  }
+
+  kept.push(current)
+  kept
+}
+
+// Adds from 0 to `count` lots to each total. Each round doubles the number of lots that's covered.
+fn Totals.with_lots(self, lot: Lot, count: Int) -> Totals {
+  var totals = self, done = 0
+  while done < count {
+    more = min(done + 1, count - done)
+    totals = totals.with_shifted(totals, more * lot)
+    done += more
+  }
+
+  totals
+}
+
+// The totals once this loan may be recalled too.
+pub fn Totals.with_loan(self, loan: Loan) -> Totals {
+  @with_lots(loan.lot, loan.whole_lots()).with_shifted(self, loan.open)
+}
+
+// Undoes `with_loan`: returns a quantity of `loan` that makes up `total` with one of these totals.
+// It leaves the loan alone if it can, and otherwise takes all of it if it can, for fewer recalls.
+pub fn Totals.share_of(self, loan: Loan, total: Int) -> Int {
+  if @has(total) { return 0 }
+  if @has(total - loan.open) { return loan.open }
+
+  var too_few = 0, enough: Int = loan.whole_lots()
+  while enough - too_few > 1 {
+    middle = (too_few + enough) / 2
+    if @with_lots(loan.lot, middle).has(total) { enough = middle } else { too_few = middle }
+  }
+
+  enough * loan.lot
+}
