@@ -1,0 +1,105 @@
+import random
+import ./loans { Lot }
+
+// Each loan is its open quantity, its rate and its lot size.
+fn book_of(terms: [(Int, Int, Int)]) -> List<Loan> {
+  terms.map(((open, rate, lot)) => {
+    Loan { id: "L", borrower: "B", open: Shares(open), rate: Rate(rate), lot: Lot(lot) }
+  })
+}
+
+test "the cheapest shares go first" {
+  expect cover(book_of([(500, 30, 100), (200, 10, 100), (500, 20, 100)]), 400) == [0, 200, 200]
+}
+
+test "a dearer small lot beats a cheaper large one" {
+  expect cover(book_of([(5000, 10, 1000), (500, 20, 100)]), 1100) == [1000, 100]
+}
+
+test "a cheap loan is cut back when a lot of the next is needed anyway" {
+  expect cover(book_of([(950, 10, 100), (5000, 11, 1000)]), 1200) == [200, 1000]
+}
+
+test "odd shares only come with the entire loan" {
+  book = book_of([(250, 10, 100)])
+  expect cover(book, 150) == [200] and cover(book, 201) == [250]
+}
+
+test "a free loan isn't recalled for nothing" {
+  expect cover(book_of([(50, 0, 1), (1000, 10, 1000)]), 100) == [0, 1000]
+  expect cover(book_of([(500, 0, 100), (900, 0, 100)]), 150) == [0, 200]
+}
+
+test "the largest book at the highest rate" {
+  book = book_of([(999_999_999_963, 1_000_000, 100), (37, 999_999, 1000)])
+  expect cover(book, 999_999_999_937) == [999_999_999_900, 37]
+  expect cover(book, 1_000_000_000_000) == [999_999_999_963, 37]
+}
+
+test "the last check refuses too much, a broken lot, too little and a missing loan" {
+  book = book_of([(250, 10, 100)])
+  expect is_cover(book, [200], 150)
+  expect not is_cover(book, [each(300, 150, 100)], 150) and not is_cover(book, [], 0)
+}
+
+// The rest compares `cover` with a model that's written from the spec's words.
+
+fn valid_recalls(loan: Loan) -> List<Int> {
+  var valid: List<Int> = [loan.open]
+  for quantity in 0..loan.open by loan.lot { valid.push(quantity) }
+  valid
+}
+
+// For each need from 0 to all of the book, the least loss of any valid recalls that cover it.
+fn least_losses(book: [Loan]) -> List<Int> {
+  var least: List<Int> = [0]
+  for loan in book {
+    var next = List.filled(least.size + loan.open, Int.max_value())
+    for quantity in valid_recalls(loan) {
+      for need in 0..least.size + quantity {
+        next[need] = min(next[need], least[max(need - quantity, 0)] + quantity * loan.rate)
+      }
+    }
+
+    least = next
+  }
+
+  least
+}
+
+fn check_against_model(book: [Loan], every_nth_need: Int) {
+  least = least_losses(book)
+  for need in 1..least.size by every_nth_need {
+    quantities = cover(book, Shares(need))
+    total = quantities.sum()
+    expect quantities.size == book.size and total >= need
+
+    var lost = 0
+    for at, loan in book {
+      quantity = quantities[at]
+      expect valid_recalls(loan).has(quantity)
+      expect valid_recalls(loan).all(less => less >= quantity or total - quantity + less < need)
+      lost += quantity * loan.rate
+    }
+
+    expect lost == least[need]
+  }
+}
+
+type SmallOpen = Int where 0 <= it <= 30
+type SmallRate = Int where 0 <= it <= 6
+type SmallLot = Int where 1 <= it <= 12
+
+test "small books match the model at every need" (terms: List<(SmallOpen, SmallRate, SmallLot)>) {
+  check_against_model(
+    book_of(terms.first_items(7).map(term => (Int(term.0), Int(term.1), Int(term.2)))),
+    1,
+  )
+}
+
+test "books with close rates and large lots match the model" {
+  var rng = random.new(each(0..40))
+  lots = [10, 25, 50, 100, 73]
+  terms = List.filled_by(16, _ => (rng.below(400), 500 + rng.below(5), lots[rng.below(5)]))
+  check_against_model(book_of(terms), 13)
+}
