@@ -52,7 +52,8 @@ fn Run.plus(self, shares: Int, step: Lot) -> Run {
 
 // Adds each total of `other`, plus `shares`.
 fn Totals.with_shifted(self, other: Totals, shares: Int) -> Totals {
-  var runs = @runs + other.runs.map(run => run.plus(shares, @step))
+  var runs = other.runs.map(run => run.plus(shares, @step))
+  runs.extend(@runs)
   runs.sort_by(run => (run.residue, run.first))
   Totals { step: @step, runs: joined(runs, @step) }
 }

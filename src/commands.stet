@@ -1,0 +1,53 @@
+// The commands that the trader types.
+import ./book { parse_shares }
+import ./loans { Shares }
+
+// Why a command wasn't carried out, in words for the trader.
+pub data Refusal { message: Text }
+
+pub table Verb | usage: Str                  | purpose: Str {
+  load         | "load FILE"                 | "Load a book of open loans from a CSV file"
+  book         | "book"                      | "Show the loans"
+  sell         | "sell SHARES [have SHARES]" | "Propose recalls for a sale, less any shares on hand"
+  help         | "help"                      | "Show these commands"
+  quit         | "quit"                      | "Leave"
+}
+
+pub data Command { verb: Verb, operand: Text }
+
+pub data Sale { shares: Shares, on_hand: Shares }
+
+pub fn Sale.shortfall(self) -> Shares { max(@shares - @on_hand, 0) }
+
+pub fn Verb.misuse(self) -> Refusal { Refusal { message: "usage: {@usage}" } }
+
+// Returns none for a blank line.
+pub fn parse(line: Str) -> Command? {
+  words = line.words_n(2)
+  name = try words.first()
+  verb = Verb.from_name(name.lower_ascii())
+    else fail Refusal { message: "there's no command \"{name}\". Type help for the list" }
+  operand = words.get(1) else ""
+  if not operand.is_empty() and verb is not (:load | :sell) { fail verb.misuse() }
+  Command { verb, operand }
+}
+
+fn shares_in(word: Str) -> Shares {
+  parse_shares(word)
+    else fail Refusal { message: "\"{word}\" isn't a whole number of shares from 0 to a trillion" }
+}
+
+pub fn parse_sale(operand: Str) -> Sale {
+  match operand.lower_ascii().words().list() {
+    [shares] => Sale { shares: shares_in(shares), on_hand: 0 }
+    [shares, "have", on_hand] => Sale { shares: shares_in(shares), on_hand: shares_in(on_hand) }
+    else => fail Verb.sell.misuse()
+  }
+}
+
+expect parse("  ") is none
+expect parse(" LOAD  my book.csv ") == Command { verb: :load, operand: "my book.csv" }
+expect parse("quit now") fails Refusal { message: "usage: quit" }
+expect parse_sale("1,500 have 200").shortfall() == 1300
+expect parse_sale("100 have 200").shortfall() == 0
+expect parse_sale(each("", "-5", "1.5", "1 000", "5 have", "5 have x")) fails Refusal { .. }

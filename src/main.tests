@@ -1,0 +1,83 @@
+// These tests run the real main on a simulated machine.
+import server/scenarios { CommandResult, run_command, write_file }
+
+const book = """
+  loan,borrower,open_quantity,rebate_rate,lot_size
+  L1,Alder,950,0.10,100
+  L2,Birch,5000,0.11,1000
+  L3,Cedar,2000,2.5,100
+  """
+
+const loaded = "Loaded 3 loans, 7,950 shares open.\n"
+
+fn with_book(scene: fn()) {
+  scenarios.run(main, autostart: false, files: [("book.csv", book)], scene)
+}
+
+// Loads the book, and then types these lines.
+fn session(lines: Str) -> CommandResult { run_command("", input: "load book.csv\n{lines}") }
+
+test "shows the book" with scenarios {
+  with_book(() => {
+    expect session("book\n") == CommandResult {
+      stdout: loaded + """
+        Loan  Borrower   Open    Lot   Rate
+        L1    Alder       950    100   0.1%
+        L2    Birch     5,000  1,000  0.11%
+        L3    Cedar     2,000    100   2.5%
+        3 loans, 7,950 shares open.
+
+        """,
+    }
+  })
+}
+
+test "proposes recalls for a sale" with scenarios {
+  with_book(() => {
+    expect session("sell 1,500 have 330\n") == CommandResult {
+      stdout: loaded + """
+        Selling 1,500 with 330 on hand: the shortfall is 1,170 shares.
+        Loan  Borrower   Open    Lot   Rate  Recall  Rebate lost
+        L1    Alder       950    100   0.1%     200          0.2
+        L2    Birch     5,000  1,000  0.11%   1,000          1.1
+        Recalling 1,200 shares loses 1.3 of rebate a year for each 1.00 of share price.
+        Covered, with 30 shares to spare.
+
+        """,
+    }
+  })
+}
+
+test "states what's uncovered, or that nothing is needed" with scenarios {
+  with_book(() => {
+    expect session("sell 9000").stdout.ends_with("\nUNCOVERED: 1,050 shares.\n")
+    expect session("sell 7950").stdout.ends_with("\nCovered exactly.\n")
+    expect session("sell 5 have 9").stdout.ends_with("0 shares.\nNo recalls.\nCovered exactly.\n")
+  })
+}
+
+test "a bad command is reported, and the console goes on" with scenarios {
+  with_book(() => {
+    write_file("bad.csv", "{book}\nL4,Dove,1,-1,1")
+    expect session("buy\u{1b}\n\nsell\nload bad.csv\nload gone.csv\nsell 5\nquit\nbook\n")
+      == CommandResult {
+        exit_code: 1,
+        stdout: loaded,
+        stderr: """
+          error: there's no command "buy\u{fffd}". Type help for the list
+          error: usage: sell SHARES [have SHARES]
+          error: bad.csv: line 5: rebate_rate must be a percentage from 0 to 100, with at most 4 decimals
+          error: gone.csv: no such file or folder
+          error: no book is loaded. Type load FILE
+
+          """,
+      }
+  })
+}
+
+test "help lists the commands" with scenarios {
+  with_book(() => {
+    expect session("help").stdout.contains("\nsell SHARES [have SHARES]  Propose recalls")
+    expect run_command("--help").stdout.contains("usage")
+  })
+}

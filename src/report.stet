@@ -1,0 +1,79 @@
+// What the console prints. No text here ends with a line break.
+import unicode
+import ./book { Percent }
+import ./commands { Sale, Verb }
+import ./loans { Loan, Rate }
+import ./proposal { Proposal }
+
+// Shares times a rate: the rebate in a year, for each 1.00 of the share price.
+type Rebate = Decimal(6)
+
+fn percent(rate: Rate) -> Text { "{Percent.units(rate).text().without_trailing_zeros()}%" }
+
+fn rebate(units: Int) -> Text {
+  Rebate.units(units).text().without_trailing_zeros().with_commas()
+}
+
+fn table_of(rows: [List<Text>], alignments: [unicode.Align]) -> Text {
+  unicode.format_table(rows, alignments).trim_end()
+}
+
+const loan_headings: List<Text> = ["Loan", "Borrower", "Open", "Lot", "Rate"]
+
+fn loan_cells(loan: Loan) -> List<Text> {
+  [loan.id, loan.borrower, loan.open.with_commas(), loan.lot.with_commas(), percent(loan.rate)]
+}
+
+pub fn help() -> Text {
+  table_of(Verb.all.map(verb => [verb.usage, verb.purpose]), [])
+}
+
+pub fn book_size(loans: [Loan]) -> Text {
+  "{loans.size.with_noun("loan")}, {loans.sum(loan => loan.open).with_noun("share")} open."
+}
+
+pub fn loan_table(loans: [Loan]) -> Text {
+  var rows: List<List<Text>> = [loan_headings]
+  for loan in loans { rows.push(loan_cells(loan)) }
+  table_of(rows, [:left, :left, :right, :right, :right])
+}
+
+fn recall_table(proposal: Proposal) -> Text {
+  var rows: List<List<Text>> = [loan_headings + ["Recall", "Rebate lost"]]
+  for recall in proposal.recalls() {
+    lost = rebate(recall.quantity * recall.loan.rate)
+    rows.push(loan_cells(recall.loan) + [recall.quantity.with_commas(), lost])
+  }
+
+  table_of(rows, [:left, :left, :right, :right, :right, :right, :right])
+}
+
+fn coverage(shortfall: Int, proposal: Proposal) -> Text {
+  surplus = proposal.total() - shortfall
+  if proposal.uncovered > 0 {
+    "UNCOVERED: {proposal.uncovered.with_noun("share")}."
+  } else if surplus > 0 {
+    "Covered, with {surplus.with_noun("share")} to spare."
+  } else {
+    "Covered exactly."
+  }
+}
+
+pub fn proposed(sale: Sale, proposal: Proposal) -> Text {
+  var lines: List<Text> = [
+    "Selling {sale.shares.with_commas()} with {sale.on_hand.with_commas()} on hand: "
+      + "the shortfall is {sale.shortfall().with_noun("share")}.",
+  ]
+  if proposal.total() == 0 {
+    lines.push("No recalls.")
+  } else {
+    lines.push(recall_table(proposal))
+    lines.push(
+      "Recalling {proposal.total().with_noun("share")} loses {rebate(proposal.loss())} of rebate "
+        + "a year for each 1.00 of share price."
+    )
+  }
+
+  lines.push(coverage(sale.shortfall(), proposal))
+  lines.join("\n")
+}
