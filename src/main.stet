@@ -2,9 +2,9 @@
 import cli
 import io
 import printf
-import system
 import ./commands { Refusal }
 import ./desk { Desk }
+import ./keyboard { Keyboard }
 
 // Proposes which loans to recall to cover a sale. Type help at the prompt for the commands.
 data Options {}
@@ -19,9 +19,9 @@ fn obey(edit desk: Desk, line: Str) -> Bool {
 
 // Returns whether every command was carried out.
 fn converse() -> Bool {
-  var desk = Desk.new(), is_clean = true
-  while io.read_stdin_line(system.no_limit) is some(line) {
-    goes_on = obey(edit desk, line.utf8_lossy()) catch Refusal(refusal) {
+  var desk = Desk.new(), keyboard = Keyboard.new(), is_clean = true
+  while keyboard.read_command() is some(line) {
+    goes_on = obey(edit desk, line) catch Refusal(refusal) {
       io.print_error("error: {printf.replace_control_chars(refusal.message)}")
       is_clean = false
       true
@@ -35,6 +35,13 @@ fn converse() -> Bool {
 
 fn main() -> u8 {
   _ = cli.read<Options>("recall") catch e { return cli.report(e) }
+  is_typed = Terminal.is_terminal(:input)
+  if is_typed {
+    Console.print("Recall queue console. Type help for the commands.")
+  }
+
   is_clean = converse() catch e { return io.report(2, "recall: {e}") }
-  if is_clean { 0 } else { 1 }
+
+  // A script needs to hear of a refused command, but a trader has already seen it.
+  if is_clean or is_typed { 0 } else { 1 }
 }

@@ -1,5 +1,8 @@
 // These tests run the real main on a simulated machine.
-import server/scenarios { CommandResult, run_command, write_file }
+import extra/tui
+import server/scenarios {
+  CommandResult, HostProcess, becomes_true, run_command, start_command, write_file,
+}
 
 const book = """
   loan,borrower,open_quantity,rebate_rate,lot_size
@@ -79,5 +82,42 @@ test "help lists the commands" with scenarios {
   with_book(() => {
     expect session("help").stdout.contains("\nsell SHARES [have SHARES]  Propose recalls")
     expect run_command("--help").stdout.contains("usage")
+  })
+}
+
+// The rest of the tests type at a terminal.
+
+const up = "\u{1b}[A"
+const backspace = "\u{7f}"
+const ctrl_c = "\u{3}"
+const ctrl_d = "\u{4}"
+
+fn screen(console: HostProcess) -> Text {
+  var pane = tui.Pane.new(80, 60, 0)
+  _ = pane.push(console.terminal_output().bytes)
+  pane.frame(0).text()
+}
+
+// Types the keys, and waits for the screen to show the text.
+fn press(console: HostProcess, keys: Str, expected: Str) {
+  console.type_text(keys)
+  _ = becomes_true(1s, () => screen(console).contains(expected))
+  expect screen(console).contains(expected)
+}
+
+fn console_with_book() -> HostProcess {
+  console = start_command("", has_terminal: true)
+  press(console, "load book.csv\r", "Loaded 3 loans")
+  console
+}
+
+test "a past command can be recalled and edited" with scenarios {
+  with_book(() => {
+    console = console_with_book()
+    press(console, "sell 100\r", "the shortfall is 100 shares")
+    press(console, "{up}{backspace}50\r", "the shortfall is 1,050 shares")
+    press(console, "quit{ctrl_c}oops\r", "there's no command \"oops\"")
+    console.type_text(ctrl_d)
+    expect console.wait_for_exit(1s) == 0
   })
 }
