@@ -9,6 +9,7 @@ pub table Verb | usage: Str                  | purpose: Str {
   load         | "load FILE"                 | "Load a book of open loans from a CSV file"
   book         | "book"                      | "Show the loans"
   sell         | "sell SHARES [have SHARES]" | "Propose recalls for a sale, less any shares on hand"
+  exclude      | "exclude"                   | "Choose the borrowers who must not be disturbed"
   help         | "help"                      | "Show these commands"
   quit         | "quit"                      | "Leave"
 }

@@ -1,6 +1,8 @@
 // The state of the console, and what each command does to it.
 import ./commands { Command, Refusal, Sale, Verb }
+import ./exclusions { Exclusions }
 import ./files
+import ./keyboard { Keyboard }
 import ./loans { Loan }
 import ./proposal { Proposal, propose }
 import ./report
@@ -8,9 +10,9 @@ import ./report
 // A sale, and the recalls that the trader was last shown for it.
 data Pending { sale: Sale, proposal: Proposal }
 
-pub type Desk { book: List<Loan>? = none, pending: Pending? = none }
+pub type Desk { book: List<Loan>? = none, exclusions: Exclusions, pending: Pending? = none }
 
-pub fn Desk.new() -> Desk { Desk {} }
+pub fn Desk.new() -> Desk { Desk { exclusions: Exclusions.new() } }
 
 fn Desk.loans(self) -> [Loan] {
   @book else fail Refusal { message: "no book is loaded. Type load FILE" }
@@ -31,22 +33,45 @@ fn Desk.show_book(self) {
 }
 
 fn Desk.propose(edit self, sale: Sale) {
-  proposal = propose(@loans(), Set(), sale.shortfall())
+  proposal = propose(@loans(), Set.of(@exclusions.among(@loans())), sale.shortfall())
   Console.print(report.proposed(sale, proposal))
   @pending = Pending { sale, proposal }
 }
 
 fn Desk.sell(edit self, operand: Str) {
   @pending = none
-  @propose(commands.parse_sale(operand))
+  sale = commands.parse_sale(operand)
+  excluded = @exclusions.among(@loans())
+  if not excluded.is_empty() { Console.print(report.excluded(excluded)) }
+  @propose(sale)
+}
+
+// A pending sale is proposed again, so that `pending` never recalls from an excluded borrower.
+fn Desk.exclude(edit self, keyboard: Keyboard) {
+  borrowers = exclusions.borrowers(@loans())
+  if borrowers.is_empty() { fail Refusal { message: "the book has no borrowers" } }
+  var marked = List<Size>()
+  for at, borrower in borrowers {
+    if @exclusions.has(borrower) { marked.push(at) }
+  }
+
+  chosen = keyboard.choose("Borrowers to exclude", borrowers, marked) else {
+    Console.print("The exclusions are unchanged.")
+    return
+  }
+
+  @exclusions.set(borrowers, chosen)
+  Console.print(report.excluded(@exclusions.among(@loans())))
+  if @pending.take() is some(pending) { @propose(pending.sale) }
 }
 
 // Returns false if the trader is done.
-pub fn Desk.run(edit self, command: Command) -> Bool {
+pub fn Desk.run(edit self, command: Command, keyboard: Keyboard) -> Bool {
   match command.verb {
     :load => @load(command.operand)
     :book => @show_book()
     :sell => @sell(command.operand)
+    :exclude => @exclude(keyboard)
     :help => Console.print(report.help())
     :quit => return false
   }

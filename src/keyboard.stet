@@ -32,3 +32,40 @@ pub fn Keyboard.read_command(edit self) -> Text? {
     :eof => none
   }
 }
+
+// Reads the numbers of some of `count` choices, which are shown counting from 1.
+fn parse_choices(answer: Str, count: Size) -> List<Size>? {
+  var chosen = List<Size>()
+  if answer.lower_ascii() == "none" { return chosen }
+  for word in answer.replace(",", " ").words() {
+    number = try word.to_int()
+    if not (1 <= number <= count) { return none }
+    chosen.push(number - 1)
+  }
+
+  if chosen.is_empty() { none } else { chosen }
+}
+
+fn plain_menu(question: Str, choices: [Text], marked: [Size]) -> List<Size>? {
+  Console.print(question)
+  for at, choice in choices {
+    Console.print("{at + 1}. [{if marked.has(at) { "x" } else { " " }}] {choice}")
+  }
+
+  loop {
+    Console.print("Type all of their numbers, or none. A blank line changes nothing.")
+    answer = try plain_line()
+    if answer.is_blank() { return none }
+    if parse_choices(answer.trim(), choices.size) is some(chosen) { return chosen }
+  }
+}
+
+// Returns the positions of the choices that end up marked, or none if the trader backs out.
+pub fn Keyboard.choose(self, question: Str, choices: [Text], marked: [Size]) -> List<Size>? {
+  if @editor is none { return plain_menu(question, choices, marked) }
+  var menu = prompt.Menu.new(question, choices)
+  for at in marked { menu.mark(at) }
+  terminal.prompt(screen => with screen_io.ScreenIo = screen {
+    menu.multi_select() catch screen_io.Interrupted {} { none }
+  })
+}

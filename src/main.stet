@@ -12,16 +12,16 @@ data Options {}
 Options is cli.Cli
 
 // Returns false if the trader is done.
-fn obey(edit desk: Desk, line: Str) -> Bool {
+fn obey(edit desk: Desk, keyboard: Keyboard, line: Str) -> Bool {
   command = commands.parse(line) else return true
-  desk.run(command)
+  desk.run(command, keyboard)
 }
 
 // Returns whether every command was carried out.
 fn converse() -> Bool {
   var desk = Desk.new(), keyboard = Keyboard.new(), is_clean = true
   while keyboard.read_command() is some(line) {
-    goes_on = obey(edit desk, line) catch Refusal(refusal) {
+    goes_on = obey(edit desk, keyboard, line) catch Refusal(refusal) {
       io.print_error("error: {printf.replace_control_chars(refusal.message)}")
       is_clean = false
       true

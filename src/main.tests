@@ -85,9 +85,42 @@ test "help lists the commands" with scenarios {
   })
 }
 
+test "excluding a borrower proposes the sale again" with scenarios {
+  with_book(() => {
+    expect session("sell 1000\nexclude\n4\nBirch\n1, 2\n").stdout.ends_with("""
+      Borrowers to exclude
+      1. [ ] Alder
+      2. [ ] Birch
+      3. [ ] Cedar
+      Type all of their numbers, or none. A blank line changes nothing.
+      Type all of their numbers, or none. A blank line changes nothing.
+      Type all of their numbers, or none. A blank line changes nothing.
+      Excluded: Alder; Birch
+      Selling 1,000 with 0 on hand: the shortfall is 1,000 shares.
+      Loan  Borrower   Open  Lot  Rate  Recall  Rebate lost
+      L3    Cedar     2,000  100  2.5%   1,000           25
+      Recalling 1,000 shares loses 25 of rebate a year for each 1.00 of share price.
+      Covered exactly.
+
+      """)
+  })
+}
+
+test "an exclusion lasts until it's lifted, even if a new book spells the name otherwise"
+    with scenarios {
+  with_book(() => {
+    write_file("next.csv", book.replace("Birch", "BIRCH"))
+    kept = session("exclude\n2\nexclude\n\nload next.csv\nsell 7950\n").stdout
+    expect kept.contains("2. [x] Birch\n") and kept.contains("Excluded: BIRCH\n")
+    expect kept.ends_with("UNCOVERED: 5,000 shares.\n")
+    expect session("exclude\n2\nexclude\nnone\nsell 7950\n").stdout.ends_with("Covered exactly.\n")
+  })
+}
+
 // The rest of the tests type at a terminal.
 
 const up = "\u{1b}[A"
+const down = "\u{1b}[B"
 const backspace = "\u{7f}"
 const ctrl_c = "\u{3}"
 const ctrl_d = "\u{4}"
@@ -119,5 +152,16 @@ test "a past command can be recalled and edited" with scenarios {
     press(console, "quit{ctrl_c}oops\r", "there's no command \"oops\"")
     console.type_text(ctrl_d)
     expect console.wait_for_exit(1s) == 0
+  })
+}
+
+test "the menu marks borrowers, and Ctrl-C leaves them as they were" with scenarios {
+  with_book(() => {
+    console = console_with_book()
+    press(console, "exclude\r", "Cedar")
+    press(console, "{down} \r", "Excluded: Birch")
+    press(console, "exclude\r {ctrl_c}", "The exclusions are unchanged.")
+    press(console, "exclude\rced\t\r", "Excluded: Birch; Cedar")
+    press(console, "sell 1000\r", "UNCOVERED: 50 shares.")
   })
 }

@@ -38,6 +38,10 @@ pub fn loan_table(loans: [Loan]) -> Text {
   table_of(rows, [:left, :left, :right, :right, :right])
 }
 
+pub fn excluded(borrowers: [Text]) -> Text {
+  if borrowers.is_empty() { "No borrower is excluded." } else { "Excluded: {borrowers.join("; ")}" }
+}
+
 fn recall_table(proposal: Proposal) -> Text {
   var rows: List<List<Text>> = [loan_headings + ["Recall", "Rebate lost"]]
   for recall in proposal.recalls() {
