@@ -1,0 +1,67 @@
+// Recall notices. A book's notices are kept in one CSV file, which is also the record of what has
+// already been recalled from it.
+import csv
+import ./book { BadFile, borrower_key, parse_shares }
+import ./loans { Loan, Shares }
+import ./proposal { Recall }
+
+pub data Notice { written_at: Text, loan: Text, borrower: Text, quantity: Shares }
+
+const columns: List<Text> = ["written_at", "loan", "borrower", "quantity"]
+
+pub fn for_recalls(recalls: [Recall], written_at: Str) -> List<Notice> {
+  recalls.map(recall => Notice {
+    written_at,
+    loan: recall.loan.id,
+    borrower: recall.loan.borrower,
+    quantity: recall.quantity,
+  })
+}
+
+// People open this file in a spreadsheet, so a name that looks like a formula is escaped.
+pub fn encode(notices: [Notice]) -> Text {
+  var writer = csv.Writer.for_people(',', line_ending: :lf)
+  writer.write_row(columns)
+  for notice in notices {
+    writer.write_row([notice.written_at, notice.loan, notice.borrower, "{notice.quantity}"])
+  }
+
+  writer.take_text()
+}
+
+pub fn parse(text: Str) -> List<Notice> {
+  var notices = List<Notice>()
+  book.each_row(text, columns, cells => {
+    [written_at, loan, borrower, quantity] = cells else panic("there's a cell for each column")
+    notices.push(Notice {
+      written_at: csv.unescape_formula(written_at),
+      loan: csv.unescape_formula(loan),
+      borrower: csv.unescape_formula(borrower),
+      quantity: parse_shares(quantity)
+        else fail BadFile { message: "quantity must be a number of shares" },
+    })
+  })
+
+  notices
+}
+
+fn mismatch(problem: Str) -> BadFile {
+  BadFile { message: "{problem}. If the book already reflects these notices, move them away" }
+}
+
+// Takes the shares that are already recalled off each loan's open quantity.
+pub fn deduct(loans: [Loan], notices: [Notice]) -> List<Loan> {
+  var positions = Map<Text, Size>(), left = copy loans
+  for at, loan in loans { positions[loan.id] = at }
+  for notice in notices {
+    at = positions.get(notice.loan) else fail mismatch("loan {notice.loan} isn't in the book")
+    if borrower_key(notice.borrower) != borrower_key(loans[at].borrower) {
+      fail mismatch("loan {notice.loan} has another borrower in the book")
+    }
+
+    left[at].open = Shares.of(left[at].open - notice.quantity)
+      else fail mismatch("loan {notice.loan} is recalled for more than its open quantity")
+  }
+
+  left
+}
