@@ -10,6 +10,7 @@ pub table Verb | usage: Str                  | purpose: Str {
   book         | "book"                      | "Show the loans"
   sell         | "sell SHARES [have SHARES]" | "Propose recalls for a sale, less any shares on hand"
   exclude      | "exclude"                   | "Choose the borrowers who must not be disturbed"
+  write        | "write"                     | "Write the proposed recall notices, after asking"
   help         | "help"                      | "Show these commands"
   quit         | "quit"                      | "Leave"
 }

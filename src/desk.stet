@@ -1,30 +1,40 @@
 // The state of the console, and what each command does to it.
+import time
 import ./commands { Command, Refusal, Sale, Verb }
 import ./exclusions { Exclusions }
-import ./files
+import ./files { Ledger }
 import ./keyboard { Keyboard }
 import ./loans { Loan }
+import ./notices
 import ./proposal { Proposal, propose }
 import ./report
 
 // A sale, and the recalls that the trader was last shown for it.
 data Pending { sale: Sale, proposal: Proposal }
 
-pub type Desk { book: List<Loan>? = none, exclusions: Exclusions, pending: Pending? = none }
+pub type Desk { ledger: Ledger? = none, exclusions: Exclusions, pending: Pending? = none }
 
 pub fn Desk.new() -> Desk { Desk { exclusions: Exclusions.new() } }
 
+fn no_book() -> Refusal { Refusal { message: "no book is loaded. Type load FILE" } }
+
 fn Desk.loans(self) -> [Loan] {
-  @book else fail Refusal { message: "no book is loaded. Type load FILE" }
+  ledger = @ledger else fail no_book()
+  ledger.loans
 }
 
 // Whatever was loaded is dropped first, so that a mistyped name can't leave the wrong book in use.
 fn Desk.load(edit self, name: Str) {
-  @book = none
+  @ledger = none
   @pending = none
   if name.is_empty() { fail Verb.load.misuse() }
-  @book = files.load(name)
-  Console.print("Loaded {report.book_size(@loans())}")
+  ledger = files.load(name)
+  Console.print("Loaded {report.book_size(ledger.loans)}")
+  if not ledger.notices.is_empty() {
+    Console.print(report.earlier_notices(ledger.notices, ledger.notices_name))
+  }
+
+  @ledger = ledger
 }
 
 fn Desk.show_book(self) {
@@ -65,6 +75,21 @@ fn Desk.exclude(edit self, keyboard: Keyboard) {
   if @pending.take() is some(pending) { @propose(pending.sale) }
 }
 
+fn Desk.write(edit self, keyboard: Keyboard) {
+  edit ledger = @ledger else fail no_book()
+  pending = @pending else fail Refusal { message: "nothing is proposed. Type sell SHARES" }
+  recalls = pending.proposal.recalls()
+  if recalls.is_empty() { fail Refusal { message: "the proposal has no recalls" } }
+  if not keyboard.confirm(report.write_question(pending.proposal)) {
+    Console.print("No notices were written.")
+    return
+  }
+
+  ledger.add_notices(notices.for_recalls(recalls, time.format(Clock.now())))
+  @pending = none
+  Console.print(report.written(recalls.size, ledger.notices_name))
+}
+
 // Returns false if the trader is done.
 pub fn Desk.run(edit self, command: Command, keyboard: Keyboard) -> Bool {
   match command.verb {
@@ -72,6 +97,7 @@ pub fn Desk.run(edit self, command: Command, keyboard: Keyboard) -> Bool {
     :book => @show_book()
     :sell => @sell(command.operand)
     :exclude => @exclude(keyboard)
+    :write => @write(keyboard)
     :help => Console.print(report.help())
     :quit => return false
   }

@@ -69,3 +69,15 @@ pub fn Keyboard.choose(self, question: Str, choices: [Text], marked: [Size]) -> 
     menu.multi_select() catch screen_io.Interrupted {} { none }
   })
 }
+
+// Only a typed yes counts. Enter by itself, Ctrl-C and the end of the input all mean no.
+pub fn Keyboard.confirm(self, question: Str) -> Bool {
+  if @editor is none {
+    Console.print("{question} [y/N]")
+    return plain_line() is some(answer) and answer.trim().lower_ascii() is "y" | "yes"
+  }
+
+  terminal.prompt(screen => with screen_io.ScreenIo = screen {
+    prompt.confirm(question, false) catch screen_io.Interrupted {} { false }
+  })
+}

@@ -4,7 +4,13 @@ import io
 import printf
 import ./commands { Refusal }
 import ./desk { Desk }
+import ./files
 import ./keyboard { Keyboard }
+
+// Each time that notices are written, the trader has just said yes to a question in that command.
+claim before files.Ledger.add_notices(_, _) inside obey {
+  last Keyboard.confirm(_, _) returned true
+}
 
 // Proposes which loans to recall to cover a sale. Type help at the prompt for the commands.
 data Options {}

@@ -1,7 +1,8 @@
 // These tests run the real main on a simulated machine.
 import extra/tui
 import server/scenarios {
-  CommandResult, HostProcess, becomes_true, run_command, start_command, write_file,
+  CommandResult, HostProcess, becomes_true, check_all_or_nothing, read_file, run_command,
+  start_command, write_file,
 }
 
 const book = """
@@ -117,6 +118,67 @@ test "an exclusion lasts until it's lifted, even if a new book spells the name o
   })
 }
 
+// The notices file's rows, without their times.
+fn notices() -> List<Text> {
+  text = read_file("book.notices.csv") else return []
+  text.lines().map(line => Text(line.cut(',').1 else panic("a row has several cells")))
+}
+
+test "writes the proposed notices after a yes" with scenarios {
+  with_book(() => {
+    result = session("sell 1170\nwrite\nYes\nwrite\n")
+    expect result.stdout.contains(
+      "Write 2 recall notices for 1,200 shares? [y/N]\nWrote 2 recall notices to "
+    )
+    expect result.stderr == "error: nothing is proposed. Type sell SHARES\n"
+    expect notices() == ["loan,borrower,quantity", "L1,Alder,200", "L2,Birch,1000"]
+    expect read_file("book.csv") == book
+  })
+}
+
+test "writes nothing without a yes" with scenarios {
+  answer = each("", "\n", "n\n", "yes please\n")
+  with_book(() => {
+    expect session("sell 9000\nwrite\n{answer}").stdout
+      .ends_with("for 7,950 shares, leaving 1,050 uncovered? [y/N]\nNo notices were written.\n")
+    expect notices().is_empty()
+  })
+}
+
+test "an earlier proposal can't be written by mistake" with scenarios {
+  next = each("sell 2oo", "sell 0", "load book.csv", "load gone.csv")
+  with_book(() => {
+    expect session("sell 100\n{next}\nwrite\ny\n").exit_code == 1
+    expect notices().is_empty()
+  })
+}
+
+test "shares aren't recalled twice, in this session or a later one" with scenarios {
+  with_book(() => {
+    expect session("sell 900\nwrite\ny\nsell 50\nwrite\ny\n").exit_code == 0
+    later = session("sell 7950\nwrite\ny\n").stdout
+    expect later.starts_with(
+      "Loaded 3 loans, 7,000 shares open.\nThat's after 950 shares already recalled"
+    )
+    expect later.contains("UNCOVERED: 950 shares.")
+    expect notices()[1..] == ["L1,Alder,900", "L1,Alder,50", "L2,Birch,5000", "L3,Cedar,2000"]
+  })
+}
+
+test "damaged notices stop the book from loading" with scenarios {
+  with_book(() => {
+    write_file("book.notices.csv", "written_at,loan,borrower,quantity\n,L1,Alder,lots\n")
+    expect session("").stderr
+      .ends_with("book.notices.csv: line 2: quantity must be a number of shares\n")
+  })
+}
+
+test "whatever fails, all of a sale's notices are written or none" with scenarios {
+  with_book(() => {
+    check_all_or_nothing("", input: "load book.csv\nsell 1170\nwrite\ny\n")
+  })
+}
+
 // The rest of the tests type at a terminal.
 
 const up = "\u{1b}[A"
@@ -163,5 +225,41 @@ test "the menu marks borrowers, and Ctrl-C leaves them as they were" with scenar
     press(console, "exclude\r {ctrl_c}", "The exclusions are unchanged.")
     press(console, "exclude\rced\t\r", "Excluded: Birch; Cedar")
     press(console, "sell 1000\r", "UNCOVERED: 50 shares.")
+  })
+}
+
+test "Enter or Ctrl-C at the question writes nothing, and a yes still can" with scenarios {
+  key = each("\r", ctrl_c)
+  with_book(() => {
+    console = console_with_book()
+    press(console, "sell 100\rwrite\r", "Write 1 recall notice for 100 shares?")
+    press(console, key, "No notices were written.")
+    expect notices().is_empty()
+    press(console, "write\ry\r", "Wrote 1 recall notice")
+    expect notices()[1..] == ["L1,Alder,100"]
+  })
+}
+
+test "of two traders who say yes at once, only one recalls the shares" with scenarios {
+  with_book(() => {
+    consoles = [console_with_book(), console_with_book()]
+    for console in consoles { press(console, "sell 900\rwrite\r", "for 900 shares?") }
+    for console in consoles { console.type_text("y\r") }
+    expect becomes_true(
+      5s,
+      () => consoles.count(console => screen(console).contains("nothing was written")) == 1,
+    )
+    expect consoles.count(console => screen(console).contains("Wrote 1 recall notice")) == 1
+    expect notices()[1..] == ["L1,Alder,900"]
+  })
+}
+
+test "nothing is written from a book that has changed since it was loaded" with scenarios {
+  with_book(() => {
+    console = console_with_book()
+    press(console, "sell 900\rwrite\r", "for 900 shares?")
+    write_file("book.csv", book.replace("950", "50"))
+    press(console, "y\r", "nothing was written, because book.csv has changed")
+    expect notices().is_empty()
   })
 }

@@ -1,8 +1,10 @@
 // What the console prints. No text here ends with a line break.
+import printf
 import unicode
 import ./book { Percent }
 import ./commands { Sale, Verb }
 import ./loans { Loan, Rate }
+import ./notices { Notice }
 import ./proposal { Proposal }
 
 // Shares times a rate: the rebate in a year, for each 1.00 of the share price.
@@ -81,3 +83,23 @@ pub fn proposed(sale: Sale, proposal: Proposal) -> Text {
   lines.push(coverage(sale.shortfall(), proposal))
   lines.join("\n")
 }
+
+pub fn earlier_notices(notices: [Notice], file: Str) -> Text {
+  "That's after {notices.sum(notice => notice.quantity).with_noun("share")} already recalled in {shown(file)}."
+}
+
+pub fn write_question(proposal: Proposal) -> Text {
+  left = if proposal.uncovered > 0 {
+    ", leaving {proposal.uncovered.with_commas()} uncovered"
+  } else {
+    ""
+  }
+
+  "Write {proposal.recalls().size.with_noun("recall notice")} for {proposal.total().with_noun("share")}{left}?"
+}
+
+pub fn written(count: Int, file: Str) -> Text {
+  "Wrote {count.with_noun("recall notice")} to {shown(file)}."
+}
+
+fn shown(file: Str) -> Text { printf.replace_control_chars(file) }
