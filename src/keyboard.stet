@@ -4,13 +4,33 @@ import screen_io
 import system
 import terminal
 import extra/prompt
+import ./history
 
 // `editor` is none if there's no terminal that can show it.
-pub type Keyboard { editor: prompt.Input? }
+pub type Keyboard { editor: prompt.Input?, saves_history: Bool = false }
+
+// The console is still worth having without its history, so this is only a warning.
+fn warn_of_history(problem: Str) {
+  io.print_error("warning: commands won't be remembered after this session: {problem}")
+}
 
 pub fn Keyboard.new() -> Keyboard {
-  Keyboard {
-    editor: if Terminal.is_terminal(:input) { prompt.Input.new("recall> ", []) } else { none },
+  if not Terminal.is_terminal(:input) { return Keyboard { editor: none } }
+  var saves_history = true
+  past = history.load() catch e {
+    warn_of_history("{e}")
+    saves_history = false
+    []
+  }
+
+  Keyboard { editor: prompt.Input.new("recall> ", past), saves_history }
+}
+
+fn Keyboard.remember(edit self, command: Str) {
+  if not @saves_history { return }
+  history.add(command) catch e {
+    warn_of_history("{e}")
+    @saves_history = false
   }
 }
 
@@ -27,7 +47,10 @@ pub fn Keyboard.read_command(edit self) -> Text? {
   }
 
   match typed {
-    :text(line) => line
+    :text(line) => {
+      @remember(line)
+      line
+    }
     :interrupted => ""
     :eof => none
   }

@@ -15,7 +15,13 @@ const book = """
 const loaded = "Loaded 3 loans, 7,950 shares open.\n"
 
 fn with_book(scene: fn()) {
-  scenarios.run(main, autostart: false, files: [("book.csv", book)], scene)
+  scenarios.run(
+    main,
+    autostart: false,
+    settings: ["XDG_STATE_HOME=state"],
+    files: [("book.csv", book)],
+    scene,
+  )
 }
 
 // Loads the book, and then types these lines.
@@ -261,5 +267,23 @@ test "nothing is written from a book that has changed since it was loaded" with 
     write_file("book.csv", book.replace("950", "50"))
     press(console, "y\r", "nothing was written, because book.csv has changed")
     expect notices().is_empty()
+  })
+}
+
+test "commands can be recalled in a later session" with scenarios {
+  with_book(() => {
+    first = console_with_book()
+    press(first, "sell 100\r", "the shortfall is 100 shares")
+    first.signal(:kill)
+    second = start_command("", has_terminal: true)
+    press(second, "{up}{up}\r", "Loaded 3 loans")
+    expect read_file("state/recall/history") == "load book.csv\nsell 100\nload book.csv\n"
+  })
+}
+
+test "the console works when its history can't be kept" with scenarios {
+  with_book(() => {
+    write_file("state", "a file is in the way")
+    expect screen(console_with_book()).count("warning: commands won't be remembered") == 1
   })
 }
