@@ -9,18 +9,41 @@ data Run { residue: Int, first: Int, last: Int }
 
 pub type Totals { step: Lot, runs: List<Run> }
 
+spec fn Run.holds(self, total: Int, step: Lot) -> Bool {
+  @first <= total <= @last and total.floor_mod(step) == @residue
+}
+
+spec fn any_holds(runs: [Run], total: Int, step: Lot) -> Bool {
+  any run in runs { run.holds(total, step) }
+}
+
+// The claims in this module say that no total is lost, which is what the cheapest cover relies on.
+pub spec fn Totals.includes(self, total: Int) -> Bool { any_holds(@runs, total, @step) }
+
 // The totals of no loans. Any `step` gives the same answers, but a common lot size is fastest.
 pub fn Totals.new(step: Lot) -> Totals {
+  claim result.includes(0)
+
   Totals { step, runs: [Run { residue: 0, first: 0, last: 0 }] }
 }
 
 // The first number from `low` on that's in line with the run. It may be past the run's end.
 fn Run.next_from(self, low: Int, step: Lot) -> Int {
+  claim result >= low
+  claim every total: Int {
+    if total >= low and @holds(total, step) { result <= total and (total - result) % step == 0 }
+  }
+
   start = max(low, @first)
   start + (@residue - start).floor_mod(step)
 }
 
 pub fn Totals.least_from(self, low: Int) -> Int? {
+  claim if result is some(least) { least >= low }
+  claim every total: Int {
+    if total >= low and @includes(total) { result is some(least) and least <= total }
+  }
+
   var least: Int? = none
   for run in @runs {
     total = run.next_from(low, @step)
@@ -34,10 +57,28 @@ pub fn Totals.has(self, total: Int) -> Bool { @least_from(total) == total }
 
 // Lists the totals from `low` to `high`, in no particular order.
 pub fn Totals.between(self, low: Int, high: Int) -> List<Int> {
+  claim every total in low..=high {
+    if @includes(total) { result.has(total) }
+  }
+
   var found = List<Int>()
-  for run in @runs {
+  for at, run in @runs {
+    invariant every done in low..=high {
+      if any_holds(@runs[..at], done, @step) { found.has(done) }
+    }
+
     var total = run.next_from(low, @step)
     while total <= min(run.last, high) {
+      invariant every done in low..=high {
+        if any_holds(@runs[..at], done, @step) { found.has(done) }
+      }
+
+      invariant every each in low..=high {
+        if run.holds(each, @step) {
+          found.has(each) or total <= each and (each - total) % @step == 0
+        }
+      }
+
       found.push(total)
       total += @step
     }
@@ -47,11 +88,25 @@ pub fn Totals.between(self, low: Int, high: Int) -> List<Int> {
 }
 
 fn Run.plus(self, shares: Int, step: Lot) -> Run {
+  claim every total: Int {
+    if @holds(total, step) { result.holds(total + shares, step) }
+  }
+
   Run { residue: (@residue + shares).floor_mod(step), first: @first + shares, last: @last + shares }
 }
 
 // Adds each total of `other`, plus `shares`.
 fn Totals.with_shifted(self, other: Totals, shares: Int) -> Totals {
+  proved require other.step == @step
+  claim result.step == @step
+  claim every total: Int {
+    if @includes(total) { result.includes(total) }
+  }
+
+  claim every total: Int {
+    if other.includes(total) { result.includes(total + shares) }
+  }
+
   var runs = other.runs.map(run => run.plus(shares, @step))
   runs.extend(@runs)
   runs.sort_by(run => (run.residue, run.first))
@@ -60,9 +115,19 @@ fn Totals.with_shifted(self, other: Totals, shares: Int) -> Totals {
 
 // Joins the neighbors that overlap or touch. The runs are in order of residue and then first.
 fn joined(runs: [Run], step: Lot) -> List<Run> {
+  claim every total: Int {
+    if any_holds(runs, total, step) { any_holds(result, total, step) }
+  }
+
   var kept = List<Run>()
   var current = runs.first() else return kept
-  for run in runs {
+  for at, run in runs {
+    invariant every total: Int {
+      if any_holds(runs[..at], total, step) {
+        any_holds(kept, total, step) or current.holds(total, step)
+      }
+    }
+
     if run.residue == current.residue and current.first <= run.first <= current.last + step {
       current.last = max(current.last, run.last)
     } else {
@@ -77,8 +142,22 @@ fn joined(runs: [Run], step: Lot) -> List<Run> {
 
 // Adds from 0 to `count` lots to each total. Each round doubles the number of lots that's covered.
 fn Totals.with_lots(self, lot: Lot, count: Int) -> Totals {
+  claim result.step == @step
+  claim every total: Int {
+    every lots in 0..=count {
+      if @includes(total) { result.includes(total + lots * lot) }
+    }
+  }
+
   var totals = self, done = 0
   while done < count {
+    invariant totals.step == @step and done >= 0
+    invariant every total: Int {
+      every lots in 0..=done {
+        if @includes(total) { totals.includes(total + lots * lot) }
+      }
+    }
+
     more = min(done + 1, count - done)
     totals = totals.with_shifted(totals, more * lot)
     done += more
@@ -89,7 +168,23 @@ fn Totals.with_lots(self, lot: Lot, count: Int) -> Totals {
 
 // The totals once this loan may be recalled too.
 pub fn Totals.with_loan(self, loan: Loan) -> Totals {
-  @with_lots(loan.lot, loan.whole_lots()).with_shifted(self, loan.open)
+  claim every total: Int {
+    every quantity: Int {
+      if @includes(total) and loan.allows(quantity) { result.includes(total + quantity) }
+    }
+  }
+
+  in_lots = @with_lots(loan.lot, loan.whole_lots())
+  prove every total: Int {
+    every quantity in 0..=loan.open {
+      if @includes(total) and quantity % loan.lot == 0 { in_lots.includes(total + quantity) }
+    }
+  } by {
+    prove 0 <= quantity / loan.lot <= loan.whole_lots()
+    prove in_lots.includes(total + quantity / loan.lot * loan.lot)
+  }
+
+  in_lots.with_shifted(self, loan.open)
 }
 
 // Undoes `with_loan`: returns a quantity of `loan` that makes up `total` with one of these totals.
