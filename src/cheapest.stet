@@ -4,9 +4,11 @@
 // one at which the cheapest shares add up to the need. The loans at that rate cost the same per
 // share, so only their totals matter (totals.stet). The others are then tried one at a time
 // (drafts.stet).
-import ./drafts { Prices, Search }
+import ./drafts { Point, Prices, Search }
 import ./loans { Loan, Rate, Shares, max_rate }
 import ./totals { Totals }
+
+part proofs/cheapest
 
 // A loan and its position in the caller's list.
 data Slot { at: Size, loan: Loan }
@@ -17,10 +19,31 @@ data Tiers { margin: Rate, cheaper: List<Slot>, tied: List<Slot>, dearer: List<S
 // Some recalls, and a loss that no cover can beat.
 data Answer { quantities: List<Int>, least_loss: Int }
 
+// The spec's rule for one recall: within the open quantity, and whole lots or all that's left.
+pub spec fn is_valid_recall(loan: Loan, quantity: Int) -> Bool {
+  0 <= quantity <= loan.open and (quantity % loan.lot == 0 or quantity == loan.open)
+}
+
+// A plan has a quantity for each loan.
+pub spec fn is_valid_plan(loans: [Loan], plan: [Int]) -> Bool {
+  plan.size == loans.size and every at in 0..loans.size { is_valid_recall(loans[at], plan[at]) }
+}
+
+pub spec fn rebate_lost(loans: [Loan], plan: [Int]) -> Int {
+  range_list(0, loans.size).sum(at => loans[at].rate * (plan.get(at) else 0))
+}
+
 // The rebate that the recalls lose, in shares times millionths.
 pub fn loss(loans: [Loan], quantities: [Int]) -> Int {
+  claim result == rebate_lost(loans, quantities)
+
   var total = 0
-  for at, loan in loans { total += loan.rate * quantities[at] }
+  for at, loan in loans {
+    invariant total == range_list(0, at).sum(i => loans[i].rate * (quantities.get(i) else 0))
+
+    total += loan.rate * quantities[at]
+  }
+
   total
 }
 
@@ -41,8 +64,21 @@ fn marginal_rate(loans: [Loan], need: Shares) -> Rate {
 }
 
 fn tiers_around(loans: [Loan], margin: Rate) -> Tiers {
+  claim result.margin == margin and result.are_ordered()
+  claim every plan: List<Int> {
+    if is_valid_plan(loans, plan) {
+      result.fit(plan)
+        and plan.sum()
+          == shares_taken(result.cheaper, plan)
+            + shares_taken(result.tied, plan)
+            + shares_taken(result.dearer, plan)
+        and rebate_lost(loans, plan)
+          == cost(result.cheaper, plan) + cost(result.tied, plan) + cost(result.dearer, plan)
+    }
+  }
+
   slots = List.filled_by(loans.size, at => Slot { at, loan: loans[at] })
-  Tiers {
+  tiers = Tiers {
     margin,
     cheaper: slots.filter(slot => slot.loan.rate < margin).sorted_by(slot => -slot.loan.rate),
     // With the largest first, the totals soon join into runs, and fewer loans are recalled.
@@ -51,12 +87,51 @@ fn tiers_around(loans: [Loan], margin: Rate) -> Tiers {
       .sorted_by(slot => slot.loan.odd_shares() - slot.loan.open),
     dearer: slots.filter(slot => slot.loan.rate > margin).sorted_by(slot => slot.loan.rate),
   }
+
+  prove every plan: List<Int> {
+    if is_valid_plan(loans, plan) {
+      plan.sum()
+          == shares_taken(tiers.cheaper, plan)
+            + shares_taken(tiers.tied, plan)
+            + shares_taken(tiers.dearer, plan)
+        and rebate_lost(loans, plan)
+          == cost(tiers.cheaper, plan) + cost(tiers.tied, plan) + cost(tiers.dearer, plan)
+    }
+  } by {
+    slots_add_up(loans, slots, plan, loans.size)
+    splits_by_rate(slots, plan, margin)
+    prove cost(slots, plan) == rebate_lost(loans, plan)
+    order_is_ignored(tiers.cheaper, slots.filter(slot => slot.loan.rate < margin), plan)
+    order_is_ignored(tiers.tied, slots.filter(slot => slot.loan.rate == margin), plan)
+    order_is_ignored(tiers.dearer, slots.filter(slot => slot.loan.rate > margin), plan)
+  }
+
+  prove every plan: List<Int> {
+    if is_valid_plan(loans, plan) { tiers.fit(plan) }
+  } by {
+    prove fits(slots, plan)
+    order_is_ignored(tiers.cheaper, slots.filter(slot => slot.loan.rate < margin), plan)
+    order_is_ignored(tiers.tied, slots.filter(slot => slot.loan.rate == margin), plan)
+    order_is_ignored(tiers.dearer, slots.filter(slot => slot.loan.rate > margin), plan)
+  }
+
+  tiers
 }
 
 // The totals of the first 0, 1, 2, … tied loans, until `target` is one of them.
 fn tied_totals(tied: [Slot], target: Int) -> List<Totals> {
+  claim result.size > 0
+  claim result[result.size - 1].has(target) or every plan: List<Int> {
+    if fits(tied, plan) { result[result.size - 1].includes(shares_taken(tied, plan)) }
+  }
+
   var layers: List<Totals> = [Totals.new(tied[0].loan.lot)]
   for at, slot in tied {
+    invariant layers.size == at + 1
+    invariant every plan: List<Int> {
+      if fits(tied, plan) { layers[at].includes(shares_taken(tied[..at], plan)) }
+    }
+
     if layers[at].has(target) { break }
     layers.push(layers[at].with_loan(slot.loan))
   }
@@ -66,6 +141,19 @@ fn tied_totals(tied: [Slot], target: Int) -> List<Totals> {
 
 // Finds the cover with the least regret. `target` is the tied loans' total in the ideal cover.
 fn explore(tiers: Tiers, totals: Totals, target: Int) -> Search {
+  proved require tiers.are_ordered()
+  proved require totals.has(target) or every plan: List<Int> {
+    if fits(tiers.tied, plan) { totals.includes(shares_taken(tiers.tied, plan)) }
+  }
+
+  claim every plan: List<Int> {
+    if tiers.fit(plan) and tiers.end_point(plan, target).surplus >= 0 {
+      result.exact_regret()
+        <= tiers.end_point(plan, target).penalty
+          + tiers.margin * tiers.end_point(plan, target).surplus
+    }
+  }
+
   prices = Prices {
     cut: Rate(tiers.margin - (tiers.cheaper.first()?.loan.rate else 0)),
     raise: if tiers.dearer.first() is some(slot) {
@@ -78,14 +166,67 @@ fn explore(tiers: Tiers, totals: Totals, target: Int) -> Search {
   total = totals.least_from(target) else panic("the tied loans complete the cover")
   var search = Search.new(tiers.margin, prices, total - target)
   regret = search.regret()
+  prove every plan: List<Int> {
+    if tiers.fit(plan) { tiers.end_point(plan, target).penalty >= 0 }
+  } by {
+    penalty_is_not_negative(tiers, plan)
+  }
+
   if regret == 0 { return search }
 
-  for near in totals.between(target - regret / prices.raise, target + regret / prices.cut) {
+  nearby = totals.between(target - regret / prices.raise, target + regret / prices.cut)
+  for at, near in nearby {
+    invariant search.margin == tiers.margin
+      and search.prices == prices
+      and search.exact_regret() <= regret
+    invariant every done in nearby[..at] {
+      has_seen(search, Point { surplus: done - target, penalty: 0 })
+    }
+
     search.seed(near - target)
   }
 
-  for slot in tiers.cheaper { search.try_cuts(slot.at, slot.loan) }
-  for slot in tiers.dearer { search.try_raises(slot.at, slot.loan) }
+  prove every plan: List<Int> {
+    if tiers.fit(plan) { has_seen(search, tiers.point(plan, target, 0, 0)) }
+  } by {
+    spec tied_total = shares_taken(tiers.tied, plan)
+    prove totals.includes(tied_total)
+    prove tiers.point(plan, target, 0, 0) == Point { surplus: tied_total - target, penalty: 0 }
+    if target - regret / prices.raise <= tied_total <= target + regret / prices.cut {
+      prove nearby.has(tied_total)
+    } else {
+      far_is_ruled_out(prices, regret, tied_total - target)
+    }
+  }
+
+  for at, slot in tiers.cheaper {
+    invariant search.margin == tiers.margin and search.prices.raise == prices.raise
+    invariant every next in at..tiers.cheaper.size {
+      search.prices.cut <= tiers.margin - tiers.cheaper[next].loan.rate
+    }
+
+    invariant every plan: List<Int> {
+      if tiers.fit(plan) { has_seen(search, tiers.point(plan, target, at, 0)) }
+    }
+
+    search.try_cuts(slot.at, slot.loan)
+  }
+
+  for at, slot in tiers.dearer {
+    invariant search.margin == tiers.margin
+    invariant every next in at..tiers.dearer.size {
+      search.prices.raise <= tiers.dearer[next].loan.rate - tiers.margin
+    }
+
+    invariant every plan: List<Int> {
+      if tiers.fit(plan) {
+        has_seen(search, tiers.point(plan, target, tiers.cheaper.size, at))
+      }
+    }
+
+    search.try_raises(slot.at, slot.loan)
+  }
+
   search
 }
 
@@ -110,11 +251,31 @@ fn quantities_of(tiers: Tiers, layers: [Totals], search: Search, target: Int) ->
 }
 
 fn solve(loans: [Loan], need: Shares) -> Answer {
+  claim every plan: List<Int> {
+    if is_valid_plan(loans, plan) and plan.sum() >= need {
+      result.least_loss <= rebate_lost(loans, plan)
+    }
+  }
+
   tiers = tiers_around(loans, marginal_rate(loans, need))
   target = need - tiers.cheaper.sum(slot => slot.loan.open)
   ideal_loss = tiers.cheaper.sum(slot => slot.loan.rate * slot.loan.open) + tiers.margin * target
   layers = tied_totals(tiers.tied, target)
   search = explore(tiers, layers[layers.size - 1], target)
+  prove every plan: List<Int> {
+    if is_valid_plan(loans, plan) and plan.sum() >= need {
+      ideal_loss + search.exact_regret() <= rebate_lost(loans, plan)
+    }
+  } by {
+    cost_from_ideal(tiers.cheaper, plan, tiers.margin)
+    cost_from_margin(tiers.tied, plan, tiers.margin)
+    cost_from_margin(tiers.dearer, plan, tiers.margin)
+    prove raise_penalty(tiers.tied, plan, tiers.margin) == 0
+    spec end = tiers.end_point(plan, target)
+    prove end.surplus == plan.sum() - need
+    prove rebate_lost(loans, plan) == ideal_loss + end.penalty + tiers.margin * end.surplus
+  }
+
   Answer {
     quantities: quantities_of(tiers, layers, search, target),
     least_loss: ideal_loss + search.regret(),
@@ -135,6 +296,12 @@ fn trim(loans: [Loan], edit quantities: List<Int>, need: Shares) {
 // Returns the quantity to recall from each loan.
 pub fn cover(loans: [Loan], need: Shares) -> List<Int> {
   require 0 < need <= loans.sum(loan => loan.open)
+  claim is_valid_plan(loans, result) and result.sum() >= need
+  claim every plan: List<Int> {
+    if is_valid_plan(loans, plan) and plan.sum() >= need {
+      rebate_lost(loans, result) <= rebate_lost(loans, plan)
+    }
+  }
 
   Answer { quantities: found, least_loss } = solve(loans, need)
   var quantities = found

@@ -9,6 +9,8 @@
 // It drops a draft once no later changes could make it better than the best cover so far.
 import ./loans { Loan, Rate }
 
+part proofs/drafts
+
 // A change to the recall of the loan at position `at`, with the changes that came before it.
 type Change { at: Size, shares: Int, earlier: Frozen<Change>? }
 
@@ -21,10 +23,58 @@ pub data Prices { cut: Rate, raise: Rate }
 // Drafts by their surplus.
 type Drafts = Map<Int, Draft>
 
-pub type Search { margin: Rate, prices: Prices, best: Draft, drafts: Drafts = Map() }
+pub type Search {
+  pub readonly margin: Rate,
+  pub readonly prices: Prices,
+  best: Draft,
+  drafts: Drafts = Map(),
+}
+  claim @prices.cut <= @margin
+
+// Any set of recalls, for claims. Unlike a draft's, its numbers have no limit.
+pub spec data Point { surplus: Int, penalty: Int }
+
+pub spec fn Prices.floor(self, surplus: Int, penalty: Int) -> Int {
+  penalty + if surplus >= 0 { @cut * surplus } else { @raise * -surplus }
+}
+
+spec fn keeps(drafts: Drafts, surplus: Int, penalty: Int) -> Bool {
+  Int.min_value() <= surplus <= Int.max_value()
+    and drafts.get(surplus) is some(draft)
+    and draft.penalty <= penalty
+}
+
+// The search hasn't overlooked these recalls: they don't beat its best cover, and either nothing
+// that comes from them can, or it has a draft that's as good.
+pub spec fn Search.accounts_for(self, surplus: Int, penalty: Int) -> Bool {
+  (surplus < 0 or @exact_regret() <= penalty + @margin * surplus)
+    and (@exact_regret() <= @prices.floor(surplus, penalty) or keeps(@drafts, surplus, penalty))
+}
+
+pub spec fn Search.exact_regret(self) -> Int { @best.penalty + @margin * @best.surplus }
+
+// The later search has the same terms, a cover that's no worse, and has overlooked nothing more.
+pub spec fn Search.follows(self, earlier: Search) -> Bool {
+  @margin == earlier.margin
+    and @prices == earlier.prices
+    and @exact_regret() <= earlier.exact_regret()
+    and every point: Point {
+      if earlier.accounts_for(point.surplus, point.penalty) {
+        @accounts_for(point.surplus, point.penalty)
+      }
+    }
+}
+
+// Whether a change of `shares` costs at least what the prices say.
+spec fn Prices.are_paid(self, shares: Int, penalty: Int) -> Bool { @floor(-shares, 0) <= penalty }
 
 // Starts from a cover that has no penalty.
 pub fn Search.new(margin: Rate, prices: Prices, surplus: Int) -> Search {
+  proved require prices.cut <= margin
+  claim result.margin == margin
+    and result.prices == prices
+    and result.exact_regret() == margin * surplus
+
   Search { margin, prices, best: Draft { surplus, penalty: 0 } }
 }
 
@@ -45,11 +95,20 @@ pub fn Search.changes(self) -> List<(Size, Int)> {
 
 // No cover that comes from such a draft has less regret than this.
 fn Prices.least_regret(self, surplus: Int, penalty: Int) -> Int {
+  claim result == @floor(surplus, penalty)
+
   penalty + if surplus >= 0 { @cut * surplus } else { @raise * -surplus }
 }
 
 // Notes the draft if it's the best cover yet, and keeps it if it could lead to a better one.
 fn Search.offer(edit self, take draft: Draft) {
+  claim @follows(old self)
+  claim every point: Point {
+    if point.surplus == old draft.surplus and point.penalty >= old draft.penalty {
+      @accounts_for(point.surplus, point.penalty)
+    }
+  }
+
   if draft.surplus >= 0 and draft.penalty + @margin * draft.surplus < @regret() { @best = draft }
   if @prices.least_regret(draft.surplus, draft.penalty) >= @regret() { return }
   if @drafts.get(draft.surplus) is some(kept) and kept.penalty <= draft.penalty { return }
@@ -57,11 +116,29 @@ fn Search.offer(edit self, take draft: Draft) {
 }
 
 // Adds a starting point that has no penalty.
-pub fn Search.seed(edit self, surplus: Int) { @offer(Draft { surplus, penalty: 0 }) }
+pub fn Search.seed(edit self, surplus: Int) {
+  claim @follows(old self) and @accounts_for(surplus, 0)
+
+  @offer(Draft { surplus, penalty: 0 })
+}
 
 // Offers each of `sources` with one loan's recall changed by `shares`.
 fn Search.offer_changed(edit self, sources: Drafts, at: Size, shares: Int, penalty: Int) {
+  claim @follows(old self)
+  claim every point: Point {
+    if keeps(sources, point.surplus, point.penalty) {
+      @accounts_for(point.surplus + shares, point.penalty + penalty)
+    }
+  }
+
   for surplus, source in sources {
+    invariant @follows(old self)
+    invariant every point: Point {
+      if keeps(sources, point.surplus, point.penalty) and not _rest.has(point.surplus) {
+        @accounts_for(point.surplus + shares, point.penalty + penalty)
+      }
+    }
+
     changes = if shares == 0 {
       source.changes
     } else {
@@ -74,31 +151,165 @@ fn Search.offer_changed(edit self, sources: Drafts, at: Size, shares: Int, penal
 
 // Tries each draft with from 0 to `count` steps more. Each round doubles the number that's covered.
 fn Search.try_steps(edit self, at: Size, step: Int, step_penalty: Int, count: Int) {
+  proved require @prices.are_paid(step, step_penalty)
+  claim @follows(old self)
+  claim every point: Point {
+    every steps in 0..=count {
+      if point.penalty >= 0 and (old self).accounts_for(point.surplus, point.penalty) {
+        @accounts_for(point.surplus + steps * step, point.penalty + steps * step_penalty)
+      }
+    }
+  }
+
   var done = 0
   while done < count and (done + 1) * step_penalty < @regret() {
+    invariant @follows(old self) and done >= 0
+    invariant every point: Point {
+      every steps in 0..=done {
+        if (old self).accounts_for(point.surplus, point.penalty) {
+          @accounts_for(point.surplus + steps * step, point.penalty + steps * step_penalty)
+        }
+      }
+    }
+
     more = min(done + 1, count - done)
+    spec earlier = self
     sources = copy @drafts
     @offer_changed(sources, at, more * step, more * step_penalty)
+    prove @prices.are_paid(more * step, more * step_penalty)
+    prove every point: Point {
+      every steps in done + 1..=done + more {
+        if (old self).accounts_for(point.surplus, point.penalty) {
+          @accounts_for(point.surplus + steps * step, point.penalty + steps * step_penalty)
+        }
+      }
+    } by {
+      spec fewer = steps - more
+      spec source = Point {
+        surplus: point.surplus + fewer * step,
+        penalty: point.penalty + fewer * step_penalty,
+      }
+
+      prove 0 <= fewer <= done
+      prove earlier.accounts_for(source.surplus, source.penalty)
+      carries(earlier, self, source, more * step, more * step_penalty)
+    }
+
     done += more
   }
 }
 
 // Tries every smaller recall of a loan below the marginal rate. These come first, dearest first.
 pub fn Search.try_cuts(edit self, at: Size, loan: Loan) {
+  proved require @prices.cut <= @margin - loan.rate
+  claim @margin == old @margin and @prices == Prices { ..old @prices, cut: @margin - loan.rate }
+  claim every point: Point {
+    every quantity: Int {
+      if point.penalty >= 0
+          and (old self).accounts_for(point.surplus, point.penalty)
+          and loan.allows(quantity) {
+        @accounts_for(
+          point.surplus - (loan.open - quantity),
+          point.penalty + (@margin - loan.rate) * (loan.open - quantity),
+        )
+      }
+    }
+  }
+
   price = Rate(@margin - loan.rate)
   @prices.cut = price
   before = replace(edit @drafts, Map())
   @offer_changed(before, at, -loan.odd_shares(), price * loan.odd_shares())
+  spec trimmed = self
   @try_steps(at, -loan.lot, price * loan.lot, loan.whole_lots())
+  spec stepped = self
   @offer_changed(before, at, 0, 0)
+  prove every point: Point {
+    if (old self).accounts_for(point.surplus, point.penalty) {
+      @accounts_for(point.surplus, point.penalty)
+    }
+  } by {
+    carries(old self, self, point, 0, 0)
+  }
+
+  prove every point: Point {
+    every quantity in 0..loan.open {
+      if point.penalty >= 0
+          and (old self).accounts_for(point.surplus, point.penalty)
+          and quantity % loan.lot == 0 {
+        @accounts_for(
+          point.surplus - (loan.open - quantity),
+          point.penalty + price * (loan.open - quantity),
+        )
+      }
+    }
+  } by {
+    spec odd = loan.odd_shares()
+    spec steps = loan.whole_lots() - quantity / loan.lot
+    prove 0 <= steps <= loan.whole_lots() and odd + steps * loan.lot == loan.open - quantity
+    carries(old self, trimmed, point, -odd, price * odd)
+    spec start = Point { surplus: point.surplus - odd, penalty: point.penalty + price * odd }
+    prove trimmed.accounts_for(start.surplus, start.penalty)
+    spec end = Point {
+      surplus: start.surplus + steps * -loan.lot,
+      penalty: start.penalty + steps * (price * loan.lot),
+    }
+
+    prove stepped.accounts_for(end.surplus, end.penalty)
+    prove end.penalty == point.penalty + price * (loan.open - quantity)
+    prove @accounts_for(end.surplus, end.penalty)
+  }
 }
 
 // Tries every recall of a loan above the marginal rate. These come last, cheapest first.
 pub fn Search.try_raises(edit self, at: Size, loan: Loan) {
+  proved require @prices.raise <= loan.rate - @margin
+  claim @margin == old @margin and @prices.raise == loan.rate - @margin
+  claim every point: Point {
+    every quantity: Int {
+      if point.penalty >= 0
+          and (old self).accounts_for(point.surplus, point.penalty)
+          and loan.allows(quantity) {
+        @accounts_for(point.surplus + quantity, point.penalty + (loan.rate - @margin) * quantity)
+      }
+    }
+  }
+
   price = Rate(loan.rate - @margin)
   @prices = Prices { cut: @margin, raise: price }
   before = replace(edit @drafts, Map())
   @offer_changed(before, at, 0, 0)
+  spec repriced = self
   @try_steps(at, loan.lot, price * loan.lot, loan.whole_lots())
+  spec stepped = self
   @offer_changed(before, at, loan.open, price * loan.open)
+  prove every point: Point {
+    if (old self).accounts_for(point.surplus, point.penalty) {
+      @accounts_for(point.surplus + loan.open, point.penalty + price * loan.open)
+    }
+  } by {
+    carries(old self, self, point, loan.open, price * loan.open)
+  }
+
+  prove every point: Point {
+    every quantity in 0..loan.open {
+      if point.penalty >= 0
+          and (old self).accounts_for(point.surplus, point.penalty)
+          and quantity % loan.lot == 0 {
+        @accounts_for(point.surplus + quantity, point.penalty + price * quantity)
+      }
+    }
+  } by {
+    spec steps = quantity / loan.lot
+    prove 0 <= steps <= loan.whole_lots() and steps * loan.lot == quantity
+    carries(old self, repriced, point, 0, 0)
+    spec end = Point {
+      surplus: point.surplus + steps * loan.lot,
+      penalty: point.penalty + steps * (price * loan.lot),
+    }
+
+    prove stepped.accounts_for(end.surplus, end.penalty)
+    prove end.penalty == point.penalty + price * quantity
+    prove @accounts_for(end.surplus, end.penalty)
+  }
 }

@@ -1,0 +1,129 @@
+// Terms and lemmas for the proof that no cover beats the search's least loss. It follows any rival
+// plan through the search, a loan at a time, and shows that the search always accounts for it.
+part of cheapest
+
+spec fn Slot.taken(self, plan: [Int]) -> Int { plan.get(@at) else 0 }
+
+spec fn fits(slots: [Slot], plan: [Int]) -> Bool {
+  every slot in slots { is_valid_recall(slot.loan, slot.taken(plan)) }
+}
+
+spec fn shares_taken(slots: [Slot], plan: [Int]) -> Int { slots.sum(slot => slot.taken(plan)) }
+
+spec fn shares_left(slots: [Slot], plan: [Int]) -> Int {
+  slots.sum(slot => slot.loan.open - slot.taken(plan))
+}
+
+spec fn cost(slots: [Slot], plan: [Int]) -> Int {
+  slots.sum(slot => slot.loan.rate * slot.taken(plan))
+}
+
+spec fn cut_penalty(slots: [Slot], plan: [Int], margin: Int) -> Int {
+  slots.sum(slot => (margin - slot.loan.rate) * (slot.loan.open - slot.taken(plan)))
+}
+
+spec fn raise_penalty(slots: [Slot], plan: [Int], margin: Int) -> Int {
+  slots.sum(slot => (slot.loan.rate - margin) * slot.taken(plan))
+}
+
+spec fn Tiers.are_ordered(self) -> Bool {
+  every slot in @cheaper { slot.loan.rate < @margin }
+    and every slot in @tied { slot.loan.rate == @margin }
+    and every slot in @dearer { slot.loan.rate > @margin }
+    and every j in 0..@cheaper.size {
+      every i in 0..j { @cheaper[i].loan.rate >= @cheaper[j].loan.rate }
+    }
+    and every j in 0..@dearer.size {
+      every i in 0..j { @dearer[i].loan.rate <= @dearer[j].loan.rate }
+    }
+}
+
+spec fn Tiers.fit(self, plan: [Int]) -> Bool {
+  fits(@cheaper, plan) and fits(@tied, plan) and fits(@dearer, plan)
+}
+
+// Where the plan stands once its first `cuts` cheaper loans and `raises` dearer loans are applied.
+spec fn Tiers.point(self, plan: [Int], target: Int, cuts: Int, raises: Int) -> Point {
+  require 0 <= cuts <= @cheaper.size and 0 <= raises <= @dearer.size
+
+  Point {
+    surplus: shares_taken(@tied, plan)
+      - target
+      - shares_left(@cheaper[..cuts], plan)
+      + shares_taken(@dearer[..raises], plan),
+    penalty: cut_penalty(@cheaper[..cuts], plan, @margin)
+      + raise_penalty(@dearer[..raises], plan, @margin),
+  }
+}
+
+spec fn Tiers.end_point(self, plan: [Int], target: Int) -> Point {
+  @point(plan, target, @cheaper.size, @dearer.size)
+}
+
+spec fn has_seen(search: Search, point: Point) -> Bool {
+  point.penalty >= 0 and search.accounts_for(point.surplus, point.penalty)
+}
+
+proof fn splits_by_rate(slots: [Slot], plan: [Int], margin: Int) {
+  claim shares_taken(slots, plan)
+    == shares_taken(slots.filter(slot => slot.loan.rate < margin), plan)
+      + shares_taken(slots.filter(slot => slot.loan.rate == margin), plan)
+      + shares_taken(slots.filter(slot => slot.loan.rate > margin), plan)
+  claim cost(slots, plan)
+    == cost(slots.filter(slot => slot.loan.rate < margin), plan)
+      + cost(slots.filter(slot => slot.loan.rate == margin), plan)
+      + cost(slots.filter(slot => slot.loan.rate > margin), plan)
+}
+
+proof fn order_is_ignored(sorted: [Slot], slots: [Slot], plan: [Int]) {
+  require is_permutation(sorted, slots)
+  claim cost(sorted, plan) == cost(slots, plan)
+    and shares_taken(sorted, plan) == shares_taken(slots, plan)
+  claim if fits(slots, plan) { fits(sorted, plan) }
+}
+
+proof fn slots_add_up(loans: [Loan], slots: [Slot], plan: [Int], count: Int) {
+  require slots.size == loans.size and plan.size == loans.size and 0 <= count <= loans.size
+  require every at in 0..slots.size { slots[at].at == at and slots[at].loan.rate == loans[at].rate }
+  claim shares_taken(slots[..count], plan) == plan[..count].sum()
+  claim cost(slots[..count], plan)
+    == range_list(0, count).sum(at => loans[at].rate * (plan.get(at) else 0))
+
+  if count > 0 { slots_add_up(loans, slots, plan, count - 1) }
+}
+
+// The loans of any tier lose the marginal rate on their shares, plus what they lose beyond that.
+proof fn cost_from_margin(slots: [Slot], plan: [Int], margin: Int) {
+  claim cost(slots, plan) == margin * shares_taken(slots, plan) + raise_penalty(slots, plan, margin)
+
+  if slots.size > 0 { cost_from_margin(slots[..slots.size - 1], plan, margin) }
+}
+
+proof fn cost_from_ideal(slots: [Slot], plan: [Int], margin: Int) {
+  claim shares_taken(slots, plan) == slots.sum(slot => slot.loan.open) - shares_left(slots, plan)
+  claim cost(slots, plan)
+    == slots.sum(slot => slot.loan.rate * slot.loan.open)
+      - margin * shares_left(slots, plan)
+      + cut_penalty(slots, plan, margin)
+
+  if slots.size > 0 { cost_from_ideal(slots[..slots.size - 1], plan, margin) }
+}
+
+proof fn penalty_is_not_negative(tiers: Tiers, plan: [Int]) {
+  require tiers.are_ordered() and tiers.fit(plan)
+  claim cut_penalty(tiers.cheaper, plan, tiers.margin) >= 0
+    and raise_penalty(tiers.dearer, plan, tiers.margin) >= 0
+
+  prove every slot in tiers.cheaper {
+    (tiers.margin - slot.loan.rate) * (slot.loan.open - slot.taken(plan)) >= 0
+  }
+
+  prove every slot in tiers.dearer { (slot.loan.rate - tiers.margin) * slot.taken(plan) >= 0 }
+}
+
+// A total that's too far from the target to be seeded can't lead to a better cover.
+proof fn far_is_ruled_out(prices: Prices, regret: Int, surplus: Int) {
+  require regret > 0 and prices.cut > 0 and prices.raise > 0
+  require surplus < -(regret / prices.raise) or surplus > regret / prices.cut
+  claim regret <= prices.floor(surplus, 0)
+}
