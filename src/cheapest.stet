@@ -33,6 +33,18 @@ pub spec fn rebate_lost(loans: [Loan], plan: [Int]) -> Int {
   range_list(0, loans.size).sum(at => loans[at].rate * (plan.get(at) else 0))
 }
 
+// No recall could be dropped, or cut to a smaller valid one, and still leave the need covered.
+pub spec fn is_all_needed(loans: [Loan], plan: [Int], need: Int) -> Bool {
+  plan.size == loans.size
+    and every at in 0..loans.size { is_needed(loans[at], plan[at], plan.sum() - need) }
+}
+
+pub spec fn is_needed(loan: Loan, quantity: Int, surplus: Int) -> Bool {
+  every less in 0..quantity {
+    if is_valid_recall(loan, less) { quantity - less > surplus }
+  }
+}
+
 // The rebate that the recalls lose, in shares times millionths.
 pub fn loss(loans: [Loan], quantities: [Int]) -> Int {
   claim result == rebate_lost(loans, quantities)
@@ -285,8 +297,19 @@ fn solve(loans: [Loan], need: Shares) -> Answer {
 // Hands back the shares that the need can do without. A loan that earns no rebate is free to
 // recall, but its borrower still shouldn't be disturbed for nothing.
 fn trim(loans: [Loan], edit quantities: List<Int>, need: Shares) {
+  proved require is_valid_plan(loans, quantities) and quantities.sum() >= need
+  claim is_valid_plan(loans, quantities) and quantities.sum() >= need
+  claim is_all_needed(loans, quantities, need)
+  claim rebate_lost(loans, quantities) <= rebate_lost(loans, old quantities)
+
   var surplus = quantities.sum() - need
   for at, loan in loans {
+    invariant is_valid_plan(loans, quantities)
+      and surplus == quantities.sum() - need
+      and surplus >= 0
+    invariant every i in 0..loans.size { quantities[i] <= (old quantities)[i] }
+    invariant every i in 0..at { is_needed(loans[i], quantities[i], surplus) }
+
     kept = loan.round_up(Shares(max(quantities[at] - surplus, 0)))
     surplus -= quantities[at] - kept
     quantities[at] = kept
@@ -297,6 +320,7 @@ fn trim(loans: [Loan], edit quantities: List<Int>, need: Shares) {
 pub fn cover(loans: [Loan], need: Shares) -> List<Int> {
   require 0 < need <= loans.sum(loan => loan.open)
   claim is_valid_plan(loans, result) and result.sum() >= need
+  claim is_all_needed(loans, result, need)
   claim every plan: List<Int> {
     if is_valid_plan(loans, plan) and plan.sum() >= need {
       rebate_lost(loans, result) <= rebate_lost(loans, plan)
@@ -304,11 +328,11 @@ pub fn cover(loans: [Loan], need: Shares) -> List<Int> {
   }
 
   Answer { quantities: found, least_loss } = solve(loans, need)
-  var quantities = found
-  trim(loans, edit quantities, need)
-  if not is_cover(loans, quantities, need) or loss(loans, quantities) != least_loss {
+  if not is_cover(loans, found, need) or loss(loans, found) != least_loss {
     panic("the search's recalls are a cover with the least loss")
   }
 
+  var quantities = found
+  trim(loans, edit quantities, need)
   quantities
 }

@@ -23,4 +23,9 @@ pub fn Loan.whole_lots(self) -> Shares { @open / @lot }
 pub fn Loan.odd_shares(self) -> Shares { @open % @lot }
 
 // The smallest recall of at least `wanted` shares, or the entire loan if it has fewer.
-pub fn Loan.round_up(self, wanted: Shares) -> Shares { min(wanted.round_up(@lot), @open) }
+pub fn Loan.round_up(self, wanted: Shares) -> Shares {
+  claim @allows(result) and result >= min(wanted, @open)
+  claim every quantity in wanted..result { not @allows(quantity) }
+
+  min(wanted.round_up(@lot), @open)
+}

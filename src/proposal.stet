@@ -1,5 +1,5 @@
 // Decides what to recall for a sale.
-import ./cheapest
+import ./cheapest { is_all_needed, is_valid_plan, is_valid_recall, rebate_lost }
 import ./loans { Loan, Shares }
 
 pub data Recall { loan: Loan, quantity: Shares }
@@ -10,9 +10,38 @@ pub type Proposal {
   pub readonly quantities: List<Int>,
   pub readonly uncovered: Shares,
 }
+  // No loan is recalled for more than is open, or for part of a lot unless that's all that's left.
+  claim is_valid_plan(@book, @quantities)
+
+// The plan is valid, and leaves every excluded borrower alone.
+pub spec fn is_permitted(book: [Loan], excluded: Set<Text>, plan: [Int]) -> Bool {
+  is_valid_plan(book, plan) and every at in 0..book.size {
+    if excluded.has(book[at].borrower) { plan[at] == 0 }
+  }
+}
+
+pub spec fn available_shares(book: [Loan], excluded: Set<Text>) -> Int {
+  book.sum(loan => if excluded.has(loan.borrower) { 0 } else { loan.open })
+}
 
 // `excluded` names the borrowers who mustn't be disturbed, as the book spells them.
 pub fn propose(book: [Loan], excluded: Set<Text>, shortfall: Shares) -> Proposal {
+  claim result.book == book and is_permitted(book, excluded, result.quantities)
+
+  // The shortfall is covered whenever it can be, and otherwise the uncovered amount is exact.
+  claim result.uncovered == max(shortfall - available_shares(book, excluded), 0)
+  claim result.uncovered == max(shortfall - result.quantities.sum(), 0)
+
+  // No other way to cover it loses less rebate.
+  claim every plan: List<Int> {
+    if is_permitted(book, excluded, plan) and plan.sum() >= shortfall {
+      result.uncovered == 0 and rebate_lost(book, result.quantities) <= rebate_lost(book, plan)
+    }
+  }
+
+  // Nobody is asked for shares that the sale could do without.
+  claim is_all_needed(book, result.quantities, shortfall)
+
   usable =
     book.map(loan => if excluded.has(loan.borrower) { Loan { ..loan, open: 0 } } else { loan })
   available = usable.sum(loan => loan.open)
@@ -32,6 +61,12 @@ pub fn propose(book: [Loan], excluded: Set<Text>, shortfall: Shares) -> Proposal
 
 // The loans that are recalled, in the book's order.
 pub fn Proposal.recalls(self) -> List<Recall> {
+  claim every recall in result {
+    recall.quantity > 0 and is_valid_recall(recall.loan, recall.quantity)
+  }
+
+  claim result.sum(recall => recall.quantity) == @quantities.sum()
+
   var recalls = List<Recall>()
   for at, loan in @book {
     if @quantities[at] > 0 { recalls.push(Recall { loan, quantity: @quantities[at] }) }
