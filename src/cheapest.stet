@@ -50,11 +50,7 @@ pub fn loss(loans: [Loan], quantities: [Int]) -> Int {
   claim result == rebate_lost(loans, quantities)
 
   var total = 0
-  for at, loan in loans {
-    invariant total == range_list(0, at).sum(i => loans[i].rate * (quantities.get(i) else 0))
-
-    total += loan.rate * quantities[at]
-  }
+  for at, loan in loans { total += loan.rate * quantities[at] }
 
   total
 }
@@ -281,10 +277,8 @@ fn solve(loans: [Loan], need: Shares) -> Answer {
   } by {
     cost_from_ideal(tiers.cheaper, plan, tiers.margin)
     cost_from_margin(tiers.tied, plan, tiers.margin)
-    cost_from_margin(tiers.dearer, plan, tiers.margin)
     prove raise_penalty(tiers.tied, plan, tiers.margin) == 0
     spec end = tiers.end_point(plan, target)
-    prove end.surplus == plan.sum() - need
     prove rebate_lost(loans, plan) == ideal_loss + end.penalty + tiers.margin * end.surplus
   }
 

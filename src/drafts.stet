@@ -132,13 +132,6 @@ fn Search.offer_changed(edit self, sources: Drafts, at: Size, shares: Int, penal
   }
 
   for surplus, source in sources {
-    invariant @follows(old self)
-    invariant every point: Point {
-      if keeps(sources, point.surplus, point.penalty) and not _rest.has(point.surplus) {
-        @accounts_for(point.surplus + shares, point.penalty + penalty)
-      }
-    }
-
     changes = if shares == 0 {
       source.changes
     } else {
@@ -163,7 +156,6 @@ fn Search.try_steps(edit self, at: Size, step: Int, step_penalty: Int, count: In
 
   var done = 0
   while done < count and (done + 1) * step_penalty < @regret() {
-    invariant @follows(old self) and done >= 0
     invariant every point: Point {
       every steps in 0..=done {
         if (old self).accounts_for(point.surplus, point.penalty) {
@@ -176,7 +168,6 @@ fn Search.try_steps(edit self, at: Size, step: Int, step_penalty: Int, count: In
     spec earlier = self
     sources = copy @drafts
     @offer_changed(sources, at, more * step, more * step_penalty)
-    prove @prices.are_paid(more * step, more * step_penalty)
     prove every point: Point {
       every steps in done + 1..=done + more {
         if (old self).accounts_for(point.surplus, point.penalty) {
@@ -190,8 +181,6 @@ fn Search.try_steps(edit self, at: Size, step: Int, step_penalty: Int, count: In
         penalty: point.penalty + fewer * step_penalty,
       }
 
-      prove 0 <= fewer <= done
-      prove earlier.accounts_for(source.surplus, source.penalty)
       carries(earlier, self, source, more * step, more * step_penalty)
     }
 
@@ -224,13 +213,6 @@ pub fn Search.try_cuts(edit self, at: Size, loan: Loan) {
   @try_steps(at, -loan.lot, price * loan.lot, loan.whole_lots())
   spec stepped = self
   @offer_changed(before, at, 0, 0)
-  prove every point: Point {
-    if (old self).accounts_for(point.surplus, point.penalty) {
-      @accounts_for(point.surplus, point.penalty)
-    }
-  } by {
-    carries(old self, self, point, 0, 0)
-  }
 
   prove every point: Point {
     every quantity in 0..loan.open {
@@ -246,18 +228,14 @@ pub fn Search.try_cuts(edit self, at: Size, loan: Loan) {
   } by {
     spec odd = loan.odd_shares()
     spec steps = loan.whole_lots() - quantity / loan.lot
-    prove 0 <= steps <= loan.whole_lots() and odd + steps * loan.lot == loan.open - quantity
     carries(old self, trimmed, point, -odd, price * odd)
     spec start = Point { surplus: point.surplus - odd, penalty: point.penalty + price * odd }
-    prove trimmed.accounts_for(start.surplus, start.penalty)
     spec end = Point {
       surplus: start.surplus + steps * -loan.lot,
       penalty: start.penalty + steps * (price * loan.lot),
     }
 
     prove stepped.accounts_for(end.surplus, end.penalty)
-    prove end.penalty == point.penalty + price * (loan.open - quantity)
-    prove @accounts_for(end.surplus, end.penalty)
   }
 }
 
@@ -283,13 +261,6 @@ pub fn Search.try_raises(edit self, at: Size, loan: Loan) {
   @try_steps(at, loan.lot, price * loan.lot, loan.whole_lots())
   spec stepped = self
   @offer_changed(before, at, loan.open, price * loan.open)
-  prove every point: Point {
-    if (old self).accounts_for(point.surplus, point.penalty) {
-      @accounts_for(point.surplus + loan.open, point.penalty + price * loan.open)
-    }
-  } by {
-    carries(old self, self, point, loan.open, price * loan.open)
-  }
 
   prove every point: Point {
     every quantity in 0..loan.open {
@@ -301,7 +272,6 @@ pub fn Search.try_raises(edit self, at: Size, loan: Loan) {
     }
   } by {
     spec steps = quantity / loan.lot
-    prove 0 <= steps <= loan.whole_lots() and steps * loan.lot == quantity
     carries(old self, repriced, point, 0, 0)
     spec end = Point {
       surplus: point.surplus + steps * loan.lot,
@@ -309,7 +279,5 @@ pub fn Search.try_raises(edit self, at: Size, loan: Loan) {
     }
 
     prove stepped.accounts_for(end.surplus, end.penalty)
-    prove end.penalty == point.penalty + price * quantity
-    prove @accounts_for(end.surplus, end.penalty)
   }
 }

@@ -62,17 +62,9 @@ pub fn Totals.between(self, low: Int, high: Int) -> List<Int> {
   }
 
   var found = List<Int>()
-  for at, run in @runs {
-    invariant every done in low..=high {
-      if any_holds(@runs[..at], done, @step) { found.has(done) }
-    }
-
+  for run in @runs {
     var total = run.next_from(low, @step)
     while total <= min(run.last, high) {
-      invariant every done in low..=high {
-        if any_holds(@runs[..at], done, @step) { found.has(done) }
-      }
-
       invariant every each in low..=high {
         if run.holds(each, @step) {
           found.has(each) or total <= each and (each - total) % @step == 0
@@ -121,13 +113,7 @@ fn joined(runs: [Run], step: Lot) -> List<Run> {
 
   var kept = List<Run>()
   var current = runs.first() else return kept
-  for at, run in runs {
-    invariant every total: Int {
-      if any_holds(runs[..at], total, step) {
-        any_holds(kept, total, step) or current.holds(total, step)
-      }
-    }
-
+  for run in runs {
     if run.residue == current.residue and current.first <= run.first <= current.last + step {
       current.last = max(current.last, run.last)
     } else {
@@ -181,7 +167,6 @@ pub fn Totals.with_loan(self, loan: Loan) -> Totals {
     }
   } by {
     prove 0 <= quantity / loan.lot <= loan.whole_lots()
-    prove in_lots.includes(total + quantity / loan.lot * loan.lot)
   }
 
   in_lots.with_shifted(self, loan.open)

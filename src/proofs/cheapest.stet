@@ -113,12 +113,6 @@ proof fn penalty_is_not_negative(tiers: Tiers, plan: [Int]) {
   require tiers.are_ordered() and tiers.fit(plan)
   claim cut_penalty(tiers.cheaper, plan, tiers.margin) >= 0
     and raise_penalty(tiers.dearer, plan, tiers.margin) >= 0
-
-  prove every slot in tiers.cheaper {
-    (tiers.margin - slot.loan.rate) * (slot.loan.open - slot.taken(plan)) >= 0
-  }
-
-  prove every slot in tiers.dearer { (slot.loan.rate - tiers.margin) * slot.taken(plan) >= 0 }
 }
 
 // A total that's too far from the target to be seeded can't lead to a better cover.
