@@ -5,7 +5,7 @@
 // share, so only their totals matter (totals.stet). The others are then tried one at a time
 // (drafts.stet).
 import ./drafts { Point, Prices, Search }
-import ./loans { Loan, Rate, Shares, max_rate }
+import ./loans { Loan, Lot, Rate, Shares, max_rate }
 import ./totals { Totals }
 
 part proofs/cheapest
@@ -71,6 +71,21 @@ fn marginal_rate(loans: [Loan], need: Shares) -> Rate {
   panic("the loans can cover the need")
 }
 
+// The distance from one lot to all of the lots. It's 0 for a loan that's all or nothing.
+fn spread(loan: Loan) -> Int { max(loan.whole_lots() - 1, 0) * loan.lot }
+
+// Totals join into runs a lot apart if the first loan has many lots. If no loan has several, they
+// only join once they fill in every multiple of what the quantities have in common.
+fn run_step(tied: [Slot]) -> Lot {
+  if spread(tied[0].loan) > 0 { return tied[0].loan.lot }
+  var common = 0
+  for slot in tied {
+    common = common.gcd(slot.loan.open).gcd(slot.loan.odd_shares())
+  }
+
+  common
+}
+
 fn tiers_around(loans: [Loan], margin: Rate) -> Tiers {
   claim result.margin == margin and result.are_ordered()
   claim every plan: List<Int> {
@@ -90,9 +105,7 @@ fn tiers_around(loans: [Loan], margin: Rate) -> Tiers {
     margin,
     cheaper: slots.filter(slot => slot.loan.rate < margin).sorted_by(slot => -slot.loan.rate),
     // With the largest first, the totals soon join into runs, and fewer loans are recalled.
-    tied: slots
-      .filter(slot => slot.loan.rate == margin)
-      .sorted_by(slot => slot.loan.odd_shares() - slot.loan.open),
+    tied: slots.filter(slot => slot.loan.rate == margin).sorted_by(slot => -spread(slot.loan)),
     dearer: slots.filter(slot => slot.loan.rate > margin).sorted_by(slot => slot.loan.rate),
   }
 
@@ -133,7 +146,7 @@ fn tied_totals(tied: [Slot], target: Int) -> List<Totals> {
     if fits(tied, plan) { result[result.size - 1].includes(shares_taken(tied, plan)) }
   }
 
-  var layers: List<Totals> = [Totals.new(tied[0].loan.lot)]
+  var layers: List<Totals> = [Totals.new(run_step(tied))]
   for at, slot in tied {
     invariant layers.size == at + 1
     invariant every plan: List<Int> {

@@ -1,5 +1,4 @@
 import random
-import ./loans { Lot }
 
 // Each loan is its open quantity, its rate and its lot size.
 fn book_of(terms: [(Int, Int, Int)]) -> List<Loan> {
@@ -102,4 +101,10 @@ test "books with close rates and large lots match the model" {
   lots = [10, 25, 50, 100, 73]
   terms = List.filled_by(16, _ => (rng.below(400), 500 + rng.below(5), lots[rng.below(5)]))
   check_against_model(book_of(terms), 13)
+}
+
+test "all-or-nothing loans at one rate match the model" {
+  var rng = random.new(each(0..10))
+  terms = List.filled_by(14, _ => (5 * rng.below(60), 7, 1000))
+  check_against_model(book_of(terms), 7)
 }
