@@ -1,0 +1,32 @@
+#!/bin/sh
+# Runs the built console on real files: a sale, its notices, and a second sale through a link.
+set -eu
+
+cat > book.csv <<END
+loan,borrower,open_quantity,rebate_rate,lot_size
+L1,Alder,950,0.10,100
+L2,Birch,5000,0.11,1000
+L3,Cedar,2000,2.5,100
+END
+
+printf 'load %s\nsell 1170\nwrite\ny\n' "$PWD/book.csv" | "$PROGRAM" > out
+grep -qx 'Covered, with 30 shares to spare.' out
+
+mkdir links
+ln -s ../book.csv links/today.csv
+printf 'load links/today.csv\nexclude\n3\nsell 6000\nwrite\ny\n' | "$PROGRAM" > out
+grep -qx 'UNCOVERED: 1,250 shares.' out
+
+cut -d, -f2- book.notices.csv > got
+diff - got <<END
+loan,borrower,quantity
+L1,Alder,200
+L2,Birch,1000
+L1,Alder,750
+L2,Birch,4000
+END
+
+code=0
+echo 'load missing.csv' | "$PROGRAM" 2> err || code=$?
+test "$code" = 1
+grep -qx 'error: missing.csv: no such file or folder' err
