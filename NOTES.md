@@ -9,6 +9,9 @@
 3. **What's recalled when the sale can't be covered?** Everything that isn't excluded, which leaves
    the least uncovered. The trader can still decline to write the notices.
 4. **What is the shortfall?** The sale, less any shares on hand that the trader types with it.
+5. **When does a recalled loan stop counting as open?** As soon as its notice is written. The book
+   isn't expected to reflect that, so the notices file is deducted until the desk moves it away.
+6. **How does a notice name its loan?** The spec gives loans no id, so the book has a `loan` column.
 
 ## Rules that must always hold
 1. No loan is recalled for more than its open quantity, even over several sales.
@@ -19,3 +22,19 @@
 5. No other valid set of recalls that covers my shortfall loses less rebate.
 6. No borrower is asked for shares that the sale could do without.
 7. No notice is written until I've said yes, and the notices are the recalls that I was shown.
+
+## Other rules
+- If several sets of recalls lose the same rebate, the same book always gets the same one. It isn't
+  always the one with the fewest notices.
+- Borrowers' names that differ only in case or spacing are one borrower. Loan ids must be unique.
+- One bad row refuses the whole book. So does a notice for an unknown loan, for another borrower or
+  for more than is open.
+- A `load` that's refused leaves no book, and a `sell` that's refused leaves no proposal.
+- Exclusions last for the session, across loads. Changing them proposes the pending sale again.
+- Only y or yes writes notices. A proposal can be written once, and a `load` discards it.
+- Nothing is written if the book or its notices have changed since they were loaded.
+- Shares on hand aren't remembered, and nor are spare shares from an earlier recall.
+- Commands typed at a terminal are kept in `$XDG_STATE_HOME/recall/history`, or else under
+  `~/.local/state`, and the last 10,000 can be recalled.
+- The exit code is 1 if a command that didn't come from a terminal was refused, and 2 if the
+  arguments are wrong or the input or terminal fails.
