@@ -56,6 +56,8 @@ pub fn loss(loans: [Loan], quantities: [Int]) -> Int {
 }
 
 fn is_cover(loans: [Loan], quantities: [Int], need: Shares) -> Bool {
+  claim result == (is_valid_plan(loans, quantities) and quantities.sum() >= need)
+
   quantities.size == loans.size
     and every at, loan in loans { loan.allows(quantities[at]) }
     and quantities.sum() >= need
