@@ -1,4 +1,5 @@
 import random
+import ./model
 
 // Each loan is its open quantity, its rate and its lot size.
 fn book_of(terms: [(Int, Int, Int)]) -> List<Loan> {
@@ -43,45 +44,10 @@ test "the last check refuses too much, a broken lot, too little and a missing lo
 
 // The rest compares `cover` with a model that's written from the spec's words.
 
-fn valid_recalls(loan: Loan) -> List<Int> {
-  var valid: List<Int> = [loan.open]
-  for quantity in 0..loan.open by loan.lot { valid.push(quantity) }
-  valid
-}
-
-// For each need from 0 to all of the book, the least loss of any valid recalls that cover it.
-fn least_losses(book: [Loan]) -> List<Int> {
-  var least: List<Int> = [0]
-  for loan in book {
-    var next = List.filled(least.size + loan.open, Int.max_value())
-    for quantity in valid_recalls(loan) {
-      for need in 0..least.size + quantity {
-        next[need] = min(next[need], least[max(need - quantity, 0)] + quantity * loan.rate)
-      }
-    }
-
-    least = next
-  }
-
-  least
-}
-
 fn check_against_model(book: [Loan], every_nth_need: Int) {
-  least = least_losses(book)
+  least = model.least_losses(book)
   for need in 1..least.size by every_nth_need {
-    quantities = cover(book, Shares(need))
-    total = quantities.sum()
-    expect quantities.size == book.size and total >= need
-
-    var lost = 0
-    for at, loan in book {
-      quantity = quantities[at]
-      expect valid_recalls(loan).has(quantity)
-      expect valid_recalls(loan).all(less => less >= quantity or total - quantity + less < need)
-      lost += quantity * loan.rate
-    }
-
-    expect lost == least[need]
+    model.check_cover(book, need, cover(book, Shares(need)), least[need])
   }
 }
 

@@ -4,6 +4,7 @@ import server/scenarios {
   CommandResult, HostProcess, becomes_true, check_all_or_nothing, read_file, run_command,
   start_command, write_file,
 }
+import ./sessions
 
 const book = """
   loan,borrower,open_quantity,rebate_rate,lot_size
@@ -183,6 +184,15 @@ test "whatever fails, all of a sale's notices are written or none" with scenario
   with_book(() => {
     check_all_or_nothing("", input: "load book.csv\nsell 1170\nwrite\ny\n")
   })
+}
+
+test "any session of two traders keeps the rules" (steps: sessions.Steps) with scenarios {
+  scenarios.run(main, autostart: false, () => _ = sessions.play(steps))
+}
+
+test "long sessions keep the rules" with scenarios {
+  steps = sessions.long_session(each(0..12))
+  scenarios.run(main, autostart: false, () => expect sessions.play(steps) >= 3)
 }
 
 // The rest of the tests type at a terminal.

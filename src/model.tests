@@ -1,0 +1,42 @@
+// A plain model of a sale, for the other tests. It's written from the spec's words, and calls none
+// of the console's code.
+import ./loans { Loan }
+
+pub fn valid_recalls(loan: Loan) -> List<Int> {
+  var valid: List<Int> = [loan.open]
+  for quantity in 0..loan.open by loan.lot { valid.push(quantity) }
+  valid
+}
+
+// For each need from 0 to all of the book, the least loss of any valid recalls that cover it.
+pub fn least_losses(book: [Loan]) -> List<Int> {
+  var least: List<Int> = [0]
+  for loan in book {
+    var next = List.filled(least.size + loan.open, Int.max_value())
+    for quantity in valid_recalls(loan) {
+      for need in 0..least.size + quantity {
+        next[need] = min(next[need], least[max(need - quantity, 0)] + quantity * loan.rate)
+      }
+    }
+
+    least = next
+  }
+
+  least
+}
+
+// Expects valid recalls that cover the need, lose `least_loss` and have no shares to hand back.
+pub fn check_cover(book: [Loan], need: Int, quantities: [Int], least_loss: Int) {
+  total = quantities.sum()
+  expect quantities.size == book.size and total >= need
+
+  var lost = 0
+  for at, loan in book {
+    quantity = quantities[at]
+    expect valid_recalls(loan).has(quantity)
+    expect valid_recalls(loan).all(less => less >= quantity or total - quantity + less < need)
+    lost += quantity * loan.rate
+  }
+
+  expect lost == least_loss
+}
