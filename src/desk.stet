@@ -85,7 +85,7 @@ fn Desk.write(edit self, keyboard: Keyboard) {
     return
   }
 
-  ledger.add_notices(notices.for_recalls(recalls, time.format(Clock.now())))
+  ledger.add_notices(notices.for_proposal(pending.proposal, time.format(Clock.now())))
   @pending = none
   Console.print(report.written(recalls.size, ledger.notices_name))
 }

@@ -3,14 +3,25 @@
 import csv
 import ./book { BadFile, borrower_key, parse_shares }
 import ./loans { Loan, Shares }
-import ./proposal { Recall }
+import ./proposal { Proposal }
 
 pub data Notice { written_at: Text, loan: Text, borrower: Text, quantity: Shares }
 
 const columns: List<Text> = ["written_at", "loan", "borrower", "quantity"]
 
-pub fn for_recalls(recalls: [Recall], written_at: Str) -> List<Notice> {
-  recalls.map(recall => Notice {
+// There's one notice for each recalled loan, with that loan's own borrower and quantity.
+pub spec fn are_for(notices: [Notice], proposal: Proposal) -> Bool {
+  notices.size == proposal.positions().size and every row, at in proposal.positions() {
+    notices[row].loan == proposal.book[at].id
+      and notices[row].borrower == proposal.book[at].borrower
+      and notices[row].quantity == proposal.quantities[at]
+  }
+}
+
+pub fn for_proposal(proposal: Proposal, written_at: Str) -> List<Notice> {
+  claim are_for(result, proposal)
+
+  proposal.recalls().map(recall => Notice {
     written_at,
     loan: recall.loan.id,
     borrower: recall.loan.borrower,

@@ -59,8 +59,20 @@ pub fn propose(book: [Loan], excluded: Set<Text>, shortfall: Shares) -> Proposal
   Proposal { book, quantities, uncovered: 0 }
 }
 
+// The positions in the book of the loans that are recalled, each once and in order.
+pub spec fn Proposal.positions(self) -> [Int] {
+  claim every at in result { 0 <= at < @book.size and @quantities[at] > 0 }
+
+  range_list(0, @book.size).filter(at => @quantities[at] > 0)
+}
+
 // The loans that are recalled, in the book's order.
 pub fn Proposal.recalls(self) -> List<Recall> {
+  // Each recalled loan is listed once, with its own quantity, and no other loan is.
+  claim result.size == @positions().size and every row, at in @positions() {
+    result[row].loan == @book[at] and result[row].quantity == @quantities[at]
+  }
+
   claim every recall in result {
     recall.quantity > 0 and is_valid_recall(recall.loan, recall.quantity)
   }

@@ -5,7 +5,7 @@ import ./book { Percent }
 import ./commands { Sale, Verb }
 import ./loans { Loan, Rate }
 import ./notices { Notice }
-import ./proposal { Proposal }
+import ./proposal { Proposal, Recall }
 
 // Shares times a rate: the rebate in a year, for each 1.00 of the share price.
 type Rebate = Decimal(6)
@@ -44,17 +44,43 @@ pub fn excluded(borrowers: [Text]) -> Text {
   if borrowers.is_empty() { "No borrower is excluded." } else { "Excluded: {borrowers.join("; ")}" }
 }
 
-fn recall_table(proposal: Proposal) -> Text {
-  var rows: List<List<Text>> = [loan_headings + ["Recall", "Rebate lost"]]
-  for recall in proposal.recalls() {
-    lost = rebate(recall.quantity * recall.loan.rate)
-    rows.push(loan_cells(recall.loan) + [recall.quantity.with_commas(), lost])
+// The row names the loan and its borrower, and has the quantity in the Recall column.
+spec fn shows_recall(row: [Text], loan: Loan, quantity: Int) -> Bool {
+  row.size == 7
+    and row[0] == loan.id
+    and row[1] == loan.borrower
+    and row[5].bytes == decimal_with_commas(quantity)
+}
+
+fn recall_cells(recall: Recall) -> List<Text> {
+  claim shows_recall(result, recall.loan, recall.quantity)
+
+  lost = rebate(recall.quantity * recall.loan.rate)
+  loan_cells(recall.loan) + [recall.quantity.with_commas(), lost]
+}
+
+fn recall_rows(proposal: Proposal) -> List<List<Text>> {
+  claim result.size == proposal.positions().size and every row, at in proposal.positions() {
+    shows_recall(result[row], proposal.book[at], proposal.quantities[at])
   }
 
+  proposal.recalls().map(recall => recall_cells(recall))
+}
+
+fn recall_table(proposal: Proposal) -> Text {
+  var rows: List<List<Text>> = [loan_headings + ["Recall", "Rebate lost"]]
+  rows.append(recall_rows(proposal))
   table_of(rows, [:left, :left, :right, :right, :right, :right, :right])
 }
 
 fn coverage(shortfall: Int, proposal: Proposal) -> Text {
+  // It never says "Covered" while shares are uncovered, and it states their number.
+  claim if proposal.uncovered > 0 {
+    result == "UNCOVERED: {proposal.uncovered.with_noun("share")}."
+  } else {
+    result.starts_with("Covered")
+  }
+
   surplus = proposal.total() - shortfall
   if proposal.uncovered > 0 {
     "UNCOVERED: {proposal.uncovered.with_noun("share")}."
@@ -66,6 +92,9 @@ fn coverage(shortfall: Int, proposal: Proposal) -> Text {
 }
 
 pub fn proposed(sale: Sale, proposal: Proposal) -> Text {
+  claim proposal.quantities.sum() == 0 or result.contains(recall_table(proposal))
+  claim result.ends_with(coverage(sale.shortfall(), proposal))
+
   var lines: List<Text> = [
     "Selling {sale.shares.with_commas()} with {sale.on_hand.with_commas()} on hand: "
       + "the shortfall is {sale.shortfall().with_noun("share")}.",
@@ -81,6 +110,7 @@ pub fn proposed(sale: Sale, proposal: Proposal) -> Text {
   }
 
   lines.push(coverage(sale.shortfall(), proposal))
+  prove proposal.total() == 0 or appears_at(lines.join("\n"), lines[1], lines[0].size + 1)
   lines.join("\n")
 }
 
