@@ -1,7 +1,7 @@
 // Reads the book of open loans, which is a CSV file for one security.
 import csv
 import unicode
-import ./loans { Loan, Lot, Rate, Shares, max_shares }
+import ./loans { Loan, Lot, Rate, Shares, has_unique_ids, max_shares }
 
 pub type Percent = Decimal(4)
 
@@ -65,8 +65,12 @@ fn parse_loan(cells: [Text]) -> Loan {
 // Returns the loans in the file's order. A borrower whose name is written in several ways gets its
 // first spelling everywhere, so that excluding it covers all of its loans.
 pub fn parse(text: Str) -> List<Loan> {
+  claim if succeeds { has_unique_ids(result) }
+
   var book = List<Loan>(), ids = Set<Text>(), spellings = Map<Text, Text>(), total: Shares = 0
   each_row(text, columns, cells => {
+    invariant has_unique_ids(book) and every listed in book { ids.has(listed.id) }
+
     var loan = parse_loan(cells)
     if not ids.add(loan.id) { fail BadFile { message: "loan {loan.id} is listed twice" } }
     total = Shares.of(total + loan.open)

@@ -3,18 +3,31 @@ import io
 import system
 import ./book
 import ./commands { Refusal }
-import ./loans { Loan }
-import ./notices { Notice }
+import ./loans { Loan, has_unique_ids }
+import ./notices { Notice, fit, is_net }
 
 // A book and its notices. The files' bytes are kept to tell whether anyone has changed them since.
 pub type Ledger {
   book_name: Text,
   book_text: Text,
+  listed: ProofOnly<List<Loan>>,  // The loans as the book's file has them.
   pub readonly notices_name: Text,
   notices_text: Text?,
   pub readonly notices: List<Notice>,
   pub readonly loans: List<Loan>,  // Their open quantities are net of the notices.
 }
+  claim book.parse(@book_text) == @listed and has_unique_ids(@listed)
+
+  // The notices are those that were read from their file, or last saved to it.
+  claim if @notices_text is some(text) {
+    text == notices.encode(@notices) or notices.parse(text) returns written and written == @notices
+  } else {
+    @notices.is_empty()
+  }
+
+  // However many sales there have been, no loan is recalled for more than its open quantity.
+  claim fit(@notices, @listed)
+  claim is_net(@loans, @listed, @notices)
 
 // The trader may keep a book anywhere, and types its name at the prompt.
 fn path_of(name: Str) -> Path { system.any_path(name) }
@@ -35,7 +48,15 @@ fn read_ledger(book_name: Str) -> Ledger {
   {
     written = if notices_text is some(text) { notices.parse(text) } else { [] }
     loans = notices.deduct(listed, written)
-    Ledger { book_name, book_text, notices_name, notices_text, notices: written, loans }
+    Ledger {
+      book_name,
+      book_text,
+      listed: proof_only(listed),
+      notices_name,
+      notices_text,
+      notices: written,
+      loans,
+    }
   } catch e {
     fail Refusal { message: "{notices_name}: {e.message}" }
   }
@@ -50,19 +71,36 @@ fn changed(name: Str) -> Refusal {
 }
 
 // Replaces the notices file in one step, unless it or the book is no longer what was loaded.
-fn Ledger.save_if_unchanged(self, text: Str) {
+fn Ledger.save_if_unchanged(self, all: [Notice]) -> Text {
+  // What's saved keeps each earlier notice, and recalls no more of any loan than the book has.
+  proved require @notices.is_prefix_of(all) and fit(all, @listed)
+  claim if succeeds { result == notices.encode(all) and io.update returned _ }
+
+  text = notices.encode(all)
   if io.read(path_of(@book_name)) != @book_text.bytes { fail changed(@book_name) }
   io.update(path_of(@notices_name), had => {
+    claim if succeeds {
+      result == text.bytes and had == @notices_text.map(seen => seen.bytes)
+    }
+
     if had != @notices_text.map(seen => seen.bytes) { fail changed(@notices_name) }
     copy text.bytes
   })
+
+  text
 }
 
 // Saves all of these notices or none of them.
 pub fn Ledger.add_notices(edit self, added: [Notice]) {
+  claim if succeeds { @notices == old @notices + added } else { identical(self, old self) }
+  claim if succeeds {
+    any Ledger.save_if_unchanged(_, saved) returned _ { saved == @notices }
+  }
+
+  claim @book_text == old @book_text
+
   loans = notices.deduct(@loans, added) catch _ { panic("a proposal fits the loans that it's for") }
-  text = notices.encode(@notices + added)
-  @save_if_unchanged(text) catch io.Error(e) {
+  text = @save_if_unchanged(@notices + added) catch io.Error(e) {
     fail Refusal {
       message: "{e.unquoted()}. Load the book again to see whether the notices were written",
     }

@@ -12,6 +12,13 @@ pub type Rate = Int where 0 <= it <= max_rate
 
 pub data Loan { id: Text, borrower: Text, open: Shares, rate: Rate, lot: Lot }
 
+// A notice names its loan by its id alone.
+pub spec fn has_unique_ids(loans: [Loan]) -> Bool {
+  every j in 0..loans.size {
+    every i in 0..j { loans[i].id != loans[j].id }
+  }
+}
+
 // Whether the loan may be recalled for this many shares. Zero leaves it alone.
 pub fn Loan.allows(self, quantity: Int) -> Bool {
   0 <= quantity <= @open and (quantity % @lot == 0 or quantity == @open)

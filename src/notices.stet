@@ -2,7 +2,7 @@
 // already been recalled from it.
 import csv
 import ./book { BadFile, borrower_key, parse_shares }
-import ./loans { Loan, Shares }
+import ./loans { Loan, Shares, has_unique_ids }
 import ./proposal { Proposal }
 
 pub data Notice { written_at: Text, loan: Text, borrower: Text, quantity: Shares }
@@ -60,11 +60,50 @@ fn mismatch(problem: Str) -> BadFile {
   BadFile { message: "{problem}. If the book already reflects these notices, move them away" }
 }
 
+// The shares that the notices recall from one loan, all together.
+pub spec fn recalled(notices: [Notice], id: Str) -> Int {
+  notices.sum(notice => if notice.loan == id { notice.quantity } else { 0 })
+}
+
+spec fn Notice.is_about(self, loan: Loan) -> Bool {
+  @loan == loan.id and borrower_key(@borrower) == borrower_key(loan.borrower)
+}
+
+// Each notice is about one of the loans, and together they recall no more of a loan than is open.
+pub spec fn fit(notices: [Notice], loans: [Loan]) -> Bool {
+  every notice in notices {
+    any loan in loans { notice.is_about(loan) }
+  } and every loan in loans { recalled(notices, loan.id) <= loan.open }
+}
+
+// `left` has the same loans, each less what the notices recall from it.
+pub spec fn is_net(left: [Loan], loans: [Loan], notices: [Notice]) -> Bool {
+  left.size == loans.size and every at in 0..loans.size {
+    left[at] == Loan { ..loans[at], open: left[at].open }
+      and left[at].open == loans[at].open - recalled(notices, loans[at].id)
+  }
+}
+
 // Takes the shares that are already recalled off each loan's open quantity.
 pub fn deduct(loans: [Loan], notices: [Notice]) -> List<Loan> {
+  proved require has_unique_ids(loans)
+  claim succeeds == fit(notices, loans)
+  claim if succeeds { is_net(result, loans, notices) }
+
   var positions = Map<Text, Size>(), left = copy loans
-  for at, loan in loans { positions[loan.id] = at }
-  for notice in notices {
+  for at, loan in loans {
+    invariant every i in 0..at { positions.get(loans[i].id) == i }
+    invariant every id, i in positions { i < at and loans[i].id == id }
+
+    positions[loan.id] = at
+  }
+
+  for done, notice in notices {
+    invariant is_net(left, loans, notices[..done])
+    invariant every earlier in notices[..done] {
+      any loan in loans { earlier.is_about(loan) }
+    }
+
     at = positions.get(notice.loan) else fail mismatch("loan {notice.loan} isn't in the book")
     if borrower_key(notice.borrower) != borrower_key(loans[at].borrower) {
       fail mismatch("loan {notice.loan} has another borrower in the book")

@@ -30,6 +30,24 @@ test "notices read back as they were written" (names: List<List<Piece>>, quantit
   expect parse(encode(written)) == written
 }
 
+// A notice whose names changed on the way would stop its book from loading again.
+test "a notice comes off its loan, whatever names the book gives it" (
+  start: List<Piece>,
+  middle: Text,
+  end: List<Piece>,
+) {
+  name = "{start.map(piece => piece.text).join(" ")}{middle}{end.map(piece => piece.text).join("")}"
+  cell = "\"{name.replace("\"", "\"\"")}\""
+  text = "loan,borrower,open_quantity,rebate_rate,lot_size\n{cell},{cell},250,1,100\n"
+  listed = book.parse(text) catch e {
+    expect e.message.ends_with("loan must be a printable name")
+    return
+  }
+
+  written = for_proposal(proposal.propose(listed, Set(), 150), "2027-01-07T09:00:00Z")
+  expect deduct(listed, parse(encode(written))) == [Loan { ..listed[0], open: 50 }]
+}
+
 test "a name can't run as a formula" { expect encode([notice("L1", "=1+1", 5)]).contains("'=1+1") }
 
 test "every notice for a loan comes off its open quantity" {
