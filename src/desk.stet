@@ -10,9 +10,25 @@ import ./proposal { Proposal, propose }
 import ./report
 
 // A sale, and the recalls that the trader was last shown for it.
-data Pending { sale: Sale, proposal: Proposal }
+type Pending { sale: Sale, excluded: ProofOnly<Set<Text>>, proposal: Proposal }
+  claim @proposal == propose(@proposal.book, @excluded, @sale.shortfall())
 
 pub type Desk { ledger: Ledger? = none, exclusions: Exclusions, pending: Pending? = none }
+  // A proposal never outlives the loans or the exclusions that it was made for.
+  claim if @pending is some(pending) {
+    @ledger is some(ledger)
+      and pending.proposal.book == ledger.loans
+      and every loan in ledger.loans {
+        pending.excluded.has(loan.borrower) == @exclusions.has(loan.borrower)
+      }
+  }
+
+  // So it never disturbs an excluded borrower.
+  claim if @pending is some(pending) {
+    every at, loan in pending.proposal.book {
+      if @exclusions.has(loan.borrower) { pending.proposal.quantities[at] == 0 }
+    }
+  }
 
 pub fn Desk.new() -> Desk { Desk { exclusions: Exclusions.new() } }
 
@@ -43,9 +59,10 @@ fn Desk.show_book(self) {
 }
 
 fn Desk.propose(edit self, sale: Sale) {
-  proposal = propose(@loans(), Set.of(@exclusions.among(@loans())), sale.shortfall())
+  excluded = Set.of(@exclusions.among(@loans()))
+  proposal = propose(@loans(), excluded, sale.shortfall())
   Console.print(report.proposed(sale, proposal))
-  @pending = Pending { sale, proposal }
+  @pending = Pending { sale, excluded: proof_only(excluded), proposal }
 }
 
 fn Desk.sell(edit self, operand: Str) {
@@ -58,6 +75,21 @@ fn Desk.sell(edit self, operand: Str) {
 
 // A pending sale is proposed again, so that `pending` never recalls from an excluded borrower.
 fn Desk.exclude(edit self, keyboard: Keyboard) {
+  // The menu has every borrower, and starts with just the excluded ones marked.
+  claim before Keyboard.choose(_, _, offered, ticked) {
+    old @ledger is some(ledger)
+      and every loan in ledger.loans { offered.has(loan.borrower) }
+      and every at in 0..offered.size { ticked.has(at) == (old @exclusions).has(offered[at]) }
+  }
+
+  claim every Keyboard.choose(_, _, offered, _) returned answer {
+    if answer is some(picked) {
+      @exclusions.follow_menu(old @exclusions, offered, picked)
+    } else {
+      identical(self, old self)
+    }
+  }
+
   borrowers = exclusions.borrowers(@loans())
   if borrowers.is_empty() { fail Refusal { message: "the book has no borrowers" } }
   var marked = List<Size>()
@@ -70,9 +102,10 @@ fn Desk.exclude(edit self, keyboard: Keyboard) {
     return
   }
 
+  outdated = @pending.take()
   @exclusions.set(borrowers, chosen)
   Console.print(report.excluded(@exclusions.among(@loans())))
-  if @pending.take() is some(pending) { @propose(pending.sale) }
+  if outdated is some(pending) { @propose(pending.sale) }
 }
 
 fn Desk.write(edit self, keyboard: Keyboard) {
@@ -92,6 +125,10 @@ fn Desk.write(edit self, keyboard: Keyboard) {
 
 // Returns false if the trader is done.
 pub fn Desk.run(edit self, command: Command, keyboard: Keyboard) -> Bool {
+  // Only an answer to the menu changes who is excluded.
+  claim identical(@exclusions, old @exclusions)
+    or (command.verb is :exclude and Keyboard.choose returned some(_))
+
   match command.verb {
     :load => @load(command.operand)
     :book => @show_book()

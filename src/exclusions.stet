@@ -11,16 +11,56 @@ pub fn Exclusions.has(self, borrower: Str) -> Bool { @keys.has(borrower_key(borr
 
 // The excluded borrowers that are in this book, as it spells them.
 pub fn Exclusions.among(self, loans: [Loan]) -> List<Text> {
+  claim every loan in loans { result.has(loan.borrower) == @has(loan.borrower) }
+
   borrowers(loans).filter(borrower => @has(borrower))
+}
+
+// However a borrower is spelled, it's excluded just if it was chosen, or if it already was and the
+// menu didn't offer it.
+pub spec fn Exclusions.follow_menu(
+  self,
+  before: Exclusions,
+  offered: [Text],
+  chosen: [Size],
+) -> Bool {
+  every at in chosen { at < offered.size } and every key: Text {
+    @keys.has(key)
+      == (any at in chosen { borrower_key(offered[at]) == key }
+        or before.keys.has(key) and every other in offered { borrower_key(other) != key })
+  }
 }
 
 // Takes the trader's answer to a menu. A borrower that wasn't offered stays as it was.
 pub fn Exclusions.set(edit self, offered: [Text], chosen: [Size]) {
-  for borrower in offered { _ = @keys.swap_remove(borrower_key(borrower)) }
-  for at in chosen { @keys.add(borrower_key(offered[at])) }
+  claim @follow_menu(old self, offered, chosen)
+  claim every at in chosen { @has(offered[at]) }
+
+  for done, borrower in offered {
+    invariant every key: Text {
+      @keys.has(key)
+        == ((old @keys).has(key) and every other in offered[..done] { borrower_key(other) != key })
+    }
+
+    _ = @keys.swap_remove(borrower_key(borrower))
+  }
+
+  spec kept = @keys
+  for done, at in chosen {
+    invariant every earlier in chosen[..done] { earlier < offered.size }
+    invariant every key: Text {
+      @keys.has(key)
+        == (kept.has(key)
+          or any earlier in chosen[..done] { borrower_key(offered[earlier]) == key })
+    }
+
+    @keys.add(borrower_key(offered[at]))
+  }
 }
 
 pub fn borrowers(loans: [Loan]) -> List<Text> {
+  claim every loan in loans { result.has(loan.borrower) }
+
   Set.of(loans.map(loan => loan.borrower)).keys().sorted_by(name => borrower_key(name))
 }
 
