@@ -41,6 +41,8 @@ fn Desk.loans(self) -> [Loan] {
 
 // Whatever was loaded is dropped first, so that a mistyped name can't leave the wrong book in use.
 fn Desk.load(edit self, name: Str) {
+  claim @pending is none and (succeeds or @ledger is none)
+
   @ledger = none
   @pending = none
   if name.is_empty() { fail Verb.load.misuse() }
@@ -66,6 +68,8 @@ fn Desk.propose(edit self, sale: Sale) {
 }
 
 fn Desk.sell(edit self, operand: Str) {
+  claim if succeeds { @pending?.sale == commands.parse_sale(operand) } else { @pending is none }
+
   @pending = none
   sale = commands.parse_sale(operand)
   excluded = @exclusions.among(@loans())
@@ -90,6 +94,8 @@ fn Desk.exclude(edit self, keyboard: Keyboard) {
     }
   }
 
+  claim @pending?.sale == (old @pending)?.sale
+
   borrowers = exclusions.borrowers(@loans())
   if borrowers.is_empty() { fail Refusal { message: "the book has no borrowers" } }
   var marked = List<Size>()
@@ -109,6 +115,27 @@ fn Desk.exclude(edit self, keyboard: Keyboard) {
 }
 
 fn Desk.write(edit self, keyboard: Keyboard) {
+  // The notices are the pending recalls, and the trader has just said yes to those.
+  claim before Ledger.add_notices(_, added) {
+    old @pending is some(shown)
+      and notices.are_for(added, shown.proposal)
+      and last Keyboard.confirm(_, question) returned true
+      and question == report.write_question(shown.proposal)
+  }
+
+  // No notice goes to an excluded borrower.
+  claim before Ledger.add_notices(_, added) {
+    every notice in added { not (old @exclusions).has(notice.borrower) }
+  }
+
+  // A yes is acted on, and a proposal is only written once.
+  claim if succeeds {
+    after Keyboard.confirm(_, _) returned true { Ledger.add_notices returned _ }
+  }
+
+  claim Ledger.add_notices.calls.size <= 1
+  claim if Ledger.add_notices returned _ { @pending is none }
+
   edit ledger = @ledger else fail no_book()
   pending = @pending else fail Refusal { message: "nothing is proposed. Type sell SHARES" }
   recalls = pending.proposal.recalls()
@@ -128,6 +155,11 @@ pub fn Desk.run(edit self, command: Command, keyboard: Keyboard) -> Bool {
   // Only an answer to the menu changes who is excluded.
   claim identical(@exclusions, old @exclusions)
     or (command.verb is :exclude and Keyboard.choose returned some(_))
+
+  // A proposal only becomes pending by being printed.
+  claim if @pending is some(pending) and not identical(@pending, old @pending) {
+    last Console.print(text) returned _ and text == report.proposed(pending.sale, pending.proposal)
+  }
 
   match command.verb {
     :load => @load(command.operand)

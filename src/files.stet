@@ -92,6 +92,8 @@ fn Ledger.save_if_unchanged(self, all: [Notice]) -> Text {
 
 // Saves all of these notices or none of them.
 pub fn Ledger.add_notices(edit self, added: [Notice]) {
+  proved require fit(added, @loans)
+  claim notices.deduct never failed
   claim if succeeds { @notices == old @notices + added } else { identical(self, old self) }
   claim if succeeds {
     any Ledger.save_if_unchanged(_, saved) returned _ { saved == @notices }

@@ -95,6 +95,11 @@ pub fn Keyboard.choose(self, question: Str, choices: [Text], marked: [Size]) -> 
 
 // Only a typed yes counts. Enter by itself, Ctrl-C and the end of the input all mean no.
 pub fn Keyboard.confirm(self, question: Str) -> Bool {
+  claim if succeeds and result {
+    prompt.confirm(_, false) returned true
+      or (last plain_line returned some(typed) and typed.trim().lower_ascii() is "y" | "yes")
+  }
+
   if @editor is none {
     Console.print("{question} [y/N]")
     return plain_line() is some(answer) and answer.trim().lower_ascii() is "y" | "yes"

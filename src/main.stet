@@ -5,12 +5,18 @@ import printf
 import ./commands { Refusal }
 import ./desk { Desk }
 import ./files
+import ./history
 import ./keyboard { Keyboard }
 
 // Each time that notices are written, the trader has just said yes to a question in that command.
 claim before files.Ledger.add_notices(_, _) inside obey {
   last Keyboard.confirm(_, _) returned true
 }
+
+// There's no other way to change a file, apart from the history of commands.
+claim never uses files except [files.read, files.Ledger.save_if_unchanged, history.add]
+claim never uses files.Ledger.save_if_unchanged except [files.Ledger.add_notices]
+claim never uses files.Ledger.add_notices except [Desk.write]
 
 // Proposes which loans to recall to cover a sale. Type help at the prompt for the commands.
 data Options {}

@@ -20,6 +20,7 @@ pub spec fn are_for(notices: [Notice], proposal: Proposal) -> Bool {
 
 pub fn for_proposal(proposal: Proposal, written_at: Str) -> List<Notice> {
   claim are_for(result, proposal)
+  claim if has_unique_ids(proposal.book) { fit(result, proposal.book) }
 
   proposal.recalls().map(recall => Notice {
     written_at,
