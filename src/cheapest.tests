@@ -74,3 +74,45 @@ test "all-or-nothing loans at one rate match the model" {
   terms = List.filled_by(14, _ => (5 * rng.below(60), 7, 1000))
   check_against_model(book_of(terms), 7)
 }
+
+test "books of a hundred loans match the model" {
+  var rng = random.new(each(0..3))
+  rates = each(3, 40)
+  lots = [50, 100, 100, 250, 1000, 73]
+  terms = List.filled_by(100, _ => (rng.below(700), 100 + rng.below(rates), lots[rng.below(6)]))
+  check_against_model(book_of(terms), 997)
+}
+
+// By counting in large units, the model can answer for a book that's far too large for it.
+test "books of billions of shares match the model, scaled up" {
+  var rng = random.new(each(0..10))
+  unit = each(1_000_000, 150_000_001)
+  lots = [1, 10, 25, 100, 73]
+  terms = List.filled_by(16, _ => (rng.below(400), 996 + rng.below(5), lots[rng.below(5)]))
+  least = model.least_losses(book_of(terms))
+  book = book_of(terms.map(((open, rate, lot)) => (open * unit, rate * 1000, lot * unit)))
+  for units in 1..least.size by 97 {
+    need = units * unit - rng.below(unit)
+    model.check_cover(book, need, cover(book, Shares(need)), least[units] * unit * 1000)
+  }
+}
+
+// These reach the limits on shares and rates together, where an amount could overflow.
+test "a few huge loans match every plan being tried" (seed: Int) {
+  var rng = random.new(seed)
+  count = 1 + rng.below(5)
+  rates = [0, 1, max_rate - 1, max_rate, rng.below(max_rate), rng.below(max_rate)]
+  book = book_of(List.filled_by(count, _ => {
+    open = loans.max_shares / count - rng.below([1, 1000, loans.max_shares / count][rng.below(3)])
+    lot = [loans.max_shares, open / 2 + 1, open / 4 + 1 + rng.below(open)][rng.below(3)]
+    (open, rates[rng.below(6)], min(lot, loans.max_shares))
+  }))
+
+  plans = model.all_plans(book)
+  all = book.sum(loan => loan.open)
+  some_total = plans[rng.below(plans.size)].0
+  for need in [1, all, 1 + rng.below(all), max(some_total, 1), min(some_total + 1, all)] {
+    least = plans.filter(plan => plan.0 >= need).map(plan => plan.1).min() else panic("all covers")
+    model.check_cover(book, need, cover(book, Shares(need)), least)
+  }
+}

@@ -25,6 +25,18 @@ pub fn least_losses(book: [Loan]) -> List<Int> {
   least
 }
 
+// The total and the loss of every valid set of recalls, for a book with few of them.
+pub fn all_plans(book: [Loan]) -> List<(Int, Int)> {
+  var plans: List<(Int, Int)> = [(0, 0)]
+  for loan in book {
+    plans = plans.flat_map(((total, lost)) => {
+      valid_recalls(loan).map(quantity => (total + quantity, lost + quantity * loan.rate))
+    })
+  }
+
+  plans
+}
+
 // Expects valid recalls that cover the need, lose `least_loss` and have no shares to hand back.
 pub fn check_cover(book: [Loan], need: Int, quantities: [Int], least_loss: Int) {
   total = quantities.sum()

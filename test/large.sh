@@ -1,9 +1,45 @@
 #!/bin/sh
-# Runs large and awkward books through the built console. Each takes about a second.
+# Runs large and awkward books through the built console. Each takes a few seconds.
 set -eu
+
+# Checks the notices against the book, for a shortfall of $1 with borrower B0 excluded.
+check_notices() {
+  # Going by rate and rounding up to lots is a valid cover, so the least loss is no more than that.
+  sort -t, -k4,4n book.csv | awk -F, -v need="$1" '
+    function refuse(why) { print "large.sh: " why; refused = 1; exit 1 }
+    FILENAME == "-" {
+      if ($1 == "loan") next
+      borrower[$1] = $2; open[$1] = $3; rate[$1] = int($4 * 100 + 0.5); lot[$1] = $5
+      if ($2 != "B0" && greedy_total < need) {
+        taken = int((need - greedy_total + $5 - 1) / $5) * $5
+        if (taken > $3) taken = $3
+        greedy_total += taken; greedy_loss += taken * rate[$1]
+      }
+      next
+    }
+    FNR > 1 {
+      if (borrower[$2] != $3 || $3 == "B0" || $2 in recalled) refuse("wrong loan in " $0)
+      if ($4 <= 0 || $4 > open[$2] || ($4 % lot[$2] && $4 != open[$2])) refuse("invalid " $0)
+      recalled[$2] = $4; total += $4; loss += $4 * rate[$2]
+    }
+    END {
+      if (refused) exit 1
+      if (total < need || loss > greedy_loss) refuse("the cover is short or too dear")
+      for (id in recalled) {
+        if ((recalled[id] - 1) % lot[id] + 1 <= total - need) refuse(id " has a needless lot")
+      }
+    }' - book.notices.csv
+
+  # The notices are the rows of the last table that was shown.
+  awk '/^Selling/ { rows = 0 }
+    /^L[0-9]/ { gsub(/,/, ""); row[++rows] = $1 "," $2 "," $6 }
+    END { for (n = 1; n <= rows; n++) print row[n] }' out > shown
+  tail -n +2 book.notices.csv | cut -d, -f2- | cmp - shown
+}
 
 # Makes a book of $1 loans. The other arguments are awk expressions for the nth loan's open
 # quantity, rate and lot size. Then it proposes small, middling and huge sales, and writes the last.
+# After that, it writes and checks such sales with a borrower excluded.
 try_book() {
   awk "BEGIN {
     print \"loan,borrower,open_quantity,rebate_rate,lot_size\"
@@ -16,6 +52,13 @@ try_book() {
     $((total / 2 + 37)) "$need" | timeout 60 "$PROGRAM" > out
   test "$(grep -c '^Covered' out)" = 3
   awk -F, -v need="$need" 'NR > 1 { total += $4 } END { exit total < need }' book.notices.csv
+
+  usable=$(awk -F, 'NR > 1 && $2 != "B0" { total += $3 } END { printf "%.0f", total }' book.csv)
+  for need in 137 $((usable / 2 + 37)) $((usable - 1237)); do
+    rm book.notices.csv
+    printf 'load book.csv\nexclude\n1\nsell %s\nwrite\ny\n' "$need" | timeout 60 "$PROGRAM" > out
+    check_notices "$need"
+  done
 }
 
 # Many loans, with many rates and mixed lots.
