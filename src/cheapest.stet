@@ -144,7 +144,7 @@ fn tiers_around(loans: [Loan], margin: Rate) -> Tiers {
 // The totals of the first 0, 1, 2, … tied loans, until `target` is one of them.
 fn tied_totals(tied: [Slot], target: Int) -> List<Totals> {
   claim result.size > 0
-  claim result[result.size - 1].has(target) or every plan: List<Int> {
+  claim result[result.size - 1].includes(target) or every plan: List<Int> {
     if fits(tied, plan) { result[result.size - 1].includes(shares_taken(tied, plan)) }
   }
 
@@ -165,7 +165,7 @@ fn tied_totals(tied: [Slot], target: Int) -> List<Totals> {
 // Finds the cover with the least regret. `target` is the tied loans' total in the ideal cover.
 fn explore(tiers: Tiers, totals: Totals, target: Int) -> Search {
   proved require tiers.are_ordered()
-  proved require totals.has(target) or every plan: List<Int> {
+  proved require totals.includes(target) or every plan: List<Int> {
     if fits(tiers.tied, plan) { totals.includes(shares_taken(tiers.tied, plan)) }
   }
 
