@@ -4,7 +4,7 @@
 // one at which the cheapest shares add up to the need. The loans at that rate cost the same per
 // share, so only their totals matter (totals.stet). The others are then tried one at a time
 // (drafts.stet).
-import ./drafts { Point, Prices, Search }
+import ./drafts { Point, Prices, Problem, Search }
 import ./loans { Loan, Lot, Rate, Shares, max_rate }
 import ./totals { Totals }
 
@@ -89,7 +89,7 @@ fn run_step(tied: [Slot]) -> Lot {
 }
 
 fn tiers_around(loans: [Loan], margin: Rate) -> Tiers {
-  claim result.margin == margin and result.are_ordered()
+  claim result.margin == margin and result.are_ordered() and result.divide(loans)
   claim every plan: List<Int> {
     if is_valid_plan(loans, plan) {
       result.fit(plan)
@@ -163,12 +163,13 @@ fn tied_totals(tied: [Slot], target: Int) -> List<Totals> {
 }
 
 // Finds the cover with the least regret. `target` is the tied loans' total in the ideal cover.
-fn explore(tiers: Tiers, totals: Totals, target: Int) -> Search {
-  proved require tiers.are_ordered()
+fn explore(loans: ProofOnly<List<Loan>>, tiers: Tiers, totals: Totals, target: Int) -> Search {
+  proved require tiers.are_ordered() and tiers.divide(loans)
   proved require totals.includes(target) or every plan: List<Int> {
     if fits(tiers.tied, plan) { totals.includes(shares_taken(tiers.tied, plan)) }
   }
 
+  claim identical(result.problem, Problem { loans, margin: tiers.margin, totals, target })
   claim every plan: List<Int> {
     if tiers.fit(plan) and tiers.end_point(plan, target).surplus >= 0 {
       result.exact_regret()
@@ -187,7 +188,8 @@ fn explore(tiers: Tiers, totals: Totals, target: Int) -> Search {
   }
 
   total = totals.least_from(target) else panic("the tied loans complete the cover")
-  var search = Search.new(tiers.margin, prices, total - target)
+  spec problem = Problem { loans, margin: tiers.margin, totals, target }
+  var search = Search.new(proof_only(problem), tiers.margin, prices, total - target)
   regret = search.regret()
   prove every plan: List<Int> {
     if tiers.fit(plan) { tiers.end_point(plan, target).penalty >= 0 }
@@ -202,6 +204,8 @@ fn explore(tiers: Tiers, totals: Totals, target: Int) -> Search {
     invariant search.margin == tiers.margin
       and search.prices == prices
       and search.exact_regret() <= regret
+    invariant identical(search.problem, problem)
+      and every other in 0..loans.size { search.leaves(other) }
     invariant every done in nearby[..at] {
       has_seen(search, Point { surplus: done - target, penalty: 0 })
     }
@@ -224,6 +228,9 @@ fn explore(tiers: Tiers, totals: Totals, target: Int) -> Search {
 
   for at, slot in tiers.cheaper {
     invariant search.margin == tiers.margin and search.prices.raise == prices.raise
+    invariant identical(search.problem, problem)
+    invariant every next in at..tiers.cheaper.size { search.leaves(tiers.cheaper[next].at) }
+    invariant every later in tiers.dearer { search.leaves(later.at) }
     invariant every next in at..tiers.cheaper.size {
       search.prices.cut <= tiers.margin - tiers.cheaper[next].loan.rate
     }
@@ -237,6 +244,8 @@ fn explore(tiers: Tiers, totals: Totals, target: Int) -> Search {
 
   for at, slot in tiers.dearer {
     invariant search.margin == tiers.margin
+    invariant identical(search.problem, problem)
+    invariant every next in at..tiers.dearer.size { search.leaves(tiers.dearer[next].at) }
     invariant every next in at..tiers.dearer.size {
       search.prices.raise <= tiers.dearer[next].loan.rate - tiers.margin
     }
@@ -284,7 +293,7 @@ fn solve(loans: [Loan], need: Shares) -> Answer {
   target = need - tiers.cheaper.sum(slot => slot.loan.open)
   ideal_loss = tiers.cheaper.sum(slot => slot.loan.rate * slot.loan.open) + tiers.margin * target
   layers = tied_totals(tiers.tied, target)
-  search = explore(tiers, layers[layers.size - 1], target)
+  search = explore(proof_only(loans), tiers, layers[layers.size - 1], target)
   prove every plan: List<Int> {
     if is_valid_plan(loans, plan) and plan.sum() >= need {
       ideal_loss + search.exact_regret() <= rebate_lost(loans, plan)

@@ -7,7 +7,9 @@
 //
 // The search takes one loan at a time, and keeps the draft with the lowest penalty for each total.
 // It drops a draft once no later changes could make it better than the best cover so far.
+import ./cheapest { is_valid_recall }
 import ./loans { Loan, Rate }
+import ./totals { Totals }
 
 part proofs/drafts
 
@@ -23,13 +25,55 @@ pub data Prices { cut: Rate, raise: Rate }
 // Drafts by their surplus.
 type Drafts = Map<Int, Draft>
 
+// What a search is for, in claims. `totals` are those of the loans at the marginal rate, and
+// `target` is their total in the ideal cover.
+pub spec data Problem { loans: List<Loan>, margin: Rate, totals: Totals, target: Int }
+
 pub type Search {
+  pub readonly problem: ProofOnly<Problem>,
   pub readonly margin: Rate,
   pub readonly prices: Prices,
   best: Draft,
   drafts: Drafts = Map(),
 }
-  claim @prices.cut <= @margin
+  claim @prices.cut <= @margin and @margin == @problem.margin
+
+  // Each draft stands for valid recalls, and the best one covers the need.
+  claim are_real(@drafts, @problem)
+  claim @best.is_real(@problem) and @best.surplus >= 0
+
+// A loan's recall in the ideal cover, with these changes.
+pub spec fn Problem.quantity(self, at: Int, changes: [(Size, Int)]) -> Int {
+  loan = @loans.get(at) else return 0
+  (if loan.rate < @margin { loan.open } else { 0 }) + net_change(changes, at)
+}
+
+pub spec fn net_change(changes: [(Size, Int)], at: Int) -> Int {
+  changes.sum(change => if change.0 == at { change.1 } else { 0 })
+}
+
+pub spec fn Problem.penalty(self, changes: [(Size, Int)]) -> Int {
+  changes.sum(change => change.1 * ((@loans.get(change.0)?.rate else 0) - @margin))
+}
+
+// The changes leave each recall valid, and have this surplus and penalty if the loans at the
+// marginal rate supply a total that they can reach.
+pub spec fn Problem.admits(self, changes: [(Size, Int)], surplus: Int, penalty: Int) -> Bool {
+  every change in changes { change.0 < @loans.size and @loans[change.0].rate != @margin }
+    and every at in 0..@loans.size { is_valid_recall(@loans[at], @quantity(at, changes)) }
+    and @totals.includes(@target + surplus - changes.sum(change => change.1))
+    and penalty == @penalty(changes)
+}
+
+// No draft has changed the recall of the loan at this position.
+pub spec fn Search.leaves(self, at: Int) -> Bool { all_leave(@drafts, at) }
+
+// The later search has the same problem, and has changed no loan but the one at this position.
+pub spec fn Search.changes_only(self, earlier: Search, at: Int) -> Bool {
+  identical(@problem, earlier.problem) and every other in 0..@problem.loans.size {
+    if other != at and earlier.leaves(other) { @leaves(other) }
+  }
+}
 
 // Any set of recalls, for claims. Unlike a draft's, its numbers have no limit.
 pub spec data Point { surplus: Int, penalty: Int }
@@ -69,23 +113,39 @@ pub spec fn Search.follows(self, earlier: Search) -> Bool {
 spec fn Prices.are_paid(self, shares: Int, penalty: Int) -> Bool { @floor(-shares, 0) <= penalty }
 
 // Starts from a cover that has no penalty.
-pub fn Search.new(margin: Rate, prices: Prices, surplus: Int) -> Search {
-  proved require prices.cut <= margin
+pub fn Search.new(
+  problem: ProofOnly<Problem>,
+  margin: Rate,
+  prices: Prices,
+  surplus: Int,
+) -> Search {
+  proved require prices.cut <= margin and margin == problem.margin
+  proved require surplus >= 0 and problem.totals.includes(problem.target + surplus)
+  claim identical(result.problem, problem)
+    and every at in 0..problem.loans.size { result.leaves(at) }
   claim result.margin == margin
     and result.prices == prices
     and result.exact_regret() == margin * surplus
 
-  Search { margin, prices, best: Draft { surplus, penalty: 0 } }
+  Search { problem, margin, prices, best: Draft { surplus, penalty: 0 } }
 }
 
 pub fn Search.regret(self) -> Int { @best.penalty + @margin * @best.surplus }
 
-pub fn Search.surplus(self) -> Int { @best.surplus }
+pub fn Search.surplus(self) -> Int {
+  claim result >= 0
+
+  @best.surplus
+}
 
 // The best cover's changes, as a loan's position and a number of shares. A loan may have several.
 pub fn Search.changes(self) -> List<(Size, Int)> {
+  claim @problem.admits(result, @surplus(), @exact_regret() - @margin * @surplus())
+
   var found = List<(Size, Int)>(), next = @best.changes
   while next is some(change) {
+    invariant found + listed(next) == listed(@best.changes)
+
     found.push((change.at, change.shares))
     next = change.earlier
   }
@@ -102,6 +162,12 @@ fn Prices.least_regret(self, surplus: Int, penalty: Int) -> Int {
 
 // Notes the draft if it's the best cover yet, and keeps it if it could lead to a better one.
 fn Search.offer(edit self, take draft: Draft) {
+  proved require draft.is_real(@problem)
+  claim identical(@problem, old @problem)
+  claim every net: Net {
+    if any_has(@drafts, net) { any_has(old @drafts, net) or (old draft).has(net) }
+  }
+
   claim @follows(old self)
   claim every point: Point {
     if point.surplus == old draft.surplus and point.penalty >= old draft.penalty {
@@ -117,6 +183,8 @@ fn Search.offer(edit self, take draft: Draft) {
 
 // Adds a starting point that has no penalty.
 pub fn Search.seed(edit self, surplus: Int) {
+  proved require @problem.totals.includes(@problem.target + surplus)
+  claim @changes_only(old self, -1)
   claim @follows(old self) and @accounts_for(surplus, 0)
 
   @offer(Draft { surplus, penalty: 0 })
@@ -124,6 +192,15 @@ pub fn Search.seed(edit self, surplus: Int) {
 
 // Offers each of `sources` with one loan's recall changed by `shares`.
 fn Search.offer_changed(edit self, sources: Drafts, at: Size, shares: Int, penalty: Int) {
+  proved require are_real(sources, @problem) and @problem.charges(at, shares, penalty)
+  proved require have_room(sources, @problem, at, shares)
+  claim identical(@problem, old @problem)
+  claim every net: Net {
+    if any_has(@drafts, net) {
+      any_has(old @drafts, net) or any_has(sources, net.before(at, shares))
+    }
+  }
+
   claim @follows(old self)
   claim every point: Point {
     if keeps(sources, point.surplus, point.penalty) {
@@ -132,19 +209,37 @@ fn Search.offer_changed(edit self, sources: Drafts, at: Size, shares: Int, penal
   }
 
   for surplus, source in sources {
+    invariant identical(@problem, old @problem) and @follows(old self)
+    invariant every point: Point {
+      if keeps(sources, point.surplus, point.penalty) and not _rest.has(point.surplus) {
+        @accounts_for(point.surplus + shares, point.penalty + penalty)
+      }
+    }
+
+    invariant every net: Net {
+      if any_has(@drafts, net) {
+        any_has(old @drafts, net) or any_has(sources, net.before(at, shares))
+      }
+    }
+
     changes = if shares == 0 {
       source.changes
     } else {
       some(Frozen.of(Change { at, shares, earlier: source.changes }))
     }
 
-    @offer(Draft { surplus: surplus + shares, penalty: source.penalty + penalty, changes })
+    draft = Draft { surplus: surplus + shares, penalty: source.penalty + penalty, changes }
+    prove any_has(sources, Net { at, shares: net_change(listed(source.changes), at) })
+    proof stays_real(@problem, source, draft, at, shares)
+    @offer(draft)
   }
 }
 
 // Tries each draft with from 0 to `count` steps more. Each round doubles the number that's covered.
 fn Search.try_steps(edit self, at: Size, step: Int, step_penalty: Int, count: Int) {
-  proved require @prices.are_paid(step, step_penalty)
+  proved require @prices.are_paid(step, step_penalty) and @problem.charges(at, step, step_penalty)
+  proved require can_step(@drafts, @problem, at, step, count)
+  claim @changes_only(old self, at)
   claim @follows(old self)
   claim every point: Point {
     every steps in 0..=count {
@@ -156,6 +251,8 @@ fn Search.try_steps(edit self, at: Size, step: Int, step_penalty: Int, count: In
 
   var done = 0
   while done < count and (done + 1) * step_penalty < @regret() {
+    invariant done >= 0 and @changes_only(old self, at)
+    invariant can_step(@drafts, @problem, at, step, count - done)
     invariant every point: Point {
       every steps in 0..=done {
         if (old self).accounts_for(point.surplus, point.penalty) {
@@ -168,6 +265,7 @@ fn Search.try_steps(edit self, at: Size, step: Int, step_penalty: Int, count: In
     spec earlier = self
     sources = copy @drafts
     @offer_changed(sources, at, more * step, more * step_penalty)
+    proof has_stepped(sources, @drafts, @problem, at, step, count - done, more)
     prove every point: Point {
       every steps in done + 1..=done + more {
         if (old self).accounts_for(point.surplus, point.penalty) {
@@ -190,7 +288,9 @@ fn Search.try_steps(edit self, at: Size, step: Int, step_penalty: Int, count: In
 
 // Tries every smaller recall of a loan below the marginal rate. These come first, dearest first.
 pub fn Search.try_cuts(edit self, at: Size, loan: Loan) {
-  proved require @prices.cut <= @margin - loan.rate
+  proved require @prices.cut <= @margin - loan.rate and loan.rate < @margin
+  proved require @problem.loans.get(at) == loan and @leaves(at)
+  claim @changes_only(old self, at)
   claim @margin == old @margin and @prices == Prices { ..old @prices, cut: @margin - loan.rate }
   claim every point: Point {
     every quantity: Int {
@@ -241,7 +341,9 @@ pub fn Search.try_cuts(edit self, at: Size, loan: Loan) {
 
 // Tries every recall of a loan above the marginal rate. These come last, cheapest first.
 pub fn Search.try_raises(edit self, at: Size, loan: Loan) {
-  proved require @prices.raise <= loan.rate - @margin
+  proved require @prices.raise <= loan.rate - @margin and loan.rate > @margin
+  proved require @problem.loans.get(at) == loan and @leaves(at)
+  claim @changes_only(old self, at)
   claim @margin == old @margin and @prices.raise == loan.rate - @margin
   claim every point: Point {
     every quantity: Int {

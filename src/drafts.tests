@@ -6,7 +6,9 @@ fn loan_of(open: Shares, rate: Rate, lot: Lot) -> Loan {
 
 // At a marginal rate of 10, one cover has 70 shares too many, and one lot fewer is 30 short.
 fn started() -> Search {
-  var search = Search.new(10, Prices { cut: 1, raise: 1 }, 70)
+  // Tests don't work out a proof's values, so any problem will do.
+  spec problem = Problem { loans: [], margin: 10, totals: Totals.new(1), target: 0 }
+  var search = Search.new(proof_only(problem), 10, Prices { cut: 1, raise: 1 }, 70)
   for surplus in [-30, 70] { search.seed(surplus) }
   search
 }

@@ -38,6 +38,18 @@ spec fn Tiers.are_ordered(self) -> Bool {
     }
 }
 
+// The slots are different loans of the book.
+spec fn are_from(slots: [Slot], loans: [Loan]) -> Bool {
+  every slot in slots { slot.at < loans.size and slot.loan == loans[slot.at] }
+    and every j in 0..slots.size {
+      every i in 0..j { slots[i].at != slots[j].at }
+    }
+}
+
+spec fn Tiers.divide(self, loans: [Loan]) -> Bool {
+  are_from(@cheaper, loans) and are_from(@tied, loans) and are_from(@dearer, loans)
+}
+
 spec fn Tiers.fit(self, plan: [Int]) -> Bool {
   fits(@cheaper, plan) and fits(@tied, plan) and fits(@dearer, plan)
 }
