@@ -4,7 +4,7 @@
 // one at which the cheapest shares add up to the need. The loans at that rate cost the same per
 // share, so only their totals matter (totals.stet). The others are then tried one at a time
 // (drafts.stet).
-import ./drafts { Point, Prices, Problem, Search }
+import ./drafts { Point, Prices, Problem, Search, net_change }
 import ./loans { Loan, Lot, Rate, Shares, max_rate }
 import ./totals { Totals }
 
@@ -138,19 +138,23 @@ fn tiers_around(loans: [Loan], margin: Rate) -> Tiers {
     order_is_ignored(tiers.dearer, slots.filter(slot => slot.loan.rate > margin), plan)
   }
 
+  prove tiers.cheaper.size + tiers.tied.size + tiers.dearer.size == loans.size by {
+    sizes_by_rate(slots, margin)
+  }
+
   tiers
 }
 
 // The totals of the first 0, 1, 2, … tied loans, until `target` is one of them.
 fn tied_totals(tied: [Slot], target: Int) -> List<Totals> {
-  claim result.size > 0
+  claim are_layers(result, tied)
   claim result[result.size - 1].includes(target) or every plan: List<Int> {
     if fits(tied, plan) { result[result.size - 1].includes(shares_taken(tied, plan)) }
   }
 
   var layers: List<Totals> = [Totals.new(run_step(tied))]
   for at, slot in tied {
-    invariant layers.size == at + 1
+    invariant layers.size == at + 1 and are_layers(layers, tied)
     invariant every plan: List<Int> {
       if fits(tied, plan) { layers[at].includes(shares_taken(tied[..at], plan)) }
     }
@@ -262,27 +266,112 @@ fn explore(loans: ProofOnly<List<Loan>>, tiers: Tiers, totals: Totals, target: I
   search
 }
 
-// Turns the search's best cover back into a quantity for each loan.
-fn quantities_of(tiers: Tiers, layers: [Totals], search: Search, target: Int) -> List<Int> {
-  var quantities = List.filled(tiers.cheaper.size + tiers.tied.size + tiers.dearer.size, 0)
-  for slot in tiers.cheaper { quantities[slot.at] = slot.loan.open }
-
-  var tied_total = target + search.surplus()
-  for (at, shares) in search.changes() {
-    quantities[at] += shares
-    tied_total -= shares
+// Recalls all of each cheaper loan, and nothing else.
+fn ideal_quantities(loans: ProofOnly<List<Loan>>, tiers: Tiers) -> List<Int> {
+  proved require tiers.are_ordered() and tiers.divide(loans)
+  claim result.size == loans.size and every at in 0..loans.size {
+    result[at] == if loans[at].rate < tiers.margin { loans[at].open } else { 0 }
   }
 
-  for layer in reverse 0..layers.size - 1 {
-    slot = tiers.tied[layer]
-    quantities[slot.at] = layers[layer].share_of(slot.loan, tied_total)
-    tied_total -= quantities[slot.at]
+  claim result.sum() == tiers.cheaper.sum(slot => slot.loan.open)
+  claim rebate_lost(loans, result) == tiers.cheaper.sum(slot => slot.loan.rate * slot.loan.open)
+
+  var quantities = List.filled(tiers.cheaper.size + tiers.tied.size + tiers.dearer.size, 0)
+  for done, slot in tiers.cheaper {
+    invariant quantities.size == loans.size and every at in 0..loans.size {
+      quantities[at]
+        == if any earlier in tiers.cheaper[..done] { earlier.at == at } {
+          loans[at].open
+        } else {
+          0
+        }
+    }
+
+    invariant quantities.sum() == tiers.cheaper[..done].sum(earlier => earlier.loan.open)
+    invariant rebate_lost(loans, quantities)
+      == tiers.cheaper[..done].sum(earlier => earlier.loan.rate * earlier.loan.open)
+
+    proof loss_after_change(loans, quantities, slot.at, slot.loan.open)
+    quantities[slot.at] = slot.loan.open
   }
 
   quantities
 }
 
+// Makes the changes, and returns the number of shares that they add.
+fn apply_changes(
+  problem: ProofOnly<Problem>,
+  changes: [(Size, Int)],
+  edit quantities: List<Int>,
+) -> Int {
+  proved require quantities.size == problem.loans.size
+  proved require every change in changes { change.0 < quantities.size }
+  claim quantities.size == problem.loans.size and every at in 0..quantities.size {
+    quantities[at] == (old quantities)[at] + net_change(changes, at)
+  }
+
+  claim result == changes.sum(change => change.1)
+    and quantities.sum() == (old quantities).sum() + result
+  claim rebate_lost(problem.loans, quantities)
+    == rebate_lost(problem.loans, old quantities)
+      + problem.penalty(changes)
+      + problem.margin * result
+
+  var added = 0
+  for done, (at, shares) in changes {
+    invariant quantities.size == problem.loans.size and every i in 0..quantities.size {
+      quantities[i] == (old quantities)[i] + net_change(changes[..done], i)
+    }
+
+    invariant added == changes[..done].sum(change => change.1)
+      and quantities.sum() == (old quantities).sum() + added
+    invariant rebate_lost(problem.loans, quantities)
+      == rebate_lost(problem.loans, old quantities)
+        + problem.penalty(changes[..done])
+        + problem.margin * added
+
+    proof loss_after_change(problem.loans, quantities, at, quantities[at] + shares)
+    quantities[at] += shares
+    added += shares
+  }
+
+  added
+}
+
+// Recalls `total` shares from the tied loans, which have no recalls yet.
+fn share_out(
+  loans: ProofOnly<List<Loan>>,
+  tiers: Tiers,
+  layers: [Totals],
+  total: Int,
+  edit quantities: List<Int>,
+) {
+  proved require tiers.are_ordered() and are_from(tiers.tied, loans)
+  proved require are_layers(layers, tiers.tied) and layers[layers.size - 1].includes(total)
+  proved require is_valid_plan(loans, quantities)
+    and every slot in tiers.tied { quantities[slot.at] == 0 }
+  claim is_valid_plan(loans, quantities) and quantities.sum() == (old quantities).sum() + total
+  claim rebate_lost(loans, quantities) == rebate_lost(loans, old quantities) + tiers.margin * total
+
+  var left = total
+  for layer in reverse 0..layers.size - 1 {
+    invariant layers[layer].includes(left) and is_valid_plan(loans, quantities)
+    invariant every next in 0..layer { quantities[tiers.tied[next].at] == 0 }
+    invariant quantities.sum() == (old quantities).sum() + total - left
+    invariant rebate_lost(loans, quantities)
+      == rebate_lost(loans, old quantities) + tiers.margin * (total - left)
+
+    slot = tiers.tied[layer]
+    quantity = layers[layer].share_of(slot.loan, left)
+    proof loss_after_change(loans, quantities, slot.at, quantity)
+    quantities[slot.at] = quantity
+    left -= quantity
+  }
+}
+
 fn solve(loans: [Loan], need: Shares) -> Answer {
+  claim is_valid_plan(loans, result.quantities) and result.quantities.sum() >= need
+  claim rebate_lost(loans, result.quantities) == result.least_loss
   claim every plan: List<Int> {
     if is_valid_plan(loans, plan) and plan.sum() >= need {
       result.least_loss <= rebate_lost(loans, plan)
@@ -306,10 +395,13 @@ fn solve(loans: [Loan], need: Shares) -> Answer {
     prove rebate_lost(loans, plan) == ideal_loss + end.penalty + tiers.margin * end.surplus
   }
 
-  Answer {
-    quantities: quantities_of(tiers, layers, search, target),
-    least_loss: ideal_loss + search.regret(),
-  }
+  // The search's best cover is turned back into a quantity for each loan.
+  var quantities = ideal_quantities(proof_only(loans), tiers)
+  changes = search.changes()
+  added = apply_changes(search.problem, changes, edit quantities)
+  prove every slot in tiers.tied { net_change(changes, slot.at) == 0 }
+  share_out(proof_only(loans), tiers, layers, target + search.surplus() - added, edit quantities)
+  Answer { quantities, least_loss: ideal_loss + search.regret() }
 }
 
 // Hands back the shares that the need can do without. A loan that earns no rebate is free to
@@ -347,6 +439,8 @@ pub fn cover(loans: [Loan], need: Shares) -> List<Int> {
 
   Answer { quantities: found, least_loss } = solve(loans, need)
   if not is_cover(loans, found, need) or loss(loans, found) != least_loss {
+    // This proves that the check always passes. It's cheap, so it's kept as well.
+    prove false
     panic("the search's recalls are a cover with the least loss")
   }
 

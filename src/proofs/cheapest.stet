@@ -1,5 +1,6 @@
 // Terms and lemmas for the proof that no cover beats the search's least loss. It follows any rival
 // plan through the search, a loan at a time, and shows that the search always accounts for it.
+// Others are for the proof that the search's own recalls are valid, and lose just that much.
 part of cheapest
 
 spec fn Slot.taken(self, plan: [Int]) -> Int { plan.get(@at) else 0 }
@@ -47,7 +48,28 @@ spec fn are_from(slots: [Slot], loans: [Loan]) -> Bool {
 }
 
 spec fn Tiers.divide(self, loans: [Loan]) -> Bool {
-  are_from(@cheaper, loans) and are_from(@tied, loans) and are_from(@dearer, loans)
+  are_from(@cheaper, loans)
+    and are_from(@tied, loans)
+    and are_from(@dearer, loans)
+    and @cheaper.size + @tied.size + @dearer.size == loans.size
+    and every at in 0..loans.size {
+      if loans[at].rate < @margin {
+        any slot in @cheaper { slot.at == at }
+      }
+    }
+}
+
+// The first layer has only 0, and each total of a later one comes from the layer before it.
+spec fn are_layers(layers: [Totals], tied: [Slot]) -> Bool {
+  0 < layers.size <= tied.size + 1
+    and every total: Int {
+      if layers[0].includes(total) { total == 0 }
+    }
+    and every at in 0..layers.size - 1 {
+      every total: Int {
+        if layers[at + 1].includes(total) { layers[at].reach_by_loan(tied[at].loan, total) }
+      }
+    }
 }
 
 spec fn Tiers.fit(self, plan: [Int]) -> Bool {
@@ -85,6 +107,13 @@ proof fn splits_by_rate(slots: [Slot], plan: [Int], margin: Int) {
     == cost(slots.filter(slot => slot.loan.rate < margin), plan)
       + cost(slots.filter(slot => slot.loan.rate == margin), plan)
       + cost(slots.filter(slot => slot.loan.rate > margin), plan)
+}
+
+proof fn sizes_by_rate(slots: [Slot], margin: Int) {
+  claim slots.size
+    == slots.filter(slot => slot.loan.rate < margin).size
+      + slots.filter(slot => slot.loan.rate == margin).size
+      + slots.filter(slot => slot.loan.rate > margin).size
 }
 
 proof fn order_is_ignored(sorted: [Slot], slots: [Slot], plan: [Int]) {
@@ -132,4 +161,17 @@ proof fn far_is_ruled_out(prices: Prices, regret: Int, surplus: Int) {
   require regret > 0 and prices.cut > 0 and prices.raise > 0
   require surplus < -(regret / prices.raise) or surplus > regret / prices.cut
   claim regret <= prices.floor(surplus, 0)
+}
+
+proof fn loss_after_change(loans: [Loan], plan: [Int], at: Int, quantity: Int) {
+  require plan.size == loans.size and 0 <= at < loans.size
+  claim rebate_lost(loans, plan.with_item_at(at, quantity))
+    == rebate_lost(loans, plan) + loans[at].rate * (quantity - plan[at])
+
+  sum_differs_at(
+    range_list(0, loans.size),
+    at,
+    i => loans[i].rate * (plan.with_item_at(at, quantity).get(i) else 0),
+    i => loans[i].rate * (plan.get(i) else 0),
+  )
 }
