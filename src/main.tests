@@ -2,7 +2,7 @@
 import extra/tui
 import server/scenarios {
   CommandResult, HostProcess, becomes_true, check_all_or_nothing, read_file, run_command,
-  start_command, write_file,
+  remove_file, set_disk_fault, start_command, write_file,
 }
 import ./sessions
 
@@ -86,6 +86,35 @@ test "a bad command is reported, and the console goes on" with scenarios {
   })
 }
 
+test "the largest amounts are printed exactly" with scenarios {
+  with_book(() => {
+    write_file("book.csv", "{book.lines()[0]}\nL1,Alder,1000000000000,99.9999,1\n")
+    expect session("sell 999,999,999,999").stdout.ends_with("""
+      Recalling 999,999,999,999 shares loses 999,998,999,999.000001 of rebate a year for each 1.00 of share price.
+      Covered exactly.
+
+      """)
+  })
+}
+
+test "an empty book leaves all of a sale uncovered" with scenarios {
+  with_book(() => {
+    write_file("book.csv", book.lines()[0])
+    result = session("exclude\nsell 5\nwrite\nload\n")
+    expect result.stdout.ends_with("No recalls.\nUNCOVERED: 5 shares.\n")
+    expect result.stderr == """
+      error: the book has no borrowers
+      error: the proposal has no recalls
+      error: usage: load FILE
+
+      """
+  })
+}
+
+test "wrong arguments exit with 2" with scenarios {
+  with_book(() => expect run_command("book.csv").exit_code == 2)
+}
+
 test "help lists the commands" with scenarios {
   with_book(() => {
     expect session("help").stdout.contains("\nsell SHARES [have SHARES]  Propose recalls")
@@ -111,6 +140,14 @@ test "excluding a borrower proposes the sale again" with scenarios {
       Covered exactly.
 
       """)
+  })
+}
+
+test "an answer that isn't all numbers from the menu lifts no exclusion" with scenarios {
+  answer = each(",", "0", "1 4", "1 Birch", "-1")
+  with_book(() => {
+    expect session("exclude\n2\nexclude\n{answer}\n\nsell 7950\n").stdout
+      .ends_with("UNCOVERED: 5,000 shares.\n")
   })
 }
 
@@ -172,6 +209,15 @@ test "shares aren't recalled twice, in this session or a later one" with scenari
   })
 }
 
+test "files that a spreadsheet saved can still be written to" with scenarios {
+  with_book(() => {
+    write_file("book.csv", "\u{feff}{book.replace("\n", "\r\n")}")
+    write_file("book.notices.csv", "\u{feff}written_at,loan,borrower,quantity\r\nnoon,L1,Alder,900")
+    expect session("sell 50\nwrite\ny\n").exit_code == 0
+    expect notices() == ["loan,borrower,quantity", "L1,Alder,900", "L1,Alder,50"]
+  })
+}
+
 test "damaged notices stop the book from loading" with scenarios {
   with_book(() => {
     write_file("book.notices.csv", "written_at,loan,borrower,quantity\n,L1,Alder,lots\n")
@@ -183,6 +229,21 @@ test "damaged notices stop the book from loading" with scenarios {
 test "whatever fails, all of a sale's notices are written or none" with scenarios {
   with_book(() => {
     check_all_or_nothing("", input: "load book.csv\nsell 1170\nwrite\ny\n")
+  })
+}
+
+// The disk may fail before the new file takes its place, or after.
+test "saying yes again after a failed write recalls the shares once" with scenarios {
+  fault = each(scenarios.DiskFault.full, :error, :error_after(1))
+  with_book(() => {
+    console = start_command("")
+    set_disk_fault(fault)
+    console.type_text("load book.csv\nsell 400\nwrite\ny\n")
+    expect becomes_true(1s, () => console.stderr().contains("to see whether the notices"))
+    set_disk_fault(:ok)
+    console.type_text("write\ny\nquit\n")
+    expect console.wait_for_exit(1s) == 1
+    expect notices()[1..] == ["L1,Alder,400"]
   })
 }
 
@@ -278,6 +339,30 @@ test "nothing is written from a book that has changed since it was loaded" with 
     press(console, "y\r", "nothing was written, because book.csv has changed")
     expect notices().is_empty()
   })
+}
+
+test "nothing is written once the notices have been moved away" with scenarios {
+  with_book(() => {
+    console = console_with_book()
+    press(console, "sell 100\rwrite\ry\r", "Wrote 1 recall notice")
+    press(console, "sell 200\rwrite\r", "for 200 shares?")
+    remove_file("book.notices.csv")
+    press(console, "y\r", "nothing was written")
+    expect read_file("book.notices.csv") is none
+  })
+}
+
+test "history is kept under the home folder by default" with scenarios {
+  scenarios.run(
+    main,
+    autostart: false,
+    settings: ["HOME=home"],
+    files: [("book.csv", book)],
+    () => {
+      _ = console_with_book()
+      expect read_file("home/.local/state/recall/history") == "load book.csv\n"
+    },
+  )
 }
 
 test "commands can be recalled in a later session" with scenarios {
