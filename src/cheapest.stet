@@ -319,10 +319,6 @@ fn apply_changes(
 
   var added = 0
   for done, (at, shares) in changes {
-    invariant quantities.size == problem.loans.size and every i in 0..quantities.size {
-      quantities[i] == (old quantities)[i] + net_change(changes[..done], i)
-    }
-
     invariant added == changes[..done].sum(change => change.1)
       and quantities.sum() == (old quantities).sum() + added
     invariant rebate_lost(problem.loans, quantities)

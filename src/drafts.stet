@@ -209,7 +209,6 @@ fn Search.offer_changed(edit self, sources: Drafts, at: Size, shares: Int, penal
   }
 
   for surplus, source in sources {
-    invariant identical(@problem, old @problem) and @follows(old self)
     invariant every point: Point {
       if keeps(sources, point.surplus, point.penalty) and not _rest.has(point.surplus) {
         @accounts_for(point.surplus + shares, point.penalty + penalty)
@@ -251,8 +250,9 @@ fn Search.try_steps(edit self, at: Size, step: Int, step_penalty: Int, count: In
 
   var done = 0
   while done < count and (done + 1) * step_penalty < @regret() {
-    invariant done >= 0 and @changes_only(old self, at)
+    // No draft has taken more than `done` steps, so none can pass the end of the loan.
     invariant can_step(@drafts, @problem, at, step, count - done)
+    invariant done >= 0 and @changes_only(old self, at)
     invariant every point: Point {
       every steps in 0..=done {
         if (old self).accounts_for(point.surplus, point.penalty) {

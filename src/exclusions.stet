@@ -45,17 +45,7 @@ pub fn Exclusions.set(edit self, offered: [Text], chosen: [Size]) {
     _ = @keys.swap_remove(borrower_key(borrower))
   }
 
-  spec kept = @keys
-  for done, at in chosen {
-    invariant every earlier in chosen[..done] { earlier < offered.size }
-    invariant every key: Text {
-      @keys.has(key)
-        == (kept.has(key)
-          or any earlier in chosen[..done] { borrower_key(offered[earlier]) == key })
-    }
-
-    @keys.add(borrower_key(offered[at]))
-  }
+  for at in chosen { @keys.add(borrower_key(offered[at])) }
 }
 
 pub fn borrowers(loans: [Loan]) -> List<Text> {

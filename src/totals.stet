@@ -95,7 +95,6 @@ pub fn Totals.between(self, low: Int, high: Int) -> List<Int> {
       }
 
       invariant total >= run.first and total.floor_mod(@step) == run.residue
-      invariant every each in found { @includes(each) }
 
       found.push(total)
       total += @step
@@ -156,11 +155,6 @@ fn joined(runs: [Run], step: Lot) -> List<Run> {
   var kept = List<Run>()
   var current = runs.first() else return kept
   for run in runs {
-    invariant are_aligned(kept, step) and current.last.floor_mod(step) == current.residue
-    invariant every total: Int {
-      if any_holds(kept, total, step) or current.holds(total, step) { any_holds(runs, total, step) }
-    }
-
     if run.residue == current.residue and current.first <= run.first <= current.last + step {
       current.last = max(current.last, run.last)
     } else {

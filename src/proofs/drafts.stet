@@ -93,7 +93,6 @@ proof fn has_stepped(
   claim can_step(later, problem, at, step, count - more)
 
   prove every steps in 0..=count - more { have_room(later, problem, at, steps * step) } by {
-    prove have_room(earlier, problem, at, steps * step)
     prove have_room(earlier, problem, at, (steps + more) * step)
   }
 }
