@@ -76,6 +76,14 @@ fn Ledger.save_if_unchanged(self, all: [Notice]) -> Text {
   proved require @notices.is_prefix_of(all) and fit(all, @listed)
   claim if succeeds { result == notices.encode(all) and io.update returned _ }
 
+  // It only writes to the notices' file, and only once it has found the book unchanged.
+  claim before io.update(target, _, _, _) {
+    target == path_of(@notices_name)
+      and last io.read(source, _) returned contents
+      and source == path_of(@book_name)
+      and contents == @book_text.bytes
+  }
+
   text = notices.encode(all)
   if io.read(path_of(@book_name)) != @book_text.bytes { fail changed(@book_name) }
   io.update(path_of(@notices_name), had => {

@@ -332,10 +332,11 @@ test "of two traders who say yes at once, only one recalls the shares" with scen
 }
 
 test "nothing is written from a book that has changed since it was loaded" with scenarios {
+  open = each("50", "150")
   with_book(() => {
     console = console_with_book()
     press(console, "sell 900\rwrite\r", "for 900 shares?")
-    write_file("book.csv", book.replace("950", "50"))
+    write_file("book.csv", book.replace("950", open))
     press(console, "y\r", "nothing was written, because book.csv has changed")
     expect notices().is_empty()
   })
