@@ -12,6 +12,10 @@
 5. **When does a recalled loan stop counting as open?** As soon as its notice is written. The book
    isn't expected to reflect that, so the notices file is deducted until the desk moves it away.
 6. **How does a notice name its loan?** The spec gives loans no id, so the book has a `loan` column.
+7. **Should a script stop at a refused command?** It goes on, as a trader would, and exits with 1.
+   So after a refused `exclude Alder`, its `sell`, `write` and `y` can still recall from Alder.
+8. **Is "AlderBank" the same borrower as "Alder Bank"?** No. Spacing is read as the amount and kind
+   of space around words, so the menu lists both, and each has to be excluded.
 
 ## Rules that must always hold
 1. No loan is recalled for more than its open quantity, even over several sales.
@@ -31,6 +35,8 @@
   for more than is open.
 - A `load` that's refused leaves no book, and a `sell` that's refused leaves no proposal.
 - Exclusions last for the session, across loads. Changing them proposes the pending sale again.
+- The plain menu asks again until it gets a valid answer, so in a script a bad one uses up the lines
+  after it, and that doesn't count as a refused command.
 - Only y or yes writes notices. A proposal can be written once, and a `load` discards it.
 - Nothing is written if the book or its notices have changed since they were loaded.
 - Shares on hand aren't remembered, and nor are spare shares from an earlier recall.

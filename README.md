@@ -38,21 +38,41 @@ off its open quantities, so that shares aren't recalled twice. **Move that file 
 book reflects those recalls,** and not before.
 
 ## What's proved, checked and tested
-**Proved,** for every book, set of excluded names and shortfall:
-- No valid set of recalls that covers the shortfall loses less rebate than the search's lower bound.
-- Given the check below, a proposal loses no more than any such set. It recalls whole lots or an
-  entire loan, within the open quantity, and nothing from an excluded name. It covers the shortfall
-  whenever the other loans can, and otherwise has the exact uncovered amount. None of its recalls
-  could be smaller and still cover.
-- A command only adds notices after its confirmation has come back as a yes.
+The proofs cover every book and any sequence of commands. They're about commands that finish.
 
-**Checked on every sale:** the recalls that the search finds are valid, cover the shortfall and lose
-exactly that lower bound. If they didn't, the console would stop rather than show them.
+**Proved of a proposal:**
+- It recalls whole lots or an entire loan, within the open quantity. It covers the shortfall
+  whenever the loans that aren't excluded can, and otherwise has the exact uncovered amount.
+- No valid set of recalls that covers the shortfall loses less rebate, and none of its recalls could
+  be smaller and still cover.
+- The check that the search makes of its own answer always passes. It still runs on every sale.
+- The table's rows and the notices each list every recalled loan once, with that loan's own borrower
+  and quantity.
 
-**Only tested:** that this check passes, against a plain model; reading books, commands and answers;
-carrying the menu's choices to the proposal; what's printed; that the notices are the recalls shown;
-deducting earlier notices; and that notices are written whole or not at all, through crashes, power
-cuts and two traders at once.
+**Proved of a session:**
+- The borrowers chosen in the menu are excluded, and those that it offered and weren't chosen are
+  not. No other command changes that. No proposal or new notice recalls from an excluded borrower.
+- The pending proposal was printed, and is the one for the loans and exclusions as they are now.
+- Notices are only written after a yes to that proposal's question. They're its recalls, and once
+  they're written it's no longer pending.
+- The loaded book's open quantities are those read from its file, less its notices. What's saved
+  keeps every earlier notice, and all together they recall no more of a loan than the book has.
+- Notices are only saved if the book and the notices, read again just before, are as the console
+  last saw them. Nothing else changes a file, apart from the history of commands.
+
+**Only tested,** which is where those proofs stop:
+- Reading books, commands and the menu's keys or numbers, and which spellings are one borrower.
+- Laying the rows out as a table, and the other amounts that are printed.
+- That the notices file reads back as it was written, and is found again for its book. The rule
+  against recalling shares twice relies on that from one load to the next.
+- That notices are written whole or not at all, through crashes, power cuts and two traders at once.
+- That the search ends with an answer, and doesn't stop at an overflow or another failed assumption.
+  It's compared with plain models on up to 100 loans, and on fewer with up to a trillion shares. On
+  books of up to 100,000 loans, each notice is checked, and the loss is only compared with that of
+  going by rate. See Speed for the books that it can't finish.
+
+Generated sessions of two traders, with sales, exclusions, writes, reloads, restarts and newer
+books, are also compared with a model after every step.
 
 ## Speed
 Books of 100,000 loans with ordinary lots took about 0.2 s. But the search is exact and this is a
