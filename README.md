@@ -61,7 +61,9 @@ The proofs cover every book and any sequence of commands. They're about commands
   last saw them. Nothing else changes a file, apart from the history of commands.
 
 **Only tested,** which is where those proofs stop:
-- Reading books, commands and the menu's keys or numbers, and which spellings are one borrower.
+- That a valid command is carried out. A console that refused them all would keep the session rules.
+- Reading books, commands and the menu's keys or numbers, working out a sale's shortfall, and which
+  spellings are one borrower.
 - Laying the rows out as a table, and the other amounts that are printed.
 - That the notices file reads back as it was written, and is found again for its book. The rule
   against recalling shares twice relies on that from one load to the next.
