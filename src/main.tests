@@ -189,6 +189,21 @@ test "writes nothing without a yes" with scenarios {
   })
 }
 
+test "a script that fails to exclude a borrower doesn't recall from it" with scenarios {
+  attempt = each("exclude Alder", "exclude\nAlder", "exclude\nAlder\n")
+  with_book(() => {
+    expect session("{attempt}\nsell 100\nwrite\ny\n").exit_code == 1
+    expect notices().is_empty()
+  })
+}
+
+test "a script's next command isn't taken for a no" with scenarios {
+  with_book(() => {
+    expect session("sell 100\nwrite\nsell 200\nwrite\ny\n").exit_code == 1
+    expect notices().is_empty()
+  })
+}
+
 test "an earlier proposal can't be written by mistake" with scenarios {
   next = each("sell 2oo", "sell 0", "load book.csv", "load gone.csv")
   with_book(() => {
