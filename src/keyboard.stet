@@ -70,6 +70,9 @@ fn parse_choices(answer: Str, count: Size) -> List<Size>? {
 }
 
 fn plain_menu(question: Str, choices: [Text], marked: [Size]) -> List<Size>? {
+  // It takes one line, so it can't use up a script's later commands.
+  claim plain_line.calls.size <= 1
+
   Console.print(question)
   for at, choice in choices {
     Console.print("{at + 1}. [{if marked.has(at) { "x" } else { " " }}] {choice}")

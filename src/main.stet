@@ -13,6 +13,11 @@ claim before files.Ledger.add_notices(_, _) inside obey {
   last Keyboard.confirm(_, _) returned true
 }
 
+// Nobody is reading a script's errors as it runs, so nothing follows a command that was refused.
+claim before obey(_, _, _) {
+  Terminal.is_terminal(:input) returned true or obey never failed
+}
+
 // There's no other way to change a file, apart from the history of commands.
 claim never uses files except [files.read, files.Ledger.save_if_unchanged, history.add]
 claim never uses files.Ledger.save_if_unchanged except [files.Ledger.add_notices]

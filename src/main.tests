@@ -204,6 +204,20 @@ test "a script's next command isn't taken for a no" with scenarios {
   })
 }
 
+// The stray line may be a typo, or stand where a question's answer should be.
+test "a script writes nothing once any line of it is wrong" with scenarios {
+  script = ["sell 100", "write", "n", "exclude", "1", "", "sell 1170", "write", "y"]
+  at = each(0..script.size)
+  stray = each("sel 200", "exclude 2", "Alder", "7", "load")
+  takes_its_place = each(true, false)
+  with_book(() => {
+    rest = script[at + if takes_its_place { 1 } else { 0 }..]
+    result = session("{script[..at].join("\n")}\n{stray}\n{rest.join("\n")}\n")
+    expect result.exit_code == 1 and result.stderr.starts_with("error: ")
+    expect notices().is_empty()
+  })
+}
+
 test "an earlier proposal can't be written by mistake" with scenarios {
   next = each("sell 2oo", "sell 0", "load book.csv", "load gone.csv")
   with_book(() => {
