@@ -12,8 +12,8 @@
 5. **When does a recalled loan stop counting as open?** As soon as its notice is written. The book
    isn't expected to reflect that, so the notices file is deducted until the desk moves it away.
 6. **How does a notice name its loan?** The spec gives loans no id, so the book has a `loan` column.
-7. **Should a script stop at a refused command?** It goes on, as a trader would, and exits with 1.
-   So after a refused `exclude Alder`, its `sell`, `write` and `y` can still recall from Alder.
+7. **Should a script stop at a refused command?** It does, and exits with 1, since its `y` would
+   otherwise agree to recalls that it didn't mean. What it wrote before that stays written.
 8. **Is "AlderBank" the same borrower as "Alder Bank"?** No. Spacing is read as the amount and kind
    of space around words, so the menu lists both, and each has to be excluded.
 
@@ -35,12 +35,11 @@
   for more than is open.
 - A `load` that's refused leaves no book, and a `sell` that's refused leaves no proposal.
 - Exclusions last for the session, across loads. Changing them proposes the pending sale again.
-- The plain menu asks again until it gets a valid answer, so in a script a bad one uses up the lines
-  after it, and that doesn't count as a refused command.
+- With plain lines, a question takes one line, and its command is refused if that isn't an answer.
 - Only y or yes writes notices. A proposal can be written once, and a `load` discards it.
 - Nothing is written if the book or its notices have changed since they were loaded.
 - Shares on hand aren't remembered, and nor are spare shares from an earlier recall.
 - Commands typed at a terminal are kept in `$XDG_STATE_HOME/recall/history`, or else under
   `~/.local/state`, and the last 10,000 can be recalled.
-- The exit code is 1 if a command that didn't come from a terminal was refused, and 2 if the
-  arguments are wrong or the input or terminal fails.
+- The exit code is 1 if a script was stopped, and 2 if the arguments are wrong or the input or
+  terminal fails.

@@ -24,7 +24,7 @@ rounds to lots, and never exceeds a loan's open quantity. Build it with `stet bu
 | `help`, `quit` | Lists the commands, or leaves, as Ctrl-D does too |
 
 Up and Down recall past commands for editing. Without a terminal, the console reads plain lines and
-the menu takes numbers, so it can be scripted:
+the menu takes numbers, so it can be scripted. A script stops at the first line that's refused:
 
     printf 'load sample/book.csv\nexclude\n2\nsell 12030\nwrite\ny\n' | tmp/main
 

@@ -4,6 +4,7 @@ import screen_io
 import system
 import terminal
 import extra/prompt
+import ./commands { Refusal }
 import ./history
 
 // `editor` is none if there's no terminal that can show it.
@@ -78,12 +79,12 @@ fn plain_menu(question: Str, choices: [Text], marked: [Size]) -> List<Size>? {
     Console.print("{at + 1}. [{if marked.has(at) { "x" } else { " " }}] {choice}")
   }
 
-  loop {
-    Console.print("Type all of their numbers, or none. A blank line changes nothing.")
-    answer = try plain_line()
-    if answer.is_blank() { return none }
-    if parse_choices(answer.trim(), choices.size) is some(chosen) { return chosen }
-  }
+  Console.print("Type all of their numbers, or none. A blank line changes nothing.")
+  answer = try plain_line()
+  if answer.is_blank() { return none }
+  chosen = parse_choices(answer.trim(), choices.size)
+    else fail Refusal { message: "\"{answer}\" isn't numbers from the menu, or none" }
+  chosen
 }
 
 // Returns the positions of the choices that end up marked, or none if the trader backs out.
@@ -96,6 +97,17 @@ pub fn Keyboard.choose(self, question: Str, choices: [Text], marked: [Size]) -> 
   })
 }
 
+// Any other line is refused and not taken for a no, since it may be a script's next command.
+fn plain_confirm(question: Str) -> Bool {
+  Console.print("{question} [y/N]")
+  answer = plain_line() else return false
+  match answer.trim().lower_ascii() {
+    "y" | "yes" => true
+    "n" | "no" | "" => false
+    else => fail Refusal { message: "nothing was written, because \"{answer}\" isn't yes or no" }
+  }
+}
+
 // Only a typed yes counts. Enter by itself, Ctrl-C and the end of the input all mean no.
 pub fn Keyboard.confirm(self, question: Str) -> Bool {
   claim if succeeds and result {
@@ -103,11 +115,7 @@ pub fn Keyboard.confirm(self, question: Str) -> Bool {
       or (last plain_line returned some(typed) and typed.trim().lower_ascii() is "y" | "yes")
   }
 
-  if @editor is none {
-    Console.print("{question} [y/N]")
-    return plain_line() is some(answer) and answer.trim().lower_ascii() is "y" | "yes"
-  }
-
+  if @editor is none { return plain_confirm(question) }
   terminal.prompt(screen => with screen_io.ScreenIo = screen {
     prompt.confirm(question, false) catch screen_io.Interrupted {} { false }
   })

@@ -34,20 +34,20 @@ fn obey(edit desk: Desk, keyboard: Keyboard, line: Str) -> Bool {
   desk.run(command, keyboard)
 }
 
-// Returns whether every command was carried out.
-fn converse() -> Bool {
-  var desk = Desk.new(), keyboard = Keyboard.new(), is_clean = true
+// Returns false if a script was stopped by a refused command. A trader can just try again.
+fn converse(is_typed: Bool) -> Bool {
+  var desk = Desk.new(), keyboard = Keyboard.new()
   while keyboard.read_command() is some(line) {
     goes_on = obey(edit desk, keyboard, line) catch Refusal(refusal) {
       io.print_error("error: {printf.replace_control_chars(refusal.message)}")
-      is_clean = false
+      if not is_typed { return false }
       true
     }
 
     if not goes_on { break }
   }
 
-  is_clean
+  true
 }
 
 fn main() -> u8 {
@@ -57,8 +57,6 @@ fn main() -> u8 {
     Console.print("Recall queue console. Type help for the commands.")
   }
 
-  is_clean = converse() catch e { return io.report(2, "recall: {e}") }
-
-  // A script needs to hear of a refused command, but a trader has already seen it.
-  if is_clean or is_typed { 0 } else { 1 }
+  is_finished = converse(is_typed) catch e { return io.report(2, "recall: {e}") }
+  if is_finished { 0 } else { 1 }
 }

@@ -25,8 +25,19 @@ fn with_book(scene: fn()) {
   )
 }
 
-// Loads the book, and then types these lines.
+// Runs a script that loads the book, and then has these lines.
 fn session(lines: Str) -> CommandResult { run_command("", input: "load book.csv\n{lines}") }
+
+// The same, but typed by a trader, who goes on after a refusal and then quits.
+fn typed_session(lines: Str) -> CommandResult {
+  console = sessions.start_plain_console()
+  (stdout, stderr) = sessions.enter(console, "load book.csv\n{lines}")
+  console.type_text("quit\nbook\n")
+  printed = console.stdout()
+  exit_code = console.wait_for_exit(1s) else panic("quit ends the console")
+  expect console.stdout() == printed
+  CommandResult { exit_code, stdout, stderr }
+}
 
 test "shows the book" with scenarios {
   with_book(() => {
@@ -70,9 +81,8 @@ test "states what's uncovered, or that nothing is needed" with scenarios {
 test "a bad command is reported, and the console goes on" with scenarios {
   with_book(() => {
     write_file("bad.csv", "{book}\nL4,Dove,1,-1,1")
-    expect session("buy\u{1b}\n\nsell\nload bad.csv\nload gone.csv\nsell 5\nquit\nbook\n")
+    expect typed_session("buy\u{1b}\n\nsell\nload bad.csv\nload gone.csv\nsell 5")
       == CommandResult {
-        exit_code: 1,
         stdout: loaded,
         stderr: """
           error: there's no command "buy\u{fffd}". Type help for the list
@@ -83,6 +93,16 @@ test "a bad command is reported, and the console goes on" with scenarios {
 
           """,
       }
+  })
+}
+
+test "a script stops at a bad command" with scenarios {
+  with_book(() => {
+    expect session("\nsell\nbook\n") == CommandResult {
+      exit_code: 1,
+      stdout: loaded,
+      stderr: "error: usage: sell SHARES [have SHARES]\n",
+    }
   })
 }
 
@@ -100,7 +120,7 @@ test "the largest amounts are printed exactly" with scenarios {
 test "an empty book leaves all of a sale uncovered" with scenarios {
   with_book(() => {
     write_file("book.csv", book.lines()[0])
-    result = session("exclude\nsell 5\nwrite\nload\n")
+    result = typed_session("exclude\nsell 5\nwrite\nload")
     expect result.stdout.ends_with("No recalls.\nUNCOVERED: 5 shares.\n")
     expect result.stderr == """
       error: the book has no borrowers
@@ -124,13 +144,11 @@ test "help lists the commands" with scenarios {
 
 test "excluding a borrower proposes the sale again" with scenarios {
   with_book(() => {
-    expect session("sell 1000\nexclude\n4\nBirch\n1, 2\n").stdout.ends_with("""
+    expect session("sell 1000\nexclude\n1, 2\n").stdout.ends_with("""
       Borrowers to exclude
       1. [ ] Alder
       2. [ ] Birch
       3. [ ] Cedar
-      Type all of their numbers, or none. A blank line changes nothing.
-      Type all of their numbers, or none. A blank line changes nothing.
       Type all of their numbers, or none. A blank line changes nothing.
       Excluded: Alder; Birch
       Selling 1,000 with 0 on hand: the shortfall is 1,000 shares.
@@ -144,10 +162,11 @@ test "excluding a borrower proposes the sale again" with scenarios {
 }
 
 test "an answer that isn't all numbers from the menu lifts no exclusion" with scenarios {
-  answer = each(",", "0", "1 4", "1 Birch", "-1")
+  answer = each(",", "0", "4", "Birch", "1 4", "1 Birch", "-1")
   with_book(() => {
-    expect session("exclude\n2\nexclude\n{answer}\n\nsell 7950\n").stdout
-      .ends_with("UNCOVERED: 5,000 shares.\n")
+    result = typed_session("exclude\n2\nexclude\n{answer}\nsell 7950")
+    expect result.stderr == "error: \"{answer}\" isn't numbers from the menu, or none\n"
+    expect result.stdout.ends_with("UNCOVERED: 5,000 shares.\n")
   })
 }
 
@@ -181,10 +200,18 @@ test "writes the proposed notices after a yes" with scenarios {
 }
 
 test "writes nothing without a yes" with scenarios {
-  answer = each("", "\n", "n\n", "yes please\n")
+  answer = each("", "\n", "n\n", " No \n")
   with_book(() => {
     expect session("sell 9000\nwrite\n{answer}").stdout
       .ends_with("for 7,950 shares, leaving 1,050 uncovered? [y/N]\nNo notices were written.\n")
+    expect notices().is_empty()
+  })
+}
+
+test "an answer that isn't yes or no writes nothing" with scenarios {
+  with_book(() => {
+    expect session("sell 9000\nwrite\nyes please\n").stderr
+      == "error: nothing was written, because \"yes please\" isn't yes or no\n"
     expect notices().is_empty()
   })
 }
@@ -221,7 +248,7 @@ test "a script writes nothing once any line of it is wrong" with scenarios {
 test "an earlier proposal can't be written by mistake" with scenarios {
   next = each("sell 2oo", "sell 0", "load book.csv", "load gone.csv")
   with_book(() => {
-    expect session("sell 100\n{next}\nwrite\ny\n").exit_code == 1
+    expect typed_session("sell 100\n{next}\nwrite\ny").stderr.contains("no command \"y\"")
     expect notices().is_empty()
   })
 }
@@ -265,13 +292,12 @@ test "whatever fails, all of a sale's notices are written or none" with scenario
 test "saying yes again after a failed write recalls the shares once" with scenarios {
   fault = each(scenarios.DiskFault.full, :error, :error_after(1))
   with_book(() => {
-    console = start_command("")
+    console = sessions.start_plain_console()
+    _ = sessions.enter(console, "load book.csv\nsell 400\nwrite")
     set_disk_fault(fault)
-    console.type_text("load book.csv\nsell 400\nwrite\ny\n")
-    expect becomes_true(1s, () => console.stderr().contains("to see whether the notices"))
+    expect sessions.enter(console, "y").1.contains("to see whether the notices")
     set_disk_fault(:ok)
-    console.type_text("write\ny\nquit\n")
-    expect console.wait_for_exit(1s) == 1
+    _ = sessions.enter(console, "write\ny")
     expect notices()[1..] == ["L1,Alder,400"]
   })
 }

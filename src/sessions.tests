@@ -94,14 +94,23 @@ data Seat {
   shown: Shown? = none,
 }
 
-// Types the lines, and returns what they print and what they report as errors.
-fn Seat.enter(self, lines: Str) -> (Text, Text) {
-  (printed, reported) = (@console.stdout().size, @console.stderr().size)
-  @console.type_text("{lines}\n")
+// A trader at a terminal that only shows plain lines. Unlike a script, it goes on after a refusal.
+pub fn start_plain_console() -> HostProcess {
+  console = start_command("TERM=dumb", has_piped_output: true, has_terminal: true)
   wait(1s)
-  expect @console.exit_code() is none
-  (@console.stdout()[printed..], @console.stderr()[reported..])
+  console
 }
+
+// Types the lines, and returns what they print and what they report as errors.
+pub fn enter(console: HostProcess, lines: Str) -> (Text, Text) {
+  (printed, reported) = (console.stdout().size, console.terminal_output().size)
+  console.type_text("{lines}\n")
+  wait(1s)
+  expect console.exit_code() is none
+  (console.stdout()[printed..], console.terminal_output()[reported..].replace("\r\n", "\n"))
+}
+
+fn Seat.enter(self, lines: Str) -> (Text, Text) { enter(@console, lines) }
 
 fn Seat.expect_refusal(self, lines: Str, reason: Str) { expect @enter(lines).1.contains(reason) }
 
@@ -212,7 +221,7 @@ fn Seat.load(edit self, book: Book, files: Files) {
 pub fn play(steps: [(Trader, Action)]) -> Int {
   var books = Book.all.map(book => Files.new(book)), written = 0
   for book in Book.all { books[Int(book)].save_book(book) }
-  var seats = Trader.all.map(_ => Seat { console: start_command("") })
+  var seats = Trader.all.map(_ => Seat { console: start_plain_console() })
   for edit seat in seats { seat.load(:east, books[0]) }
 
   for (trader, action) in steps {
@@ -233,7 +242,7 @@ pub fn play(steps: [(Trader, Action)]) -> Int {
       :write(says_yes) => if seat.write(edit books, says_yes) { written += 1 }
       :restart => {
         seat.console.signal(:kill)
-        seat = Seat { console: start_command("") }
+        seat = Seat { console: start_plain_console() }
       }
       :replace(book) => {
         edit files = books[Int(book)]
