@@ -30,3 +30,11 @@ code=0
 echo 'load missing.csv' | "$PROGRAM" 2> err || code=$?
 test "$code" = 1
 grep -qx 'error: missing.csv: no such file or folder' err
+
+# A proposal that couldn't be printed was never shown, so it isn't written.
+rm book.notices.csv
+code=0
+printf 'load book.csv\nsell 100\nwrite\ny\n' | "$PROGRAM" >&- 2> err || code=$?
+test ! -e book.notices.csv
+test "$code" = 1
+grep -qx "error: nothing was written, because the proposal couldn't be printed" err
