@@ -13,6 +13,11 @@ claim before files.Ledger.add_notices(_, _) inside obey {
   last Keyboard.confirm(_, _) returned true
 }
 
+// And all that was printed before that yes has gone out.
+claim before files.Ledger.add_notices(_, _) inside obey {
+  after Keyboard.confirm(_, _) returned true { Stdout.flush returned :done }
+}
+
 // Nobody is reading a script's errors as it runs, so nothing follows a command that was refused.
 claim before obey(_, _, _) {
   Terminal.is_terminal(:input) returned true or obey never failed
