@@ -37,7 +37,8 @@
 - Exclusions last for the session, across loads. Changing them proposes the pending sale again.
 - With plain lines, a question takes one line, and its command is refused if that isn't an answer.
 - Only y or yes writes notices. A proposal can be written once, and a `load` discards it.
-- Nothing is written if the book or its notices have changed since they were loaded.
+- Nothing is written if the book or its notices have changed since they were loaded, or if any of
+  the session's output couldn't be printed.
 - Shares on hand aren't remembered, and nor are spare shares from an earlier recall.
 - Commands typed at a terminal are kept in `$XDG_STATE_HOME/recall/history`, or else under
   `~/.local/state`, and the last 10,000 can be recalled.

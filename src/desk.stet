@@ -145,6 +145,10 @@ fn Desk.write(edit self, keyboard: Keyboard) {
     return
   }
 
+  if Stdout.flush() is not :done {
+    fail Refusal { message: "nothing was written, because the proposal couldn't be printed" }
+  }
+
   ledger.add_notices(notices.for_proposal(pending.proposal, time.format(Clock.now())))
   @pending = none
   Console.print(report.written(recalls.size, ledger.notices_name))
