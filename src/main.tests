@@ -181,6 +181,13 @@ test "an exclusion lasts until it's lifted, even if a new book spells the name o
   })
 }
 
+test "a zero-width space in a name doesn't get a borrower past its exclusion" with scenarios {
+  with_book(() => {
+    write_file("book.csv", "{book}\nL4,Alder\u{200b},100,0,1")
+    expect session("exclude\n1\nsell 7100\n").stdout.ends_with("UNCOVERED: 100 shares.\n")
+  })
+}
+
 // The notices file's rows, without their times.
 fn notices() -> List<Text> {
   text = read_file("book.notices.csv") else return []
