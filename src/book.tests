@@ -19,6 +19,27 @@ test "one borrower has one spelling" {
   expect book.map(loan => loan.borrower) == ["Alder Bank", "Alder Bank", "Alder"]
 }
 
+test "a character that can't be seen makes no new borrower, loan or name" {
+  ranges = unicode.property_ranges("Default_Ignorable_Code_Point") else panic("it's a property")
+  for range in ranges.chunks(2) {
+    for code in range[0]..=range[1] {
+      hidden = Char.of(u32(code)) else panic("it's a character")
+      if hidden.is_unsafe_to_print() {
+        expect refusal("{header}L1,A{hidden},1,1,1\n")
+          == "line 2: borrower must be a printable name"
+        continue
+      }
+
+      for name in ["{hidden}A B", "A{hidden} B", "A {hidden} B", "A B {hidden}"] {
+        expect parse("{header}L1,A B,1,1,1\nL2,{name},1,1,1\n")[1].borrower == "A B"
+        expect refusal("{header}A B,Alder,1,1,1\n{name},Alder,1,1,1\n").ends_with("listed twice")
+      }
+
+      expect refusal("{header}L1,{hidden},1,1,1\n") == "line 2: borrower must be a printable name"
+    }
+  }
+}
+
 test "refuses missing and unknown columns" {
   text = each("", "loan,borrower\n", "security,{header}")
   expect refusal(text) == "the first line must name these columns: {header.trim()}"
