@@ -30,7 +30,8 @@
 ## Other rules
 - If several sets of recalls lose the same rebate, the same book always gets the same one. It isn't
   always the one with the fewest notices.
-- Borrowers' names that differ only in case or spacing are one borrower. Loan ids must be unique.
+- Borrowers' names that differ only in case, spacing or invisible characters are one borrower. Loan
+  ids must differ in more than spacing or invisible characters.
 - One bad row refuses the whole book. So does a notice for an unknown loan, for another borrower or
   for more than is open.
 - A `load` that's refused leaves no book, and a `sell` that's refused leaves no proposal.

@@ -38,8 +38,18 @@ pub fn parse_shares(text: Str) -> Shares? {
 
 fn parse_rate(text: Str) -> Rate? { Rate.of((try Percent.read(text.trim_suffix("%"))).units) }
 
+// Pasted text may have characters that can't be seen, such as a zero-width space.
+fn visible_part(text: Str) -> Text {
+  var visible = ""
+  for char in text.chars {
+    if not unicode.is_default_ignorable(char) { visible.push_char(char) }
+  }
+
+  unicode.words(visible).join(" ")
+}
+
 fn is_name(text: Str) -> Bool {
-  not text.is_empty() and not text.chars.any(char => char.is_unsafe_to_print())
+  not visible_part(text).is_empty() and not text.chars.any(char => char.is_unsafe_to_print())
 }
 
 fn bad_cell(column: Str, expected: Str) -> BadFile {
@@ -69,10 +79,13 @@ pub fn parse(text: Str) -> List<Loan> {
 
   var book = List<Loan>(), ids = Set<Text>(), spellings = Map<Text, Text>(), total: Shares = 0
   each_row(text, columns, cells => {
-    invariant has_unique_ids(book) and every listed in book { ids.has(listed.id) }
+    invariant has_unique_ids(book) and every listed in book { ids.has(visible_part(listed.id)) }
 
     var loan = parse_loan(cells)
-    if not ids.add(loan.id) { fail BadFile { message: "loan {loan.id} is listed twice" } }
+    if not ids.add(visible_part(loan.id)) {
+      fail BadFile { message: "loan {loan.id} is listed twice" }
+    }
+
     total = Shares.of(total + loan.open)
       else fail BadFile { message: "the book has more than {max_shares.with_commas()} shares" }
     loan.borrower = spellings.get_or_insert(borrower_key(loan.borrower), loan.borrower)
@@ -82,5 +95,5 @@ pub fn parse(text: Str) -> List<Loan> {
   book
 }
 
-// Names that differ only in case or spacing are the same borrower.
-pub fn borrower_key(name: Str) -> Text { unicode.name_key(unicode.words(name).list().join(" ")) }
+// Names that differ only in case, spacing or invisible characters are the same borrower.
+pub fn borrower_key(name: Str) -> Text { unicode.name_key(visible_part(name)) }
