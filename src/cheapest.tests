@@ -1,4 +1,5 @@
 import random
+import tasks
 import ./model
 
 // Each loan is its open quantity, its rate and its lot size.
@@ -34,6 +35,15 @@ test "the largest book at the highest rate" {
   book = book_of([(999_999_999_963, 1_000_000, 100), (37, 999_999, 1000)])
   expect cover(book, 999_999_999_937) == [999_999_999_900, 37]
   expect cover(book, 1_000_000_000_000) == [999_999_999_963, 37]
+}
+
+fn cover_in_little_memory(book: [Loan], need: Shares) -> List<Int> {
+  tasks.isolated(limits: tasks.Limits { memory: 16 << 20 }, () => cover(book, need))
+}
+
+test "a block loan beside a loan of single shares takes little memory" {
+  book = book_of([(50_000_000, 42_500, 250_000), (2_000_000, 42_600, 1)])
+  expect cover_in_little_memory(book, 45_125_001) == [45_000_000, 125_001]
 }
 
 test "the last check refuses too much, a broken lot, too little and a missing loan" {
