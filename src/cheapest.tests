@@ -126,3 +126,21 @@ test "a few huge loans match every plan being tried" (seed: Int) {
     model.check_cover(book, need, cover(book, Shares(need)), least)
   }
 }
+
+// Whichever loan is cheaper, and whether or not the single shares can bridge one of the blocks.
+test "blocks and single shares at two rates are covered best, in little memory" (seed: Int) {
+  var rng = random.new(seed)
+  blocks = 1_000_000 + rng.below(50_000_000)
+  lot = [10_000, 100_000, 250_000, 1_000_000, blocks][rng.below(5)]
+  singles = 1 + rng.below([lot, 20_000_000][rng.below(2)])
+  rate = 42_500 + [1, 10, 100, 5_000][rng.below(4)] * [1, -1][rng.below(2)]
+  book = book_of([(blocks, 42_500, lot), (singles, rate, 1)])
+  need = 1 + rng.below(blocks + singles)
+  least = model.valid_recalls(book[0])
+    .filter(quantity => quantity + singles >= need)
+    .map(quantity => quantity * 42_500 + max(need - quantity, 0) * rate)
+    .min()
+
+  quantities = cover_in_little_memory(book, Shares(need))
+  expect quantities.sum() >= need and quantities[0] * 42_500 + quantities[1] * rate == least
+}
