@@ -11,7 +11,7 @@ import ./totals { Totals }
 part proofs/cheapest
 
 // A loan and its position in the caller's list.
-data Slot { at: Size, loan: Loan }
+pub data Slot { at: Size, loan: Loan }
 
 // The loans below, at and above the marginal rate, each in the order that they're tried.
 data Tiers { margin: Rate, cheaper: List<Slot>, tied: List<Slot>, dearer: List<Slot> }
@@ -166,6 +166,43 @@ fn tied_totals(tied: [Slot], target: Int) -> List<Totals> {
   layers
 }
 
+// The tied loans' surplus in any cover with less regret than this is from the first to the second.
+// The dearer loans have to make up what it lacks, and only the cheaper ones can shed a surplus.
+fn Tiers.useful_surpluses(self, prices: Prices, regret: Int) -> (Int, Int) {
+  proved require @are_ordered() and prices.cut <= @margin
+  proved require every slot in @cheaper { prices.cut <= @margin - slot.loan.rate }
+  proved require every slot in @dearer { prices.raise <= slot.loan.rate - @margin }
+  claim every plan: List<Int> {
+    every target: Int {
+      if @beats(plan, target, regret) { result.0 <= shares_taken(@tied, plan) - target <= result.1 }
+    }
+  } by {
+    cuts_cost(@cheaper, plan, @margin, prices.cut)
+    raises_cost(@dearer, plan, @margin, prices.raise)
+    spec surplus = shares_taken(@tied, plan) - target
+    spec cuts = shares_left(@cheaper, plan)
+    spec raises = shares_taken(@dearer, plan)
+    prove prices.cut * cuts + prices.raise * raises + @margin * (surplus - cuts + raises) < regret
+    surplus_is_near(
+      prices,
+      @margin,
+      regret,
+      surplus,
+      cuts,
+      raises,
+      @cheaper.sum(slot => slot.loan.open),
+    )
+  }
+
+  can_raise = @dearer.sum(slot => slot.loan.open)
+  can_cut = @cheaper.sum(slot => slot.loan.open)
+  most_saved = (@margin - prices.cut) * can_cut
+  (
+    -min(regret / prices.raise, can_raise),
+    min(regret / prices.cut, (regret + most_saved - 1) / @margin),
+  )
+}
+
 // Finds the cover with the least regret. `target` is the tied loans' total in the ideal cover.
 fn explore(loans: ProofOnly<List<Loan>>, tiers: Tiers, totals: Totals, target: Int) -> Search {
   proved require tiers.are_ordered() and tiers.divide(loans)
@@ -194,6 +231,8 @@ fn explore(loans: ProofOnly<List<Loan>>, tiers: Tiers, totals: Totals, target: I
   total = totals.least_from(target) else panic("the tied loans complete the cover")
   spec problem = Problem { loans, margin: tiers.margin, totals, target }
   var search = Search.new(proof_only(problem), tiers.margin, prices, total - target)
+  search.guess(total - target, tiers.cheaper)
+  if totals.greatest_to(target) is some(short) { search.guess(short - target, tiers.dearer) }
   regret = search.regret()
   prove every plan: List<Int> {
     if tiers.fit(plan) { tiers.end_point(plan, target).penalty >= 0 }
@@ -203,7 +242,8 @@ fn explore(loans: ProofOnly<List<Loan>>, tiers: Tiers, totals: Totals, target: I
 
   if regret == 0 { return search }
 
-  nearby = totals.between(target - regret / prices.raise, target + regret / prices.cut)
+  (least, most) = tiers.useful_surpluses(prices, regret)
+  nearby = totals.between(target + least, target + most)
   for at, near in nearby {
     invariant search.margin == tiers.margin
       and search.prices == prices
@@ -218,21 +258,18 @@ fn explore(loans: ProofOnly<List<Loan>>, tiers: Tiers, totals: Totals, target: I
   }
 
   prove every plan: List<Int> {
-    if tiers.fit(plan) { has_seen(search, tiers.point(plan, target, 0, 0)) }
+    if tiers.beats(plan, target, regret) { has_seen(search, tiers.point(plan, target, 0, 0)) }
   } by {
     spec tied_total = shares_taken(tiers.tied, plan)
     prove totals.includes(tied_total)
     prove tiers.point(plan, target, 0, 0) == Point { surplus: tied_total - target, penalty: 0 }
-    if target - regret / prices.raise <= tied_total <= target + regret / prices.cut {
-      prove nearby.has(tied_total)
-    } else {
-      far_is_ruled_out(prices, regret, tied_total - target)
-    }
+    prove least <= tied_total - target <= most
+    prove nearby.has(tied_total)
   }
 
   for at, slot in tiers.cheaper {
     invariant search.margin == tiers.margin and search.prices.raise == prices.raise
-    invariant identical(search.problem, problem)
+    invariant identical(search.problem, problem) and search.exact_regret() <= regret
     invariant every next in at..tiers.cheaper.size { search.leaves(tiers.cheaper[next].at) }
     invariant every later in tiers.dearer { search.leaves(later.at) }
     invariant every next in at..tiers.cheaper.size {
@@ -240,7 +277,7 @@ fn explore(loans: ProofOnly<List<Loan>>, tiers: Tiers, totals: Totals, target: I
     }
 
     invariant every plan: List<Int> {
-      if tiers.fit(plan) { has_seen(search, tiers.point(plan, target, at, 0)) }
+      if tiers.beats(plan, target, regret) { has_seen(search, tiers.point(plan, target, at, 0)) }
     }
 
     search.try_cuts(slot.at, slot.loan)
@@ -248,14 +285,14 @@ fn explore(loans: ProofOnly<List<Loan>>, tiers: Tiers, totals: Totals, target: I
 
   for at, slot in tiers.dearer {
     invariant search.margin == tiers.margin
-    invariant identical(search.problem, problem)
+    invariant identical(search.problem, problem) and search.exact_regret() <= regret
     invariant every next in at..tiers.dearer.size { search.leaves(tiers.dearer[next].at) }
     invariant every next in at..tiers.dearer.size {
       search.prices.raise <= tiers.dearer[next].loan.rate - tiers.margin
     }
 
     invariant every plan: List<Int> {
-      if tiers.fit(plan) {
+      if tiers.beats(plan, target, regret) {
         has_seen(search, tiers.point(plan, target, tiers.cheaper.size, at))
       }
     }

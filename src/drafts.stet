@@ -7,8 +7,8 @@
 //
 // The search takes one loan at a time, and keeps the draft with the lowest penalty for each total.
 // It drops a draft once no later changes could make it better than the best cover so far.
-import ./cheapest { is_valid_recall }
-import ./loans { Loan, Rate }
+import ./cheapest { Slot, are_from, is_valid_recall }
+import ./loans { Loan, Rate, Shares }
 import ./totals { Totals }
 
 part proofs/drafts
@@ -160,7 +160,53 @@ fn Prices.least_regret(self, surplus: Int, penalty: Int) -> Int {
   penalty + if surplus >= 0 { @cut * surplus } else { @raise * -surplus }
 }
 
-// Notes the draft if it's the best cover yet, and keeps it if it could lead to a better one.
+// The same recalls, with one loan's changed by `shares`.
+fn Draft.changed(self, at: Size, shares: Int, penalty: Int) -> Draft {
+  changes = if shares == 0 {
+    @changes
+  } else {
+    some(Frozen.of(Change { at, shares, earlier: @changes }))
+  }
+
+  Draft { surplus: @surplus + shares, penalty: @penalty + penalty, changes }
+}
+
+// Notes the draft if it's the best cover yet.
+fn Search.note(edit self, draft: Draft) {
+  proved require draft.is_real(@problem)
+
+  if draft.surplus >= 0 and draft.penalty + @margin * draft.surplus < @regret() { @best = draft }
+}
+
+// Looks for a good cover quickly, so that fewer drafts are worth keeping. From a starting point
+// that has no penalty, it takes each loan in turn as near to no surplus as its lots allow.
+pub fn Search.guess(edit self, surplus: Int, slots: [Slot]) {
+  proved require @problem.totals.includes(@problem.target + surplus)
+  proved require are_from(slots, @problem.loans)
+    and every slot in slots { slot.loan.rate != @margin }
+  claim @changes_only(old self, -1) and @margin == old @margin and @prices == old @prices
+  claim @exact_regret() <= (old self).exact_regret()
+
+  var draft = Draft { surplus, penalty: 0 }
+  for done, slot in slots {
+    invariant draft.is_real(@problem)
+    invariant every later in slots[done..] { draft.has(Net { at: later.at, shares: 0 }) }
+
+    if draft.penalty >= @regret() { break }
+    Slot { at, loan } = slot
+    price = loan.rate - @margin
+    ideal = if price < 0 { loan.open } else { 0 }
+    wanted = Shares((ideal - draft.surplus).clamp(0, loan.open))
+    up = loan.round_up(wanted) - ideal
+    @note(draft.changed(at, up, price * up))
+
+    // A later loan may make up the rest for less, so this one stops short of passing zero.
+    shares = if price < 0 { up } else { loan.round_down(wanted) }
+    draft = draft.changed(at, shares, price * shares)
+  }
+}
+
+// Notes the draft, and keeps it if it could lead to a better cover.
 fn Search.offer(edit self, take draft: Draft) {
   proved require draft.is_real(@problem)
   claim identical(@problem, old @problem)
@@ -175,7 +221,7 @@ fn Search.offer(edit self, take draft: Draft) {
     }
   }
 
-  if draft.surplus >= 0 and draft.penalty + @margin * draft.surplus < @regret() { @best = draft }
+  @note(draft)
   if @prices.least_regret(draft.surplus, draft.penalty) >= @regret() { return }
   if @drafts.get(draft.surplus) is some(kept) and kept.penalty <= draft.penalty { return }
   @drafts[draft.surplus] = draft
@@ -208,7 +254,7 @@ fn Search.offer_changed(edit self, sources: Drafts, at: Size, shares: Int, penal
     }
   }
 
-  for surplus, source in sources {
+  for _, source in sources {
     invariant every point: Point {
       if keeps(sources, point.surplus, point.penalty) and not _rest.has(point.surplus) {
         @accounts_for(point.surplus + shares, point.penalty + penalty)
@@ -221,13 +267,7 @@ fn Search.offer_changed(edit self, sources: Drafts, at: Size, shares: Int, penal
       }
     }
 
-    changes = if shares == 0 {
-      source.changes
-    } else {
-      some(Frozen.of(Change { at, shares, earlier: source.changes }))
-    }
-
-    draft = Draft { surplus: surplus + shares, penalty: source.penalty + penalty, changes }
+    draft = source.changed(at, shares, penalty)
     prove any_has(sources, Net { at, shares: net_change(listed(source.changes), at) })
     proof stays_real(@problem, source, draft, at, shares)
     @offer(draft)
@@ -290,7 +330,7 @@ fn Search.try_steps(edit self, at: Size, step: Int, step_penalty: Int, count: In
 pub fn Search.try_cuts(edit self, at: Size, loan: Loan) {
   proved require @prices.cut <= @margin - loan.rate and loan.rate < @margin
   proved require @problem.loans.get(at) == loan and @leaves(at)
-  claim @changes_only(old self, at)
+  claim @changes_only(old self, at) and @exact_regret() <= (old self).exact_regret()
   claim @margin == old @margin and @prices == Prices { ..old @prices, cut: @margin - loan.rate }
   claim every point: Point {
     every quantity: Int {
@@ -343,7 +383,7 @@ pub fn Search.try_cuts(edit self, at: Size, loan: Loan) {
 pub fn Search.try_raises(edit self, at: Size, loan: Loan) {
   proved require @prices.raise <= loan.rate - @margin and loan.rate > @margin
   proved require @problem.loans.get(at) == loan and @leaves(at)
-  claim @changes_only(old self, at)
+  claim @changes_only(old self, at) and @exact_regret() <= (old self).exact_regret()
   claim @margin == old @margin and @prices.raise == loan.rate - @margin
   claim every point: Point {
     every quantity: Int {

@@ -36,3 +36,10 @@ pub fn Loan.round_up(self, wanted: Shares) -> Shares {
 
   min(wanted.round_up(@lot), @open)
 }
+
+// The largest recall of at most `wanted` shares.
+pub fn Loan.round_down(self, wanted: Shares) -> Shares {
+  claim @allows(result) and result <= wanted
+
+  if wanted >= @open { @open } else { wanted.round_down(@lot) }
+}

@@ -70,6 +70,19 @@ pub fn Totals.least_from(self, low: Int) -> Int? {
   least
 }
 
+pub fn Totals.greatest_to(self, high: Int) -> Int? {
+  claim if result is some(greatest) { greatest <= high and @includes(greatest) }
+
+  var greatest: Int? = none
+  for run in @runs {
+    end = min(high, run.last)
+    total = end - (end - run.residue).floor_mod(@step)
+    if total >= run.first { greatest = max(greatest else total, total) }
+  }
+
+  greatest
+}
+
 pub fn Totals.has(self, total: Int) -> Bool {
   claim result == @includes(total)
 

@@ -30,6 +30,7 @@ test "the runs hold exactly the totals that can be reached" (
   expect totals.between(-5, 300).sorted() == plain.keys().sorted()
   for low in -2..250 {
     expect totals.least_from(low) == plain.keys().filter(total => total >= low).min()
+    expect totals.greatest_to(low) == plain.keys().filter(total => total <= low).max()
     expect totals.between(low, low + 9).size == plain.count(total => low <= total <= low + 9)
   }
 }

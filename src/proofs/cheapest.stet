@@ -40,7 +40,7 @@ spec fn Tiers.are_ordered(self) -> Bool {
 }
 
 // The slots are different loans of the book.
-spec fn are_from(slots: [Slot], loans: [Loan]) -> Bool {
+pub spec fn are_from(slots: [Slot], loans: [Loan]) -> Bool {
   every slot in slots { slot.at < loans.size and slot.loan == loans[slot.at] }
     and every j in 0..slots.size {
       every i in 0..j { slots[i].at != slots[j].at }
@@ -92,6 +92,12 @@ spec fn Tiers.point(self, plan: [Int], target: Int, cuts: Int, raises: Int) -> P
 
 spec fn Tiers.end_point(self, plan: [Int], target: Int) -> Point {
   @point(plan, target, @cheaper.size, @dearer.size)
+}
+
+// The plan is a cover with less regret than this.
+spec fn Tiers.beats(self, plan: [Int], target: Int, regret: Int) -> Bool {
+  end = @end_point(plan, target)
+  @fit(plan) and end.surplus >= 0 and end.penalty + @margin * end.surplus < regret
 }
 
 spec fn has_seen(search: Search, point: Point) -> Bool {
@@ -156,11 +162,37 @@ proof fn penalty_is_not_negative(tiers: Tiers, plan: [Int]) {
     and raise_penalty(tiers.dearer, plan, tiers.margin) >= 0
 }
 
-// A total that's too far from the target to be seeded can't lead to a better cover.
-proof fn far_is_ruled_out(prices: Prices, regret: Int, surplus: Int) {
-  require regret > 0 and prices.cut > 0 and prices.raise > 0
-  require surplus < -(regret / prices.raise) or surplus > regret / prices.cut
-  claim regret <= prices.floor(surplus, 0)
+proof fn cuts_cost(slots: [Slot], plan: [Int], margin: Int, price: Int) {
+  require fits(slots, plan) and every slot in slots { price <= margin - slot.loan.rate }
+  claim 0 <= shares_left(slots, plan) <= slots.sum(slot => slot.loan.open)
+  claim price * shares_left(slots, plan) <= cut_penalty(slots, plan, margin)
+
+  if slots.size > 0 { cuts_cost(slots[..slots.size - 1], plan, margin, price) }
+}
+
+proof fn raises_cost(slots: [Slot], plan: [Int], margin: Int, price: Int) {
+  require fits(slots, plan) and every slot in slots { price <= slot.loan.rate - margin }
+  claim 0 <= shares_taken(slots, plan) <= slots.sum(slot => slot.loan.open)
+  claim price * shares_taken(slots, plan) <= raise_penalty(slots, plan, margin)
+
+  if slots.size > 0 { raises_cost(slots[..slots.size - 1], plan, margin, price) }
+}
+
+// If `cuts` shares fewer and `raises` more make a better cover, its tied surplus isn't far from 0.
+proof fn surplus_is_near(
+  prices: Prices,
+  margin: Int,
+  regret: Int,
+  surplus: Int,
+  cuts: Int,
+  raises: Int,
+  can_cut: Int,
+) {
+  require 0 < prices.cut <= margin and prices.raise > 0
+  require 0 <= cuts <= can_cut and raises >= 0 and surplus - cuts + raises >= 0
+  require prices.cut * cuts + prices.raise * raises + margin * (surplus - cuts + raises) < regret
+  claim -(regret / prices.raise) <= surplus <= regret / prices.cut
+  claim surplus <= (regret + (margin - prices.cut) * can_cut - 1) / margin
 }
 
 proof fn loss_after_change(loans: [Loan], plan: [Int], at: Int, quantity: Int) {
