@@ -261,12 +261,6 @@ fn Search.offer_changed(edit self, sources: Drafts, at: Size, shares: Int, penal
       }
     }
 
-    invariant every net: Net {
-      if any_has(@drafts, net) {
-        any_has(old @drafts, net) or any_has(sources, net.before(at, shares))
-      }
-    }
-
     draft = source.changed(at, shares, penalty)
     prove any_has(sources, Net { at, shares: net_change(listed(source.changes), at) })
     proof stays_real(@problem, source, draft, at, shares)

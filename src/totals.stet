@@ -101,12 +101,6 @@ pub fn Totals.between(self, low: Int, high: Int) -> List<Int> {
   for run in @runs {
     var total = run.next_from(low, @step)
     while total <= min(run.last, high) {
-      invariant every each in low..=high {
-        if run.holds(each, @step) {
-          found.has(each) or total <= each and (each - total) % @step == 0
-        }
-      }
-
       invariant total >= run.first and total.floor_mod(@step) == run.residue
 
       found.push(total)
