@@ -16,6 +16,16 @@
    otherwise agree to recalls that it didn't mean. What it wrote before that stays written.
 8. **Is "AlderBank" the same borrower as "Alder Bank"?** No. Spacing is read as the amount and kind
    of space around words, so the menu lists both, and each has to be excluded.
+9. **Should notices follow a book to another name?** They don't. A copy, a hard link or tomorrow's
+   file starts with none, so it can recall the same shares again. And `book` shares the notices of a
+   `book.csv` beside it. One notices file for each security would need the book to name it.
+10. **Should a file that was cut short be refused?** Neither file has a total to check, and a last
+    line needs no line break. So a notice for 9500 that's cut to 95 is believed, and the rest can be
+    recalled again. A book's last lot of 100 can become 10. The console never leaves half a file.
+11. **Should a script exclude by name?** It answers the menu by number, so in a book with other
+    borrowers the same number excludes someone else. The names are printed, but nothing is refused.
+12. **Should a slow search give up?** It runs until it has the best answer or memory runs out. The
+    alternative is a time limit, and a cover that may lose more. README.md lists the slow books.
 
 ## Rules that must always hold
 1. No loan is recalled for more than its open quantity, even over several sales.

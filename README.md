@@ -35,7 +35,8 @@ A **book** is a CSV file of the loans of one security, with exactly the columns 
 
 The **notices** for `book.csv` are added to `book.notices.csv` beside it. Loading a book takes them
 off its open quantities, so that shares aren't recalled twice. **Move that file away once a newer
-book reflects those recalls,** and not before.
+book reflects those recalls,** and not before. The notices are found by the book's name, after any
+symbolic links, so a book that's copied, renamed or sent under a new name starts with none.
 
 ## What's proved, checked and tested
 The proofs cover every book and any sequence of commands. They're about commands that finish.
@@ -54,7 +55,8 @@ The proofs cover every book and any sequence of commands. They're about commands
   not. No other command changes that. No proposal or new notice recalls from an excluded borrower.
 - The pending proposal was printed, and is the one for the loans and exclusions as they are now.
 - Notices are only written after a yes to that proposal's question. They're its recalls, and once
-  they're written it's no longer pending.
+  they're written it's no longer pending. They aren't written if the system reports lost output.
+- A script runs no command after one that was refused.
 - The loaded book's open quantities are those read from its file, less its notices. What's saved
   keeps every earlier notice, and all together they recall no more of a loan than the book has.
 - Notices are only saved if the book and the notices, read again just before, are as the console
@@ -62,8 +64,8 @@ The proofs cover every book and any sequence of commands. They're about commands
 
 **Only tested,** which is where those proofs stop:
 - That a valid command is carried out. A console that refused them all would keep the session rules.
-- Reading books, commands and the menu's keys or numbers, working out a sale's shortfall, and which
-  spellings are one borrower.
+- Reading books, commands and the menu's keys or numbers, refusing a line that isn't an answer,
+  working out a sale's shortfall, and which spellings are one borrower.
 - Laying the rows out as a table, and the other amounts that are printed.
 - That the notices file reads back as it was written, and is found again for its book. The rule
   against recalling shares twice relies on that from one load to the next.
@@ -71,13 +73,19 @@ The proofs cover every book and any sequence of commands. They're about commands
 - That the search ends with an answer, and doesn't stop at an overflow or another failed assumption.
   It's compared with plain models on up to 100 loans, and on fewer with up to a trillion shares. On
   books of up to 100,000 loans, each notice is checked, and the loss is only compared with that of
-  going by rate. See Speed for the books that it can't finish.
+  going by rate. Its memory is only checked on books of two loans. See Speed for the books that
+  are slow.
 
 Generated sessions of two traders, with sales, exclusions, writes, reloads, restarts and newer
 books, are also compared with a model after every step.
 
 ## Speed
-Books of 100,000 loans with ordinary lots took about 0.2 s. But the search is exact and this is a
-knapsack problem, so some books are slow. Forty large all-or-nothing loans at one rate took 2 s and
-800 MB, and thousands of loans with rates 0.0001% apart took over 5 s. Lots of many millions of
-shares can exhaust memory. Ctrl-C during a search ends the console, and writes nothing.
+Books of 100,000 loans with ordinary lots took about 0.3 s. But the search is exact and this is a
+knapsack problem, so some books are slow, and it has no limit on time or memory:
+- Forty large all-or-nothing loans at one rate took 2 s and 800 MB.
+- Thousands of loans with rates 0.0001% apart took over 5 s, and 3,000 at one rate with mixed lots
+  took 3 s.
+- One all-or-nothing loan of 50 million shares took about 30 s and 1.5 GB beside four dearer loans
+  of single shares. A larger one took as long beside 20,000 small loans at one rate.
+
+Ctrl-C during a search ends the console, and writes nothing.
