@@ -46,6 +46,69 @@ test "a block loan beside a loan of single shares takes little memory" {
   expect cover_in_little_memory(book, 45_125_001) == [45_000_000, 125_001]
 }
 
+fn cover_quickly(book: [Loan], need: Shares) -> List<Int> {
+  tasks.isolated(limits: tasks.Limits { cpu: :total(1s) }, () => cover_in_little_memory(book, need))
+}
+
+test "ten loans, of which three are all or nothing, are covered quickly" {
+  book = book_of([
+    (967_041, 1300, 1),
+    (47_173, 1200, 1),
+    (2_058_000, 2700, 2_058_000),
+    (1631, 3800, 1),
+    (2184, 3000, 1),
+    (8254, 2600, 1),
+    (40_560, 2100, 1),
+    (5050, 4400, 1),
+    (2_334_000, 1800, 2_334_000),
+    (197_000, 4400, 197_000),
+  ])
+
+  expect cover_quickly(book, 1_305_819) == [0, 0, 0, 0, 0, 0, 0, 0, 2_334_000, 0]
+}
+
+test "twenty loans, of which five are all or nothing, are covered quickly" {
+  book = book_of([
+    (830_000, 2100, 830_000),
+    (57_571, 4100, 1),
+    (31_733, 3800, 1),
+    (381_000, 5900, 381_000),
+    (17_653, 4500, 1),
+    (45_622, 3700, 1),
+    (191_000, 2600, 191_000),
+    (4049, 5500, 1),
+    (24_703, 3200, 1),
+    (712_458, 2400, 1),
+    (3_168_000, 2700, 3_168_000),
+    (133_105, 5800, 1),
+    (32_663, 4900, 1),
+    (1770, 5300, 1),
+    (4_538_000, 1800, 4_538_000),
+    (20_771, 5900, 1),
+    (28_925, 5500, 1),
+    (11_189, 2900, 1),
+    (16_992, 3700, 1),
+    (1502, 5600, 1),
+  ])
+
+  expect cover_quickly(book, 6_995_294) == [
+    830_000, 57_571, 31_733, 381_000, 17_653, 45_622, 191_000, 4049, 24_703, 712_458,
+    0, 68_464, 32_663, 1770, 4_538_000, 0, 28_925, 11_189, 16_992, 1502,
+  ]
+}
+
+test "a huge all-or-nothing loan beside four dearer ones is covered quickly" {
+  book = book_of([
+    (50_000_000, 2500, 50_000_000),
+    (5_000_000, 3000, 1),
+    (5_000_000, 3500, 1),
+    (5_000_000, 4000, 1),
+    (5_000_000, 4500, 1),
+  ])
+
+  expect cover_quickly(book, 18_000_000) == [0, 5_000_000, 5_000_000, 5_000_000, 3_000_000]
+}
+
 test "the last check refuses too much, a broken lot, too little and a missing loan" {
   book = book_of([(250, 10, 100)])
   expect is_cover(book, [200], 150)
