@@ -207,3 +207,43 @@ test "blocks and single shares at two rates are covered best, in little memory" 
   quantities = cover_in_little_memory(book, Shares(need))
   expect quantities.sum() >= need and quantities[0] * 42_500 + quantities[1] * rate == least
 }
+
+// Rates may be all the same, a step apart, ordinary, or as far apart as they can be.
+fn draw_rate(edit rng: random.Rng, kind: Int) -> Int {
+  match kind {
+    0 => 42_500
+    1 => 42_500 + rng.below(4)
+    2 => 1000 + 100 * rng.below(50)
+    else => [0, 1, max_rate - 1, max_rate][rng.below(4)]
+  }
+}
+
+// Up to 40 loans of up to 50 million shares. The first `in_lots` have up to `most_lots` lots each,
+// and the rest have single shares. Some have nothing open, as an excluded borrower's don't.
+fn check_mixed_book(edit rng: random.Rng, in_lots: Int, most_lots: Int) {
+  rates = rng.below(4)
+  var terms = List.filled_by(in_lots + 1 + rng.below(40 - in_lots), at => {
+    open = 1 + rng.below([1000, 100_000, 5_000_000, 50_000_000, 50_000_000][rng.below(5)])
+    lot = if at < in_lots { open.ceil_div(1 + rng.below(most_lots)) + rng.below(2) } else { 1 }
+    (if at > 0 and rng.below(12) == 0 { 0 } else { open }, draw_rate(edit rng, rates), lot)
+  })
+
+  rng.shuffle(edit terms)
+  book = book_of(terms)
+  all = book.sum(loan => loan.open)
+  for need in [1, all] + List.filled_by(4, _ => 1 + rng.below(all)) {
+    quantities = cover_quickly(book, Shares(need))
+    expect quantities.sum() >= need and every at, loan in book { loan.allows(quantities[at]) }
+    expect loss(book, quantities) == model.least_loss_with_singles(book, need)
+  }
+}
+
+test "up to ten all-or-nothing loans beside single shares are covered best, quickly" (seed: Int) {
+  var rng = random.new(seed)
+  check_mixed_book(edit rng, in_lots: rng.below(11), most_lots: 1)
+}
+
+test "loans of a few large lots beside single shares are covered best, quickly" (seed: Int) {
+  var rng = random.new(seed)
+  check_mixed_book(edit rng, in_lots: 1 + rng.below(4), most_lots: 6)
+}

@@ -37,6 +37,24 @@ pub fn all_plans(book: [Loan]) -> List<(Int, Int)> {
   plans
 }
 
+// The least loss for a book with too many single shares to try one by one. Whatever is recalled in
+// lots, the cheapest single shares are the best way to make up the rest.
+pub fn least_loss_with_singles(book: [Loan], need: Int) -> Int {
+  singles = book.filter(loan => loan.lot == 1).sorted_by(loan => loan.rate)
+  var least = Int.max_value()
+  for (total, lost_in_lots) in all_plans(book.filter(loan => loan.lot > 1)) {
+    var left = max(need - total, 0), lost = lost_in_lots
+    for loan in singles {
+      lost += min(left, loan.open) * loan.rate
+      left -= min(left, loan.open)
+    }
+
+    if left == 0 { least = min(least, lost) }
+  }
+
+  least
+}
+
 // Expects valid recalls that cover the need, lose `least_loss` and have no shares to hand back.
 pub fn check_cover(book: [Loan], need: Int, quantities: [Int], least_loss: Int) {
   total = quantities.sum()
