@@ -24,8 +24,6 @@
     recalled again. A book's last lot of 100 can become 10. The console never leaves half a file.
 11. **Should a script exclude by name?** It answers the menu by number, so in a book with other
     borrowers the same number excludes someone else. The names are printed, but nothing is refused.
-12. **Should a slow search give up?** It runs until it has the best answer or memory runs out. The
-    alternative is a time limit, and a cover that may lose more. README.md lists the slow books.
 
 ## Rules that must always hold
 1. No loan is recalled for more than its open quantity, even over several sales.
@@ -38,6 +36,8 @@
 7. No notice is written until I've said yes, and the notices are the recalls that I was shown.
 
 ## Other rules
+- A sale takes under a second and 100 MB on a book of up to 40 loans of up to 50 million shares, if
+  up to ten are all-or-nothing and the rest are in single shares.
 - If several sets of recalls lose the same rebate, the same book always gets the same one. It isn't
   always the one with the fewest notices.
 - Borrowers' names that differ only in case, spacing or invisible characters are one borrower. Loan

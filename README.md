@@ -73,19 +73,28 @@ The proofs cover every book and any sequence of commands. They're about commands
 - That the search ends with an answer, and doesn't stop at an overflow or another failed assumption.
   It's compared with plain models on up to 100 loans, and on fewer with up to a trillion shares. On
   books of up to 100,000 loans, each notice is checked, and the loss is only compared with that of
-  going by rate. Its memory is only checked on books of two loans. See Speed for the books that
-  are slow.
+  going by rate.
+- The search's time and memory, on drawn books of up to 40 loans that have single shares beside up to
+  ten all-or-nothing loans, or beside a few large lots. See Speed for the books that are slow.
 
 Generated sessions of two traders, with sales, exclusions, writes, reloads, restarts and newer
 books, are also compared with a model after every step.
 
 ## Speed
-Books of 100,000 loans with ordinary lots took about 0.3 s. But the search is exact and this is a
-knapsack problem, so some books are slow, and it has no limit on time or memory:
+A book of single shares with up to twenty all-or-nothing loans is quick, whatever its quantities and
+rates. Books of 40 loans took 5 ms with ten of those, and 60 ms with twenty. A few loans in lots can
+take their place, so long as there are at most 1,048,576 ways to recall all that isn't single shares.
+Books of 100,000 loans took 0.3 to 0.5 s, whether they were like that or had ordinary lots.
+
+But the search is exact and this is a knapsack problem, so some books are still slow, and it has no
+limit on time or memory:
+- Large all-or-nothing loans beside loans in small lots. Of books with ten of up to 50 million shares
+  and thirty loans in lots of 100, one in ten took over 5 s, and some took gigabytes.
+- Large all-or-nothing loans beside single shares, if there are more ways than that. With 21 of them
+  in 40 loans, over one book in ten took over 5 s. One of 50 million shares took 24 s and 1.7 GB beside
+  four loans of single shares and two of 2,000 lots each.
 - Forty large all-or-nothing loans at one rate took 2 s and 800 MB.
 - Thousands of loans with rates 0.0001% apart took over 5 s, and 3,000 at one rate with mixed lots
   took 3 s.
-- One all-or-nothing loan of 50 million shares took about 30 s and 1.5 GB beside four dearer loans
-  of single shares. A larger one took as long beside 20,000 small loans at one rate.
 
 Ctrl-C during a search ends the console, and writes nothing.

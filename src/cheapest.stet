@@ -3,7 +3,9 @@
 // Lots make this a knapsack problem, which going by rate alone gets wrong. The marginal rate is the
 // one at which the cheapest shares add up to the need. The loans at that rate cost the same per
 // share, so only their totals matter (totals.stet). The others are then tried one at a time
-// (drafts.stet).
+// (drafts.stet). If the book has single shares and only a few lots, each choice of lots is tried
+// instead (choices.stet).
+import ./choices
 import ./drafts { Point, Prices, Problem, Search, net_change }
 import ./loans { Loan, Lot, Rate, Shares, max_rate }
 import ./totals { Totals }
@@ -17,7 +19,7 @@ pub data Slot { at: Size, loan: Loan }
 data Tiers { margin: Rate, cheaper: List<Slot>, tied: List<Slot>, dearer: List<Slot> }
 
 // Some recalls, and a loss that no cover can beat.
-data Answer { quantities: List<Int>, least_loss: Int }
+pub data Answer { quantities: List<Int>, least_loss: Int }
 
 // The spec's rule for one recall: within the open quantity, and whole lots or all that's left.
 pub spec fn is_valid_recall(loan: Loan, quantity: Int) -> Bool {
@@ -412,6 +414,12 @@ fn solve(loans: [Loan], need: Shares) -> Answer {
   }
 
   tiers = tiers_around(loans, marginal_rate(loans, need))
+
+  // If the tied loans are all single shares, going by rate is best, and the search ends at once.
+  if tiers.tied.any(slot => slot.loan.is_in_lots()) and choices.suit(loans) {
+    return choices.solve(loans, need)
+  }
+
   target = need - tiers.cheaper.sum(slot => slot.loan.open)
   ideal_loss = tiers.cheaper.sum(slot => slot.loan.rate * slot.loan.open) + tiers.margin * target
   layers = tied_totals(tiers.tied, target)

@@ -37,13 +37,27 @@ test "the largest book at the highest rate" {
   expect cover(book, 1_000_000_000_000) == [999_999_999_963, 37]
 }
 
+test "the largest book at the highest rate, with single shares" {
+  book = book_of([(600_000_000_000, 999_999, loans.max_shares), (400_000_000_000, 1_000_000, 1)])
+  expect cover(book, 399_999_999_999) == [0, 399_999_999_999]
+  expect cover(book, 400_000_000_001) == [600_000_000_000, 0]
+  expect cover(book, 1_000_000_000_000) == [600_000_000_000, 400_000_000_000]
+}
+
 fn cover_in_little_memory(book: [Loan], need: Shares) -> List<Int> {
   tasks.isolated(limits: tasks.Limits { memory: 16 << 20 }, () => cover(book, need))
 }
 
+// Counted in pairs, the same book has no single shares, so it's left to the drafts.
+fn in_units(book: [Loan], unit: Int) -> List<Loan> {
+  book.map(loan => Loan { ..loan, open: Shares(loan.open * unit), lot: Lot(loan.lot * unit) })
+}
+
 test "a block loan beside a loan of single shares takes little memory" {
+  unit = each(1, 2)
   book = book_of([(50_000_000, 42_500, 250_000), (2_000_000, 42_600, 1)])
-  expect cover_in_little_memory(book, 45_125_001) == [45_000_000, 125_001]
+  expect cover_in_little_memory(in_units(book, unit), Shares(45_125_001 * unit))
+    == [45_000_000 * unit, 125_001 * unit]
 }
 
 fn cover_quickly(book: [Loan], need: Shares) -> List<Int> {
@@ -135,6 +149,12 @@ test "small books match the model at every need" (terms: List<(SmallOpen, SmallR
   )
 }
 
+test "small books with single shares match the model at every need" (seed: Int) {
+  var rng = random.new(seed)
+  terms = List.filled_by(7, _ => (rng.below(30), rng.below(6), [1, 1, 7, 12, 30][rng.below(5)]))
+  check_against_model(book_of(terms), 1)
+}
+
 test "books with close rates and large lots match the model" {
   var rng = random.new(each(0..40))
   lots = [10, 25, 50, 100, 73]
@@ -200,12 +220,16 @@ test "blocks and single shares at two rates are covered best, in little memory" 
   book = book_of([(blocks, 42_500, lot), (singles, rate, 1)])
   need = 1 + rng.below(blocks + singles)
   least = model.valid_recalls(book[0])
-    .filter(quantity => quantity + singles >= need)
-    .map(quantity => quantity * 42_500 + max(need - quantity, 0) * rate)
-    .min()
+      .filter(quantity => quantity + singles >= need)
+      .map(quantity => quantity * 42_500 + max(need - quantity, 0) * rate)
+      .min()
+    else panic("all of the book covers the need")
 
-  quantities = cover_in_little_memory(book, Shares(need))
-  expect quantities.sum() >= need and quantities[0] * 42_500 + quantities[1] * rate == least
+  for unit in [1, 2] {
+    quantities = cover_in_little_memory(in_units(book, unit), Shares(need * unit))
+    expect quantities.sum() >= need * unit
+    expect quantities[0] * 42_500 + quantities[1] * rate == least * unit
+  }
 }
 
 // Rates may be all the same, a step apart, ordinary, or as far apart as they can be.

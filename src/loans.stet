@@ -24,6 +24,9 @@ pub fn Loan.allows(self, quantity: Int) -> Bool {
   0 <= quantity <= @open and (quantity % @lot == 0 or quantity == @open)
 }
 
+// If not, it may be recalled for any number of its open shares.
+pub fn Loan.is_in_lots(self) -> Bool { @lot > 1 and @open > 0 }
+
 pub fn Loan.whole_lots(self) -> Shares { @open / @lot }
 
 // The shares beyond the last whole lot, which only come back with the entire loan.

@@ -72,3 +72,7 @@ try_book 2000 '100000 + n * 104729 % 1900000' 4.25 1000
 
 # One rate, and every loan is all or nothing.
 try_book 200 '1 + n * n * 7919 % 100000' 4.25 1000000
+
+# Twenty huge all-or-nothing loans at one rate, beside many dearer loans of single shares.
+try_book 20000 '(n <= 20 ? 20000000 + n * n * n * 104729 % 30000000 : n * 7919 % 2000)' \
+  '(n <= 20 ? 0.25 : 0.26 + n % 40 / 100)' '(n <= 20 ? 50000000 : 1)'

@@ -3,19 +3,19 @@
 // Others are for the proof that the search's own recalls are valid, and lose just that much.
 part of cheapest
 
-spec fn Slot.taken(self, plan: [Int]) -> Int { plan.get(@at) else 0 }
+pub spec fn Slot.taken(self, plan: [Int]) -> Int { plan.get(@at) else 0 }
 
-spec fn fits(slots: [Slot], plan: [Int]) -> Bool {
+pub spec fn fits(slots: [Slot], plan: [Int]) -> Bool {
   every slot in slots { is_valid_recall(slot.loan, slot.taken(plan)) }
 }
 
-spec fn shares_taken(slots: [Slot], plan: [Int]) -> Int { slots.sum(slot => slot.taken(plan)) }
+pub spec fn shares_taken(slots: [Slot], plan: [Int]) -> Int { slots.sum(slot => slot.taken(plan)) }
 
 spec fn shares_left(slots: [Slot], plan: [Int]) -> Int {
   slots.sum(slot => slot.loan.open - slot.taken(plan))
 }
 
-spec fn cost(slots: [Slot], plan: [Int]) -> Int {
+pub spec fn cost(slots: [Slot], plan: [Int]) -> Int {
   slots.sum(slot => slot.loan.rate * slot.taken(plan))
 }
 
@@ -122,14 +122,14 @@ proof fn sizes_by_rate(slots: [Slot], margin: Int) {
       + slots.filter(slot => slot.loan.rate > margin).size
 }
 
-proof fn order_is_ignored(sorted: [Slot], slots: [Slot], plan: [Int]) {
+pub proof fn order_is_ignored(sorted: [Slot], slots: [Slot], plan: [Int]) {
   require is_permutation(sorted, slots)
   claim cost(sorted, plan) == cost(slots, plan)
     and shares_taken(sorted, plan) == shares_taken(slots, plan)
   claim if fits(slots, plan) { fits(sorted, plan) }
 }
 
-proof fn slots_add_up(loans: [Loan], slots: [Slot], plan: [Int], count: Int) {
+pub proof fn slots_add_up(loans: [Loan], slots: [Slot], plan: [Int], count: Int) {
   require slots.size == loans.size and plan.size == loans.size and 0 <= count <= loans.size
   require every at in 0..slots.size { slots[at].at == at and slots[at].loan.rate == loans[at].rate }
   claim shares_taken(slots[..count], plan) == plan[..count].sum()
@@ -195,7 +195,7 @@ proof fn surplus_is_near(
   claim surplus <= (regret + (margin - prices.cut) * can_cut - 1) / margin
 }
 
-proof fn loss_after_change(loans: [Loan], plan: [Int], at: Int, quantity: Int) {
+pub proof fn loss_after_change(loans: [Loan], plan: [Int], at: Int, quantity: Int) {
   require plan.size == loans.size and 0 <= at < loans.size
   claim rebate_lost(loans, plan.with_item_at(at, quantity))
     == rebate_lost(loans, plan) + loans[at].rate * (quantity - plan[at])

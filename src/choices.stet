@@ -1,0 +1,182 @@
+// Finds the best cover of a book that has single shares beside a few lots.
+//
+// Drafts suit such a book badly, since it takes one for each single share that could stand in for
+// part of a lot. But once the lots are chosen, the cheapest single shares are the best way to make
+// up the rest. So this tries each choice of lots, and its time doesn't depend on the quantities.
+import ./cheapest {
+  Answer, Slot, are_from, cost, fits, is_valid_plan, is_valid_recall, rebate_lost, shares_taken,
+}
+import ./loans { Loan, Shares }
+
+part proofs/choices
+
+// Twenty all-or-nothing loans have this many choices. Books with more are left to the drafts.
+const max_choices = 1 << 20
+
+// Some shares, and the rebate that they lose.
+data Sum { shares: Int, loss: Int }
+
+// The loans of single shares, cheapest first. `sums[n]` is for all of the first n loans.
+type Singles { slots: List<Slot>, sums: List<Sum> }
+  claim every slot in @slots { not slot.loan.is_in_lots() }
+  claim are_cheapest_first(@slots) and are_sums(@sums, @slots)
+
+// A recall of each loan in lots, the need that's left for single shares, and what they all lose.
+data Choice { recalls: List<Int>, left: Shares, loss: Int }
+
+// Any odd shares count as one more lot.
+fn most_lots(loan: Loan) -> Shares { loan.open.ceil_div(loan.lot) }
+
+// Whether the book has single shares, and few enough choices of lots to try them all.
+pub fn suit(loans: [Loan]) -> Bool {
+  var count = 1
+  for loan in loans {
+    if loan.is_in_lots() { count *= most_lots(loan) + 1 }
+    if count > max_choices { return false }
+  }
+
+  loans.any(loan => loan.lot == 1 and loan.open > 0)
+}
+
+fn Singles.new(unsorted: [Slot]) -> Singles {
+  proved require every slot in unsorted { not slot.loan.is_in_lots() }
+  claim is_permutation(result.slots, unsorted)
+
+  // With the largest first at each rate, fewer loans are recalled.
+  slots = unsorted.sorted_by(slot => (slot.loan.rate, -slot.loan.open))
+  var sums: List<Sum> = [Sum { shares: 0, loss: 0 }]
+  for at, slot in slots {
+    invariant are_sums(sums, slots[..at])
+
+    sums.push(Sum {
+      shares: sums[at].shares + slot.loan.open,
+      loss: sums[at].loss + slot.loan.rate * slot.loan.open,
+    })
+  }
+
+  Singles { slots, sums }
+}
+
+// Returns none if the loans can't cover the need.
+fn Singles.least_loss(self, need: Shares) -> Int? {
+  claim if result is some(least) { @by_rate_loses(need, least) }
+  claim every plan: List<Int> {
+    if fits(@slots, plan) and shares_taken(@slots, plan) >= need {
+      result is some(least) and least <= cost(@slots, plan)
+    }
+  } by {
+    by_rate_is_least(self, need, plan)
+  }
+
+  if need == 0 { return 0 }
+  last = @slots.size.partition_point(at => @sums[at + 1].shares < need)
+  slot = try @slots.get(last)
+  @sums[last].loss + slot.loan.rate * (need - @sums[last].shares)
+}
+
+// A recall of each loan, going by rate.
+fn Singles.recalls(self, need: Shares) -> List<Int> {
+  claim are_valid(@slots, result)
+  claim every loss: Int {
+    if @by_rate_loses(need, loss) { result.sum() == need and lost(@slots, result) == loss }
+  }
+
+  var recalls = List<Int>()
+  for at, slot in @slots {
+    invariant are_valid(@slots[..at], recalls) and recalls.sum() == min(need, @sums[at].shares)
+    invariant if @sums[at].shares <= need { lost(@slots[..at], recalls) == @sums[at].loss }
+    invariant every loss: Int {
+      if @sums[at].shares >= need and @by_rate_loses(need, loss) {
+        lost(@slots[..at], recalls) == loss
+      }
+    }
+
+    recalls.push((need - @sums[at].shares).clamp(0, slot.loan.open))
+  }
+
+  recalls
+}
+
+// Returns none if the loans can't cover the need.
+fn best_choice(in_lots: [Slot], singles: Singles, need: Shares) -> Choice? {
+  claim if result is some(choice) { choice.covers(in_lots, singles, need) }
+  claim every plan: List<Int> {
+    if plan_covers(plan, in_lots, singles, need) { is_as_good(result, plan, in_lots, singles) }
+  }
+
+  slot = in_lots.last()
+    else return Choice { recalls: [], left: need, loss: try singles.least_loss(need) }
+  others = in_lots[..in_lots.size - 1]
+  var best: Choice? = none
+  for lots in 0..most_lots(slot.loan) + 1 {
+    invariant if best is some(choice) { choice.covers(in_lots, singles, need) }
+    invariant every plan: List<Int> {
+      if plan_covers(plan, in_lots, singles, need)
+          and slot.taken(plan).ceil_div(slot.loan.lot) < lots {
+        is_as_good(best, plan, in_lots, singles)
+      }
+    }
+
+    recall = min(lots * slot.loan.lot, slot.loan.open)
+    var choice = best_choice(others, singles, Shares(max(need - recall, 0))) else continue
+    choice.loss += slot.loan.rate * recall
+    if best is some(kept) and kept.loss <= choice.loss { continue }
+    choice.recalls.push(recall)
+    best = choice
+  }
+
+  best
+}
+
+// Gives these loans their recalls. They have none yet.
+fn place(loans: ProofOnly<List<Loan>>, slots: [Slot], recalls: [Int], edit quantities: List<Int>) {
+  proved require are_from(slots, loans) and are_valid(slots, recalls)
+  proved require is_valid_plan(loans, quantities)
+    and every slot in slots { quantities[slot.at] == 0 }
+  claim is_valid_plan(loans, quantities)
+    and quantities.sum() == (old quantities).sum() + recalls.sum()
+  claim rebate_lost(loans, quantities) == rebate_lost(loans, old quantities) + lost(slots, recalls)
+  claim every at in 0..loans.size {
+    quantities[at] == (old quantities)[at] or any slot in slots { slot.at == at }
+  }
+
+  for done, slot in slots {
+    invariant is_valid_plan(loans, quantities)
+      and quantities.sum() == (old quantities).sum() + recalls[..done].sum()
+    invariant rebate_lost(loans, quantities)
+      == rebate_lost(loans, old quantities) + lost(slots[..done], recalls[..done])
+    invariant every next in done..slots.size { quantities[slots[next].at] == 0 }
+
+    proof cheapest.loss_after_change(loans, quantities, slot.at, recalls[done])
+    quantities[slot.at] = recalls[done]
+  }
+}
+
+pub fn solve(loans: [Loan], need: Shares) -> Answer {
+  claim is_valid_plan(loans, result.quantities) and result.quantities.sum() >= need
+  claim rebate_lost(loans, result.quantities) == result.least_loss
+  claim every plan: List<Int> {
+    if is_valid_plan(loans, plan) and plan.sum() >= need {
+      result.least_loss <= rebate_lost(loans, plan)
+    }
+  }
+
+  slots = List.filled_by(loans.size, at => Slot { at, loan: loans[at] })
+  in_lots = slots.filter(slot => slot.loan.is_in_lots())
+  singles = Singles.new(slots.filter(slot => not slot.loan.is_in_lots()))
+  best = best_choice(in_lots, singles, need) else panic("the loans can cover the need")
+  prove every plan: List<Int> {
+    if is_valid_plan(loans, plan) and plan.sum() >= need { best.loss <= rebate_lost(loans, plan) }
+  } by {
+    cheapest.slots_add_up(loans, slots, plan, loans.size)
+    splits_by_lot(slots, plan)
+    prove fits(slots, plan)
+    cheapest.order_is_ignored(singles.slots, slots.filter(slot => not slot.loan.is_in_lots()), plan)
+    prove plan_covers(plan, in_lots, singles, need)
+  }
+
+  var quantities = List.filled(loans.size, 0)
+  place(proof_only(loans), in_lots, best.recalls, edit quantities)
+  place(proof_only(loans), singles.slots, singles.recalls(best.left), edit quantities)
+  Answer { quantities, least_loss: best.loss }
+}
