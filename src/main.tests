@@ -231,6 +231,24 @@ test "a script that fails to exclude a borrower doesn't recall from it" with sce
   })
 }
 
+test "a script protects the borrower that it names, whoever else is in the book" with scenarios {
+  alder = each("", "L0,Alder,1000,0.90,100\n")
+  with_book(() => {
+    write_file(
+      "book.csv",
+      "{book.lines()[0]}\n{alder}L1,Birch,1000,0.10,100\nL2,Cedar,1000,0.50,100",
+    )
+    result = session("exclude Birch\nsell 300\nwrite\ny\n")
+    expect result.stderr == "" and result.exit_code == 0
+    expect result.stdout.lines()[1..4] == [
+      "Excluded: Birch",
+      "Excluded: Birch",
+      "Selling 300 with 0 on hand: the shortfall is 300 shares.",
+    ]
+    expect notices()[1..] == ["L2,Cedar,300"]
+  })
+}
+
 test "a script's next command isn't taken for a no" with scenarios {
   with_book(() => {
     expect session("sell 100\nwrite\nsell 200\nwrite\ny\n").exit_code == 1
