@@ -1,5 +1,6 @@
 // The state of the console, and what each command does to it.
 import time
+import ./book { borrower_key }
 import ./commands { Command, Refusal, Sale, Verb }
 import ./exclusions { Exclusions }
 import ./files { Ledger }
@@ -159,6 +160,19 @@ pub fn Desk.run(edit self, command: Command, keyboard: Keyboard) -> Bool {
   // Only an answer to the menu changes who is excluded.
   claim identical(@exclusions, old @exclusions)
     or (command.verb is :exclude and Keyboard.choose returned some(_))
+
+  // Any of the book's borrowers can be excluded by name. Any other name changes nothing.
+  claim if command.verb is :exclude and not command.operand.is_empty() {
+    if old @ledger is some(ledger) and any loan in ledger.loans {
+      borrower_key(loan.borrower) == borrower_key(command.operand)
+    } {
+      succeeds
+        and @exclusions.follow_name(old @exclusions, command.operand)
+        and @pending?.sale == (old @pending)?.sale
+    } else {
+      fails and identical(self, old self)
+    }
+  }
 
   // A proposal only becomes pending by being printed.
   claim if @pending is some(pending) and not identical(@pending, old @pending) {

@@ -31,6 +31,13 @@ pub spec fn Exclusions.follow_menu(
   }
 }
 
+// However a borrower is spelled, it's excluded just if it's the one that was named, or already was.
+pub spec fn Exclusions.follow_name(self, before: Exclusions, name: Str) -> Bool {
+  every key: Text {
+    @keys.has(key) == (key == borrower_key(name) or before.keys.has(key))
+  }
+}
+
 // Takes the trader's answer to a menu. A borrower that wasn't offered stays as it was.
 pub fn Exclusions.set(edit self, offered: [Text], chosen: [Size]) {
   claim @follow_menu(old self, offered, chosen)

@@ -9,6 +9,20 @@ pub type Trader = ann | bo
 pub type Book = east | west
 pub type SaleSize = Int where 0 <= it <= 150
 
+// What a trader may type after `exclude`, and the borrower that it means in a book that has one.
+pub table Name | typed: Str             | meant: Str {
+  alder        | "Alder Bank"           | "alder bank"
+  spaced       | " ALDER \t\u{a0}bank " | "alder bank"
+  hidden       | "Bir\u{200b}ch"        | "birch"
+  cedar        | "cedar"                | "cedar"
+  dove         | "Dove"                 | "dove"
+  part         | "Alder"                | "alder"
+  unspaced     | "AlderBank"            | "alderbank"
+  two          | "Birch Cedar"          | "birch cedar"
+  number       | "1"                    | "1"
+  invisible    | "\u{200b}"             | ""
+}
+
 pub type Action =
   | load(Book)
   | load_missing
@@ -16,6 +30,7 @@ pub type Action =
   | mistype_sale
   | exclude(marks: [Bool; 3])
   | leave_menu
+  | exclude_named(Name)
   | write(says_yes: Bool)
   | restart
   | replace(Book)  // A newer book reflects the notices, which are moved away.
@@ -179,6 +194,27 @@ fn Seat.exclude(edit self, marks: [Bool; 3]?) {
   }
 }
 
+fn Seat.exclude_named(edit self, name: Name) {
+  line = "exclude {name.typed}"
+  view = @view else return @expect_refusal(line, "no book is loaded")
+  borrowers = Set.of(view.files.listed.map(loan => loan.borrower)).keys()
+  (printed, errors) = @enter(line)
+  if not borrowers.any(borrower => same_name(borrower) == name.meant) {
+    expect printed == "" and errors == "error: the book has no borrower \"{name.typed.trim()}\"\n"
+    return
+  }
+
+  @excluded.add(name.meant)
+  listed = borrowers.filter(borrower => @excluded.has(same_name(borrower)))
+  heading = "Excluded: {listed.sorted_by(borrower => same_name(borrower)).join("; ")}\n"
+  expect errors == "" and printed.starts_with(heading)
+  if @shown is some(earlier) {
+    @shown = @read_proposal(view.files.open_loans(), earlier.shortfall, printed)
+  } else {
+    expect printed == heading
+  }
+}
+
 // Returns whether notices were written.
 fn Seat.write(edit self, edit books: [Files], says_yes: Bool) -> Bool {
   recalls = @shown?.recalls else []
@@ -239,6 +275,7 @@ pub fn play(steps: [(Trader, Action)]) -> Int {
       }
       :exclude(marks) => seat.exclude(marks)
       :leave_menu => seat.exclude(none)
+      :exclude_named(name) => seat.exclude_named(name)
       :write(says_yes) => if seat.write(edit books, says_yes) { written += 1 }
       :restart => {
         seat.console.signal(:kill)
@@ -270,7 +307,7 @@ pub fn long_session(seed: Int) -> List<(Trader, Action)> {
   for _ in 0..120 {
     if rng.below(6) == 0 { trader = Trader.all[rng.below(2)] }
     book = Book.all[rng.below(2)]
-    action: Action = match rng.below(32) {
+    action: Action = match rng.below(35) {
       0 => :load_missing
       1 => :mistype_sale
       2 => :leave_menu
@@ -280,6 +317,7 @@ pub fn long_session(seed: Int) -> List<(Trader, Action)> {
       6..=10 => :load(book)
       11..=15 => :exclude([rng.below(3) == 0, rng.below(3) == 0, rng.below(3) == 0])
       16..=23 => :sell(SaleSize(rng.below(110)), SaleSize(rng.below(15)))
+      24..=26 => :exclude_named(Name.all[rng.below(Name.all.size)])
       else => :write(true)
     }
 
