@@ -22,13 +22,11 @@
 10. **Should a file that was cut short be refused?** Neither file has a total to check, and a last
     line needs no line break. So a notice for 9500 that's cut to 95 is believed, and the rest can be
     recalled again. A book's last lot of 100 can become 10. The console never leaves half a file.
-11. **Should a script exclude by name?** It answers the menu by number, so in a book with other
-    borrowers the same number excludes someone else. The names are printed, but nothing is refused.
 
 ## Rules that must always hold
 1. No loan is recalled for more than its open quantity, even over several sales.
 2. Each recall is a whole number of lots, unless it takes the loan's entire remainder.
-3. A borrower whom I excluded isn't disturbed.
+3. A borrower whom I excluded, by name or in the menu, isn't disturbed, whoever else is in the book.
 4. If the other loans can cover my shortfall, the recalls cover it. If they can't, I'm told exactly
    how many shares are uncovered.
 5. No other valid set of recalls that covers my shortfall loses less rebate.
@@ -45,6 +43,9 @@
 - One bad row refuses the whole book. So does a notice for an unknown loan, for another borrower or
   for more than is open.
 - A `load` that's refused leaves no book, and a `sell` that's refused leaves no proposal.
+- `exclude NAME` takes the rest of the line as one borrower's whole name, and never as a menu number.
+  It's refused, and changes nothing, unless the loaded book has that borrower. Naming one again is
+  no error.
 - Exclusions last for the session, across loads. Changing them proposes the pending sale again.
 - With plain lines, a question takes one line, and its command is refused if that isn't an answer.
 - Only y or yes writes notices. A proposal can be written once, and a `load` discards it.

@@ -19,14 +19,16 @@ rounds to lots, and never exceeds a loan's open quantity. Build it with `stet bu
 | `load FILE` | Loads a book of open loans |
 | `book` | Shows the loans |
 | `sell SHARES [have SHARES]` | Proposes recalls for a sale, less any shares on hand |
-| `exclude` | Opens a menu of borrowers not to disturb. Space marks one, and Enter accepts |
+| `exclude NAME` | Adds one of the book's borrowers to those not to disturb |
+| `exclude` | Opens a menu of them, which can also lift an exclusion. Space marks one, and Enter accepts |
 | `write` | Asks, and then writes the proposed recall notices |
 | `help`, `quit` | Lists the commands, or leaves, as Ctrl-D does too |
 
 Up and Down recall past commands for editing. Without a terminal, the console reads plain lines and
-the menu takes numbers, so it can be scripted. A script stops at the first line that's refused:
+the menu takes numbers, so it can be scripted. A script should exclude by name, since a number can
+mean someone else in the next book. It stops at the first line that's refused:
 
-    printf 'load sample/book.csv\nexclude\n2\nsell 12030\nwrite\ny\n' | tmp/main
+    printf 'load sample/book.csv\nexclude Birch Capital\nsell 12030\nwrite\ny\n' | tmp/main
 
 ## Files
 A **book** is a CSV file of the loans of one security, with exactly the columns `loan`, `borrower`,
@@ -52,7 +54,9 @@ The proofs cover every book and any sequence of commands. They're about commands
 
 **Proved of a session:**
 - The borrowers chosen in the menu are excluded, and those that it offered and weren't chosen are
-  not. No other command changes that. No proposal or new notice recalls from an excluded borrower.
+  not. Naming one of the book's borrowers excludes it as well, and any other name is refused and
+  changes nothing. No other command changes who is excluded.
+- No proposal or new notice recalls from an excluded borrower.
 - The pending proposal was printed, and is the one for the loans and exclusions as they are now.
 - Notices are only written after a yes to that proposal's question. They're its recalls, and once
   they're written it's no longer pending. They aren't written if the system reports lost output.

@@ -9,7 +9,7 @@ pub table Verb | usage: Str                  | purpose: Str {
   load         | "load FILE"                 | "Load a book of open loans from a CSV file"
   book         | "book"                      | "Show the loans"
   sell         | "sell SHARES [have SHARES]" | "Propose recalls for a sale, less any shares on hand"
-  exclude      | "exclude"                   | "Choose the borrowers who must not be disturbed"
+  exclude      | "exclude [NAME]"            | "Choose the borrowers who must not be disturbed"
   write        | "write"                     | "Write the proposed recall notices, after asking"
   help         | "help"                      | "Show these commands"
   quit         | "quit"                      | "Leave"
@@ -30,7 +30,7 @@ pub fn parse(line: Str) -> Command? {
   verb = Verb.from_name(name.lower_ascii())
     else fail Refusal { message: "there's no command \"{name}\". Type help for the list" }
   operand = words.get(1) else ""
-  if not operand.is_empty() and verb is not (:load | :sell) { fail verb.misuse() }
+  if not operand.is_empty() and verb is not (:load | :sell | :exclude) { fail verb.misuse() }
   Command { verb, operand }
 }
 

@@ -79,7 +79,25 @@ fn Desk.sell(edit self, operand: Str) {
 }
 
 // A pending sale is proposed again, so that `pending` never recalls from an excluded borrower.
-fn Desk.exclude(edit self, keyboard: Keyboard) {
+fn Desk.replace_exclusions(edit self, take changed: Exclusions) {
+  outdated = @pending.take()
+  @exclusions = changed
+  Console.print(report.excluded(@exclusions.among(@loans())))
+  if outdated is some(pending) { @propose(pending.sale) }
+}
+
+fn Desk.exclude_by_name(edit self, name: Str) {
+  key = borrower_key(name)
+  if not @loans().any(loan => borrower_key(loan.borrower) == key) {
+    fail Refusal { message: "the book has no borrower \"{name}\"" }
+  }
+
+  var changed = @exclusions
+  changed.add(name)
+  @replace_exclusions(changed)
+}
+
+fn Desk.exclude_by_menu(edit self, keyboard: Keyboard) {
   // The menu has every borrower, and starts with just the excluded ones marked.
   claim before Keyboard.choose(_, _, offered, ticked) {
     old @ledger is some(ledger)
@@ -109,10 +127,9 @@ fn Desk.exclude(edit self, keyboard: Keyboard) {
     return
   }
 
-  outdated = @pending.take()
-  @exclusions.set(borrowers, chosen)
-  Console.print(report.excluded(@exclusions.among(@loans())))
-  if outdated is some(pending) { @propose(pending.sale) }
+  var changed = @exclusions
+  changed.set(borrowers, chosen)
+  @replace_exclusions(changed)
 }
 
 fn Desk.write(edit self, keyboard: Keyboard) {
@@ -157,9 +174,10 @@ fn Desk.write(edit self, keyboard: Keyboard) {
 
 // Returns false if the trader is done.
 pub fn Desk.run(edit self, command: Command, keyboard: Keyboard) -> Bool {
-  // Only an answer to the menu changes who is excluded.
+  // Only a name or an answer to the menu changes who is excluded.
   claim identical(@exclusions, old @exclusions)
-    or (command.verb is :exclude and Keyboard.choose returned some(_))
+    or (command.verb is :exclude
+      and (not command.operand.is_empty() or Keyboard.choose returned some(_)))
 
   // Any of the book's borrowers can be excluded by name. Any other name changes nothing.
   claim if command.verb is :exclude and not command.operand.is_empty() {
@@ -183,7 +201,8 @@ pub fn Desk.run(edit self, command: Command, keyboard: Keyboard) -> Bool {
     :load => @load(command.operand)
     :book => @show_book()
     :sell => @sell(command.operand)
-    :exclude => @exclude(keyboard)
+    :exclude if command.operand.is_empty() => @exclude_by_menu(keyboard)
+    :exclude => @exclude_by_name(command.operand)
     :write => @write(keyboard)
     :help => Console.print(report.help())
     :quit => return false

@@ -38,6 +38,12 @@ pub spec fn Exclusions.follow_name(self, before: Exclusions, name: Str) -> Bool 
   }
 }
 
+pub fn Exclusions.add(edit self, borrower: Str) {
+  claim @follow_name(old self, borrower)
+
+  @keys.add(borrower_key(borrower))
+}
+
 // Takes the trader's answer to a menu. A borrower that wasn't offered stays as it was.
 pub fn Exclusions.set(edit self, offered: [Text], chosen: [Size]) {
   claim @follow_menu(old self, offered, chosen)

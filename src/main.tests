@@ -138,6 +138,7 @@ test "wrong arguments exit with 2" with scenarios {
 test "help lists the commands" with scenarios {
   with_book(() => {
     expect session("help").stdout.contains("\nsell SHARES [have SHARES]  Propose recalls")
+    expect session("help").stdout.contains("\nexclude [NAME]  ")
     expect run_command("--help").stdout.contains("usage")
   })
 }
@@ -188,6 +189,76 @@ test "a zero-width space in a name doesn't get a borrower past its exclusion" wi
   })
 }
 
+const banks = """
+  loan,borrower,open_quantity,rebate_rate,lot_size
+  L1,Alder Bank,950,0.10,100
+  L2,Birch Capital,2000,0.20,500
+  L3,Cedar,600,0.50,100
+  L4,ALDER BANK,400,0.15,100
+  """
+
+test "each name adds an exclusion and proposes the sale again, and the menu lifts one"
+    with scenarios {
+  with_book(() => {
+    write_file("book.csv", banks)
+    anyone = session("sell 900").stdout.cut('\n').1 else panic("a proposal follows the load")
+    from_birch = """
+      Excluded: Alder Bank
+      Selling 900 with 0 on hand: the shortfall is 900 shares.
+      Loan  Borrower        Open  Lot  Rate  Recall  Rebate lost
+      L2    Birch Capital  2,000  500  0.2%   1,000            2
+      Recalling 1,000 shares loses 2 of rebate a year for each 1.00 of share price.
+      Covered, with 100 shares to spare.
+
+      """
+    from_cedar = """
+      Excluded: Alder Bank; Birch Capital
+      Selling 900 with 0 on hand: the shortfall is 900 shares.
+      Loan  Borrower  Open  Lot  Rate  Recall  Rebate lost
+      L3    Cedar      600  100  0.5%     600            3
+      Recalling 600 shares loses 3 of rebate a year for each 1.00 of share price.
+      UNCOVERED: 300 shares.
+
+      """
+    menu = """
+      Borrowers to exclude
+      1. [x] Alder Bank
+      2. [x] Birch Capital
+      3. [ ] Cedar
+      Type all of their numbers, or none. A blank line changes nothing.
+
+      """
+    names = "exclude  alder   BANK\nexclude Birch Capital\nexclude Alder Bank"
+    expect session("sell 900\n{names}\nexclude\n2\n") == CommandResult {
+      stdout: "Loaded 4 loans, 3,950 shares open.\n{anyone}{from_birch}{from_cedar}{from_cedar}"
+        + "{menu}Excluded: Birch Capital\n{anyone}",
+    }
+  })
+}
+
+test "a part of a name is refused" with scenarios {
+  with_book(() => {
+    write_file("book.csv", banks)
+    expect session("exclude Alder\nsell 900\nwrite\ny\n") == CommandResult {
+      exit_code: 1,
+      stdout: "Loaded 4 loans, 3,950 shares open.\n",
+      stderr: "error: the book has no borrower \"Alder\"\n",
+    }
+  })
+}
+
+test "a number is a borrower's name, and never its place in the menu" with scenarios {
+  with_book(() => {
+    write_file(
+      "book.csv",
+      "{book.lines()[0]}\nL1,2,500,0.10,100\nL2,10,500,0.20,100\nL3,Cedar,500,0.30,100",
+    )
+    result = session("exclude 2\nsell 200\nexclude 3\n")
+    expect result.stdout.contains("\nExcluded: 2\n") and result.stdout.contains("\nL2    10  ")
+    expect result.exit_code == 1 and result.stderr == "error: the book has no borrower \"3\"\n"
+  })
+}
+
 // The notices file's rows, without their times.
 fn notices() -> List<Text> {
   text = read_file("book.notices.csv") else return []
@@ -224,7 +295,7 @@ test "an answer that isn't yes or no writes nothing" with scenarios {
 }
 
 test "a script that fails to exclude a borrower doesn't recall from it" with scenarios {
-  attempt = each("exclude Alder", "exclude\nAlder", "exclude\nAlder\n")
+  attempt = each("exclude Aldr", "exclude\nAlder", "exclude\nAlder\n")
   with_book(() => {
     expect session("{attempt}\nsell 100\nwrite\ny\n").exit_code == 1
     expect notices().is_empty()
@@ -382,6 +453,14 @@ test "the menu marks borrowers, and Ctrl-C leaves them as they were" with scenar
     press(console, "exclude\r {ctrl_c}", "The exclusions are unchanged.")
     press(console, "exclude\rced\t\r", "Excluded: Birch; Cedar")
     press(console, "sell 1000\r", "UNCOVERED: 50 shares.")
+  })
+}
+
+test "a name opens no menu at a terminal" with scenarios {
+  with_book(() => {
+    console = console_with_book()
+    press(console, "exclude birch\r", "Excluded: Birch")
+    press(console, "sell 3000\r", "UNCOVERED: 50 shares.")
   })
 }
 

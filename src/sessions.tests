@@ -301,13 +301,13 @@ pub fn play(steps: [(Trader, Action)]) -> Int {
 }
 
 // Generated steps seldom write twice, so these are mostly sales and writes. A trader often takes
-// several steps in a row.
+// several steps in a row. Each name is tried once along the way.
 pub fn long_session(seed: Int) -> List<(Trader, Action)> {
   var rng = random.new(seed), steps = List<(Trader, Action)>(), trader = Trader.ann
-  for _ in 0..120 {
+  for step in 0..120 {
     if rng.below(6) == 0 { trader = Trader.all[rng.below(2)] }
     book = Book.all[rng.below(2)]
-    action: Action = match rng.below(35) {
+    action: Action = match rng.below(32) {
       0 => :load_missing
       1 => :mistype_sale
       2 => :leave_menu
@@ -317,11 +317,13 @@ pub fn long_session(seed: Int) -> List<(Trader, Action)> {
       6..=10 => :load(book)
       11..=15 => :exclude([rng.below(3) == 0, rng.below(3) == 0, rng.below(3) == 0])
       16..=23 => :sell(SaleSize(rng.below(110)), SaleSize(rng.below(15)))
-      24..=26 => :exclude_named(Name.all[rng.below(Name.all.size)])
       else => :write(true)
     }
 
     steps.push((trader, action))
+    if step % 12 == 11 {
+      steps.push((trader, :exclude_named(Name.all[(seed + step / 12) % Name.all.size])))
+    }
   }
 
   steps
