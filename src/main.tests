@@ -378,6 +378,25 @@ test "damaged notices stop the book from loading" with scenarios {
   })
 }
 
+fn expect_cut_short(result: CommandResult) {
+  expect result.exit_code == 1 and result.stdout == ""
+  expect result.stderr.contains("book.notices.csv: ")
+    and result.stderr.contains("may have been cut short")
+}
+
+test "a notice that lost its last digits doesn't free the rest of its loan" with scenarios {
+  cut = "written_at,loan,borrower,quantity\n2027-01-07T13:47:53.507598Z,L-101,Alder Bank,95"
+  with_book(() => {
+    write_file(
+      "book.csv",
+      "{book.lines()[0]}\nL-101,Alder Bank,9550,0.10,100\nL-102,Birch Capital,50000,0.15,5000\n",
+    )
+    write_file("book.notices.csv", cut)
+    expect_cut_short(session("sell 9400\n"))
+    expect read_file("book.notices.csv") == cut
+  })
+}
+
 test "whatever fails, all of a sale's notices are written or none" with scenarios {
   with_book(() => {
     check_all_or_nothing("", input: "load book.csv\nsell 1170\nwrite\ny\n")
