@@ -25,6 +25,9 @@ pub type Ledger {
     @notices.is_empty()
   }
 
+  // A file that ends in the middle of a line is never believed.
+  claim if @notices_text is some(text) { text.ends_with("\n") }
+
   // However many sales there have been, no loan is recalled for more than its open quantity.
   claim fit(@notices, @listed)
   claim is_net(@loans, @listed, @notices)

@@ -1,8 +1,8 @@
 // These tests run the real main on a simulated machine.
 import extra/tui
 import server/scenarios {
-  CommandResult, HostProcess, becomes_true, check_all_or_nothing, read_file, run_command,
-  remove_file, set_disk_fault, start_command, write_file,
+  CommandResult, HostProcess, becomes_true, check_all_or_nothing, read_file, read_file_bytes,
+  run_command, remove_file, set_disk_fault, start_command, write_file,
 }
 import ./sessions
 
@@ -394,6 +394,29 @@ test "a notice that lost its last digits doesn't free the rest of its loan" with
     write_file("book.notices.csv", cut)
     expect_cut_short(session("sell 9400\n"))
     expect read_file("book.notices.csv") == cut
+  })
+}
+
+// The cut may leave nothing, or fall inside a quoted name, a character or a CR LF.
+test "notices that are cut at any byte only load if whole lines are left" with scenarios {
+  line_break = each("\n", "\r\n")
+  with_book(() => {
+    write_file("book.csv", book.replace("Birch", "\"Société, SA\""))
+    expect session("sell 1170\nwrite\ny\n").exit_code == 0
+    whole = (read_file("book.notices.csv") else panic("it was written")).replace("\n", line_break)
+    for size in 0..=whole.size {
+      left = whole.bytes[..size]
+      write_file("book.notices.csv", left)
+      result = session("")
+      if left.last() == '\n' {
+        open = ["7,950", "7,750", "6,750"][left.count(byte => byte == '\n') - 1]
+        expect result.exit_code == 0 and result.stdout.starts_with("Loaded 3 loans, {open} shares")
+      } else {
+        expect_cut_short(result)
+      }
+
+      expect read_file_bytes("book.notices.csv") == left
+    }
   })
 }
 
