@@ -19,9 +19,6 @@
 9. **Should notices follow a book to another name?** They don't. A copy, a hard link or tomorrow's
    file starts with none, so it can recall the same shares again. And `book` shares the notices of a
    `book.csv` beside it. One notices file for each security would need the book to name it.
-10. **Should a file that was cut short be refused?** Neither file has a total to check, and a last
-    line needs no line break. So a notice for 9500 that's cut to 95 is believed, and the rest can be
-    recalled again. A book's last lot of 100 can become 10. The console never leaves half a file.
 
 ## Rules that must always hold
 1. No loan is recalled for more than its open quantity, even over several sales.
@@ -32,6 +29,7 @@
 5. No other valid set of recalls that covers my shortfall loses less rebate.
 6. No borrower is asked for shares that the sale could do without.
 7. No notice is written until I've said yes, and the notices are the recalls that I was shown.
+8. A notices file that ends in the middle of a line is never believed.
 
 ## Other rules
 - A sale takes under a second and 100 MB on a book of up to 40 loans of up to 50 million shares, if
@@ -42,6 +40,7 @@
   ids must differ in more than spacing or invisible characters.
 - One bad row refuses the whole book. So does a notice for an unknown loan, for another borrower or
   for more than is open.
+- A notices file that's empty, or that ends with a CR alone, counts as cut short.
 - A `load` that's refused leaves no book, and a `sell` that's refused leaves no proposal.
 - `exclude NAME` takes the rest of the line as one borrower's whole name, and never as a menu number.
   It's refused, and changes nothing, unless the loaded book has that borrower. Naming one again is

@@ -40,6 +40,10 @@ off its open quantities, so that shares aren't recalled twice. **Move that file 
 book reflects those recalls,** and not before. The notices are found by the book's name, after any
 symbolic links, so a book that's copied, renamed or sent under a new name starts with none.
 
+A notices file has to end with a line break, as each one that the console writes does. Otherwise it
+may have been cut short, so the load is refused and the file is left as it is. A book needs no last
+line break. **A book that was cut short, or a notices file that lost whole lines, can't be detected.**
+
 ## What's proved, checked and tested
 The proofs cover every book and any sequence of commands. They're about commands that finish.
 
@@ -63,6 +67,7 @@ The proofs cover every book and any sequence of commands. They're about commands
 - A script runs no command after one that was refused.
 - The loaded book's open quantities are those read from its file, less its notices. What's saved
   keeps every earlier notice, and all together they recall no more of a loan than the book has.
+- A book is never loaded with a notices file that doesn't end with a line break.
 - Notices are only saved if the book and the notices, read again just before, are as the console
   last saw them. Nothing else changes a file, apart from the history of commands.
 

@@ -40,13 +40,30 @@ fn notices_name_for(book_name: Str) -> Text {
   "{io.real_path(path_of(book_name)).trim_suffix(".csv")}.notices.csv"
 }
 
+// Returns none if there's no such file. Its end is checked first, since a cut can split a
+// character.
+fn read_notices(name: Str) -> Text? {
+  // A cut isn't papered over, by mending the text or by taking the file for missing.
+  claim every io.read(_, _) returned contents {
+    fails or (result is some(whole) and whole.bytes == contents)
+  }
+
+  bytes = io.read(path_of(name)) catch io.Error { reason: :missing, .. } { return none }
+  if not bytes.ends_with("\n") {
+    fail Refusal {
+      message: "{name}: it doesn't end with a line break, so it may have been cut short",
+    }
+  }
+
+  text = bytes.into_text() else fail io.error(path_of(name), :not_utf8)
+  text
+}
+
 fn read_ledger(book_name: Str) -> Ledger {
   book_text = io.read_text(path_of(book_name))
   listed = book.parse(book_text) catch e { fail Refusal { message: "{book_name}: {e.message}" } }
   notices_name = notices_name_for(book_name)
-  notices_text = some(io.read_text(path_of(notices_name))) catch io.Error { reason: :missing, .. } {
-    none
-  }
+  notices_text = read_notices(notices_name)
 
   {
     written = if notices_text is some(text) { notices.parse(text) } else { [] }

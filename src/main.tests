@@ -364,7 +364,10 @@ test "shares aren't recalled twice, in this session or a later one" with scenari
 test "files that a spreadsheet saved can still be written to" with scenarios {
   with_book(() => {
     write_file("book.csv", "\u{feff}{book.replace("\n", "\r\n")}")
-    write_file("book.notices.csv", "\u{feff}written_at,loan,borrower,quantity\r\nnoon,L1,Alder,900")
+    write_file(
+      "book.notices.csv",
+      "\u{feff}written_at,loan,borrower,quantity\r\nnoon,L1,Alder,900\r\n",
+    )
     expect session("sell 50\nwrite\ny\n").exit_code == 0
     expect notices() == ["loan,borrower,quantity", "L1,Alder,900", "L1,Alder,50"]
   })
@@ -375,6 +378,9 @@ test "damaged notices stop the book from loading" with scenarios {
     write_file("book.notices.csv", "written_at,loan,borrower,quantity\n,L1,Alder,lots\n")
     expect session("").stderr
       .ends_with("book.notices.csv: line 2: quantity must be a number of shares\n")
+    write_file("book.notices.csv", [0xff, '\n'])
+    expect session("").stderr.contains("book.notices.csv: ")
+      and session("").stderr.contains("UTF-8")
   })
 }
 
