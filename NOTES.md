@@ -1,24 +1,7 @@
 # Notes
 
 ## Open questions about the spec
-1. **What is "losing rebate"?** It's read as the shares recalled times the loan's rebate rate, so
-   low rates are recalled first. On many desks the lender *pays* the rebate, and would recall the
-   highest rates first. Such a desk has to put what it earns on each loan in the rate column.
-2. **Can a rate be negative?** Taken literally, the spec would then recall that loan in full for
-   any sale at all, since every share lowers the loss. So a book with a negative rate is refused.
-3. **What's recalled when the sale can't be covered?** Everything that isn't excluded, which leaves
-   the least uncovered. The trader can still decline to write the notices.
-4. **What is the shortfall?** The sale, less any shares on hand that the trader types with it.
-5. **When does a recalled loan stop counting as open?** As soon as its notice is written. The book
-   isn't expected to reflect that, so the notices file is deducted until the desk moves it away.
-6. **How does a notice name its loan?** The spec gives loans no id, so the book has a `loan` column.
-7. **Should a script stop at a refused command?** It does, and exits with 1, since its `y` would
-   otherwise agree to recalls that it didn't mean. What it wrote before that stays written.
-8. **Is "AlderBank" the same borrower as "Alder Bank"?** No. Spacing is read as the amount and kind
-   of space around words, so the menu lists both, and each has to be excluded.
-9. **Should notices follow a book to another name?** They don't. A copy, a hard link or tomorrow's
-   file starts with none, so it can recall the same shares again. And `book` shares the notices of a
-   `book.csv` beside it. One notices file for each security would need the book to name it.
+None.
 
 ## Rules that must always hold
 1. No loan is recalled for more than its open quantity, even over several sales.
@@ -32,14 +15,20 @@
 8. A notices file that ends in the middle of a line is never believed.
 
 ## Other rules
+- The rebate that's lost is the shares recalled times the loan's rate, so low rates are recalled
+  first. A desk that pays the rebate has to put what it earns on each loan in the rate column.
+- A sale that can't be covered recalls everything that isn't excluded.
+- `book` shares the notices of a `book.csv` beside it, and a hard link to a book starts with none.
+- What a script wrote before it was stopped stays written.
 - A sale takes under a second and 100 MB on a book of up to 40 loans of up to 50 million shares, if
   up to ten are all-or-nothing and the rest are in single shares.
 - If several sets of recalls lose the same rebate, the same book always gets the same one. It isn't
   always the one with the fewest notices.
-- Borrowers' names that differ only in case, spacing or invisible characters are one borrower. Loan
-  ids must differ in more than spacing or invisible characters.
-- One bad row refuses the whole book. So does a notice for an unknown loan, for another borrower or
-  for more than is open.
+- Borrowers' names that differ only in case, spacing or invisible characters are one borrower.
+  Spacing is the amount and kind of space around words, so "AlderBank" isn't "Alder Bank". Loan ids
+  must differ in more than spacing or invisible characters.
+- One bad row, such as one with a negative rate, refuses the whole book. So does a notice for an
+  unknown loan, for another borrower or for more than is open.
 - A notices file that's empty, or that ends with a CR alone, counts as cut short.
 - A `load` that's refused leaves no book, and a `sell` that's refused leaves no proposal.
 - `exclude NAME` takes the rest of the line as one borrower's whole name, and never as a menu number.
