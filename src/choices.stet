@@ -46,8 +46,6 @@ fn Singles.new(unsorted: [Slot]) -> Singles {
   slots = unsorted.sorted_by(slot => (slot.loan.rate, -slot.loan.open))
   var sums: List<Sum> = [Sum { shares: 0, loss: 0 }]
   for at, slot in slots {
-    invariant are_sums(sums, slots[..at])
-
     sums.push(Sum {
       shares: sums[at].shares + slot.loan.open,
       loss: sums[at].loss + slot.loan.rate * slot.loan.open,

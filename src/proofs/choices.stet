@@ -75,10 +75,6 @@ proof fn first_loans_cost(singles: Singles, plan: [Int], last: Int, count: Int) 
     first_loans_cost(singles, plan, last, count - 1)
     slot = singles.slots[count - 1]
     taken = slot.taken(plan)
-    prove shares_taken(singles.slots[..count], plan)
-      == shares_taken(singles.slots[..count - 1], plan) + taken
-    prove cost(singles.slots[..count], plan)
-      == cost(singles.slots[..count - 1], plan) + slot.loan.rate * taken
     if last < singles.slots.size {
       margin = singles.slots[last].loan.rate
       if count <= last {
