@@ -31,9 +31,9 @@ None.
   unknown loan, for another borrower or for more than is open.
 - A notices file that's empty, or that ends with a CR alone, counts as cut short.
 - A `load` that's refused leaves no book, and a `sell` that's refused leaves no proposal.
-- `exclude NAME` takes the rest of the line as one borrower's whole name, and never as a menu number.
-  It's refused, and changes nothing, unless the loaded book has that borrower. Naming one again is
-  no error.
+- `exclude NAME` takes the rest of the line as one borrower's whole name, and never as a menu
+  number. It's refused, and changes nothing, unless the loaded book has that borrower. Naming one
+  again is no error.
 - Exclusions last for the session, across loads. Changing them proposes the pending sale again.
 - With plain lines, a question takes one line, and its command is refused if that isn't an answer.
 - Only y or yes writes notices. A proposal can be written once, and a `load` discards it.

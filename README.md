@@ -20,20 +20,21 @@ rounds to lots, and never exceeds a loan's open quantity. Build it with `stet bu
 | `book` | Shows the loans |
 | `sell SHARES [have SHARES]` | Proposes recalls for a sale, less any shares on hand |
 | `exclude NAME` | Adds one of the book's borrowers to those not to disturb |
-| `exclude` | Opens a menu of them, which can also lift an exclusion. Space marks one, and Enter accepts |
+| `exclude` | Opens a menu of the borrowers, which can also lift an exclusion. Space marks one, and Enter accepts |
 | `write` | Asks, and then writes the proposed recall notices |
 | `help`, `quit` | Lists the commands, or leaves, as Ctrl-D does too |
 
 Up and Down recall past commands for editing. Without a terminal, the console reads plain lines and
-the menu takes numbers, so it can be scripted. A script should exclude by name, since a number can
-mean someone else in the next book. It stops at the first line that's refused:
+the menu takes numbers, so it can be scripted. Exclude by name there, since a number can
+mean someone else in the next book. A script stops at the first line that's refused:
 
     printf 'load sample/book.csv\nexclude Birch Capital\nsell 12030\nwrite\ny\n' | tmp/main
 
 ## Files
 A **book** is a CSV file of the loans of one security, with exactly the columns `loan`, `borrower`,
 `open_quantity`, `rebate_rate` and `lot_size`, in any order. A rate is a yearly percentage from 0 to
-100, with up to four decimals. A book may have up to a trillion shares. The console never changes it.
+100, with up to four decimals. A book may have up to a trillion shares. The console never changes
+it.
 
 The **notices** for `book.csv` are added to `book.notices.csv` beside it. Loading a book takes them
 off its open quantities, so that shares aren't recalled twice. **Move that file away once a newer
@@ -42,7 +43,8 @@ symbolic links, so a book that's copied, renamed or sent under a new name starts
 
 A notices file has to end with a line break, as each one that the console writes does. Otherwise it
 may have been cut short, so the load is refused and the file is left as it is. A book needs no last
-line break. **A book that was cut short, or a notices file that lost whole lines, can't be detected.**
+line break. **A book that was cut short, or a notices file that lost whole lines, can't be
+detected.**
 
 ## What's proved, checked and tested
 The proofs cover every book and any sequence of commands. They're about commands that finish.
@@ -83,8 +85,8 @@ The proofs cover every book and any sequence of commands. They're about commands
   It's compared with plain models on up to 100 loans, and on fewer with up to a trillion shares. On
   books of up to 100,000 loans, each notice is checked, and the loss is only compared with that of
   going by rate.
-- The search's time and memory, on drawn books of up to 40 loans that have single shares beside up to
-  ten all-or-nothing loans, or beside a few large lots. See Speed for the books that are slow.
+- The search's time and memory, on drawn books of up to 40 loans that have single shares beside up
+  to ten all-or-nothing loans, or beside a few large lots. See Speed for the books that are slow.
 
 Generated sessions of two traders, with sales, exclusions, writes, reloads, restarts and newer
 books, are also compared with a model after every step.
@@ -92,16 +94,16 @@ books, are also compared with a model after every step.
 ## Speed
 A book of single shares with up to twenty all-or-nothing loans is quick, whatever its quantities and
 rates. Books of 40 loans took 5 ms with ten of those, and 60 ms with twenty. A few loans in lots can
-take their place, so long as there are at most 1,048,576 ways to recall all that isn't single shares.
-Books of 100,000 loans took 0.3 to 0.5 s, whether they were like that or had ordinary lots.
+take their place, so long as there are at most 1,048,576 ways to recall all that isn't single
+shares. Books of 100,000 loans took 0.3 to 0.5 s, whether they were like that or had ordinary lots.
 
 But the search is exact and this is a knapsack problem, so some books are still slow, and it has no
 limit on time or memory:
-- Large all-or-nothing loans beside loans in small lots. Of books with ten of up to 50 million shares
-  and thirty loans in lots of 100, one in ten took over 5 s, and some took gigabytes.
+- Large all-or-nothing loans beside loans in small lots. Of books with ten of up to 50 million
+  shares and thirty loans in lots of 100, one in ten took over 5 s, and some took gigabytes.
 - Large all-or-nothing loans beside single shares, if there are more ways than that. With 21 of them
-  in 40 loans, over one book in ten took over 5 s. One of 50 million shares took 24 s and 1.7 GB beside
-  four loans of single shares and two of 2,000 lots each.
+  in 40 loans, over one book in ten took over 5 s. One of 50 million shares took 24 s and 1.7 GB
+  beside four loans of single shares and two of 2,000 lots each.
 - Forty large all-or-nothing loans at one rate took 2 s and 800 MB.
 - Thousands of loans with rates 0.0001% apart took over 5 s, and 3,000 at one rate with mixed lots
   took 3 s.
