@@ -1,7 +1,12 @@
 # Notes
 
 ## Open questions about the spec
-None.
+- Is a book with an `as_of` column and no rows dated? It has no day, but it's what's left when the
+  last loan comes back. So it loads as a dated book does, and reflects no returns.
+- What's the Written day of an old notice whose `written_at` doesn't start with YYYY-MM-DD? The file
+  has to load, so `notices` shows that text as it is, and a return may be on any real day.
+- Is a loan the same one if its id gains an invisible character or other spacing? Its notices don't
+  fit, as before. In a dated book it then has nothing open, so that rule 10 holds if it is.
 
 ## Rules that must always hold
 1. No loan is recalled for more than its open quantity, even over several sales.
@@ -13,6 +18,11 @@ None.
 6. No borrower is asked for shares that the sale could do without.
 7. No notice is written until I've said yes, and the notices are the recalls that I was shown.
 8. A notices file that ends in the middle of a line is never believed.
+9. Every recalled share is exactly one of due, returned or cancelled.
+10. A share that's due, or returned after the book's day, is never offered for recall again. A
+    cancelled share, or a return that the book reflects, is never taken off.
+11. No return or cancellation is recorded until I've said yes, and it's what I was asked.
+12. No notice is ever erased or renumbered.
 
 ## Other rules
 - The rebate that's lost is the shares recalled times the loan's rate, so low rates are recalled
@@ -27,8 +37,17 @@ None.
 - Borrowers' names that differ only in case, spacing or invisible characters are one borrower.
   Spacing is the amount and kind of space around words, so "AlderBank" isn't "Alder Bank". Loan ids
   must differ in more than spacing or invisible characters.
-- One bad row, such as one with a negative rate, refuses the whole book. So does a notice for an
-  unknown loan, for another borrower or for more than is open.
+- One bad row, such as one with a negative rate, refuses the whole book. So does a notice with
+  more returned and cancelled than it recalled, or with a return before its Written day.
+- A loan's notices don't fit if some of their shares are to be taken off, and the book lacks the
+  loan, has another borrower for it or has too few shares. That refuses an undated book. In a dated
+  one the loan has nothing open, and all of its shares count in the "That's after" line.
+- The loans to check are in the order of their first notices, even ones with nothing to take off.
+- `returned` and `cancel` work for excluded borrowers too. They're refused before asking for an
+  unknown notice, one with nothing due, zero shares or more than are due, or a date that isn't real
+  or is before the notice's Written day. A date in the future is accepted.
+- After a yes to either, the pending sale is proposed again, with no "Excluded" line. A no or a
+  refusal leaves the proposal as it was.
 - A notices file that's empty, or that ends with a CR alone, counts as cut short.
 - A `load` that's refused leaves no book, and a `sell` that's refused leaves no proposal.
 - `exclude NAME` takes the rest of the line as one borrower's whole name, and never as a menu
@@ -36,9 +55,10 @@ None.
   again is no error.
 - Exclusions last for the session, across loads. Changing them proposes the pending sale again.
 - With plain lines, a question takes one line, and its command is refused if that isn't an answer.
-- Only y or yes writes notices. A proposal can be written once, and a `load` discards it.
-- Nothing is written if the book or its notices have changed since they were loaded, or if any of
-  the session's output couldn't be printed.
+- Only y or yes writes or records anything. A proposal can be written once, and a `load` discards
+  it.
+- Nothing is written or recorded if the book or its notices have changed since they were loaded, or
+  if any of the session's output couldn't be printed.
 - Shares on hand aren't remembered, and nor are spare shares from an earlier recall.
 - Commands typed at a terminal are kept in `$XDG_STATE_HOME/recall/history`, or else under
   `~/.local/state`, and the last 10,000 can be recalled.
