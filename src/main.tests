@@ -269,7 +269,7 @@ test "writes the proposed notices after a yes" with scenarios {
   with_book(() => {
     result = session("sell 1170\nwrite\nYes\nwrite\n")
     expect result.stdout.contains(
-      "Write 2 recall notices for 1,200 shares? [y/N]\nWrote 2 recall notices to "
+      "Write 2 recall notices for 1,200 shares? [y/N]\nWrote 2 recall notices to book.notices.csv.\n"
     )
     expect result.stderr == "error: nothing is proposed. Type sell SHARES\n"
     expect notices() == ["loan,borrower,quantity", "L1,Alder,200", "L2,Birch,1000"]
@@ -354,7 +354,8 @@ test "shares aren't recalled twice, in this session or a later one" with scenari
     expect session("sell 900\nwrite\ny\nsell 50\nwrite\ny\n").exit_code == 0
     later = session("sell 7950\nwrite\ny\n").stdout
     expect later.starts_with(
-      "Loaded 3 loans, 7,000 shares open.\nThat's after 950 shares already recalled"
+      "Loaded 3 loans, 7,000 shares open.\n"
+        + "That's after 950 shares already recalled in book.notices.csv.\n"
     )
     expect later.contains("UNCOVERED: 950 shares.")
     expect notices()[1..] == ["L1,Alder,900", "L1,Alder,50", "L2,Birch,5000", "L3,Cedar,2000"]

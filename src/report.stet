@@ -115,7 +115,7 @@ pub fn proposed(sale: Sale, proposal: Proposal) -> Text {
 }
 
 pub fn earlier_notices(notices: [Notice], file: Str) -> Text {
-  "That's after {notices.sum(notice => notice.quantity).with_noun("share")} already recalled in {shown(file)}."
+  "That's after {notices.sum(notice => notice.quantity).with_noun("share")} already recalled in {file_name(file)}."
 }
 
 pub fn write_question(proposal: Proposal) -> Text {
@@ -129,7 +129,9 @@ pub fn write_question(proposal: Proposal) -> Text {
 }
 
 pub fn written(count: Int, file: Str) -> Text {
-  "Wrote {count.with_noun("recall notice")} to {shown(file)}."
+  "Wrote {count.with_noun("recall notice")} to {file_name(file)}."
 }
 
-fn shown(file: Str) -> Text { printf.replace_control_chars(file) }
+fn shown(text: Str) -> Text { printf.replace_control_chars(text) }
+
+fn file_name(path: Str) -> Text { shown(path.cut_last('/').1 else path) }

@@ -16,6 +16,7 @@ mkdir links
 ln -s ../book.csv links/today.csv
 printf 'load links/today.csv\nexclude\n3\nsell 6000\nwrite\ny\n' | "$PROGRAM" > out
 grep -qx 'UNCOVERED: 1,250 shares.' out
+grep -qx 'Wrote 2 recall notices to book.notices.csv.' out
 
 cut -d, -f2- book.notices.csv > got
 diff - got <<END
