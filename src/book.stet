@@ -1,5 +1,6 @@
 // Reads the book of open loans, which is a CSV file for one security.
 import csv
+import time { Date }
 import unicode
 import ./loans { Loan, Lot, Rate, Shares, has_unique_ids, max_shares }
 
@@ -8,14 +9,27 @@ pub type Percent = Decimal(4)
 // What's wrong with a file, in words for the trader.
 pub data BadFile { message: Text }
 
+// A dated book has an `as_of` column, which gives the day at whose close it was drawn. If it has no
+// rows, it has no day.
+pub data Book { loans: List<Loan>, is_dated: Bool = false, as_of: Date? = none }
+
 const columns: List<Text> = ["loan", "borrower", "open_quantity", "rebate_rate", "lot_size"]
 
-// Passes each row's cells to `handle`, trimmed and in the order of `names`. An unknown column is
-// refused, since ignoring one such as "security" would recall the wrong shares.
-pub fn each_row(text: Str, names: [Text], handle: fn([Text]) fails BadFile) {
+// Passes each row's cells to `handle`, trimmed and in the order of `required` and then `optional`.
+// A file has all of the optional columns or none, and this returns whether it has them. An unknown
+// column is refused, since ignoring one such as "security" would recall the wrong shares.
+pub fn each_row(
+  text: Str,
+  required: [Text],
+  optional: [Text],
+  handle: fn([Text]) fails BadFile,
+) -> Bool {
+  var has_optional = false
   {
     var reader = csv.named_reader(text, ',')
     reader.rename_columns(name => name.trim().lower_ascii())
+    has_optional = optional.any(name => reader.names.has(name))
+    names = if has_optional { required + optional } else { copy required }
     if reader.names.sorted() != names.sorted() {
       fail BadFile { message: "the first line must name these columns: {names.join(",")}" }
     }
@@ -25,8 +39,16 @@ pub fn each_row(text: Str, names: [Text], handle: fn([Text]) fails BadFile) {
       handle(cells) catch e { fail BadFile { message: "line {reader.line}: {e.message}" } }
     }
   } catch csv.ParseError(e) {
+    if has_optional and e.kind is :wrong_cell_count {
+      fail BadFile {
+        message: "{e}. Each row needs every column, including {optional.join(" and ")}",
+      }
+    }
+
     fail BadFile { message: "{e}" }
   }
+
+  has_optional
 }
 
 // Reads a number of shares, such as 2500 or 2,500.
@@ -72,16 +94,24 @@ fn parse_loan(cells: [Text]) -> Loan {
   }
 }
 
-// Returns the loans in the file's order. A borrower whose name is written in several ways gets its
+fn parse_as_of(cell: Str, earlier: Date?) -> Date {
+  day = Date.parse(cell) else fail bad_cell("as_of", "a real day, written as YYYY-MM-DD")
+  if earlier is some(other) and other != day { fail bad_cell("as_of", "the same in every row") }
+  day
+}
+
+// The loans are in the file's order. A borrower whose name is written in several ways gets its
 // first spelling everywhere, so that excluding it covers all of its loans.
-pub fn parse(text: Str) -> List<Loan> {
-  claim if succeeds { has_unique_ids(result) }
+pub fn parse(text: Str) -> Book {
+  claim if succeeds { has_unique_ids(result.loans) }
 
   var book = List<Loan>(), ids = Set<Text>(), spellings = Map<Text, Text>(), total: Shares = 0
-  each_row(text, columns, cells => {
+  var as_of: Date? = none
+  is_dated = each_row(text, columns, ["as_of"], cells => {
     invariant has_unique_ids(book) and every listed in book { ids.has(visible_part(listed.id)) }
 
-    var loan = parse_loan(cells)
+    var loan = parse_loan(cells[..columns.size])
+    if cells[columns.size..] is [day] { as_of = parse_as_of(day, as_of) }
     if not ids.add(visible_part(loan.id)) {
       fail BadFile { message: "loan {loan.id} is listed twice" }
     }
@@ -92,7 +122,7 @@ pub fn parse(text: Str) -> List<Loan> {
     book.push(loan)
   })
 
-  book
+  Book { loans: book, is_dated, as_of }
 }
 
 // Names that differ only in case, spacing or invisible characters are the same borrower.

@@ -8,7 +8,7 @@ fn refusal(text: Str) -> Text {
 test "reads loans as a spreadsheet saves them" {
   text = "\u{feff}Borrower, Loan,lot_size,rebate_rate,open_quantity\r\n"
     + "\"Alder, Inc\", L1 ,100,1.25%,\"2,550\"\r\n\r\nBirch,L2,1,0,0\r\n"
-  expect parse(text) == [
+  expect parse(text).loans == [
     Loan { id: "L1", borrower: "Alder, Inc", open: 2550, rate: 12_500, lot: 100 },
     Loan { id: "L2", borrower: "Birch", open: 0, rate: 0, lot: 1 },
   ]
@@ -16,7 +16,7 @@ test "reads loans as a spreadsheet saves them" {
 
 test "one borrower has one spelling" {
   book = parse("{header}L1,Alder Bank,1,1,1\nL2,ALDER  bank,1,1,1\nL3,Alder,1,1,1\n")
-  expect book.map(loan => loan.borrower) == ["Alder Bank", "Alder Bank", "Alder"]
+  expect book.loans.map(loan => loan.borrower) == ["Alder Bank", "Alder Bank", "Alder"]
 }
 
 test "a character that can't be seen makes no new borrower, loan or name" {
@@ -31,7 +31,7 @@ test "a character that can't be seen makes no new borrower, loan or name" {
       }
 
       for name in ["{hidden}A B", "A{hidden} B", "A {hidden} B", "A B {hidden}"] {
-        expect parse("{header}L1,A B,1,1,1\nL2,{name},1,1,1\n")[1].borrower == "A B"
+        expect parse("{header}L1,A B,1,1,1\nL2,{name},1,1,1\n").loans[1].borrower == "A B"
         expect refusal("{header}A B,Alder,1,1,1\n{name},Alder,1,1,1\n").ends_with("listed twice")
       }
 
@@ -67,6 +67,29 @@ test "refuses other bad rows" {
     == "line 3: the book has more than 1,000,000,000,000 shares"
   expect refusal("{header}L1,Alder,1\n")
     == "a row has a different number of cells than the header, on line 2"
+}
+
+const dated_header = "loan,borrower,open_quantity,rebate_rate,lot_size,as_of\n"
+
+test "a book is dated by its as_of column" {
+  dated = parse("As_Of,{header}2028-02-29,L1,Alder,5,1,1\n 2028-02-29 ,L2,Birch,7,1,1\n")
+  undated = parse("{header}L1,Alder,5,1,1\nL2,Birch,7,1,1\n")
+  expect dated == Book { loans: undated.loans, is_dated: true, as_of: Date.of(2028, 2, 29) }
+  expect not undated.is_dated and undated.as_of is none
+  expect parse(dated_header) == Book { loans: [], is_dated: true }
+}
+
+test "refuses an as_of that isn't a real day" {
+  day = each("", "2026-02-29", "2026-3-2", "02/03/2026", "2026-03-02T17:00:00Z")
+  expect refusal("{dated_header}L1,Alder,1,1,1,{day}\n")
+    == "line 2: as_of must be a real day, written as YYYY-MM-DD"
+}
+
+test "refuses a row with another day, or with none" {
+  start = "{dated_header}L1,Alder,1,1,1,2026-03-02\nL2,Birch,1,1,1"
+  expect refusal("{start},2026-03-03\n") == "line 3: as_of must be the same in every row"
+  expect refusal("{start},\n") == "line 3: as_of must be a real day, written as YYYY-MM-DD"
+  expect refusal("{start}\n").ends_with("on line 3. Each row needs every column, including as_of")
 }
 
 test "a damaged book is read or refused, without a panic" (position: u16, byte: u8) {

@@ -16,7 +16,7 @@ pub type Ledger {
   pub readonly notices: List<Notice>,
   pub readonly loans: List<Loan>,  // Their open quantities are net of the notices.
 }
-  claim book.parse(@book_text) == @listed and has_unique_ids(@listed)
+  claim book.parse(@book_text).loans == @listed and has_unique_ids(@listed)
 
   // The notices are those that were read from their file, or last saved to it.
   claim if @notices_text is some(text) {
@@ -61,7 +61,10 @@ fn read_notices(name: Str) -> Text? {
 
 fn read_ledger(book_name: Str) -> Ledger {
   book_text = io.read_text(path_of(book_name))
-  listed = book.parse(book_text) catch e { fail Refusal { message: "{book_name}: {e.message}" } }
+  listed = book.parse(book_text).loans catch e {
+    fail Refusal { message: "{book_name}: {e.message}" }
+  }
+
   notices_name = notices_name_for(book_name)
   notices_text = read_notices(notices_name)
 

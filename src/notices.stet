@@ -43,7 +43,7 @@ pub fn encode(notices: [Notice]) -> Text {
 
 pub fn parse(text: Str) -> List<Notice> {
   var notices = List<Notice>()
-  book.each_row(text, columns, cells => {
+  _ = book.each_row(text, columns, [], cells => {
     [written_at, loan, borrower, quantity] = cells else panic("there's a cell for each column")
     notices.push(Notice {
       written_at: csv.unescape_formula(written_at),

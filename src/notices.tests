@@ -39,7 +39,7 @@ test "a notice comes off its loan, whatever names the book gives it" (
   name = "{start.map(piece => piece.text).join(" ")}{middle}{end.map(piece => piece.text).join("")}"
   cell = "\"{name.replace("\"", "\"\"")}\""
   text = "loan,borrower,open_quantity,rebate_rate,lot_size\n{cell},{cell},250,1,100\n"
-  listed = book.parse(text) catch e {
+  listed = book.parse(text).loans catch e {
     expect e.message.ends_with("loan must be a printable name")
     return
   }
