@@ -1,13 +1,88 @@
 // Recall notices. A book's notices are kept in one CSV file, which is also the record of what has
-// already been recalled from it.
+// been recalled from it, and of what has since been returned or cancelled.
 import csv
+import time { Date }
 import ./book { BadFile, borrower_key, parse_shares }
 import ./loans { Loan, Shares, has_unique_ids }
 import ./proposal { Proposal }
 
-pub data Notice { written_at: Text, loan: Text, borrower: Text, quantity: Shares }
+pub data Return { shares: Shares, day: Date }
+
+pub type Notice {
+  pub readonly written_at: Text,
+  pub readonly loan: Text,
+  pub readonly borrower: Text,
+  pub readonly quantity: Shares,
+  pub readonly due: Shares,
+  pub readonly returns: List<Return> = [],
+  pub readonly cancelled: Shares = 0,
+}
+  // Every recalled share is exactly one of due, returned or cancelled.
+  claim @quantity == @due + @returns.sum(part => part.shares) + @cancelled
+
+pub fn Notice.new(written_at: Str, loan: Str, borrower: Str, quantity: Shares) -> Notice {
+  Notice { written_at, loan, borrower, quantity, due: quantity }
+}
+
+// None if `written_at` doesn't start with a day, as after an edit in a spreadsheet.
+pub fn Notice.written_on(self) -> Date? { Date.parse(@written_at.first_bytes("YYYY-MM-DD".size)) }
+
+pub type Outcome = returned(day: Date) | cancelled
+
+// What became of some of a notice's due shares.
+pub data Settlement { shares: Shares, outcome: Outcome }
+
+pub spec fn Notice.allows(self, settlement: Settlement) -> Bool {
+  0 < settlement.shares <= @due
+    and if settlement.outcome is :returned(day) and @written_on() is some(written) {
+      written <= day
+    }
+}
+
+// Why the settlement can't be recorded, in words that follow the notice's name.
+pub fn Notice.objection(self, settlement: Settlement) -> Text? {
+  claim (result is none) == @allows(settlement)
+
+  if @due == 0 { return "has no shares due" }
+  if settlement.shares == 0 { return "can't have 0 shares returned" }
+  if settlement.shares > @due { return "has only {@due.with_noun("share")} due" }
+  if settlement.outcome is :returned(day) and @written_on() is some(written) and day < written {
+    return "wasn't written until {written}"
+  }
+
+  none
+}
+
+// It's the same notice, but the settlement's shares are returned or cancelled instead of due.
+pub spec fn Notice.follows(self, before: Notice, settlement: Settlement) -> Bool {
+  @written_at == before.written_at
+    and @loan == before.loan
+    and @borrower == before.borrower
+    and @quantity == before.quantity
+    and @due == before.due - settlement.shares
+    and match settlement.outcome {
+      :returned(day) => @returns == before.returns + [Return { shares: settlement.shares, day }]
+        and @cancelled == before.cancelled
+      :cancelled =>
+        @returns == before.returns and @cancelled == before.cancelled + settlement.shares
+    }
+}
+
+pub fn Notice.settle(edit self, settlement: Settlement) {
+  proved require @allows(settlement)
+  claim @follows(old self, settlement)
+
+  @due -= settlement.shares
+  match settlement.outcome {
+    :returned(day) => @returns.push(Return { shares: settlement.shares, day })
+    :cancelled => @cancelled += settlement.shares
+  }
+}
 
 const columns: List<Text> = ["written_at", "loan", "borrower", "quantity"]
+
+// The file only has these once something is returned or cancelled.
+const settled_columns: List<Text> = ["returned", "cancelled"]
 
 // There's one notice for each recalled loan, with that loan's own borrower and quantity.
 pub spec fn are_for(notices: [Notice], proposal: Proposal) -> Bool {
@@ -15,6 +90,7 @@ pub spec fn are_for(notices: [Notice], proposal: Proposal) -> Bool {
     notices[row].loan == proposal.book[at].id
       and notices[row].borrower == proposal.book[at].borrower
       and notices[row].quantity == proposal.quantities[at]
+      and notices[row].due == proposal.quantities[at]
   }
 }
 
@@ -22,38 +98,73 @@ pub fn for_proposal(proposal: Proposal, written_at: Str) -> List<Notice> {
   claim are_for(result, proposal)
   claim if has_unique_ids(proposal.book) { fit(result, proposal.book) }
 
-  proposal.recalls().map(recall => Notice {
-    written_at,
-    loan: recall.loan.id,
-    borrower: recall.loan.borrower,
-    quantity: recall.quantity,
+  proposal.recalls().map(recall => {
+    Notice.new(written_at, recall.loan.id, recall.loan.borrower, recall.quantity)
   })
 }
 
 // People open this file in a spreadsheet, so a name that looks like a formula is escaped.
 pub fn encode(notices: [Notice]) -> Text {
+  has_settlements = notices.any(notice => notice.due < notice.quantity)
   var writer = csv.Writer.for_people(',', line_ending: :lf)
-  writer.write_row(columns)
+  writer.write_row(if has_settlements { columns + settled_columns } else { columns })
   for notice in notices {
-    writer.write_row([notice.written_at, notice.loan, notice.borrower, "{notice.quantity}"])
+    var cells: List<Text> = [notice.written_at, notice.loan, notice.borrower, "{notice.quantity}"]
+    if has_settlements {
+      cells.push(notice.returns.map(part => "{part.shares} on {part.day}").join(" and "))
+      cells.push("{notice.cancelled}")
+    }
+
+    writer.write_row(cells)
   }
 
   writer.take_text()
 }
 
+fn parse_return(text: Str) -> Settlement? {
+  [shares, "on", day] = text.words().list() else return none
+  Settlement { shares: try parse_shares(shares), outcome: :returned(try Date.parse(day)) }
+}
+
+fn parse_settlements(returned: Str, cancelled: Str) -> List<Settlement> {
+  var settlements = List<Settlement>()
+  if not returned.is_empty() {
+    for part in returned.split_text(" and ") {
+      settlement = parse_return(part)
+        else fail BadFile { message: "returned must be SHARES on DATE, or several joined by and" }
+      settlements.push(settlement)
+    }
+  }
+
+  shares = parse_shares(cancelled)
+    else fail BadFile { message: "cancelled must be a number of shares" }
+  if shares > 0 { settlements.push(Settlement { shares, outcome: :cancelled }) }
+  settlements
+}
+
+fn parse_notice(cells: [Text]) -> Notice {
+  [written_at, loan, borrower, quantity, ..] = cells else panic("there's a cell for each column")
+  var notice = Notice.new(
+    csv.unescape_formula(written_at),
+    csv.unescape_formula(loan),
+    csv.unescape_formula(borrower),
+    parse_shares(quantity) else fail BadFile { message: "quantity must be a number of shares" },
+  )
+  [returned, cancelled] = cells[columns.size..] else return notice
+  for settlement in parse_settlements(returned, cancelled) {
+    if notice.objection(settlement) is some(reason) {
+      fail BadFile { message: "a return or cancellation is wrong, since the notice {reason}" }
+    }
+
+    notice.settle(settlement)
+  }
+
+  notice
+}
+
 pub fn parse(text: Str) -> List<Notice> {
   var notices = List<Notice>()
-  _ = book.each_row(text, columns, [], cells => {
-    [written_at, loan, borrower, quantity] = cells else panic("there's a cell for each column")
-    notices.push(Notice {
-      written_at: csv.unescape_formula(written_at),
-      loan: csv.unescape_formula(loan),
-      borrower: csv.unescape_formula(borrower),
-      quantity: parse_shares(quantity)
-        else fail BadFile { message: "quantity must be a number of shares" },
-    })
-  })
-
+  _ = book.each_row(text, columns, settled_columns, cells => notices.push(parse_notice(cells)))
   notices
 }
 

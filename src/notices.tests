@@ -4,7 +4,25 @@ const open_loans: List<Loan> = [
 ]
 
 fn notice(loan: Str, borrower: Str, quantity: Shares) -> Notice {
-  Notice { written_at: "2027-01-07T09:00:00Z", loan, borrower, quantity }
+  Notice.new("2027-01-07T09:00:00Z", loan, borrower, quantity)
+}
+
+fn january(day: Int) -> Date { Date.of(2027, 1, day) else panic("it's in the month") }
+
+fn returned(shares: Shares, day: Int) -> Settlement {
+  Settlement { shares, outcome: :returned(january(day)) }
+}
+
+fn cancelled(shares: Shares) -> Settlement { Settlement { shares, outcome: :cancelled } }
+
+// Leaves out the settlements that would be refused.
+fn Notice.after(self, settlements: [Settlement]) -> Notice {
+  var settled = self
+  for settlement in settlements {
+    if settled.objection(settlement) is none { settled.settle(settlement) }
+  }
+
+  settled
 }
 
 table Piece  | text: Str {
@@ -28,6 +46,50 @@ test "notices read back as they were written" (names: List<List<Piece>>, quantit
   })
 
   expect parse(encode(written)) == written
+}
+
+test "returns and cancellations read back as they were written" (
+  histories: List<(Shares, List<Settlement>)>,
+) {
+  written = histories.map(((quantity, settlements)) => {
+    Notice.new("0000-01-01", "L1", "Alder", quantity).after(settlements)
+  })
+
+  expect parse(encode(written)) == written
+}
+
+const settled_header = "written_at,loan,borrower,quantity,returned,cancelled\n"
+
+test "a notice keeps its one row as its shares are returned and cancelled" {
+  settled = notice("L1", "Alder", 300).after([returned(130, 9), returned(20, 7), cancelled(150)])
+  text = settled_header + """
+    2027-01-07T09:00:00Z,L1,Alder,300,130 on 2027-01-09 and 20 on 2027-01-07,150
+    2027-01-07T09:00:00Z,L2,Birch,500,,0
+
+    """
+  expect encode([settled, notice("L2", "Birch", 500)]) == text
+  expect parse(text).map(read_back => read_back.due) == [0, 500]
+}
+
+test "a record that the console couldn't have made is refused" {
+  cells = each(
+    "301 on 2027-01-08,0",
+    "200 on 2027-01-08 and 101 on 2027-01-09,0",
+    "200 on 2027-01-08,101",
+    "0 on 2027-01-08,0",
+    "1 on 2027-01-06,0",
+    "1 on 2027-02-30,0",
+    "1 on 2027-01-08 and,0",
+    "130,0",
+    ",-1",
+    ",",
+  )
+  expect parse("{settled_header}2027-01-07T09:00:00Z,L1,Alder,300,{cells}\n") fails BadFile { .. }
+}
+
+test "the day of a notice is the start of its time, whatever follows" {
+  expect Notice.new("2027-01-07T23:30:00-05:00", "L1", "Alder", 1).written_on() == january(7)
+  expect Notice.new(each("", "noon", "7/1/2027 9:00"), "L1", "Alder", 1).written_on() is none
 }
 
 // A notice whose names changed on the way would stop its book from loading again.
