@@ -49,8 +49,8 @@ fn Desk.load(edit self, name: Str) {
   if name.is_empty() { fail Verb.load.misuse() }
   ledger = files.load(name)
   Console.print("Loaded {report.book_size(ledger.loans)}")
-  if not ledger.notices.is_empty() {
-    Console.print(report.earlier_notices(ledger.notices, ledger.notices_name))
+  if ledger.taken_off() > 0 {
+    Console.print(report.earlier_notices(ledger.taken_off(), ledger.notices_name))
   }
 
   @ledger = ledger

@@ -1,7 +1,7 @@
 // The files that the console reads and writes.
 import io
 import system
-import ./book
+import ./book { Book }
 import ./commands { Refusal }
 import ./loans { Loan, has_unique_ids }
 import ./notices { Notice, fit, is_net }
@@ -10,13 +10,13 @@ import ./notices { Notice, fit, is_net }
 pub type Ledger {
   book_name: Text,
   book_text: Text,
-  listed: ProofOnly<List<Loan>>,  // The loans as the book's file has them.
+  listed: Book,  // The loans as the book's file has them.
   pub readonly notices_name: Text,
   notices_text: Text?,
   pub readonly notices: List<Notice>,
   pub readonly loans: List<Loan>,  // Their open quantities are net of the notices.
 }
-  claim book.parse(@book_text).loans == @listed and has_unique_ids(@listed)
+  claim book.parse(@book_text) == @listed and has_unique_ids(@listed.loans)
 
   // The notices are those that were read from their file, or last saved to it.
   claim if @notices_text is some(text) {
@@ -29,7 +29,7 @@ pub type Ledger {
   claim if @notices_text is some(text) { text.ends_with("\n") }
 
   // However many sales there have been, no loan is recalled for more than its open quantity.
-  claim fit(@notices, @listed)
+  claim fit(@notices, @listed.loans, @listed.as_of)
   claim is_net(@loans, @listed, @notices)
 
 // The trader may keep a book anywhere, and types its name at the prompt.
@@ -61,25 +61,14 @@ fn read_notices(name: Str) -> Text? {
 
 fn read_ledger(book_name: Str) -> Ledger {
   book_text = io.read_text(path_of(book_name))
-  listed = book.parse(book_text).loans catch e {
-    fail Refusal { message: "{book_name}: {e.message}" }
-  }
-
+  listed = book.parse(book_text) catch e { fail Refusal { message: "{book_name}: {e.message}" } }
   notices_name = notices_name_for(book_name)
   notices_text = read_notices(notices_name)
 
   {
     written = if notices_text is some(text) { notices.parse(text) } else { [] }
     loans = notices.deduct(listed, written)
-    Ledger {
-      book_name,
-      book_text,
-      listed: proof_only(listed),
-      notices_name,
-      notices_text,
-      notices: written,
-      loans,
-    }
+    Ledger { book_name, book_text, listed, notices_name, notices_text, notices: written, loans }
   } catch e {
     fail Refusal { message: "{notices_name}: {e.message}" }
   }
@@ -96,7 +85,7 @@ fn changed(name: Str) -> Refusal {
 // Replaces the notices file in one step, unless it or the book is no longer what was loaded.
 fn Ledger.save_if_unchanged(self, all: [Notice]) -> Text {
   // What's saved keeps each earlier notice, and recalls no more of any loan than the book has.
-  proved require @notices.is_prefix_of(all) and fit(all, @listed)
+  proved require @notices.is_prefix_of(all) and fit(all, @listed.loans, @listed.as_of)
   claim if succeeds { result == notices.encode(all) and io.update returned _ }
 
   // It only writes to the notices' file, and only once it has found the book unchanged.
@@ -121,9 +110,14 @@ fn Ledger.save_if_unchanged(self, all: [Notice]) -> Text {
   text
 }
 
+// The shares that the notices take off the book's figures.
+pub fn Ledger.taken_off(self) -> Int {
+  @listed.loans.sum(loan => loan.open) - @loans.sum(loan => loan.open)
+}
+
 // Saves all of these notices or none of them.
 pub fn Ledger.add_notices(edit self, added: [Notice]) {
-  proved require fit(added, @loans)
+  proved require fit(added, @loans, @listed.as_of)
   claim notices.deduct never failed
   claim if succeeds { @notices == old @notices + added } else { identical(self, old self) }
   claim if succeeds {
@@ -132,14 +126,15 @@ pub fn Ledger.add_notices(edit self, added: [Notice]) {
 
   claim @book_text == old @book_text
 
-  loans = notices.deduct(@loans, added) catch _ { panic("a proposal fits the loans that it's for") }
-  text = @save_if_unchanged(@notices + added) catch io.Error(e) {
+  all = @notices + added
+  loans = notices.deduct(@listed, all) catch _ { panic("a proposal fits the loans that it's for") }
+  text = @save_if_unchanged(all) catch io.Error(e) {
     fail Refusal {
       message: "{e.unquoted()}. Load the book again to see whether the notices were written",
     }
   }
 
-  @notices.extend(added)
+  @notices = all
   @notices_text = text
   @loans = loans
 }

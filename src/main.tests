@@ -374,6 +374,29 @@ test "files that a spreadsheet saved can still be written to" with scenarios {
   })
 }
 
+const dated_header = "loan,borrower,open_quantity,rebate_rate,lot_size,as_of\n"
+
+test "a return that the book reflects isn't taken off again" with scenarios {
+  with_book(() => {
+    write_file(
+      "book.notices.csv",
+      """
+        written_at,loan,borrower,quantity,returned,cancelled
+        2026-03-02T14:05:09Z,L1,Alder,300,300 on 2026-03-04,0
+
+        """,
+    )
+    write_file("book.csv", "{dated_header}L1,Alder,1000,0.10,100,2026-03-03\n")
+    expect session("").stdout == """
+      Loaded 1 loan, 700 shares open.
+      That's after 300 shares already recalled in book.notices.csv.
+
+      """
+    write_file("book.csv", "{dated_header}L1,Alder,700,0.10,100,2026-03-04\n")
+    expect session("").stdout == "Loaded 1 loan, 700 shares open.\n"
+  })
+}
+
 test "damaged notices stop the book from loading" with scenarios {
   with_book(() => {
     write_file("book.notices.csv", "written_at,loan,borrower,quantity\n,L1,Alder,lots\n")

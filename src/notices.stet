@@ -2,7 +2,7 @@
 // been recalled from it, and of what has since been returned or cancelled.
 import csv
 import time { Date }
-import ./book { BadFile, borrower_key, parse_shares }
+import ./book { BadFile, Book, borrower_key, parse_shares }
 import ./loans { Loan, Shares, has_unique_ids }
 import ./proposal { Proposal }
 
@@ -96,7 +96,9 @@ pub spec fn are_for(notices: [Notice], proposal: Proposal) -> Bool {
 
 pub fn for_proposal(proposal: Proposal, written_at: Str) -> List<Notice> {
   claim are_for(result, proposal)
-  claim if has_unique_ids(proposal.book) { fit(result, proposal.book) }
+  claim if has_unique_ids(proposal.book) {
+    every as_of: Date? { fit(result, proposal.book, as_of) }
+  }
 
   proposal.recalls().map(recall => {
     Notice.new(written_at, recall.loan.id, recall.loan.borrower, recall.quantity)
@@ -169,39 +171,58 @@ pub fn parse(text: Str) -> List<Notice> {
 }
 
 fn mismatch(problem: Str) -> BadFile {
-  BadFile { message: "{problem}. If the book already reflects these notices, move them away" }
+  BadFile {
+    message: "{problem}. If the book already reflects returned shares, give it an as_of column",
+  }
 }
 
-// The shares that the notices recall from one loan, all together.
-pub spec fn recalled(notices: [Notice], id: Str) -> Int {
-  notices.sum(notice => if notice.loan == id { notice.quantity } else { 0 })
+// The shares to take off a book of that day: those that are due, or were returned after it.
+pub spec fn Notice.unreflected(self, as_of: Date?) -> Int {
+  @due + @returns.sum(part => {
+    if (as_of is some(drawn) and part.day > drawn) or as_of is none { part.shares } else { 0 }
+  })
+}
+
+fn Notice.shares_to_take_off(self, as_of: Date?) -> Shares {
+  claim result == @unreflected(as_of)
+
+  reflected =
+    @returns.sum(part => if as_of is some(drawn) and part.day <= drawn { part.shares } else { 0 })
+  @quantity - @cancelled - reflected
+}
+
+// The shares that the notices take off one loan, all together.
+pub spec fn recalled(notices: [Notice], id: Str, as_of: Date?) -> Int {
+  notices.sum(notice => if notice.loan == id { notice.unreflected(as_of) } else { 0 })
 }
 
 spec fn Notice.is_about(self, loan: Loan) -> Bool {
   @loan == loan.id and borrower_key(@borrower) == borrower_key(loan.borrower)
 }
 
-// Each notice is about one of the loans, and together they recall no more of a loan than is open.
-pub spec fn fit(notices: [Notice], loans: [Loan]) -> Bool {
+// Each notice with shares to take off is about one of the loans, and together they take no more off
+// a loan than is open.
+pub spec fn fit(notices: [Notice], loans: [Loan], as_of: Date?) -> Bool {
   every notice in notices {
-    any loan in loans { notice.is_about(loan) }
-  } and every loan in loans { recalled(notices, loan.id) <= loan.open }
+    notice.unreflected(as_of) == 0 or any loan in loans { notice.is_about(loan) }
+  } and every loan in loans { recalled(notices, loan.id, as_of) <= loan.open }
 }
 
-// `left` has the same loans, each less what the notices recall from it.
-pub spec fn is_net(left: [Loan], loans: [Loan], notices: [Notice]) -> Bool {
-  left.size == loans.size and every at in 0..loans.size {
-    left[at] == Loan { ..loans[at], open: left[at].open }
-      and left[at].open == loans[at].open - recalled(notices, loans[at].id)
+// `left` has the book's loans, each less what the notices take off it.
+pub spec fn is_net(left: [Loan], listed: Book, notices: [Notice]) -> Bool {
+  left.size == listed.loans.size and every at, loan in listed.loans {
+    left[at] == Loan { ..loan, open: left[at].open }
+      and left[at].open == loan.open - recalled(notices, loan.id, listed.as_of)
   }
 }
 
-// Takes the shares that are already recalled off each loan's open quantity.
-pub fn deduct(loans: [Loan], notices: [Notice]) -> List<Loan> {
-  proved require has_unique_ids(loans)
-  claim succeeds == fit(notices, loans)
-  claim if succeeds { is_net(result, loans, notices) }
+// Takes the recalled shares that the book doesn't reflect off each loan's open quantity.
+pub fn deduct(listed: Book, notices: [Notice]) -> List<Loan> {
+  proved require has_unique_ids(listed.loans)
+  claim succeeds == fit(notices, listed.loans, listed.as_of)
+  claim if succeeds { is_net(result, listed, notices) }
 
+  loans = listed.loans
   var positions = Map<Text, Size>(), left = copy loans
   for at, loan in loans {
     invariant every i in 0..at { positions.get(loans[i].id) == i }
@@ -211,17 +232,17 @@ pub fn deduct(loans: [Loan], notices: [Notice]) -> List<Loan> {
   }
 
   for done, notice in notices {
-    invariant is_net(left, loans, notices[..done])
-    invariant every earlier in notices[..done] {
-      any loan in loans { earlier.is_about(loan) }
-    }
+    invariant is_net(left, listed, notices[..done])
+    invariant fit(notices[..done], loans, listed.as_of)
 
+    shares = notice.shares_to_take_off(listed.as_of)
+    if shares == 0 { continue }
     at = positions.get(notice.loan) else fail mismatch("loan {notice.loan} isn't in the book")
     if borrower_key(notice.borrower) != borrower_key(loans[at].borrower) {
       fail mismatch("loan {notice.loan} has another borrower in the book")
     }
 
-    left[at].open = Shares.of(left[at].open - notice.quantity)
+    left[at].open = Shares.of(left[at].open - shares)
       else fail mismatch("loan {notice.loan} is recalled for more than its open quantity")
   }
 

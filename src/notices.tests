@@ -3,6 +3,12 @@ const open_loans: List<Loan> = [
   Loan { id: "L2", borrower: "Birch", open: 500, rate: 20, lot: 100 },
 ]
 
+const undated = Book { loans: open_loans }
+
+fn dated(day: Int) -> Book {
+  Book { loans: open_loans, is_dated: true, as_of: january(day) }
+}
+
 fn notice(loan: Str, borrower: Str, quantity: Shares) -> Notice {
   Notice.new("2027-01-07T09:00:00Z", loan, borrower, quantity)
 }
@@ -101,23 +107,41 @@ test "a notice comes off its loan, whatever names the book gives it" (
   name = "{start.map(piece => piece.text).join(" ")}{middle}{end.map(piece => piece.text).join("")}"
   cell = "\"{name.replace("\"", "\"\"")}\""
   text = "loan,borrower,open_quantity,rebate_rate,lot_size\n{cell},{cell},250,1,100\n"
-  listed = book.parse(text).loans catch e {
+  listed = book.parse(text) catch e {
     expect e.message.ends_with("loan must be a printable name")
     return
   }
 
-  written = for_proposal(proposal.propose(listed, Set(), 150), "2027-01-07T09:00:00Z")
-  expect deduct(listed, parse(encode(written))) == [Loan { ..listed[0], open: 50 }]
+  written = for_proposal(proposal.propose(listed.loans, Set(), 150), "2027-01-07T09:00:00Z")
+  expect deduct(listed, parse(encode(written))) == [Loan { ..listed.loans[0], open: 50 }]
 }
 
 test "a name can't run as a formula" { expect encode([notice("L1", "=1+1", 5)]).contains("'=1+1") }
 
 test "every notice for a loan comes off its open quantity" {
-  left = deduct(open_loans, [notice("L1", "Alder", 100), notice("L1", "ALDER", 150)])
+  left = deduct(undated, [notice("L1", "Alder", 100), notice("L1", "ALDER", 150)])
   expect left == [Loan { ..open_loans[0], open: 0 }, open_loans[1]]
 }
 
 test "notices that don't fit the book are refused" {
   second = each(notice("L9", "Alder", 1), notice("L2", "Alder", 1), notice("L1", "Alder", 51))
-  expect deduct(open_loans, [notice("L1", "Alder", 200), second]) fails BadFile { .. }
+  expect deduct(undated, [notice("L1", "Alder", 200), second]) fails BadFile { .. }
+}
+
+test "a book reflects the returns up to its day, and cancelled shares are never taken off" {
+  notices = [
+    notice("L1", "Alder", 200).after([returned(30, 10), returned(100, 8)]),
+    notice("L2", "Birch", 500).after([returned(7, 9), cancelled(493)]),
+  ]
+  opens = [undated, dated(7), dated(8), dated(9), dated(10)].map(
+    listed => deduct(listed, notices).map(loan => Int(loan.open))
+  )
+  expect opens == [[50, 493], [50, 493], [150, 493], [150, 500], [180, 500]]
+}
+
+test "a notice with nothing to take off always fits" {
+  stray = each(notice("L9", "Alder", 900), notice("L2", "Alder", 900), notice("L1", "Alder", 900))
+  expect deduct(undated, [stray.after([cancelled(900)])]) == open_loans
+  expect deduct(dated(8), [stray.after([returned(900, 8)])]) == open_loans
+  expect deduct(undated, [stray.after([returned(900, 8)])]) fails BadFile { .. }
 }

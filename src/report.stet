@@ -4,7 +4,6 @@ import unicode
 import ./book { Percent }
 import ./commands { Sale, Verb }
 import ./loans { Loan, Rate }
-import ./notices { Notice }
 import ./proposal { Proposal, Recall }
 
 // Shares times a rate: the rebate in a year, for each 1.00 of the share price.
@@ -114,8 +113,8 @@ pub fn proposed(sale: Sale, proposal: Proposal) -> Text {
   lines.join("\n")
 }
 
-pub fn earlier_notices(notices: [Notice], file: Str) -> Text {
-  "That's after {notices.sum(notice => notice.quantity).with_noun("share")} already recalled in {file_name(file)}."
+pub fn earlier_notices(taken_off: Int, file: Str) -> Text {
+  "That's after {taken_off.with_noun("share")} already recalled in {file_name(file)}."
 }
 
 pub fn write_question(proposal: Proposal) -> Text {
