@@ -108,13 +108,11 @@ pub fn parse(text: Str) -> Book {
   var book = List<Loan>(), ids = Set<Text>(), spellings = Map<Text, Text>(), total: Shares = 0
   var as_of: Date? = none
   is_dated = each_row(text, columns, ["as_of"], cells => {
-    invariant has_unique_ids(book) and every listed in book { ids.has(visible_part(listed.id)) }
+    invariant has_unique_ids(book) and every listed in book { ids.has(loan_key(listed.id)) }
 
     var loan = parse_loan(cells[..columns.size])
     if cells[columns.size..] is [day] { as_of = parse_as_of(day, as_of) }
-    if not ids.add(visible_part(loan.id)) {
-      fail BadFile { message: "loan {loan.id} is listed twice" }
-    }
+    if not ids.add(loan_key(loan.id)) { fail BadFile { message: "loan {loan.id} is listed twice" } }
 
     total = Shares.of(total + loan.open)
       else fail BadFile { message: "the book has more than {max_shares.with_commas()} shares" }
@@ -124,6 +122,9 @@ pub fn parse(text: Str) -> Book {
 
   Book { loans: book, is_dated, as_of }
 }
+
+// One book can't have two ids that differ only in spacing or invisible characters.
+pub fn loan_key(id: Str) -> Text { visible_part(id) }
 
 // Names that differ only in case, spacing or invisible characters are the same borrower.
 pub fn borrower_key(name: Str) -> Text { unicode.name_key(visible_part(name)) }

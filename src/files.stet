@@ -3,8 +3,8 @@ import io
 import system
 import ./book { Book }
 import ./commands { Refusal }
-import ./loans { Loan, has_unique_ids }
-import ./notices { Notice, fit, is_net }
+import ./loans { has_unique_ids }
+import ./notices { Net, Notice, fit, is_misfit, is_net, recalled }
 
 // A book and its notices. The files' bytes are kept to tell whether anyone has changed them since.
 pub type Ledger {
@@ -14,7 +14,7 @@ pub type Ledger {
   pub readonly notices_name: Text,
   notices_text: Text?,
   pub readonly notices: List<Notice>,
-  pub readonly loans: List<Loan>,  // Their open quantities are net of the notices.
+  pub readonly net: Net,
 }
   claim book.parse(@book_text) == @listed and has_unique_ids(@listed.loans)
 
@@ -29,8 +29,8 @@ pub type Ledger {
   claim if @notices_text is some(text) { text.ends_with("\n") }
 
   // However many sales there have been, no loan is recalled for more than its open quantity.
-  claim fit(@notices, @listed.loans, @listed.as_of)
-  claim is_net(@loans, @listed, @notices)
+  claim @listed.is_dated or fit(@notices, @listed.loans, @listed.as_of)
+  claim is_net(@net, @listed, @notices)
 
 // The trader may keep a book anywhere, and types its name at the prompt.
 fn path_of(name: Str) -> Path { system.any_path(name) }
@@ -67,8 +67,8 @@ fn read_ledger(book_name: Str) -> Ledger {
 
   {
     written = if notices_text is some(text) { notices.parse(text) } else { [] }
-    loans = notices.deduct(listed, written)
-    Ledger { book_name, book_text, listed, notices_name, notices_text, notices: written, loans }
+    net = notices.deduct(listed, written)
+    Ledger { book_name, book_text, listed, notices_name, notices_text, notices: written, net }
   } catch e {
     fail Refusal { message: "{notices_name}: {e.message}" }
   }
@@ -84,8 +84,17 @@ fn changed(name: Str) -> Refusal {
 
 // Replaces the notices file in one step, unless it or the book is no longer what was loaded.
 fn Ledger.save_if_unchanged(self, all: [Notice]) -> Text {
-  // What's saved keeps each earlier notice, and recalls no more of any loan than the book has.
-  proved require @notices.is_prefix_of(all) and fit(all, @listed.loans, @listed.as_of)
+  // What's saved keeps each earlier notice.
+  proved require @notices.is_prefix_of(all)
+
+  // It recalls no more of any loan than the book has, or else no more than was recalled already.
+  proved require every id: Text {
+    if is_misfit(all, @listed.loans, @listed.as_of, id) {
+      is_misfit(@notices, @listed.loans, @listed.as_of, id)
+        and recalled(all, id, @listed.as_of) <= recalled(@notices, id, @listed.as_of)
+    }
+  }
+
   claim if succeeds { result == notices.encode(all) and io.update returned _ }
 
   // It only writes to the notices' file, and only once it has found the book unchanged.
@@ -112,12 +121,12 @@ fn Ledger.save_if_unchanged(self, all: [Notice]) -> Text {
 
 // The shares that the notices take off the book's figures.
 pub fn Ledger.taken_off(self) -> Int {
-  @listed.loans.sum(loan => loan.open) - @loans.sum(loan => loan.open)
+  @listed.loans.sum(loan => loan.open) - @net.loans.sum(loan => loan.open)
 }
 
 // Saves all of these notices or none of them.
 pub fn Ledger.add_notices(edit self, added: [Notice]) {
-  proved require fit(added, @loans, @listed.as_of)
+  proved require fit(added, @net.loans, @listed.as_of)
   claim notices.deduct never failed
   claim if succeeds { @notices == old @notices + added } else { identical(self, old self) }
   claim if succeeds {
@@ -127,7 +136,7 @@ pub fn Ledger.add_notices(edit self, added: [Notice]) {
   claim @book_text == old @book_text
 
   all = @notices + added
-  loans = notices.deduct(@listed, all) catch _ { panic("a proposal fits the loans that it's for") }
+  net = notices.deduct(@listed, all) catch _ { panic("a proposal fits the loans that it's for") }
   text = @save_if_unchanged(all) catch io.Error(e) {
     fail Refusal {
       message: "{e.unquoted()}. Load the book again to see whether the notices were written",
@@ -136,5 +145,5 @@ pub fn Ledger.add_notices(edit self, added: [Notice]) {
 
   @notices = all
   @notices_text = text
-  @loans = loans
+  @net = net
 }

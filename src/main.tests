@@ -397,6 +397,31 @@ test "a return that the book reflects isn't taken off again" with scenarios {
   })
 }
 
+test "notices that don't fit refuse an undated book, and are pointed out in a dated one"
+    with scenarios {
+  with_book(() => {
+    write_file(
+      "book.notices.csv",
+      "written_at,loan,borrower,quantity\n,L\u{1b},Birch,5\n,L1,Alder,951\n",
+    )
+    refused = session("")
+    expect refused.exit_code == 1 and refused.stdout == ""
+    expect refused.stderr.ends_with(
+      "loan L\u{fffd} isn't in the book. If the book already reflects returned shares, give it an as_of column\n"
+    )
+    checks = """
+      Check loan L\u{fffd}: its notices don't fit the book.
+      Check loan L1: its notices don't fit the book.
+
+      """
+    write_file("book.csv", "{dated_header}L1,Alder,950,0.10,100,2026-03-04\n")
+    expect session("").stdout
+      == "Loaded 1 loan, 0 shares open.\nThat's after 950 shares already recalled in book.notices.csv.\n{checks}"
+    write_file("book.csv", dated_header)
+    expect session("").stdout == "Loaded 0 loans, 0 shares open.\n{checks}"
+  })
+}
+
 test "damaged notices stop the book from loading" with scenarios {
   with_book(() => {
     write_file("book.notices.csv", "written_at,loan,borrower,quantity\n,L1,Alder,lots\n")

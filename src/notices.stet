@@ -2,7 +2,7 @@
 // been recalled from it, and of what has since been returned or cancelled.
 import csv
 import time { Date }
-import ./book { BadFile, Book, borrower_key, parse_shares }
+import ./book { BadFile, Book, borrower_key, loan_key, parse_shares }
 import ./loans { Loan, Shares, has_unique_ids }
 import ./proposal { Proposal }
 
@@ -200,30 +200,50 @@ spec fn Notice.is_about(self, loan: Loan) -> Bool {
   @loan == loan.id and borrower_key(@borrower) == borrower_key(loan.borrower)
 }
 
-// Each notice with shares to take off is about one of the loans, and together they take no more off
-// a loan than is open.
+// The notices for this id have shares to take off, and the book lacks the loan, has another
+// borrower for it or has too few shares.
+pub spec fn is_misfit(notices: [Notice], loans: [Loan], as_of: Date?, id: Str) -> Bool {
+  any notice in notices {
+    notice.loan == id
+      and notice.unreflected(as_of) > 0
+      and not any loan in loans { notice.is_about(loan) }
+  } or any loan in loans { loan.id == id and recalled(notices, id, as_of) > loan.open }
+}
+
 pub spec fn fit(notices: [Notice], loans: [Loan], as_of: Date?) -> Bool {
-  every notice in notices {
-    notice.unreflected(as_of) == 0 or any loan in loans { notice.is_about(loan) }
-  } and every loan in loans { recalled(notices, loan.id, as_of) <= loan.open }
+  every id: Text { not is_misfit(notices, loans, as_of, id) }
 }
 
-// `left` has the book's loans, each less what the notices take off it.
-pub spec fn is_net(left: [Loan], listed: Book, notices: [Notice]) -> Bool {
-  left.size == listed.loans.size and every at, loan in listed.loans {
-    left[at] == Loan { ..loan, open: left[at].open }
-      and left[at].open == loan.open - recalled(notices, loan.id, listed.as_of)
+// A book's loans after its notices, and the ids of those whose notices don't fit.
+pub data Net { loans: List<Loan>, misfits: List<Text> = [] }
+
+// It has the book's loans, each less what the notices take off it. A loan has nothing open if its
+// notices don't fit, or if they may be among those that don't, under an id that looks the same.
+pub spec fn is_net(net: Net, listed: Book, notices: [Notice]) -> Bool {
+  every id: Text {
+    net.misfits.has(id) == is_misfit(notices, listed.loans, listed.as_of, id)
   }
+    and net.loans.size == listed.loans.size
+    and every at, loan in listed.loans {
+      net.loans[at] == Loan { ..loan, open: net.loans[at].open }
+        and net.loans[at].open
+          == if any id in net.misfits { loan_key(id) == loan_key(loan.id) } {
+            0
+          } else {
+            loan.open - recalled(notices, loan.id, listed.as_of)
+          }
+    }
 }
 
-// Takes the recalled shares that the book doesn't reflect off each loan's open quantity.
-pub fn deduct(listed: Book, notices: [Notice]) -> List<Loan> {
+// Takes the recalled shares that the book doesn't reflect off each loan's open quantity. The
+// misfits are in the order of their first notices, and only a dated book may have any.
+pub fn deduct(listed: Book, notices: [Notice]) -> Net {
   proved require has_unique_ids(listed.loans)
-  claim succeeds == fit(notices, listed.loans, listed.as_of)
+  claim succeeds == (listed.is_dated or fit(notices, listed.loans, listed.as_of))
   claim if succeeds { is_net(result, listed, notices) }
 
   loans = listed.loans
-  var positions = Map<Text, Size>(), left = copy loans
+  var positions = Map<Text, Size>(), left = copy loans, misfits = Set<Text>()
   for at, loan in loans {
     invariant every i in 0..at { positions.get(loans[i].id) == i }
     invariant every id, i in positions { i < at and loans[i].id == id }
@@ -232,19 +252,42 @@ pub fn deduct(listed: Book, notices: [Notice]) -> List<Loan> {
   }
 
   for done, notice in notices {
-    invariant is_net(left, listed, notices[..done])
-    invariant fit(notices[..done], loans, listed.as_of)
+    invariant listed.is_dated or misfits.is_empty()
+    invariant every id: Text {
+      misfits.has(id) == is_misfit(notices[..done], loans, listed.as_of, id)
+    }
+
+    invariant left.size == loans.size and every at, loan in loans {
+      left[at] == Loan { ..loan, open: left[at].open }
+        and (misfits.has(loan.id)
+          or left[at].open == loan.open - recalled(notices[..done], loan.id, listed.as_of))
+    }
 
     shares = notice.shares_to_take_off(listed.as_of)
     if shares == 0 { continue }
-    at = positions.get(notice.loan) else fail mismatch("loan {notice.loan} isn't in the book")
-    if borrower_key(notice.borrower) != borrower_key(loans[at].borrower) {
-      fail mismatch("loan {notice.loan} has another borrower in the book")
+    problem = match positions.get(notice.loan) {
+      none => "isn't in the book"
+      some(at) if borrower_key(notice.borrower) != borrower_key(loans[at].borrower) =>
+        "has another borrower in the book"
+      some(at) if shares > left[at].open => "is recalled for more than its open quantity"
+      some(at) => {
+        left[at].open -= shares
+        continue
+      }
     }
 
-    left[at].open = Shares.of(left[at].open - shares)
-      else fail mismatch("loan {notice.loan} is recalled for more than its open quantity")
+    if not listed.is_dated { fail mismatch("loan {notice.loan} {problem}") }
+    misfits.add(notice.loan)
   }
 
-  left
+  if misfits.is_empty() { return Net { loans: left } }
+  closed = Set.of(misfits.map(id => loan_key(id)))
+  Net {
+    loans: left.map(loan => if closed.has(loan_key(loan.id)) {
+      Loan { ..loan, open: 0 }
+    } else {
+      loan
+    }),
+    misfits: Set.of(notices.map(notice => notice.loan)).keys().filter(id => misfits.has(id)),
+  }
 }

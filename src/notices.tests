@@ -113,17 +113,17 @@ test "a notice comes off its loan, whatever names the book gives it" (
   }
 
   written = for_proposal(proposal.propose(listed.loans, Set(), 150), "2027-01-07T09:00:00Z")
-  expect deduct(listed, parse(encode(written))) == [Loan { ..listed.loans[0], open: 50 }]
+  expect deduct(listed, parse(encode(written))).loans == [Loan { ..listed.loans[0], open: 50 }]
 }
 
 test "a name can't run as a formula" { expect encode([notice("L1", "=1+1", 5)]).contains("'=1+1") }
 
 test "every notice for a loan comes off its open quantity" {
   left = deduct(undated, [notice("L1", "Alder", 100), notice("L1", "ALDER", 150)])
-  expect left == [Loan { ..open_loans[0], open: 0 }, open_loans[1]]
+  expect left.loans == [Loan { ..open_loans[0], open: 0 }, open_loans[1]]
 }
 
-test "notices that don't fit the book are refused" {
+test "notices that don't fit an undated book are refused" {
   second = each(notice("L9", "Alder", 1), notice("L2", "Alder", 1), notice("L1", "Alder", 51))
   expect deduct(undated, [notice("L1", "Alder", 200), second]) fails BadFile { .. }
 }
@@ -134,14 +134,52 @@ test "a book reflects the returns up to its day, and cancelled shares are never 
     notice("L2", "Birch", 500).after([returned(7, 9), cancelled(493)]),
   ]
   opens = [undated, dated(7), dated(8), dated(9), dated(10)].map(
-    listed => deduct(listed, notices).map(loan => Int(loan.open))
+    listed => deduct(listed, notices).loans.map(loan => Int(loan.open))
   )
   expect opens == [[50, 493], [50, 493], [150, 493], [150, 500], [180, 500]]
 }
 
 test "a notice with nothing to take off always fits" {
   stray = each(notice("L9", "Alder", 900), notice("L2", "Alder", 900), notice("L1", "Alder", 900))
-  expect deduct(undated, [stray.after([cancelled(900)])]) == open_loans
-  expect deduct(dated(8), [stray.after([returned(900, 8)])]) == open_loans
+  expect deduct(undated, [stray.after([cancelled(900)])]) == Net { loans: open_loans }
+  expect deduct(dated(8), [stray.after([returned(900, 8)])]) == Net { loans: open_loans }
   expect deduct(undated, [stray.after([returned(900, 8)])]) fails BadFile { .. }
+}
+
+test "in a dated book, a loan whose notices don't fit has nothing open" {
+  stray = each(notice("L1", "Birch", 1), notice("L1", "Alder", 51))
+  notices = [
+    notice("L1", "Alder", 100),
+    stray,
+    notice("L2", "Birch", 100),
+    notice("L1", "Alder", 100),
+  ]
+  expect deduct(dated(7), notices) == Net {
+    loans: [Loan { ..open_loans[0], open: 0 }, Loan { ..open_loans[1], open: 400 }],
+    misfits: ["L1"],
+  }
+}
+
+test "each misfit is listed once, in the order of the loans' first notices" {
+  notices = [
+    notice("L2", "Birch", 5).after([cancelled(5)]),
+    notice("L9", "Alder", 1),
+    notice("L1", "Alder", 251),
+    notice("L9", "Alder", 1),
+    notice("L2", "Birch", 501),
+  ]
+  expect deduct(dated(7), notices).misfits == ["L2", "L9", "L1"]
+}
+
+test "a loan's new borrower can be recalled from once the old one has returned its shares" {
+  notices = [notice("L1", "Cedar", 900).after([returned(900, 8)]), notice("L1", "Alder", 100)]
+  expect deduct(dated(8), notices)
+    == Net { loans: [Loan { ..open_loans[0], open: 150 }, open_loans[1]] }
+}
+
+test "an invisible character in a loan's id doesn't free the shares that are due" {
+  notices = [notice("L\u{200b}1", "Alder", 100)]
+  expect deduct(dated(7), notices)
+    == Net { loans: [Loan { ..open_loans[0], open: 0 }, open_loans[1]], misfits: ["L\u{200b}1"] }
+  expect deduct(undated, notices) fails BadFile { .. }
 }

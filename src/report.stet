@@ -117,6 +117,8 @@ pub fn earlier_notices(taken_off: Int, file: Str) -> Text {
   "That's after {taken_off.with_noun("share")} already recalled in {file_name(file)}."
 }
 
+pub fn misfit(id: Str) -> Text { "Check loan {shown(id)}: its notices don't fit the book." }
+
 pub fn write_question(proposal: Proposal) -> Text {
   left = if proposal.uncovered > 0 {
     ", leaving {proposal.uncovered.with_commas()} uncovered"
