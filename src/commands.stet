@@ -11,6 +11,7 @@ pub table Verb | usage: Str                  | purpose: Str {
   sell         | "sell SHARES [have SHARES]" | "Propose recalls for a sale, less any shares on hand"
   exclude      | "exclude [NAME]"            | "Choose the borrowers who must not be disturbed"
   write        | "write"                     | "Write the proposed recall notices, after asking"
+  notices      | "notices"                   | "List the notices, and the shares that are due"
   help         | "help"                      | "Show these commands"
   quit         | "quit"                      | "Leave"
 }

@@ -62,6 +62,11 @@ fn Desk.show_book(self) {
   Console.print(report.book_size(@loans()))
 }
 
+fn Desk.show_notices(self) {
+  ledger = @ledger else fail no_book()
+  Console.print(report.notice_list(ledger.notices))
+}
+
 fn Desk.propose(edit self, sale: Sale) {
   excluded = Set.of(@exclusions.among(@loans()))
   proposal = propose(@loans(), excluded, sale.shortfall())
@@ -205,6 +210,7 @@ pub fn Desk.run(edit self, command: Command, keyboard: Keyboard) -> Bool {
     :exclude if command.operand.is_empty() => @exclude_by_menu(keyboard)
     :exclude => @exclude_by_name(command.operand)
     :write => @write(keyboard)
+    :notices => @show_notices()
     :help => Console.print(report.help())
     :quit => return false
   }

@@ -139,6 +139,7 @@ test "help lists the commands" with scenarios {
   with_book(() => {
     expect session("help").stdout.contains("\nsell SHARES [have SHARES]  Propose recalls")
     expect session("help").stdout.contains("\nexclude [NAME]  ")
+    expect session("help").stdout.contains("\nnotices  ")
     expect run_command("--help").stdout.contains("usage")
   })
 }
@@ -419,6 +420,30 @@ test "notices that don't fit refuse an undated book, and are pointed out in a da
       == "Loaded 1 loan, 0 shares open.\nThat's after 950 shares already recalled in book.notices.csv.\n{checks}"
     write_file("book.csv", dated_header)
     expect session("").stdout == "Loaded 0 loans, 0 shares open.\n{checks}"
+  })
+}
+
+test "lists the notices in the order written, whatever their cells hold" with scenarios {
+  with_book(() => {
+    expect run_command("", input: "notices").stderr == "error: no book is loaded. Type load FILE\n"
+    expect session("notices").stdout == "{loaded}No notices.\n"
+    write_file(
+      "book.notices.csv",
+      """
+        written_at,loan,borrower,quantity,returned,cancelled
+        2026-03-02T23:30:00-05:00,L2,Birch,4000,30 on 2026-03-04 and 1000 on 2026-03-03,0
+        noon\u{7},L\u{1b},"Do\nve",1500,,1500
+
+        """,
+    )
+    expect session("sell 100\nwrite\ny\nnotices").stdout.ends_with("""
+      Notice  Written     Loan  Borrower  Recalled  Returned  Cancelled    Due
+      1       2026-03-02  L2    Birch        4,000     1,030          0  2,970
+      2       noon\u{fffd}       L\u{fffd}    Do\u{fffd}ve        1,500         0      1,500      0
+      3       2027-03-01  L1    Alder          100         0          0    100
+      3,070 shares due.
+
+      """)
   })
 }
 

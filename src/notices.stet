@@ -24,6 +24,8 @@ pub fn Notice.new(written_at: Str, loan: Str, borrower: Str, quantity: Shares) -
   Notice { written_at, loan, borrower, quantity, due: quantity }
 }
 
+pub fn Notice.returned(self) -> Shares { @returns.sum(part => part.shares) }
+
 // None if `written_at` doesn't start with a day, as after an edit in a spreadsheet.
 pub fn Notice.written_on(self) -> Date? { Date.parse(@written_at.first_bytes("YYYY-MM-DD".size)) }
 

@@ -4,6 +4,7 @@ import unicode
 import ./book { Percent }
 import ./commands { Sale, Verb }
 import ./loans { Loan, Rate }
+import ./notices { Notice }
 import ./proposal { Proposal, Recall }
 
 // Shares times a rate: the rebate in a year, for each 1.00 of the share price.
@@ -131,6 +132,29 @@ pub fn write_question(proposal: Proposal) -> Text {
 
 pub fn written(count: Int, file: Str) -> Text {
   "Wrote {count.with_noun("recall notice")} to {file_name(file)}."
+}
+
+fn notice_cells(number: Int, notice: Notice) -> List<Text> {
+  [
+    "{number}",
+    if notice.written_on() is some(day) { "{day}" } else { shown(notice.written_at) },
+    shown(notice.loan),
+    shown(notice.borrower),
+    notice.quantity.with_commas(),
+    notice.returned().with_commas(),
+    notice.cancelled.with_commas(),
+    notice.due.with_commas(),
+  ]
+}
+
+pub fn notice_list(notices: [Notice]) -> Text {
+  if notices.is_empty() { return "No notices." }
+  var rows: List<List<Text>> = [
+    ["Notice", "Written", "Loan", "Borrower", "Recalled", "Returned", "Cancelled", "Due"],
+  ]
+  for at, notice in notices { rows.push(notice_cells(at + 1, notice)) }
+  listing = table_of(rows, [:left, :left, :left, :left, :right, :right, :right, :right])
+  "{listing}\n{notices.sum(notice => notice.due).with_noun("share")} due."
 }
 
 fn shown(text: Str) -> Text { printf.replace_control_chars(text) }
