@@ -1,12 +1,12 @@
 // The state of the console, and what each command does to it.
 import time
 import ./book { borrower_key }
-import ./commands { Command, Refusal, Sale, Verb }
+import ./commands { Command, Refusal, Request, Sale, Verb }
 import ./exclusions { Exclusions }
 import ./files { Ledger }
 import ./keyboard { Keyboard }
 import ./loans { Loan }
-import ./notices
+import ./notices { Settlement }
 import ./proposal { Proposal, propose }
 import ./report
 
@@ -178,6 +178,51 @@ fn Desk.write(edit self, keyboard: Keyboard) {
   Console.print(report.written(recalls.size, ledger.notices_name))
 }
 
+// A pending sale is proposed again, since more shares may now be open.
+fn Desk.settle(edit self, request: Request, keyboard: Keyboard) {
+  // What's recorded is what was typed, and the trader has just said yes to that.
+  claim before Ledger.settle(_, at, settlement) {
+    old @ledger is some(ledger)
+      and at == request.notice - 1
+      and at < ledger.notices.size
+      and settlement.shares == (request.shares else ledger.notices[at].due)
+      and settlement.outcome == request.outcome
+      and last Keyboard.confirm(_, question) returned true
+      and question == report.settle_question(request.notice, ledger.notices[at], settlement)
+  }
+
+  // A yes is acted on once, and anything else changes nothing.
+  claim if succeeds {
+    after Keyboard.confirm(_, _) returned true { Ledger.settle returned _ }
+  }
+
+  claim Ledger.settle.calls.size <= 1
+  claim Ledger.settle returned _ or identical(self, old self)
+  claim @pending?.sale == (old @pending)?.sale
+
+  edit ledger = @ledger else fail no_book()
+  at = request.notice - 1
+  notice = ledger.notices.get(at)
+    else fail Refusal { message: "there's no notice {request.notice}" }
+  settlement = Settlement { shares: request.shares else notice.due, outcome: request.outcome }
+  if notice.objection(settlement) is some(reason) {
+    fail Refusal { message: "notice {request.notice} {reason}" }
+  }
+
+  if not keyboard.confirm(report.settle_question(request.notice, notice, settlement)) {
+    Console.print("Nothing was recorded.")
+    return
+  }
+
+  if Stdout.flush() is not :done {
+    fail Refusal { message: "nothing was recorded, because the question couldn't be printed" }
+  }
+
+  ledger.settle(at, settlement)
+  Console.print(report.still_due(request.notice, ledger.notices[at]))
+  if @pending.take() is some(outdated) { @propose(outdated.sale) }
+}
+
 // Returns false if the trader is done.
 pub fn Desk.run(edit self, command: Command, keyboard: Keyboard) -> Bool {
   // Only a name or an answer to the menu changes who is excluded.
@@ -211,6 +256,8 @@ pub fn Desk.run(edit self, command: Command, keyboard: Keyboard) -> Bool {
     :exclude => @exclude_by_name(command.operand)
     :write => @write(keyboard)
     :notices => @show_notices()
+    :returned => @settle(commands.parse_return(command.operand), keyboard)
+    :cancel => @settle(commands.parse_cancel(command.operand), keyboard)
     :help => Console.print(report.help())
     :quit => return false
   }

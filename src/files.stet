@@ -4,7 +4,7 @@ import system
 import ./book { Book }
 import ./commands { Refusal }
 import ./loans { has_unique_ids }
-import ./notices { Net, Notice, fit, is_misfit, is_net, recalled }
+import ./notices { Net, Notice, Settlement, fit, is_misfit, is_net, keeps, recalled }
 
 // A book and its notices. The files' bytes are kept to tell whether anyone has changed them since.
 pub type Ledger {
@@ -85,7 +85,7 @@ fn changed(name: Str) -> Refusal {
 // Replaces the notices file in one step, unless it or the book is no longer what was loaded.
 fn Ledger.save_if_unchanged(self, all: [Notice]) -> Text {
   // What's saved keeps each earlier notice.
-  proved require @notices.is_prefix_of(all)
+  proved require keeps(all, @notices)
 
   // It recalls no more of any loan than the book has, or else no more than was recalled already.
   proved require every id: Text {
@@ -135,8 +135,33 @@ pub fn Ledger.add_notices(edit self, added: [Notice]) {
 
   claim @book_text == old @book_text
 
-  all = @notices + added
-  net = notices.deduct(@listed, all) catch _ { panic("a proposal fits the loans that it's for") }
+  @replace_notices(@notices + added)
+}
+
+// Records a return or a cancellation of the notice at that position, or changes nothing.
+pub fn Ledger.settle(edit self, at: Size, settlement: Settlement) {
+  proved require at < @notices.size and @notices[at].allows(settlement)
+  claim notices.deduct never failed
+  claim if succeeds {
+    @notices == (old @notices).with_item_at(at, @notices[at])
+      and @notices[at].follows(old @notices[at], settlement)
+  } else {
+    identical(self, old self)
+  }
+
+  claim if succeeds {
+    any Ledger.save_if_unchanged(_, saved) returned _ { saved == @notices }
+  }
+
+  claim @book_text == old @book_text
+
+  var all = @notices
+  all[at].settle(settlement)
+  @replace_notices(all)
+}
+
+fn Ledger.replace_notices(edit self, take all: List<Notice>) {
+  net = notices.deduct(@listed, all) catch _ { panic("no change makes notices stop fitting") }
   text = @save_if_unchanged(all) catch io.Error(e) {
     fail Refusal {
       message: "{e.unquoted()}. Load the book again to see whether the notices were written",

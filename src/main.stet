@@ -8,13 +8,13 @@ import ./files
 import ./history
 import ./keyboard { Keyboard }
 
-// Each time that notices are written, the trader has just said yes to a question in that command.
-claim before files.Ledger.add_notices(_, _) inside obey {
+// Each time that the notices are saved, the trader has just said yes to a question in that command.
+claim before files.Ledger.save_if_unchanged(_, _) inside obey {
   last Keyboard.confirm(_, _) returned true
 }
 
 // And all that was printed before that yes has gone out.
-claim before files.Ledger.add_notices(_, _) inside obey {
+claim before files.Ledger.save_if_unchanged(_, _) inside obey {
   after Keyboard.confirm(_, _) returned true { Stdout.flush returned :done }
 }
 
@@ -25,8 +25,14 @@ claim before obey(_, _, _) {
 
 // There's no other way to change a file, apart from the history of commands.
 claim never uses files except [files.read, files.Ledger.save_if_unchanged, history.add]
-claim never uses files.Ledger.save_if_unchanged except [files.Ledger.add_notices]
+
+claim never uses files.Ledger.save_if_unchanged except [
+  files.Ledger.add_notices,
+  files.Ledger.settle,
+]
+
 claim never uses files.Ledger.add_notices except [Desk.write]
+claim never uses files.Ledger.settle except [Desk.settle]
 
 // Proposes which loans to recall to cover a sale. Type help at the prompt for the commands.
 data Options {}

@@ -137,9 +137,11 @@ test "wrong arguments exit with 2" with scenarios {
 
 test "help lists the commands" with scenarios {
   with_book(() => {
-    expect session("help").stdout.contains("\nsell SHARES [have SHARES]  Propose recalls")
+    expect session("help").stdout.contains("\nsell SHARES [have SHARES]         Propose recalls")
     expect session("help").stdout.contains("\nexclude [NAME]  ")
     expect session("help").stdout.contains("\nnotices  ")
+    expect session("help").stdout.contains("\nreturned NOTICE [SHARES] on DATE  ")
+    expect session("help").stdout.contains("\ncancel NOTICE  ")
     expect run_command("--help").stdout.contains("usage")
   })
 }
@@ -517,6 +519,73 @@ test "saying yes again after a failed write recalls the shares once" with scenar
     set_disk_fault(:ok)
     _ = sessions.enter(console, "write\ny")
     expect notices()[1..] == ["L1,Alder,400"]
+  })
+}
+
+// Notice 1 has 300 shares due, and notice 2 has none.
+const recorded = """
+  written_at,loan,borrower,quantity,returned,cancelled
+  2026-03-02T14:05:09Z,L1,Alder,400,100 on 2026-03-03,0
+  2026-03-02T14:05:09Z,L2,Birch,1000,,1000
+
+  """
+
+fn with_records(scene: fn()) {
+  with_book(() => {
+    write_file("book.notices.csv", recorded)
+    scene()
+  })
+}
+
+test "a return and a cancellation survive a restart" with scenarios {
+  with_records(() => {
+    expect session("returned 1 1 on 2026-03-02\ny\n").stdout.ends_with("""
+      Record 1 share of notice 1 as returned by Alder on 2026-03-02? [y/N]
+      Notice 1 has 299 shares due.
+
+      """)
+    expect session("cancel 1\ny\n").stdout.ends_with("""
+      Cancel 299 shares of notice 1 to Alder? [y/N]
+      Notice 1 has 0 shares due.
+
+      """)
+    expect session("").stdout.starts_with("Loaded 3 loans, 7,849 shares open.\n")
+    expect notices()[1..]
+      == ["L1,Alder,400,100 on 2026-03-03 and 1 on 2026-03-02,299", "L2,Birch,1000,,1000"]
+  })
+}
+
+test "a return or a cancellation that can't be right is refused before asking" with scenarios {
+  (line, reason) = each(
+    ("cancel 0", "there's no notice 0"),
+    ("cancel 3", "there's no notice 3"),
+    ("cancel L1", "\"L1\" isn't a notice's number"),
+    ("cancel 2", "notice 2 has no shares due"),
+    ("returned 3 on 2026-03-03", "there's no notice 3"),
+    ("returned 2 on 2026-03-03", "notice 2 has no shares due"),
+    ("returned 1 0 on 2026-03-03", "notice 1 can't have 0 shares returned"),
+    ("returned 1 301 on 2026-03-03", "notice 1 has only 300 shares due"),
+    ("returned 1 on 2026-03-01", "notice 1 wasn't written until 2026-03-02"),
+    ("returned 1 on 2027-02-29", "\"2027-02-29\" isn't a real day, written as YYYY-MM-DD"),
+    ("returned 1 on 2026-3-3", "\"2026-3-3\" isn't a real day, written as YYYY-MM-DD"),
+  )
+  with_records(() => {
+    expect session("{line}\ny\n")
+      == CommandResult { exit_code: 1, stdout: session("").stdout, stderr: "error: {reason}\n" }
+    expect read_file("book.notices.csv") == recorded
+  })
+}
+
+test "nothing is recorded without a yes" with scenarios {
+  line = each("cancel 1", "returned 1 on 2026-03-03")
+  with_records(() => {
+    for answer in ["", "\n", "n\n"] {
+      expect session("{line}\n{answer}").stdout.ends_with("? [y/N]\nNothing was recorded.\n")
+    }
+
+    expect session("{line}\nnotices\ny\n").exit_code == 1
+    expect run_command("", input: "{line}\ny\n").stderr.contains("no book is loaded")
+    expect read_file("book.notices.csv") == recorded
   })
 }
 

@@ -55,19 +55,20 @@ pub fn Notice.objection(self, settlement: Settlement) -> Text? {
   none
 }
 
+spec fn Notice.is_same_recall(self, other: Notice) -> Bool {
+  @written_at == other.written_at
+    and @loan == other.loan
+    and @borrower == other.borrower
+    and @quantity == other.quantity
+}
+
 // It's the same notice, but the settlement's shares are returned or cancelled instead of due.
 pub spec fn Notice.follows(self, before: Notice, settlement: Settlement) -> Bool {
-  @written_at == before.written_at
-    and @loan == before.loan
-    and @borrower == before.borrower
-    and @quantity == before.quantity
-    and @due == before.due - settlement.shares
-    and match settlement.outcome {
-      :returned(day) => @returns == before.returns + [Return { shares: settlement.shares, day }]
-        and @cancelled == before.cancelled
-      :cancelled =>
-        @returns == before.returns and @cancelled == before.cancelled + settlement.shares
-    }
+  @is_same_recall(before) and @due == before.due - settlement.shares and match settlement.outcome {
+    :returned(day) => @returns == before.returns + [Return { shares: settlement.shares, day }]
+      and @cancelled == before.cancelled
+    :cancelled => @returns == before.returns and @cancelled == before.cancelled + settlement.shares
+  }
 }
 
 pub fn Notice.settle(edit self, settlement: Settlement) {
@@ -78,6 +79,15 @@ pub fn Notice.settle(edit self, settlement: Settlement) {
   match settlement.outcome {
     :returned(day) => @returns.push(Return { shares: settlement.shares, day })
     :cancelled => @cancelled += settlement.shares
+  }
+}
+
+// No notice is erased or renumbered, and nor is anything that was recorded of it.
+pub spec fn keeps(later: [Notice], earlier: [Notice]) -> Bool {
+  earlier.size <= later.size and every at, notice in earlier {
+    later[at].is_same_recall(notice)
+      and notice.returns.is_prefix_of(later[at].returns)
+      and notice.cancelled <= later[at].cancelled
   }
 }
 

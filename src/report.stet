@@ -4,7 +4,7 @@ import unicode
 import ./book { Percent }
 import ./commands { Sale, Verb }
 import ./loans { Loan, Rate }
-import ./notices { Notice }
+import ./notices { Notice, Settlement }
 import ./proposal { Proposal, Recall }
 
 // Shares times a rate: the rebate in a year, for each 1.00 of the share price.
@@ -155,6 +155,18 @@ pub fn notice_list(notices: [Notice]) -> Text {
   for at, notice in notices { rows.push(notice_cells(at + 1, notice)) }
   listing = table_of(rows, [:left, :left, :left, :left, :right, :right, :right, :right])
   "{listing}\n{notices.sum(notice => notice.due).with_noun("share")} due."
+}
+
+pub fn settle_question(number: Int, notice: Notice, settlement: Settlement) -> Text {
+  shares = "{settlement.shares.with_noun("share")} of notice {number}"
+  match settlement.outcome {
+    :returned(day) => "Record {shares} as returned by {shown(notice.borrower)} on {day}?"
+    :cancelled => "Cancel {shares} to {shown(notice.borrower)}?"
+  }
+}
+
+pub fn still_due(number: Int, notice: Notice) -> Text {
+  "Notice {number} has {notice.due.with_noun("share")} due."
 }
 
 fn shown(text: Str) -> Text { printf.replace_control_chars(text) }
