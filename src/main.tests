@@ -589,6 +589,294 @@ test "nothing is recorded without a yes" with scenarios {
   })
 }
 
+test "a recall is followed over three days' books" with scenarios {
+  with_book(() => {
+    write_file(
+      "book.csv",
+      """
+        loan,borrower,open_quantity,rebate_rate,lot_size,as_of
+        L1,Alder Bank,1000,0.10,100,2026-03-02
+        L2,Birch,2000,0.25,500,2026-03-02
+        L3,Cedar,600,0.90,100,2026-03-02
+        """,
+    )
+    write_file(
+      "book.notices.csv",
+      """
+        written_at,loan,borrower,quantity
+        2026-03-02T14:05:09.120433Z,L1,Alder Bank,300
+        2026-03-02T14:05:09.120433Z,L2,Birch,1000
+
+        """,
+    )
+    script = "notices\nreturned 1 130 on 2026-03-03\ny\nreturned 1 on 2026-03-04\n"
+      + "y\nreturned 2 500 on 2026-03-03\nn\nnotices\nbook\n"
+    expect session(script) == CommandResult {
+      stdout: """
+        Loaded 3 loans, 2,300 shares open.
+        That's after 1,300 shares already recalled in book.notices.csv.
+        Notice  Written     Loan  Borrower    Recalled  Returned  Cancelled    Due
+        1       2026-03-02  L1    Alder Bank       300         0          0    300
+        2       2026-03-02  L2    Birch          1,000         0          0  1,000
+        1,300 shares due.
+        Record 130 shares of notice 1 as returned by Alder Bank on 2026-03-03? [y/N]
+        Notice 1 has 170 shares due.
+        Record 170 shares of notice 1 as returned by Alder Bank on 2026-03-04? [y/N]
+        Notice 1 has 0 shares due.
+        Record 500 shares of notice 2 as returned by Birch on 2026-03-03? [y/N]
+        Nothing was recorded.
+        Notice  Written     Loan  Borrower    Recalled  Returned  Cancelled    Due
+        1       2026-03-02  L1    Alder Bank       300       300          0      0
+        2       2026-03-02  L2    Birch          1,000         0          0  1,000
+        1,000 shares due.
+        Loan  Borrower     Open  Lot   Rate
+        L1    Alder Bank    700  100   0.1%
+        L2    Birch       1,000  500  0.25%
+        L3    Cedar         600  100   0.9%
+        3 loans, 2,300 shares open.
+
+        """,
+    }
+
+    // The next book reflects only the first return.
+    write_file(
+      "book.csv",
+      """
+        loan,borrower,open_quantity,rebate_rate,lot_size,as_of
+        L1,Alder Bank,870,0.10,100,2026-03-03
+        L2,Birch,2000,0.25,500,2026-03-03
+        L3,Cedar,600,0.90,100,2026-03-03
+        """,
+    )
+    expect session("book\nsell 700\n") == CommandResult {
+      stdout: """
+        Loaded 3 loans, 2,300 shares open.
+        That's after 1,170 shares already recalled in book.notices.csv.
+        Loan  Borrower     Open  Lot   Rate
+        L1    Alder Bank    700  100   0.1%
+        L2    Birch       1,000  500  0.25%
+        L3    Cedar         600  100   0.9%
+        3 loans, 2,300 shares open.
+        Selling 700 with 0 on hand: the shortfall is 700 shares.
+        Loan  Borrower    Open  Lot  Rate  Recall  Rebate lost
+        L1    Alder Bank   700  100  0.1%     700          0.7
+        Recalling 700 shares loses 0.7 of rebate a year for each 1.00 of share price.
+        Covered exactly.
+
+        """,
+    }
+
+    // A return that the book already reflects covers the pending sale.
+    write_file(
+      "book.csv",
+      """
+        loan,borrower,open_quantity,rebate_rate,lot_size,as_of
+        L1,Alder Bank,700,0.10,100,2026-03-04
+        L2,Birch,1200,0.25,500,2026-03-04
+        L3,Cedar,600,0.90,100,2026-03-04
+        """,
+    )
+    expect session(
+      "sell 1700\nreturned 2 800 on 2026-03-04\ny\nnotices\nreturned 2 201 on 2026-03-05\ny\n"
+    )
+      == CommandResult {
+        exit_code: 1,
+        stderr: "error: notice 2 has only 200 shares due\n",
+        stdout: """
+          Loaded 3 loans, 1,500 shares open.
+          That's after 1,000 shares already recalled in book.notices.csv.
+          Selling 1,700 with 0 on hand: the shortfall is 1,700 shares.
+          Loan  Borrower    Open  Lot   Rate  Recall  Rebate lost
+          L1    Alder Bank   700  100   0.1%     700          0.7
+          L2    Birch        200  500  0.25%     200          0.5
+          L3    Cedar        600  100   0.9%     600          5.4
+          Recalling 1,500 shares loses 6.6 of rebate a year for each 1.00 of share price.
+          UNCOVERED: 200 shares.
+          Record 800 shares of notice 2 as returned by Birch on 2026-03-04? [y/N]
+          Notice 2 has 200 shares due.
+          Selling 1,700 with 0 on hand: the shortfall is 1,700 shares.
+          Loan  Borrower     Open  Lot   Rate  Recall  Rebate lost
+          L1    Alder Bank    700  100   0.1%     700          0.7
+          L2    Birch       1,000  500  0.25%   1,000          2.5
+          Recalling 1,700 shares loses 3.2 of rebate a year for each 1.00 of share price.
+          Covered exactly.
+          Notice  Written     Loan  Borrower    Recalled  Returned  Cancelled  Due
+          1       2026-03-02  L1    Alder Bank       300       300          0    0
+          2       2026-03-02  L2    Birch          1,000       800          0  200
+          200 shares due.
+
+          """,
+      }
+  })
+}
+
+test "cancelled shares are open again at once" with scenarios {
+  with_book(() => {
+    write_file(
+      "book.csv",
+      """
+        loan,borrower,open_quantity,rebate_rate,lot_size
+        L1,Alder Bank,1000,0.10,100
+        L2,Birch,2000,0.25,500
+        L3,Cedar,600,0.90,100
+        """,
+    )
+    script = "notices\nsell 1500\nwrite\ny\nsell 800\ncancel 1\nn\ncancel 1\ny\n"
+      + "write\ny\nexclude Birch\ncancel 2\ny\nbook\ncancel 1\ny\n"
+    expect session(script) == CommandResult {
+      exit_code: 1,
+      stderr: "error: notice 1 has no shares due\n",
+      stdout: """
+        Loaded 3 loans, 3,600 shares open.
+        No notices.
+        Selling 1,500 with 0 on hand: the shortfall is 1,500 shares.
+        Loan  Borrower     Open  Lot   Rate  Recall  Rebate lost
+        L1    Alder Bank  1,000  100   0.1%   1,000            1
+        L2    Birch       2,000  500  0.25%     500         1.25
+        Recalling 1,500 shares loses 2.25 of rebate a year for each 1.00 of share price.
+        Covered exactly.
+        Write 2 recall notices for 1,500 shares? [y/N]
+        Wrote 2 recall notices to book.notices.csv.
+        Selling 800 with 0 on hand: the shortfall is 800 shares.
+        Loan  Borrower   Open  Lot   Rate  Recall  Rebate lost
+        L2    Birch     1,500  500  0.25%   1,000          2.5
+        Recalling 1,000 shares loses 2.5 of rebate a year for each 1.00 of share price.
+        Covered, with 200 shares to spare.
+        Cancel 1,000 shares of notice 1 to Alder Bank? [y/N]
+        Nothing was recorded.
+        Cancel 1,000 shares of notice 1 to Alder Bank? [y/N]
+        Notice 1 has 0 shares due.
+        Selling 800 with 0 on hand: the shortfall is 800 shares.
+        Loan  Borrower     Open  Lot  Rate  Recall  Rebate lost
+        L1    Alder Bank  1,000  100  0.1%     800          0.8
+        Recalling 800 shares loses 0.8 of rebate a year for each 1.00 of share price.
+        Covered exactly.
+        Write 1 recall notice for 800 shares? [y/N]
+        Wrote 1 recall notice to book.notices.csv.
+        Excluded: Birch
+        Cancel 500 shares of notice 2 to Birch? [y/N]
+        Notice 2 has 0 shares due.
+        Loan  Borrower     Open  Lot   Rate
+        L1    Alder Bank    200  100   0.1%
+        L2    Birch       2,000  500  0.25%
+        L3    Cedar         600  100   0.9%
+        3 loans, 2,800 shares open.
+
+        """,
+    }
+  })
+}
+
+test "returns and cancellations make a loan's notices fit" with scenarios {
+  with_book(() => {
+    write_file(
+      "book.csv",
+      """
+        loan,borrower,open_quantity,rebate_rate,lot_size,as_of
+        L1,Alder Bank,200,0.10,100,2026-03-04
+        L3,Dogwood,600,0.90,100,2026-03-04
+        L4,Elm,400,1.50,100,2026-03-04
+        """,
+    )
+    write_file(
+      "book.notices.csv",
+      """
+        written_at,loan,borrower,quantity
+        2026-03-02T14:05:09.120433Z,L2,Birch,2000
+        2026-03-02T14:05:09.120433Z,L1,Alder Bank,800
+        2026-03-03T09:30:00.000125Z,L3,Cedar,100
+
+        """,
+    )
+    script = "book\nreturned 1 on 2026-03-04\ny\nreturned 2 700 on 2026-03-03\n"
+      + "y\ncancel 3\ny\nload book.csv\nsell 300\nnotices\n"
+    expect session(script) == CommandResult {
+      stdout: """
+        Loaded 3 loans, 400 shares open.
+        That's after 800 shares already recalled in book.notices.csv.
+        Check loan L2: its notices don't fit the book.
+        Check loan L1: its notices don't fit the book.
+        Check loan L3: its notices don't fit the book.
+        Loan  Borrower    Open  Lot  Rate
+        L1    Alder Bank     0  100  0.1%
+        L3    Dogwood        0  100  0.9%
+        L4    Elm          400  100  1.5%
+        3 loans, 400 shares open.
+        Record 2,000 shares of notice 1 as returned by Birch on 2026-03-04? [y/N]
+        Notice 1 has 0 shares due.
+        Record 700 shares of notice 2 as returned by Alder Bank on 2026-03-03? [y/N]
+        Notice 2 has 100 shares due.
+        Cancel 100 shares of notice 3 to Cedar? [y/N]
+        Notice 3 has 0 shares due.
+        Loaded 3 loans, 1,100 shares open.
+        That's after 100 shares already recalled in book.notices.csv.
+        Selling 300 with 0 on hand: the shortfall is 300 shares.
+        Loan  Borrower    Open  Lot  Rate  Recall  Rebate lost
+        L1    Alder Bank   100  100  0.1%     100          0.1
+        L3    Dogwood      600  100  0.9%     200          1.8
+        Recalling 300 shares loses 1.9 of rebate a year for each 1.00 of share price.
+        Covered exactly.
+        Notice  Written     Loan  Borrower    Recalled  Returned  Cancelled  Due
+        1       2026-03-02  L2    Birch          2,000     2,000          0    0
+        2       2026-03-02  L1    Alder Bank       800       700          0  100
+        3       2026-03-03  L3    Cedar            100         0        100    0
+        100 shares due.
+
+        """,
+    }
+
+    // An undated book reflects no returns.
+    write_file(
+      "book.csv",
+      """
+        loan,borrower,open_quantity,rebate_rate,lot_size
+        L1,Alder Bank,1000,0.10,100
+        L2,Birch,2000,0.25,500
+        """,
+    )
+    expect session("book\nreturned 2 on 2026-03-01\ny\n") == CommandResult {
+      exit_code: 1,
+      stderr: "error: notice 2 wasn't written until 2026-03-02\n",
+      stdout: """
+        Loaded 2 loans, 200 shares open.
+        That's after 2,800 shares already recalled in book.notices.csv.
+        Loan  Borrower    Open  Lot   Rate
+        L1    Alder Bank   200  100   0.1%
+        L2    Birch          0  500  0.25%
+        2 loans, 200 shares open.
+
+        """,
+    }
+
+    write_file(
+      "book.csv",
+      """
+        loan,borrower,open_quantity,rebate_rate,lot_size
+        L1,Alder Bank,1000,0.10,100
+        """,
+    )
+    refused = session("notices\n")
+    expect refused.exit_code == 1 and refused.stdout == ""
+    expect refused.stderr.contains("L2") and refused.stderr.contains("as_of")
+  })
+}
+
+test "a book of two days is refused" with scenarios {
+  with_book(() => {
+    write_file(
+      "book.csv",
+      """
+        loan,borrower,open_quantity,rebate_rate,lot_size,as_of
+        L1,Alder Bank,1000,0.10,100,2026-03-02
+        L2,Birch,2000,0.25,500,2026-03-03
+        """,
+    )
+    refused = session("book\n")
+    expect refused.exit_code == 1 and refused.stdout == ""
+    expect refused.stderr.contains("as_of")
+  })
+}
+
 test "any session of two traders keeps the rules" (steps: sessions.Steps) with scenarios {
   scenarios.run(main, autostart: false, () => _ = sessions.play(steps))
 }
