@@ -589,6 +589,39 @@ test "nothing is recorded without a yes" with scenarios {
   })
 }
 
+test "whatever fails, a return or a cancellation is recorded whole or not at all" with scenarios {
+  line = each("cancel 1", "returned 1 on 2026-03-04")
+  with_records(() => check_all_or_nothing("", input: "load book.csv\n{line}\ny\n"))
+}
+
+test "saying yes again after a failed save records the shares once" with scenarios {
+  fault = each(scenarios.DiskFault.full, :error, :error_after(1))
+  with_records(() => {
+    console = sessions.start_plain_console()
+    _ = sessions.enter(console, "load book.csv\nreturned 1 50 on 2026-03-04")
+    set_disk_fault(fault)
+    expect sessions.enter(console, "y").1.contains("to see whether the notices")
+    set_disk_fault(:ok)
+    _ = sessions.enter(console, "returned 1 50 on 2026-03-04\ny")
+    expect notices()[1] == "L1,Alder,400,100 on 2026-03-03 and 50 on 2026-03-04,0"
+  })
+}
+
+test "records that are cut at any byte only load if whole lines are left" with scenarios {
+  with_book(() => {
+    for size in 0..=recorded.size {
+      left = recorded[..size]
+      write_file("book.notices.csv", left)
+      if left.ends_with("\n") {
+        open = ["7,950", "7,550", "7,550"][left.count("\n") - 1]
+        expect session("").stdout.starts_with("Loaded 3 loans, {open} shares")
+      } else {
+        expect_cut_short(session(""))
+      }
+    }
+  })
+}
+
 test "a recall is followed over three days' books" with scenarios {
   with_book(() => {
     write_file(
@@ -966,6 +999,37 @@ test "of two traders who say yes at once, only one recalls the shares" with scen
     )
     expect consoles.count(console => screen(console).contains("Wrote 1 recall notice")) == 1
     expect notices()[1..] == ["L1,Alder,900"]
+  })
+}
+
+test "of a return and a cancellation of the same shares at once, only one is recorded"
+    with scenarios {
+  with_records(() => {
+    consoles = [console_with_book(), console_with_book()]
+    press(consoles[0], "returned 1 on 2026-03-04\r", "Record 300 shares of notice 1")
+    press(consoles[1], "cancel 1\r", "Cancel 300 shares of notice 1")
+    for console in consoles { console.type_text("y\r") }
+    expect becomes_true(
+      5s,
+      () => consoles.count(console => screen(console).contains("nothing was written")) == 1,
+    )
+    expect consoles.count(console => screen(console).contains("Notice 1 has 0 shares due.")) == 1
+    expect notices()[1]
+      == if screen(consoles[0]).contains("0 shares due.") {
+        "L1,Alder,400,100 on 2026-03-03 and 300 on 2026-03-04,0"
+      } else {
+        "L1,Alder,400,100 on 2026-03-03,300"
+      }
+  })
+}
+
+test "nothing is recorded against a book that has changed since it was loaded" with scenarios {
+  with_records(() => {
+    console = console_with_book()
+    press(console, "cancel 1\r", "Cancel 300 shares")
+    write_file("book.csv", book.replace("950", "850"))
+    press(console, "y\r", "nothing was written, because book.csv has changed")
+    expect read_file("book.notices.csv") == recorded
   })
 }
 

@@ -39,3 +39,12 @@ printf 'load book.csv\nsell 100\nwrite\ny\n' | "$PROGRAM" >&- 2> err || code=$?
 test ! -e book.notices.csv
 test "$code" = 1
 grep -qx "error: nothing was written, because the proposal couldn't be printed" err
+
+# Nor is a question that couldn't be printed taken as asked.
+printf 'load book.csv\nsell 100\nwrite\ny\n' | "$PROGRAM" > out
+cp book.notices.csv before
+code=0
+printf 'load book.csv\ncancel 1\ny\n' | "$PROGRAM" >&- 2> err || code=$?
+cmp before book.notices.csv
+test "$code" = 1
+grep -qx "error: nothing was recorded, because the question couldn't be printed" err
