@@ -916,7 +916,12 @@ test "any session of two traders keeps the rules" (steps: sessions.Steps) with s
 
 test "long sessions keep the rules" with scenarios {
   steps = sessions.long_session(each(0..12))
-  scenarios.run(main, autostart: false, () => expect sessions.play(steps) >= 3)
+  scenarios.run(main, autostart: false, () => expect sessions.play(steps).written >= 3)
+}
+
+test "long sessions of returns and cancellations keep the rules" with scenarios {
+  steps = sessions.session_of_returns(each(0..12))
+  scenarios.run(main, autostart: false, () => expect sessions.play(steps).recorded >= 3)
 }
 
 // The rest of the tests type at a terminal.

@@ -9,6 +9,13 @@ pub type Trader = ann | bo
 pub type Book = east | west
 pub type SaleSize = Int where 0 <= it <= 150
 
+// Notices are all written on day 1, when the simulated clock starts.
+pub type Day = Int where 0 <= it <= 4
+
+fn date_of(day: Day) -> Text {
+  if day == 0 { "2027-02-28" } else { "2027-03-0{day}" }
+}
+
 // What a trader may type after `exclude`, and the borrower that it means in a book that has one.
 pub table Name | typed: Str             | meant: Str {
   alder        | "Alder Bank"           | "alder bank"
@@ -34,6 +41,10 @@ pub type Action =
   | write(says_yes: Bool)
   | restart
   | replace(Book)  // A newer book reflects the notices, which are moved away.
+  | give_back(pick: u8, shares: SaleSize?, day: Day, says_yes: Bool)
+  | cancel(pick: u8, says_yes: Bool)
+  | list_notices
+  | redraw(Book, as_of: Day, is_halved: Bool)  // A dated book arrives, and the notices stay.
 
 pub type Steps = List<(Trader, Action)> where it.size <= 24
 
@@ -52,8 +63,19 @@ table rows_of(book: Book) -> List<(Text, Text, Int, Int, Int)> {
 
 fn same_name(name: Str) -> Text { name.lower_ascii().words().list().join(" ") }
 
+data Sent { id: Text, quantity: Int, returns: List<(Int, Day)> = [], cancelled: Int = 0 }
+
+fn Sent.returned(self) -> Int { @returns.sum(part => part.0) }
+
+fn Sent.due(self) -> Int { @quantity - @returned() - @cancelled }
+
+fn Sent.returned_after(self, as_of: Day?) -> Int {
+  drawn = as_of else return @returned()
+  @returns.sum(((shares, day)) => if day > drawn { shares } else { 0 })
+}
+
 // A book's files. `version` counts the changes to either of them.
-data Files { listed: List<Loan>, notices: List<(Text, Int)> = [], version: Int = 0 }
+data Files { listed: List<Loan>, as_of: Day? = none, notices: List<Sent> = [], version: Int = 0 }
 
 fn Files.new(book: Book) -> Files {
   rows = rows_of(book)
@@ -71,32 +93,58 @@ fn Files.new(book: Book) -> Files {
   }
 }
 
-// Rule 1, over all the sales so far.
+fn Files.taken_off(self, id: Str) -> Int {
+  @notices.sum(sent => if sent.id == id { sent.due() + sent.returned_after(@as_of) } else { 0 })
+}
+
+// Rules 1 and 10, over all the sales so far. Only a dated book can have too few shares.
 fn Files.open_loans(self) -> List<Loan> {
   @listed.map(loan => {
-    recalled = @notices.sum(((id, quantity)) => if id == loan.id { quantity } else { 0 })
-    expect recalled <= loan.open
-    Loan { ..loan, open: Shares(loan.open - recalled) }
+    expect @taken_off(loan.id) <= loan.open or @as_of is not none
+    Loan { ..loan, open: Shares(max(loan.open - @taken_off(loan.id), 0)) }
   })
 }
 
+fn Files.loan(self, id: Str) -> Loan {
+  @listed.first_where(loan => loan.id == id) else panic("it was shown from this book")
+}
+
 fn Files.save_book(self, book: Book) {
-  var text = "loan,borrower,open_quantity,rebate_rate,lot_size\n"
+  (heading, cell) = if @as_of is some(day) { (",as_of", ",{date_of(day)}") } else { ("", "") }
+  var text = "loan,borrower,open_quantity,rebate_rate,lot_size{heading}\n"
   for at, (id, name, _, percent, lot) in rows_of(book) {
-    text.add("{id},{name},{@listed[at].open},{percent},{lot}\n")
+    text.add("{id},{name},{@listed[at].open},{percent},{lot}{cell}\n")
   }
 
   // The blank lines make each version's bytes differ, even if no quantity does.
   write_file("{book.name}.csv", text + "\n".repeat(@version))
 }
 
+// The book reflects the returns up to its day. Halving it can leave too few shares for the notices.
+fn Files.redraw(edit self, book: Book, as_of: Day, is_halved: Bool) {
+  @listed = Files.new(book).listed.map(loan => {
+    back = @notices.sum(sent => if sent.id == loan.id {
+      sent.returned() - sent.returned_after(as_of)
+    } else {
+      0
+    })
+
+    Loan { ..loan, open: Shares(max(loan.open - back, 0) / if is_halved { 2 } else { 1 }) }
+  })
+
+  @as_of = as_of
+  @version += 1
+  @save_book(book)
+}
+
 fn Files.check_notices(self, book: Book) {
   lines = (read_file("{book.name}.notices.csv") else "heading").lines().map(line => Text(line))
-  expect lines[1..].map(line => line.split(',').list()[1..].join(","))
-    == @notices.map(((id, quantity)) => {
-      loan = @listed.first_where(loan => loan.id == id) else panic("it was shown from this book")
-      "{id},{loan.borrower},{quantity}"
-    })
+  has_records = @notices.any(sent => sent.returned() + sent.cancelled > 0)
+  expect lines[1..].map(line => line.split(',').list()[1..].join(",")) == @notices.map(sent => {
+    returns = sent.returns.map(((shares, day)) => "{shares} on {date_of(day)}").join(" and ")
+    records = if has_records { ",{returns},{sent.cancelled}" } else { "" }
+    "{sent.id},{@loan(sent.id).borrower},{sent.quantity}{records}"
+  })
 }
 
 data View { book: Book, files: Files }
@@ -240,22 +288,115 @@ fn Seat.write(edit self, edit books: [Files], says_yes: Bool) -> Bool {
   }
 
   expect @enter("y").0.starts_with("Wrote {recalls.size.with_noun("recall notice")} to ")
-  files.notices.extend(recalls)
+  files.notices.append(recalls.map(((id, quantity)) => Sent { id, quantity }))
   files.version += 1
   (@view, @shown) = (View { book: view.book, files }, none)
   true
 }
 
+// With no day, it's a cancellation. `pick` may name the notice after the last. Returns whether
+// anything was recorded.
+fn Seat.settle(
+  edit self,
+  edit books: [Files],
+  pick: Int,
+  part: SaleSize?,
+  day: Day?,
+  says_yes: Bool,
+) -> Bool {
+  number = 1 + pick % ((@view?.files.notices.size else 0) + 1)
+  line = match (day, part) {
+    (none, _) => "cancel {number}"
+    (some(on), none) => "returned {number} on {date_of(on)}"
+    (some(on), some(shares)) => "returned {number} {shares} on {date_of(on)}"
+  }
+
+  (question, errors) = @enter(line)
+  due = @view?.files.notices.get(number - 1)?.due() else 0
+  shares: Int = part else due
+  if not (0 < shares <= due) or day == 0 {
+    expect question == "" and errors.starts_with("error: ")
+    return false
+  }
+
+  view = @view else panic("a notice is for a book")
+  borrower = view.files.loan(view.files.notices[number - 1].id).borrower
+  expect question
+    == if day is some(on) {
+      "Record {shares.with_noun("share")} of notice {number} as returned by {borrower} on {date_of(on)}? [y/N]\n"
+    } else {
+      "Cancel {shares.with_noun("share")} of notice {number} to {borrower}? [y/N]\n"
+    }
+
+  edit files = books[Int(view.book)]
+  files.check_notices(view.book)
+  if not says_yes {
+    expect @enter("n").0 == "Nothing was recorded.\n"
+    return false
+  }
+
+  if files.version != view.files.version {
+    @expect_refusal("y", "nothing was written")
+    return false
+  }
+
+  edit sent = files.notices[number - 1]
+  if day is some(on) { sent.returns.push((shares, on)) } else { sent.cancelled += shares }
+  files.version += 1
+  @view = View { book: view.book, files }
+  (printed, heading) =
+    (@enter("y").0, "Notice {number} has {(due - shares).with_noun("share")} due.\n")
+  if @shown is some(earlier) {
+    expect printed.starts_with("{heading}Selling ")
+    @shown = @read_proposal(files.open_loans(), earlier.shortfall, printed)
+  } else {
+    expect printed == heading
+  }
+
+  true
+}
+
+fn Seat.list_notices(self) {
+  view = @view else return @expect_refusal("notices", "no book is loaded")
+  var lines: List<Text> = ["Notice Written Loan Borrower Recalled Returned Cancelled Due"]
+  for at, sent in view.files.notices {
+    lines.push(
+      "{at + 1} {date_of(1)} {sent.id} {view.files.loan(sent.id).borrower} "
+        + "{sent.quantity} {sent.returned()} {sent.cancelled} {sent.due()}"
+    )
+  }
+
+  lines.push("{view.files.notices.sum(sent => sent.due()).with_noun("share")} due.")
+  if view.files.notices.is_empty() { lines = ["No notices."] }
+  expect @enter("notices").0.lines().map(line => line.words().list().join(" ")) == lines
+}
+
 fn Seat.load(edit self, book: Book, files: Files) {
   open = files.open_loans().sum(loan => loan.open)
-  expect @enter("load {book.name}.csv").0
-    .starts_with("Loaded {files.listed.size} loans, {open.with_noun("share")} open.\n")
+  var expected = "Loaded {files.listed.size} loans, {open.with_noun("share")} open.\n"
+  taken_off = files.listed.sum(loan => loan.open) - open
+  if taken_off > 0 {
+    expected.add(
+      "That's after {taken_off.with_noun("share")} already recalled in {book.name}.notices.csv.\n"
+    )
+  }
+
+  for id in Set.of(files.notices.map(sent => sent.id)) {
+    if files.taken_off(id) > files.loan(id).open {
+      expected.add("Check loan {id}: its notices don't fit the book.\n")
+    }
+  }
+
+  expect @enter("load {book.name}.csv").0 == expected
   (@view, @shown) = (View { book, files }, none)
 }
 
-// Both traders start with the east book loaded. Returns the number of sales that were written.
-pub fn play(steps: [(Trader, Action)]) -> Int {
-  var books = Book.all.map(book => Files.new(book)), written = 0
+// The numbers of sales that were written, and of returns and cancellations that were recorded.
+pub data Saves { written: Int = 0, recorded: Int = 0 }
+
+// Both traders start with the east book loaded.
+pub fn play(steps: [(Trader, Action)]) -> Saves {
+  var books = Book.all.map(book => Files.new(book)), saves = Saves {}
   for book in Book.all { books[Int(book)].save_book(book) }
   var seats = Trader.all.map(_ => Seat { console: start_plain_console() })
   for edit seat in seats { seat.load(:east, books[0]) }
@@ -276,7 +417,21 @@ pub fn play(steps: [(Trader, Action)]) -> Int {
       :exclude(marks) => seat.exclude(marks)
       :leave_menu => seat.exclude(none)
       :exclude_named(name) => seat.exclude_named(name)
-      :write(says_yes) => if seat.write(edit books, says_yes) { written += 1 }
+      :write(says_yes) => if seat.write(edit books, says_yes) { saves.written += 1 }
+      :give_back(pick, shares, day, says_yes) => if seat.settle(
+        edit books,
+        pick,
+        shares,
+        day,
+        says_yes,
+      ) {
+        saves.recorded += 1
+      }
+      :cancel(pick, says_yes) => if seat.settle(edit books, pick, none, none, says_yes) {
+        saves.recorded += 1
+      }
+      :list_notices => seat.list_notices()
+      :redraw(book, as_of, is_halved) => books[Int(book)].redraw(book, as_of, is_halved)
       :restart => {
         seat.console.signal(:kill)
         seat = Seat { console: start_plain_console() }
@@ -297,7 +452,7 @@ pub fn play(steps: [(Trader, Action)]) -> Int {
     }
   }
 
-  written
+  saves
 }
 
 // Generated steps seldom write twice, so these are mostly sales and writes. A trader often takes
@@ -324,6 +479,32 @@ pub fn long_session(seed: Int) -> List<(Trader, Action)> {
     if step % 12 == 11 {
       steps.push((trader, :exclude_named(Name.all[(seed + step / 12) % Name.all.size])))
     }
+  }
+
+  steps
+}
+
+// The same for returns and cancellations, as dated books of the east arrive.
+pub fn session_of_returns(seed: Int) -> List<(Trader, Action)> {
+  var rng = random.new(seed), steps = List<(Trader, Action)>(), trader = Trader.ann
+  for _ in 0..80 {
+    if rng.below(10) == 0 { trader = Trader.all[rng.below(2)] }
+    (pick, day, says_yes) = (u8(rng.below(256)), Day(rng.below(5)), rng.below(6) > 0)
+    sale: Action = :sell(SaleSize(rng.below(150)), 0)
+    actions: List<Action> = match rng.below(20) {
+      0 => [:restart, :load(:east)]
+      1 => [:load(:east)]
+      2 => [:exclude([rng.below(3) == 0, rng.below(3) == 0, rng.below(3) == 0])]
+      3..=4 => [:list_notices]
+      5..=6 => [:redraw(:east, day, rng.below(2) == 0), :load(:east)]
+      7..=8 => [sale]
+      9..=11 => [sale, :write(true)]
+      12..=13 => [:cancel(pick, says_yes)]
+      14..=15 => [:give_back(pick, none, day, says_yes)]
+      else => [:give_back(pick, SaleSize(rng.below(30)), day, says_yes)]
+    }
+
+    for action in actions { steps.push((trader, action)) }
   }
 
   steps
