@@ -4,7 +4,7 @@ import system
 import ./book { Book }
 import ./commands { Refusal }
 import ./loans { has_unique_ids }
-import ./notices { Net, Notice, Settlement, fit, is_misfit, is_net, keeps, recalled }
+import ./notices { Net, Notice, Settlement, fit, fit_no_worse, is_net, keeps }
 
 // A book and its notices. The files' bytes are kept to tell whether anyone has changed them since.
 pub type Ledger {
@@ -84,17 +84,8 @@ fn changed(name: Str) -> Refusal {
 
 // Replaces the notices file in one step, unless it or the book is no longer what was loaded.
 fn Ledger.save_if_unchanged(self, all: [Notice]) -> Text {
-  // What's saved keeps each earlier notice.
-  proved require keeps(all, @notices)
-
-  // It recalls no more of any loan than the book has, or else no more than was recalled already.
-  proved require every id: Text {
-    if is_misfit(all, @listed.loans, @listed.as_of, id) {
-      is_misfit(@notices, @listed.loans, @listed.as_of, id)
-        and recalled(all, id, @listed.as_of) <= recalled(@notices, id, @listed.as_of)
-    }
-  }
-
+  // What's saved keeps each earlier notice, and never recalls more of a loan than is open.
+  proved require keeps(all, @notices) and fit_no_worse(all, @notices, @listed)
   claim if succeeds { result == notices.encode(all) and io.update returned _ }
 
   // It only writes to the notices' file, and only once it has found the book unchanged.
@@ -126,7 +117,7 @@ pub fn Ledger.taken_off(self) -> Int {
 
 // Saves all of these notices or none of them.
 pub fn Ledger.add_notices(edit self, added: [Notice]) {
-  proved require fit(added, @net.loans, @listed.as_of)
+  proved require notices.are_open(added, @net.loans)
   claim notices.deduct never failed
   claim if succeeds { @notices == old @notices + added } else { identical(self, old self) }
   claim if succeeds {
@@ -135,6 +126,7 @@ pub fn Ledger.add_notices(edit self, added: [Notice]) {
 
   claim @book_text == old @book_text
 
+  proof notices.adding_fits(added, @notices, @listed, @net)
   @replace_notices(@notices + added)
 }
 
@@ -161,6 +153,15 @@ pub fn Ledger.settle(edit self, at: Size, settlement: Settlement) {
 }
 
 fn Ledger.replace_notices(edit self, take all: List<Notice>) {
+  proved require keeps(all, @notices) and fit_no_worse(all, @notices, @listed)
+  claim notices.deduct never failed
+  claim if succeeds { identical(@notices, all) } else { identical(self, old self) }
+  claim if succeeds {
+    any Ledger.save_if_unchanged(_, saved) returned _ { saved == @notices }
+  }
+
+  claim @book_text == old @book_text
+
   net = notices.deduct(@listed, all) catch _ { panic("no change makes notices stop fitting") }
   text = @save_if_unchanged(all) catch io.Error(e) {
     fail Refusal {

@@ -6,6 +6,8 @@ import ./book { BadFile, Book, borrower_key, loan_key, parse_shares }
 import ./loans { Loan, Shares, has_unique_ids }
 import ./proposal { Proposal }
 
+part proofs/notices
+
 pub data Return { shares: Shares, day: Date }
 
 pub type Notice {
@@ -108,9 +110,7 @@ pub spec fn are_for(notices: [Notice], proposal: Proposal) -> Bool {
 
 pub fn for_proposal(proposal: Proposal, written_at: Str) -> List<Notice> {
   claim are_for(result, proposal)
-  claim if has_unique_ids(proposal.book) {
-    every as_of: Date? { fit(result, proposal.book, as_of) }
-  }
+  claim if has_unique_ids(proposal.book) { are_open(result, proposal.book) }
 
   proposal.recalls().map(recall => {
     Notice.new(written_at, recall.loan.id, recall.loan.borrower, recall.quantity)
@@ -212,6 +212,13 @@ spec fn Notice.is_about(self, loan: Loan) -> Bool {
   @loan == loan.id and borrower_key(@borrower) == borrower_key(loan.borrower)
 }
 
+// Each notice is about one of the loans, and together they recall no more of a loan than is open.
+pub spec fn are_open(notices: [Notice], loans: [Loan]) -> Bool {
+  every notice in notices {
+    any loan in loans { notice.is_about(loan) }
+  } and every loan in loans { recalled(notices, loan.id, none) <= loan.open }
+}
+
 // The notices for this id have shares to take off, and the book lacks the loan, has another
 // borrower for it or has too few shares.
 pub spec fn is_misfit(notices: [Notice], loans: [Loan], as_of: Date?, id: Str) -> Bool {
@@ -224,6 +231,17 @@ pub spec fn is_misfit(notices: [Notice], loans: [Loan], as_of: Date?, id: Str) -
 
 pub spec fn fit(notices: [Notice], loans: [Loan], as_of: Date?) -> Bool {
   every id: Text { not is_misfit(notices, loans, as_of, id) }
+}
+
+// Each loan's notices fit, or else they didn't before either, and take no more off it than they
+// did.
+pub spec fn fit_no_worse(later: [Notice], earlier: [Notice], listed: Book) -> Bool {
+  every id: Text {
+    if is_misfit(later, listed.loans, listed.as_of, id) {
+      is_misfit(earlier, listed.loans, listed.as_of, id)
+        and recalled(later, id, listed.as_of) <= recalled(earlier, id, listed.as_of)
+    }
+  }
 }
 
 // A book's loans after its notices, and the ids of those whose notices don't fit.
@@ -245,6 +263,29 @@ pub spec fn is_net(net: Net, listed: Book, notices: [Notice]) -> Bool {
             loan.open - recalled(notices, loan.id, listed.as_of)
           }
     }
+}
+
+fn in_order_of_first_notices(ids: Set<Text>, notices: [Notice]) -> List<Text> {
+  claim every id: Text {
+    result.has(id) == (ids.has(id) and any notice in notices { notice.loan == id })
+  }
+
+  Set.of(notices.map(notice => notice.loan)).keys().filter(id => ids.has(id))
+}
+
+// Leaves nothing open of the loans that have these ids, or ids that look the same.
+fn close(loans: [Loan], ids: [Text]) -> List<Loan> {
+  claim result.size == loans.size and every at, loan in loans {
+    result[at]
+      == if any id in ids { loan_key(id) == loan_key(loan.id) } {
+        Loan { ..loan, open: 0 }
+      } else {
+        loan
+      }
+  }
+
+  keys = Set.of(ids.map(id => loan_key(id)))
+  loans.map(loan => if keys.has(loan_key(loan.id)) { Loan { ..loan, open: 0 } } else { loan })
 }
 
 // Takes the recalled shares that the book doesn't reflect off each loan's open quantity. The
@@ -288,18 +329,24 @@ pub fn deduct(listed: Book, notices: [Notice]) -> Net {
       }
     }
 
+    prove is_misfit(notices[..done + 1], loans, listed.as_of, notice.loan)
+    prove is_misfit(notices, loans, listed.as_of, notice.loan)
     if not listed.is_dated { fail mismatch("loan {notice.loan} {problem}") }
     misfits.add(notice.loan)
   }
 
   if misfits.is_empty() { return Net { loans: left } }
-  closed = Set.of(misfits.map(id => loan_key(id)))
-  Net {
-    loans: left.map(loan => if closed.has(loan_key(loan.id)) {
-      Loan { ..loan, open: 0 }
-    } else {
-      loan
-    }),
-    misfits: Set.of(notices.map(notice => notice.loan)).keys().filter(id => misfits.has(id)),
+  prove every id in misfits {
+    any notice in notices { notice.loan == id }
   }
+
+  ordered = in_order_of_first_notices(misfits, notices)
+  prove every id: Text { ordered.has(id) == misfits.has(id) }
+  prove every loan in loans {
+    if misfits.has(loan.id) {
+      any id in ordered { loan_key(id) == loan_key(loan.id) }
+    }
+  }
+
+  Net { loans: close(left, ordered), misfits: ordered }
 }
