@@ -32,6 +32,14 @@ pub type Ledger {
   claim @listed.is_dated or fit(@notices, @listed.loans, @listed.as_of)
   claim is_net(@net, @listed, @notices)
 
+  // Whatever the dates, and whether or not the notices fit, a share that's due is never open.
+  claim every at, loan in @listed.loans {
+    @net.loans[at].open == 0
+      or @net.loans[at].open
+          + @notices.sum(notice => if notice.loan == loan.id { notice.due } else { 0 })
+        <= loan.open
+  }
+
 // The trader may keep a book anywhere, and types its name at the prompt.
 fn path_of(name: Str) -> Path { system.any_path(name) }
 

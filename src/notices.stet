@@ -77,6 +77,15 @@ pub fn Notice.settle(edit self, settlement: Settlement) {
   proved require @allows(settlement)
   claim @follows(old self, settlement)
 
+  // Whatever the book, this frees the shares just if they're cancelled or were back by its day.
+  claim every as_of: Date? {
+    (old self).unreflected(as_of) - @unreflected(as_of) == match settlement.outcome {
+      :returned(day) if as_of is some(drawn) and day <= drawn => settlement.shares
+      :returned(_) => 0
+      :cancelled => settlement.shares
+    }
+  }
+
   @due -= settlement.shares
   match settlement.outcome {
     :returned(day) => @returns.push(Return { shares: settlement.shares, day })
