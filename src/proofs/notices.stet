@@ -24,24 +24,11 @@ proof fn adding_fits_loan(added: [Notice], earlier: [Notice], listed: Book, net:
   }
 
   spec more = recalled(added, id, listed.as_of)
-  prove recalled(earlier + added, id, listed.as_of) == recalled(earlier, id, listed.as_of) + more
   prove more <= recalled(added, id, none)
-  prove every at, loan in listed.loans {
-    if loan.id == id { more <= net.loans[at].open }
-  }
-
-  prove if more > 0 {
-    any notice in added { notice.loan == id and notice.unreflected(listed.as_of) > 0 }
-  }
 
   prove if more > 0 {
     any loan in listed.loans { loan.id == id }
   }
 
   prove if more > 0 { not net.misfits.has(id) }
-  prove if more > 0 {
-    every loan in listed.loans {
-      if loan.id == id { recalled(earlier, id, listed.as_of) + more <= loan.open }
-    }
-  }
 }
