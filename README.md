@@ -22,6 +22,9 @@ rounds to lots, and never exceeds a loan's open quantity. Build it with `stet bu
 | `exclude NAME` | Adds one of the book's borrowers to those not to disturb |
 | `exclude` | Opens a menu of the borrowers, which can also lift an exclusion. Space marks one, and Enter accepts |
 | `write` | Asks, and then writes the proposed recall notices |
+| `notices` | Lists the book's notices, with the shares that are returned, cancelled and still due |
+| `returned NOTICE [SHARES] on DATE` | Asks, and then records shares that came back, by default all that are due |
+| `cancel NOTICE` | Asks, and then withdraws all that's due on a notice. Those shares are open again at once |
 | `help`, `quit` | Lists the commands, or leaves, as Ctrl-D does too |
 
 Up and Down recall past commands for editing. Without a terminal, the console reads plain lines and
@@ -30,16 +33,60 @@ mean someone else in the next book. A script stops at the first line that's refu
 
     printf 'load sample/book.csv\nexclude Birch Capital\nsell 12030\nwrite\ny\n' | tmp/main
 
-## Files
-A **book** is a CSV file of the loans of one security, with exactly the columns `loan`, `borrower`,
-`open_quantity`, `rebate_rate` and `lot_size`, in any order. A rate is a yearly percentage from 0 to
-100, with up to four decimals. A book may have up to a trillion shares. The console never changes
-it.
+## A recall over two days
+On 7 January, book.csv is as of the day before, and has one loan of 1,000 shares. Recall 300:
 
-The **notices** for `book.csv` are added to `book.notices.csv` beside it. Loading a book takes them
-off its open quantities, so that shares aren't recalled twice. **Move that file away once a newer
-book reflects those recalls,** and not before. The notices are found by the book's name, after any
-symbolic links, so a book that's copied, renamed or sent under a new name starts with none.
+    recall> load book.csv
+    Loaded 1 loan, 1,000 shares open.
+    recall> sell 300
+    ...
+    recall> write
+    Write 1 recall notice for 300 shares? [y/N] y
+    Wrote 1 recall notice to book.notices.csv.
+
+The shares come back that afternoon. On 8 January, book.csv is replaced by one as of 2027-01-07,
+which says 700. The notices stay where they are. The 300 are taken off again until you record them:
+
+    recall> load book.csv
+    Loaded 1 loan, 400 shares open.
+    That's after 300 shares already recalled in book.notices.csv.
+    recall> returned 1 on 2027-01-07
+    Record 300 shares of notice 1 as returned by Alder Bank on 2027-01-07? [y/N] y
+    Notice 1 has 0 shares due.
+    recall> notices
+    Notice  Written     Loan  Borrower    Recalled  Returned  Cancelled  Due
+    1       2027-01-07  L1    Alder Bank       300       300          0    0
+    0 shares due.
+    recall> book
+    Loan  Borrower    Open  Lot  Rate
+    L1    Alder Bank   700  100  0.1%
+    1 loan, 700 shares open.
+
+A loan's open quantity is the book's figure, less the shares that are due, and less those returned
+on a day after the book's `as_of`. A book with no `as_of` reflects no returns. Cancelled shares are
+never taken off.
+
+**A return that you haven't recorded is still taken off,** even if the book reflects it. No command
+undoes a return or a cancellation, so check the date before you say yes.
+
+If a loan's notices have shares to take off, and the book lacks the loan, has another borrower for
+it or has too few shares, an undated book is refused. A dated book loads, and says
+`Check loan L1: its notices don't fit the book.` That loan has nothing open until returns or
+cancellations make its notices fit.
+
+## Files
+A **book** is a CSV file of the loans of one security, with the columns `loan`, `borrower`,
+`open_quantity`, `rebate_rate` and `lot_size`, in any order. Its only other column may be `as_of`,
+the YYYY-MM-DD day at whose close it was drawn, which is the same in every row. A rate is a yearly
+percentage from 0 to 100, with up to four decimals. A book may have up to a trillion shares. The
+console never changes it.
+
+The **notices** for `book.csv` are added to `book.notices.csv` beside it, one to a row. The console
+writes `written_at` in UTC, and a notice's Written day is the start of that. Once anything is
+recorded, the file has two more columns: `returned`, such as `130 on 2027-01-07 and 170 on
+2027-01-08`, and `cancelled`. The notices are found by the book's name, after any symbolic links, so
+**save each day's book under the same name.** One that's copied, renamed or sent under a new name
+starts with none.
 
 A notices file has to end with a line break, as each one that the console writes does. Otherwise it
 may have been cut short, so the load is refused and the file is left as it is. A book needs no last
@@ -67,20 +114,33 @@ The proofs cover every book and any sequence of commands. They're about commands
 - Notices are only written after a yes to that proposal's question. They're its recalls, and once
   they're written it's no longer pending. They aren't written if the system reports lost output.
 - A script runs no command after one that was refused.
-- The loaded book's open quantities are those read from its file, less its notices. What's saved
-  keeps every earlier notice, and all together they recall no more of a loan than the book has.
+- Every recalled share is exactly one of due, returned or cancelled.
+- A return or a cancellation is only recorded after a yes to its question, and with no lost output.
+  It's for the notice, shares and day in that question, and changes no other notice. It's never for
+  no shares, for more than are due, or for a day before the notice's Written day, if it has one. A
+  no or a refusal changes nothing, and a pending sale stays pending.
+- A loan's open quantity is the figure read from the book, less its shares that are due or were
+  returned after the book's day, and less nothing else. The exception is a loan whose notices don't
+  fit, or whose id looks the same as such a loan's, which has nothing open. An undated book is never
+  loaded with notices that don't fit.
+- What's saved keeps every earlier notice in its place, with its returns and cancelled shares. New
+  notices recall no more of a loan than is open.
 - A book is never loaded with a notices file that doesn't end with a line break.
 - Notices are only saved if the book and the notices, read again just before, are as the console
   last saw them. Nothing else changes a file, apart from the history of commands.
 
 **Only tested,** which is where those proofs stop:
 - That a valid command is carried out. A console that refused them all would keep the session rules.
-- Reading books, commands and the menu's keys or numbers, refusing a line that isn't an answer,
-  working out a sale's shortfall, and which spellings are one borrower.
-- Laying the rows out as a table, and the other amounts that are printed.
-- That the notices file reads back as it was written, and is found again for its book. The rule
-  against recalling shares twice relies on that from one load to the next.
-- That notices are written whole or not at all, through crashes, power cuts and two traders at once.
+- Reading books, their `as_of`, a notice's Written day, commands and the menu's keys or numbers,
+  refusing a line that isn't an answer, working out a sale's shortfall, and which spellings are one
+  borrower or one loan.
+- Laying the rows out as a table, the list of notices, the "Check loan" lines, the wording of the
+  questions, and the other amounts that are printed.
+- That the notices file reads back as it was written, with its returns and cancellations, and is
+  found again for its book. The rule against recalling shares twice relies on that from one load to
+  the next.
+- That notices, returns and cancellations are saved whole or not at all, through crashes, power cuts
+  and two traders at once.
 - That the search ends with an answer, and doesn't stop at an overflow or another failed assumption.
   It's compared with plain models on up to 100 loans, and on fewer with up to a trillion shares. On
   books of up to 100,000 loans, each notice is checked, and the loss is only compared with that of
@@ -88,14 +148,15 @@ The proofs cover every book and any sequence of commands. They're about commands
 - The search's time and memory, on drawn books of up to 40 loans that have single shares beside up
   to ten all-or-nothing loans, or beside a few large lots. See Speed for the books that are slow.
 
-Generated sessions of two traders, with sales, exclusions, writes, reloads, restarts and newer
-books, are also compared with a model after every step.
+Generated sessions of two traders, with sales, exclusions, writes, returns, cancellations, reloads,
+restarts and newer books, are also compared with a model after every step.
 
 ## Speed
 A book of single shares with up to twenty all-or-nothing loans is quick, whatever its quantities and
 rates. Books of 40 loans took 5 ms with ten of those, and 60 ms with twenty. A few loans in lots can
 take their place, so long as there are at most 1,048,576 ways to recall all that isn't single
 shares. Books of 100,000 loans took 0.3 to 0.5 s, whether they were like that or had ordinary lots.
+Loading one with 100,000 notices and recording a cancellation took 0.5 s.
 
 But the search is exact and this is a knapsack problem, so some books are still slow, and it has no
 limit on time or memory:
