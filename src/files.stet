@@ -56,6 +56,8 @@ fn read_notices(name: Str) -> Text? {
     fails or (result is some(whole) and whole.bytes == contents)
   }
 
+  claim if succeeds and result is some(whole) { whole.ends_with("\n") }
+
   bytes = io.read(path_of(name)) catch io.Error { reason: :missing, .. } { return none }
   if not bytes.ends_with("\n") {
     fail Refusal {
@@ -95,6 +97,7 @@ fn Ledger.save_if_unchanged(self, all: [Notice]) -> Text {
   // What's saved keeps each earlier notice, and never recalls more of a loan than is open.
   proved require keeps(all, @notices) and fit_no_worse(all, @notices, @listed)
   claim if succeeds { result == notices.encode(all) and io.update returned _ }
+  claim if succeeds { result.ends_with("\n") }
 
   // It only writes to the notices' file, and only once it has found the book unchanged.
   claim before io.update(target, _, _, _) {

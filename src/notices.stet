@@ -128,6 +128,8 @@ pub fn for_proposal(proposal: Proposal, written_at: Str) -> List<Notice> {
 
 // People open this file in a spreadsheet, so a name that looks like a formula is escaped.
 pub fn encode(notices: [Notice]) -> Text {
+  claim result.ends_with("\n")
+
   has_settlements = notices.any(notice => notice.due < notice.quantity)
   var writer = csv.Writer.for_people(',', line_ending: :lf)
   writer.write_row(if has_settlements { columns + settled_columns } else { columns })
