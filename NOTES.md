@@ -1,16 +1,18 @@
 # Notes
 
 ## Open questions about the spec
-- Is a book with an `as_of` column and no rows dated? It has no day, but it's what's left when the
-  last loan comes back. So it loads as a dated book does, and reflects no returns.
-- What's the Written day of an old notice whose `written_at` doesn't start with YYYY-MM-DD? The file
-  has to load, so `notices` shows that text as it is, and a return may be on any real day.
-- Is a loan the same one if its id gains an invisible character or other spacing? Its notices don't
-  fit, as before. In a dated book it then has nothing open, so that rule 10 holds if it is.
+- May `cancel NOTICE SHARES` leave a recall that isn't whole lots? The ticket takes any number of
+  due shares, but doesn't lift rule 2. So such a cut is refused: of 2,000 in lots of 500, you can
+  cancel 500 but not 300. Cancelling all that's due is never refused for this.
+- After a return of an odd number, which figure has to be whole lots? It's Recalled less Cancelled,
+  and not Due. Of 3,000 in lots of 100, with 130 returned, you can cancel 100 but not 70.
+- Which lot does a cut go by? A notice doesn't record one, so it's the loaded book's, for the loan
+  whose id is or looks the same. If a dated book lacks the loan, any cut is accepted.
 
 ## Rules that must always hold
 1. No loan is recalled for more than its open quantity, even over several sales.
-2. Each recall is a whole number of lots, unless it takes the loan's entire remainder.
+2. Each recall is a whole number of lots, unless it takes the loan's entire remainder. That holds of
+   what's left when part of its due shares are cancelled, too.
 3. A borrower whom I excluded, by name or in the menu, isn't disturbed, whoever else is in the book.
 4. If the other loans can cover my shortfall, the recalls cover it. If they can't, I'm told exactly
    how many shares are uncovered.
@@ -23,6 +25,7 @@
     cancelled share, or a return that the book reflects, is never taken off.
 11. No return or cancellation is recorded until I've said yes, and it's what I was asked.
 12. No notice is ever erased or renumbered.
+13. A cancellation frees just the shares that I was asked about, and changes no other notice.
 
 ## Other rules
 - The rebate that's lost is the shares recalled times the loan's rate, so low rates are recalled
@@ -42,12 +45,21 @@
 - A loan's notices don't fit if some of their shares are to be taken off, and the book lacks the
   loan, has another borrower for it or has too few shares. That refuses an undated book. In a dated
   one the loan has nothing open, and all of its shares count in the "That's after" line.
+- A loan whose notices don't fit has nothing open even after a cut. Once a cut makes them fit, it has
+  the book's figure less what they still take off.
+- A book with an `as_of` column and no rows is dated, and reflects no returns.
+- If a notice's `written_at` doesn't start with YYYY-MM-DD, `notices` shows that text as it is, and a
+  return may be on any real day.
+- If a loan's id differs from its notices' only in spacing or invisible characters, they don't fit.
+  In a dated book that loan has nothing open.
 - The loans to check are in the order of their first notices, even ones with nothing to take off.
 - `returned` and `cancel` work for excluded borrowers too. They're refused before asking for an
   unknown notice, one with nothing due, zero shares or more than are due, or a date that isn't real
   or is before the notice's Written day. A date in the future is accepted.
-- After a yes to either, the pending sale is proposed again, with no "Excluded" line. A no or a
-  refusal leaves the proposal as it was.
+- A notice can be cut more than once, and keeps its number, its Written day and its Recalled figure.
+  Only the total that's cancelled is kept.
+- After a yes to `returned` or `cancel`, the pending sale is proposed again, with no "Excluded"
+  line. A no or a refusal leaves the proposal as it was.
 - A notices file that's empty, or that ends with a CR alone, counts as cut short.
 - A `load` that's refused leaves no book, and a `sell` that's refused leaves no proposal.
 - `exclude NAME` takes the rest of the line as one borrower's whole name, and never as a menu
