@@ -15,7 +15,7 @@ pub table Verb | usage: Str                         | purpose: Str {
   write        | "write"                            | "Write the proposed recall notices, after asking"
   notices      | "notices"                          | "List the notices, and the shares that are due"
   returned     | "returned NOTICE [SHARES] on DATE" | "Record shares that came back, after asking"
-  cancel       | "cancel NOTICE"                    | "Withdraw all that's due on a notice, after asking"
+  cancel       | "cancel NOTICE [SHARES]"           | "Withdraw shares that are due, after asking"
   help         | "help"                             | "Show these commands"
   quit         | "quit"                             | "Leave"
 }
@@ -80,8 +80,15 @@ pub fn parse_return(operand: Str) -> Request {
 }
 
 pub fn parse_cancel(operand: Str) -> Request {
-  [notice] = operand.words().list() else fail Verb.cancel.misuse()
-  Request { notice: notice_in(notice), outcome: :cancelled }
+  match operand.words().list() {
+    [notice] => Request { notice: notice_in(notice), outcome: :cancelled }
+    [notice, shares] => Request {
+      notice: notice_in(notice),
+      shares: shares_in(shares),
+      outcome: :cancelled,
+    }
+    else => fail Verb.cancel.misuse()
+  }
 }
 
 expect parse("  ") is none
@@ -98,4 +105,9 @@ expect parse_return(
   each("", "1", "1 5", "1 5 2026-03-03", "on 2026-03-03", "1 on", "1 5 5 on 2026-03-03")
 ) fails Refusal { message: "usage: returned NOTICE [SHARES] on DATE" }
 
-expect parse_cancel(each("", "1 100")) fails Refusal { message: "usage: cancel NOTICE" }
+expect parse_cancel("2") == Request { notice: 2, outcome: :cancelled }
+expect parse_cancel("2  1,300") == Request { notice: 2, shares: 1300, outcome: :cancelled }
+
+expect parse_cancel(each("", "1 100 200", "1 100 on 2026-03-03")) fails Refusal {
+  message: "usage: cancel NOTICE [SHARES]",
+}

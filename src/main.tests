@@ -141,7 +141,7 @@ test "help lists the commands" with scenarios {
     expect session("help").stdout.contains("\nexclude [NAME]  ")
     expect session("help").stdout.contains("\nnotices  ")
     expect session("help").stdout.contains("\nreturned NOTICE [SHARES] on DATE  ")
-    expect session("help").stdout.contains("\ncancel NOTICE  ")
+    expect session("help").stdout.contains("\ncancel NOTICE [SHARES]  ")
     expect run_command("--help").stdout.contains("usage")
   })
 }
@@ -555,12 +555,28 @@ test "a return and a cancellation survive a restart" with scenarios {
   })
 }
 
+test "a cut changes only its notice's cancelled shares" with scenarios {
+  with_records(() => {
+    expect session("cancel 1 100\ny\n").stdout.ends_with("""
+      Cancel 100 shares of notice 1 to Alder? [y/N]
+      Notice 1 has 200 shares due.
+
+      """)
+    expect read_file("book.notices.csv") == recorded.replace("2026-03-03,0", "2026-03-03,100")
+  })
+}
+
 test "a return or a cancellation that can't be right is refused before asking" with scenarios {
   (line, reason) = each(
     ("cancel 0", "there's no notice 0"),
     ("cancel 3", "there's no notice 3"),
     ("cancel L1", "\"L1\" isn't a notice's number"),
     ("cancel 2", "notice 2 has no shares due"),
+    ("cancel 2 1000", "notice 2 has no shares due"),
+    ("cancel 1 0", "notice 1 can't have 0 shares cancelled"),
+    ("cancel 1 301", "notice 1 has only 300 shares due"),
+    ("cancel 1 -100", "\"-100\" isn't a whole number of shares from 0 to a trillion"),
+    ("cancel 1 1,00", "\"1,00\" isn't a whole number of shares from 0 to a trillion"),
     ("returned 3 on 2026-03-03", "there's no notice 3"),
     ("returned 2 on 2026-03-03", "notice 2 has no shares due"),
     ("returned 1 0 on 2026-03-03", "notice 1 can't have 0 shares returned"),
@@ -577,7 +593,7 @@ test "a return or a cancellation that can't be right is refused before asking" w
 }
 
 test "nothing is recorded without a yes" with scenarios {
-  line = each("cancel 1", "returned 1 on 2026-03-03")
+  line = each("cancel 1", "cancel 1 100", "returned 1 on 2026-03-03")
   with_records(() => {
     for answer in ["", "\n", "n\n"] {
       expect session("{line}\n{answer}").stdout.ends_with("? [y/N]\nNothing was recorded.\n")
@@ -590,7 +606,7 @@ test "nothing is recorded without a yes" with scenarios {
 }
 
 test "whatever fails, a return or a cancellation is recorded whole or not at all" with scenarios {
-  line = each("cancel 1", "returned 1 on 2026-03-04")
+  line = each("cancel 1", "cancel 1 100", "returned 1 on 2026-03-04")
   with_records(() => check_all_or_nothing("", input: "load book.csv\n{line}\ny\n"))
 }
 
@@ -1025,6 +1041,23 @@ test "of a return and a cancellation of the same shares at once, only one is rec
       } else {
         "L1,Alder,400,100 on 2026-03-03,300"
       }
+  })
+}
+
+test "of two cuts of one notice at once, only one is recorded" with scenarios {
+  with_records(() => {
+    consoles = [console_with_book(), console_with_book()]
+    for console in consoles {
+      press(console, "cancel 1 100\r", "Cancel 100 shares of notice 1")
+    }
+
+    for console in consoles { console.type_text("y\r") }
+    expect becomes_true(
+      5s,
+      () => consoles.count(console => screen(console).contains("nothing was written")) == 1,
+    )
+    expect consoles.count(console => screen(console).contains("Notice 1 has 200 shares due.")) == 1
+    expect notices()[1] == "L1,Alder,400,100 on 2026-03-03,100"
   })
 }
 

@@ -48,7 +48,11 @@ pub fn Notice.objection(self, settlement: Settlement) -> Text? {
   claim (result is none) == @allows(settlement)
 
   if @due == 0 { return "has no shares due" }
-  if settlement.shares == 0 { return "can't have 0 shares returned" }
+  if settlement.shares == 0 {
+    fate = if settlement.outcome is :cancelled { "cancelled" } else { "returned" }
+    return "can't have 0 shares {fate}"
+  }
+
   if settlement.shares > @due { return "has only {@due.with_noun("share")} due" }
   if settlement.outcome is :returned(day) and @written_on() is some(written) and day < written {
     return "wasn't written until {written}"
