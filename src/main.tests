@@ -926,6 +926,206 @@ test "a book of two days is refused" with scenarios {
   })
 }
 
+// Notice 1 recalls 3,000 shares from Alder Bank, and notice 2 recalls 2,000 from Birch Capital.
+fn with_two_notices(alder_open: Int, scene: fn()) {
+  with_book(() => {
+    write_file(
+      "book.csv",
+      """
+        loan,borrower,open_quantity,rebate_rate,lot_size
+        L1,Alder Bank,{alder_open},0.1,100
+        L2,Birch Capital,4000,0.25,500
+        """,
+    )
+    write_file(
+      "book.notices.csv",
+      """
+        written_at,loan,borrower,quantity
+        2026-03-02T14:05:09.120433Z,L1,Alder Bank,3000
+        2026-03-02T14:05:09.120433Z,L2,Birch Capital,2000
+
+        """,
+    )
+    scene()
+  })
+}
+
+fn write_dated_book(alder_open: Int, as_of: Str) {
+  write_file(
+    "book.csv",
+    "{dated_header}L1,Alder Bank,{alder_open},0.1,100,{as_of}\nL2,Birch Capital,4000,0.25,500,{as_of}\n",
+  )
+}
+
+test "a notice is cut several times, and the rest is returned" with scenarios {
+  with_two_notices(5000, () => {
+    write_dated_book(5000, "2026-03-02")
+    expect session("cancel 1 1,000\nn\ncancel 1 1,000\ny\nnotices\nbook\n") == CommandResult {
+      stdout: """
+        Loaded 2 loans, 4,000 shares open.
+        That's after 5,000 shares already recalled in book.notices.csv.
+        Cancel 1,000 shares of notice 1 to Alder Bank? [y/N]
+        Nothing was recorded.
+        Cancel 1,000 shares of notice 1 to Alder Bank? [y/N]
+        Notice 1 has 2,000 shares due.
+        Notice  Written     Loan  Borrower       Recalled  Returned  Cancelled    Due
+        1       2026-03-02  L1    Alder Bank        3,000         0      1,000  2,000
+        2       2026-03-02  L2    Birch Capital     2,000         0          0  2,000
+        4,000 shares due.
+        Loan  Borrower        Open  Lot   Rate
+        L1    Alder Bank     3,000  100   0.1%
+        L2    Birch Capital  2,000  500  0.25%
+        2 loans, 5,000 shares open.
+
+        """,
+    }
+
+    script = "cancel 1 300\ny\nreturned 1 1200 on 2026-03-03\ny\ncancel 1 200\ny\n"
+      + "notices\ncancel 1 400\ny\n"
+    expect session(script) == CommandResult {
+      exit_code: 1,
+      stderr: "error: notice 1 has only 300 shares due\n",
+      stdout: """
+        Loaded 2 loans, 5,000 shares open.
+        That's after 4,000 shares already recalled in book.notices.csv.
+        Cancel 300 shares of notice 1 to Alder Bank? [y/N]
+        Notice 1 has 1,700 shares due.
+        Record 1,200 shares of notice 1 as returned by Alder Bank on 2026-03-03? [y/N]
+        Notice 1 has 500 shares due.
+        Cancel 200 shares of notice 1 to Alder Bank? [y/N]
+        Notice 1 has 300 shares due.
+        Notice  Written     Loan  Borrower       Recalled  Returned  Cancelled    Due
+        1       2026-03-02  L1    Alder Bank        3,000     1,200      1,500    300
+        2       2026-03-02  L2    Birch Capital     2,000         0          0  2,000
+        2,300 shares due.
+
+        """,
+    }
+
+    write_dated_book(3800, "2026-03-03")
+    next_day = "returned 1 on 2026-03-04\ny\ncancel 2 2000\ny\nnotices\nbook\n"
+    expect session(next_day) == CommandResult {
+      stdout: """
+        Loaded 2 loans, 5,500 shares open.
+        That's after 2,300 shares already recalled in book.notices.csv.
+        Record 300 shares of notice 1 as returned by Alder Bank on 2026-03-04? [y/N]
+        Notice 1 has 0 shares due.
+        Cancel 2,000 shares of notice 2 to Birch Capital? [y/N]
+        Notice 2 has 0 shares due.
+        Notice  Written     Loan  Borrower       Recalled  Returned  Cancelled  Due
+        1       2026-03-02  L1    Alder Bank        3,000     1,500      1,500    0
+        2       2026-03-02  L2    Birch Capital     2,000         0      2,000    0
+        0 shares due.
+        Loan  Borrower        Open  Lot   Rate
+        L1    Alder Bank     3,500  100   0.1%
+        L2    Birch Capital  4,000  500  0.25%
+        2 loans, 7,500 shares open.
+
+        """,
+    }
+  })
+}
+
+test "each cut proposes the pending sale again" with scenarios {
+  with_two_notices(3000, () => {
+    expect session("sell 1000\ncancel 1 600\ny\ncancel 1 400\ny\nwrite\nn\n") == CommandResult {
+      stdout: """
+        Loaded 2 loans, 2,000 shares open.
+        That's after 5,000 shares already recalled in book.notices.csv.
+        Selling 1,000 with 0 on hand: the shortfall is 1,000 shares.
+        Loan  Borrower        Open  Lot   Rate  Recall  Rebate lost
+        L2    Birch Capital  2,000  500  0.25%   1,000          2.5
+        Recalling 1,000 shares loses 2.5 of rebate a year for each 1.00 of share price.
+        Covered exactly.
+        Cancel 600 shares of notice 1 to Alder Bank? [y/N]
+        Notice 1 has 2,400 shares due.
+        Selling 1,000 with 0 on hand: the shortfall is 1,000 shares.
+        Loan  Borrower        Open  Lot   Rate  Recall  Rebate lost
+        L1    Alder Bank       600  100   0.1%     500          0.5
+        L2    Birch Capital  2,000  500  0.25%     500         1.25
+        Recalling 1,000 shares loses 1.75 of rebate a year for each 1.00 of share price.
+        Covered exactly.
+        Cancel 400 shares of notice 1 to Alder Bank? [y/N]
+        Notice 1 has 2,000 shares due.
+        Selling 1,000 with 0 on hand: the shortfall is 1,000 shares.
+        Loan  Borrower     Open  Lot  Rate  Recall  Rebate lost
+        L1    Alder Bank  1,000  100  0.1%   1,000            1
+        Recalling 1,000 shares loses 1 of rebate a year for each 1.00 of share price.
+        Covered exactly.
+        Write 1 recall notice for 1,000 shares? [y/N]
+        No notices were written.
+
+        """,
+    }
+  })
+}
+
+test "an excluded borrower's notice can be cut, and the borrower stays excluded" with scenarios {
+  with_two_notices(3400, () => {
+    script = "exclude Birch Capital\nsell 700\ncancel 2 500\ny\ncancel 2\ny\nbook\n"
+    expect session(script) == CommandResult {
+      stdout: """
+        Loaded 2 loans, 2,400 shares open.
+        That's after 5,000 shares already recalled in book.notices.csv.
+        Excluded: Birch Capital
+        Excluded: Birch Capital
+        Selling 700 with 0 on hand: the shortfall is 700 shares.
+        Loan  Borrower    Open  Lot  Rate  Recall  Rebate lost
+        L1    Alder Bank   400  100  0.1%     400          0.4
+        Recalling 400 shares loses 0.4 of rebate a year for each 1.00 of share price.
+        UNCOVERED: 300 shares.
+        Cancel 500 shares of notice 2 to Birch Capital? [y/N]
+        Notice 2 has 1,500 shares due.
+        Selling 700 with 0 on hand: the shortfall is 700 shares.
+        Loan  Borrower    Open  Lot  Rate  Recall  Rebate lost
+        L1    Alder Bank   400  100  0.1%     400          0.4
+        Recalling 400 shares loses 0.4 of rebate a year for each 1.00 of share price.
+        UNCOVERED: 300 shares.
+        Cancel 1,500 shares of notice 2 to Birch Capital? [y/N]
+        Notice 2 has 0 shares due.
+        Selling 700 with 0 on hand: the shortfall is 700 shares.
+        Loan  Borrower    Open  Lot  Rate  Recall  Rebate lost
+        L1    Alder Bank   400  100  0.1%     400          0.4
+        Recalling 400 shares loses 0.4 of rebate a year for each 1.00 of share price.
+        UNCOVERED: 300 shares.
+        Loan  Borrower        Open  Lot   Rate
+        L1    Alder Bank       400  100   0.1%
+        L2    Birch Capital  4,000  500  0.25%
+        2 loans, 4,400 shares open.
+
+        """,
+    }
+  })
+}
+
+test "a cut of no shares or of two numbers changes nothing" with scenarios {
+  with_two_notices(5000, () => {
+    expect session("cancel 2 0\ny\n") == CommandResult {
+      exit_code: 1,
+      stderr: "error: notice 2 can't have 0 shares cancelled\n",
+      stdout: """
+        Loaded 2 loans, 4,000 shares open.
+        That's after 5,000 shares already recalled in book.notices.csv.
+
+        """,
+    }
+
+    expect session("notices\ncancel 2 500 600\ny\n") == CommandResult {
+      exit_code: 1,
+      stderr: "error: usage: cancel NOTICE [SHARES]\n",
+      stdout: """
+        Loaded 2 loans, 4,000 shares open.
+        That's after 5,000 shares already recalled in book.notices.csv.
+        Notice  Written     Loan  Borrower       Recalled  Returned  Cancelled    Due
+        1       2026-03-02  L1    Alder Bank        3,000         0          0  3,000
+        2       2026-03-02  L2    Birch Capital     2,000         0          0  2,000
+        5,000 shares due.
+
+        """,
+    }
+  })
+}
+
 test "any session of two traders keeps the rules" (steps: sessions.Steps) with scenarios {
   scenarios.run(main, autostart: false, () => _ = sessions.play(steps))
 }
