@@ -205,7 +205,7 @@ fn Desk.settle(edit self, request: Request, keyboard: Keyboard) {
   notice = ledger.notices.get(at)
     else fail Refusal { message: "there's no notice {request.notice}" }
   settlement = Settlement { shares: request.shares else notice.due, outcome: request.outcome }
-  if notice.objection(settlement) is some(reason) {
+  if ledger.objection(at, settlement) is some(reason) {
     fail Refusal { message: "notice {request.notice} {reason}" }
   }
 

@@ -4,7 +4,7 @@ import system
 import ./book { Book }
 import ./commands { Refusal }
 import ./loans { has_unique_ids }
-import ./notices { Net, Notice, Settlement, fit, fit_no_worse, is_net, keeps }
+import ./notices { Net, Notice, Settlement, fit, fit_no_worse, is_net, keeps, keeps_lots }
 
 // A book and its notices. The files' bytes are kept to tell whether anyone has changed them since.
 pub type Ledger {
@@ -141,9 +141,23 @@ pub fn Ledger.add_notices(edit self, added: [Notice]) {
   @replace_notices(@notices + added)
 }
 
+pub spec fn Ledger.allows(self, at: Size, settlement: Settlement) -> Bool {
+  at < @notices.size
+    and @notices[at].allows(settlement)
+    and keeps_lots(@notices, at, settlement, @listed)
+}
+
+// Why the notice at that position can't be settled so, in words that follow the notice's name.
+pub fn Ledger.objection(self, at: Size, settlement: Settlement) -> Text? {
+  require at < @notices.size
+  claim (result is none) == @allows(at, settlement)
+
+  @notices[at].objection(settlement) else notices.lot_objection(@notices, at, settlement, @listed)
+}
+
 // Records a return or a cancellation of the notice at that position, or changes nothing.
 pub fn Ledger.settle(edit self, at: Size, settlement: Settlement) {
-  proved require at < @notices.size and @notices[at].allows(settlement)
+  proved require @allows(at, settlement)
   claim notices.deduct never failed
   claim if succeeds {
     @notices == (old @notices).with_item_at(at, @notices[at])

@@ -575,6 +575,7 @@ test "a return or a cancellation that can't be right is refused before asking" w
     ("cancel 2 1000", "notice 2 has no shares due"),
     ("cancel 1 0", "notice 1 can't have 0 shares cancelled"),
     ("cancel 1 301", "notice 1 has only 300 shares due"),
+    ("cancel 1 50", "notice 1 would be left recalling 350 shares, which isn't whole lots of 100"),
     ("cancel 1 -100", "\"-100\" isn't a whole number of shares from 0 to a trillion"),
     ("cancel 1 1,00", "\"1,00\" isn't a whole number of shares from 0 to a trillion"),
     ("returned 3 on 2026-03-03", "there's no notice 3"),
@@ -1123,6 +1124,15 @@ test "a cut of no shares or of two numbers changes nothing" with scenarios {
 
         """,
     }
+  })
+}
+
+test "a cut opens no shares that the book doesn't have" with scenarios {
+  with_two_notices(5000, () => {
+    write_dated_book(2500, "2026-03-02")
+    first = session("cancel 1 400\ny\nbook\n").stdout
+    expect first.contains("Check loan L1") and first.contains("\nL1    Alder Bank         0  100")
+    expect session("cancel 1 400\ny\nbook\n").stdout.contains("\nL1    Alder Bank       300  100")
   })
 }
 

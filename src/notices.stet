@@ -259,6 +259,41 @@ pub spec fn fit_no_worse(later: [Notice], earlier: [Notice], listed: Book) -> Bo
   }
 }
 
+// A cut cancels some of a notice's due shares but not all, and what it leaves is still a recall. So
+// that's whole lots, unless the loan's notices then take exactly what the book has of it.
+pub spec fn keeps_lots(notices: [Notice], at: Size, settlement: Settlement, listed: Book) -> Bool {
+  notice = notices[at]
+  if settlement.outcome is :cancelled and settlement.shares < notice.due {
+    every loan in listed.loans {
+      loan_key(loan.id) != loan_key(notice.loan)
+        or (notice.quantity - notice.cancelled - settlement.shares) % loan.lot == 0
+        or recalled(notices, notice.loan, listed.as_of) - settlement.shares == loan.open
+    }
+  }
+}
+
+// Why the book's lots rule out a settlement of the notice at that position, in words that follow
+// the notice's name. Notices that are read from their file aren't held to this, since lots can
+// change.
+pub fn lot_objection(notices: [Notice], at: Size, settlement: Settlement, listed: Book) -> Text? {
+  require at < notices.size
+  claim (result is none) == keeps_lots(notices, at, settlement, listed)
+
+  notice = notices[at]
+  if settlement.outcome is not :cancelled or settlement.shares >= notice.due { return none }
+  left = notice.quantity - notice.cancelled - settlement.shares
+  taken_off = notices.sum(other => {
+    if other.loan == notice.loan { other.shares_to_take_off(listed.as_of) } else { 0 }
+  })
+
+  key = loan_key(notice.loan)
+  broken = try listed.loans.first_where(loan => {
+    loan_key(loan.id) == key and left % loan.lot != 0 and taken_off - settlement.shares != loan.open
+  })
+
+  "would be left recalling {left.with_noun("share")}, which isn't whole lots of {broken.lot.with_commas()}"
+}
+
 // A book's loans after its notices, and the ids of those whose notices don't fit.
 pub data Net { loans: List<Loan>, misfits: List<Text> = [] }
 
