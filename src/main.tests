@@ -1150,6 +1150,11 @@ test "long sessions of returns and cancellations keep the rules" with scenarios 
   scenarios.run(main, autostart: false, () => expect sessions.play(steps).recorded >= 3)
 }
 
+test "long sessions of cuts keep the rules" with scenarios {
+  steps = sessions.session_of_cuts(each(0..12))
+  scenarios.run(main, autostart: false, () => expect sessions.play(steps).cuts >= 1)
+}
+
 // The rest of the tests type at a terminal.
 
 const up = "\u{1b}[A"

@@ -42,7 +42,7 @@ pub type Action =
   | restart
   | replace(Book)  // A newer book reflects the notices, which are moved away.
   | give_back(pick: u8, shares: SaleSize?, day: Day, says_yes: Bool)
-  | cancel(pick: u8, says_yes: Bool)
+  | cancel(pick: u8, shares: SaleSize?, says_yes: Bool)
   | list_notices
   | redraw(Book, as_of: Day, is_halved: Bool)  // A dated book arrives, and the notices stay.
 
@@ -107,6 +107,15 @@ fn Files.open_loans(self) -> List<Loan> {
 
 fn Files.loan(self, id: Str) -> Loan {
   @listed.first_where(loan => loan.id == id) else panic("it was shown from this book")
+}
+
+// Rule 2, of the smaller recall. The loan's remainder is what its other notices leave.
+fn Files.can_cut(self, number: Int, shares: Int) -> Bool {
+  var later = self
+  edit sent = later.notices[number - 1]
+  sent.cancelled += shares
+  loan = @loan(sent.id)
+  (sent.due() + sent.returned()) % loan.lot == 0 or later.taken_off(loan.id) == loan.open
 }
 
 fn Files.save_book(self, book: Book) {
@@ -306,7 +315,8 @@ fn Seat.settle(
 ) -> Bool {
   number = 1 + pick % ((@view?.files.notices.size else 0) + 1)
   line = match (day, part) {
-    (none, _) => "cancel {number}"
+    (none, none) => "cancel {number}"
+    (none, some(shares)) => "cancel {number} {shares}"
     (some(on), none) => "returned {number} on {date_of(on)}"
     (some(on), some(shares)) => "returned {number} {shares} on {date_of(on)}"
   }
@@ -320,6 +330,11 @@ fn Seat.settle(
   }
 
   view = @view else panic("a notice is for a book")
+  if day is none and shares < due and not view.files.can_cut(number, shares) {
+    expect question == "" and errors.contains("isn't whole lots")
+    return false
+  }
+
   borrower = view.files.loan(view.files.notices[number - 1].id).borrower
   expect question
     == if day is some(on) {
@@ -392,7 +407,8 @@ fn Seat.load(edit self, book: Book, files: Files) {
 }
 
 // The numbers of sales that were written, and of returns and cancellations that were recorded.
-pub data Saves { written: Int = 0, recorded: Int = 0 }
+// `cuts` counts the cancellations among them that named their shares.
+pub data Saves { written: Int = 0, recorded: Int = 0, cuts: Int = 0 }
 
 // Both traders start with the east book loaded.
 pub fn play(steps: [(Trader, Action)]) -> Saves {
@@ -427,8 +443,9 @@ pub fn play(steps: [(Trader, Action)]) -> Saves {
       ) {
         saves.recorded += 1
       }
-      :cancel(pick, says_yes) => if seat.settle(edit books, pick, none, none, says_yes) {
+      :cancel(pick, shares, says_yes) => if seat.settle(edit books, pick, shares, none, says_yes) {
         saves.recorded += 1
+        if shares is not none { saves.cuts += 1 }
       }
       :list_notices => seat.list_notices()
       :redraw(book, as_of, is_halved) => books[Int(book)].redraw(book, as_of, is_halved)
@@ -499,9 +516,35 @@ pub fn session_of_returns(seed: Int) -> List<(Trader, Action)> {
       5..=6 => [:redraw(:east, day, rng.below(2) == 0), :load(:east)]
       7..=8 => [sale]
       9..=11 => [sale, :write(true)]
-      12..=13 => [:cancel(pick, says_yes)]
+      12..=13 => [:cancel(pick, none, says_yes)]
       14..=15 => [:give_back(pick, none, day, says_yes)]
       else => [:give_back(pick, SaleSize(rng.below(30)), day, says_yes)]
+    }
+
+    for action in actions { steps.push((trader, action)) }
+  }
+
+  steps
+}
+
+// The same for cuts. Few numbers leave whole lots, so most of those tried are a lot of some loan.
+pub fn session_of_cuts(seed: Int) -> List<(Trader, Action)> {
+  var rng = random.new(seed), trader = Trader.ann
+  var steps: List<(Trader, Action)> = [(trader, :sell(150, 0)), (trader, :write(true))]
+  for _ in 0..80 {
+    if rng.below(10) == 0 { trader = Trader.all[rng.below(2)] }
+    (pick, day, says_yes) = (u8(rng.below(256)), Day(rng.below(5)), rng.below(6) > 0)
+    sale: Action = :sell(SaleSize(rng.below(150)), 0)
+    actions: List<Action> = match rng.below(20) {
+      0 => [:restart, :load(:east)]
+      1..=2 => [:load(:east), :list_notices]
+      3 => [:redraw(:east, day, rng.below(2) == 0), :load(:east)]
+      4 => [sale]
+      5..=6 => [sale, :write(true)]
+      7..=8 => [:give_back(pick, SaleSize(rng.below(15)), day, says_yes)]
+      9 => [:cancel(pick, none, says_yes)]
+      10..=13 => [:cancel(pick, SaleSize(rng.below(30)), says_yes)]
+      else => [:cancel(pick, SaleSize([10, 10, 25][rng.below(3)]), says_yes)]
     }
 
     for action in actions { steps.push((trader, action)) }
