@@ -33,3 +33,13 @@ draw_book 2026-03-04 9900000
 echo 'load book.csv' | timeout 60 "$PROGRAM" > out
 grep -qx 'Loaded 100,000 loans, 19,799,300 shares open.' out
 test "$(grep -c '^Check loan' out)" = 99997
+
+# A cut has to find its lot near the end of the book.
+draw_book 2026-03-02 10000000
+code=0
+printf 'load book.csv\ncancel 99999 4,000,000\ny\nnotices\ncancel 99999 50\ny\n' |
+  timeout 60 "$PROGRAM" > out 2> err || code=$?
+test "$code" = 1
+grep -Eq '^99999 +2026-03-02 +L99999 +B49 +10,000,000 +0 +4,000,000 +6,000,000$' out
+grep -qx '999,975,900,700 shares due.' out
+grep -q "5,999,950 shares, which isn't whole lots of 100" err
