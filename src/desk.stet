@@ -191,6 +191,16 @@ fn Desk.settle(edit self, request: Request, keyboard: Keyboard) {
       and question == report.settle_question(request.notice, ledger.notices[at], settlement)
   }
 
+  // Nothing that the rules allow is refused before asking.
+  claim if old @ledger is some(ledger) and 1 <= request.notice <= ledger.notices.size {
+    if ledger.allows(request.notice - 1, Settlement {
+      shares: request.shares else ledger.notices[request.notice - 1].due,
+      outcome: request.outcome,
+    }) {
+      Keyboard.confirm called
+    }
+  }
+
   // A yes is acted on once, and anything else changes nothing.
   claim if succeeds {
     after Keyboard.confirm(_, _) returned true { Ledger.settle returned _ }

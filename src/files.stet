@@ -166,6 +166,23 @@ pub fn Ledger.settle(edit self, at: Size, settlement: Settlement) {
     identical(self, old self)
   }
 
+  // Where the notices fit, a cancellation opens just its own shares, and only of its own loan.
+  claim if succeeds and settlement.outcome is :cancelled and (old @net).misfits.is_empty() {
+    every position, loan in (old @net).loans {
+      @net.loans[position].open
+        == loan.open + if loan.id == @notices[at].loan { settlement.shares } else { 0 }
+    }
+  }
+
+  // After a cut, the borrower is never left to return part of a lot of a loan that has shares open.
+  claim if succeeds and settlement.outcome is :cancelled and @notices[at].due > 0 {
+    every loan in @net.loans {
+      if loan.id == @notices[at].loan and loan.open > 0 {
+        (@notices[at].due + @notices[at].returns.sum(part => part.shares)) % loan.lot == 0
+      }
+    }
+  }
+
   claim if succeeds {
     any Ledger.save_if_unchanged(_, saved) returned _ { saved == @notices }
   }
