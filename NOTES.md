@@ -45,8 +45,8 @@
 - A loan's notices don't fit if some of their shares are to be taken off, and the book lacks the
   loan, has another borrower for it or has too few shares. That refuses an undated book. In a dated
   one the loan has nothing open, and all of its shares count in the "That's after" line.
-- A loan whose notices don't fit has nothing open even after a cut. Once a cut makes them fit, it has
-  the book's figure less what they still take off.
+- A loan whose notices don't fit has nothing open even after a cancellation, as rules 1 and 10
+  need. Once one makes them fit, it has the book's figure less what they still take off.
 - A book with an `as_of` column and no rows is dated, and reflects no returns.
 - If a notice's `written_at` doesn't start with YYYY-MM-DD, `notices` shows that text as it is, and a
   return may be on any real day.

@@ -24,7 +24,7 @@ rounds to lots, and never exceeds a loan's open quantity. Build it with `stet bu
 | `write` | Asks, and then writes the proposed recall notices |
 | `notices` | Lists the book's notices, with the shares that are returned, cancelled and still due |
 | `returned NOTICE [SHARES] on DATE` | Asks, and then records shares that came back, by default all that are due |
-| `cancel NOTICE` | Asks, and then withdraws all that's due on a notice. Those shares are open again at once |
+| `cancel NOTICE [SHARES]` | Asks, and then withdraws shares that are due, by default all of them. They're open again at once |
 | `help`, `quit` | Lists the commands, or leaves, as Ctrl-D does too |
 
 Up and Down recall past commands for editing. Without a terminal, the console reads plain lines and
@@ -74,6 +74,30 @@ it or has too few shares, an undated book is refused. A dated book loads, and sa
 `Check loan L1: its notices don't fit the book.` That loan has nothing open until returns or
 cancellations make its notices fit.
 
+## When a sale is cut
+On Monday you recalled 3,000 shares of a loan of 5,000. On Tuesday the sale is cut to 2,000:
+
+    recall> load book.csv
+    Loaded 1 loan, 2,000 shares open.
+    That's after 3,000 shares already recalled in book.notices.csv.
+    recall> cancel 1 1,000
+    Cancel 1,000 shares of notice 1 to Alder Bank? [y/N] y
+    Notice 1 has 2,000 shares due.
+    recall> notices
+    Notice  Written     Loan  Borrower    Recalled  Returned  Cancelled    Due
+    1       2027-01-04  L1    Alder Bank     3,000         0      1,000  2,000
+    2,000 shares due.
+
+The notice keeps its number and Monday's date, and the 1,000 shares are open again. The rest can be
+returned, or cut again.
+
+**A cut has to leave whole lots,** since what's left is still a recall. That's Recalled less
+Cancelled, so returned shares count toward it. The exception is a cut that leaves the loan's entire
+remainder, as it can once the book has shrunk. All that's due can always be cancelled.
+
+    recall> cancel 1 50
+    error: notice 1 would be left recalling 1,950 shares, which isn't whole lots of 100
+
 ## Files
 A **book** is a CSV file of the loans of one security, with the columns `loan`, `borrower`,
 `open_quantity`, `rebate_rate` and `lot_size`, in any order. Its only other column may be `as_of`,
@@ -119,6 +143,10 @@ The proofs cover every book and any sequence of commands. They're about commands
   It's for the notice, shares and day in that question, and changes no other notice. It's never for
   no shares, for more than are due, or for a day before the notice's Written day, if it has one. A
   no or a refusal changes nothing, and a pending sale stays pending.
+- Cancelling part of what's due leaves a recall of whole lots or the loan's entire remainder, if the
+  book has the loan. A return or a cancellation that meets these rules always gets its question.
+- If all of the notices fit the book, a cancellation adds just its shares to its loan's open
+  quantity, and changes no other loan's.
 - A loan's open quantity is the figure read from the book, less its shares that are due or were
   returned after the book's day, and less nothing else. The exception is a loan whose notices don't
   fit, or whose id looks the same as such a loan's, which has nothing open. An undated book is never
@@ -130,7 +158,8 @@ The proofs cover every book and any sequence of commands. They're about commands
   last saw them. Nothing else changes a file, apart from the history of commands.
 
 **Only tested,** which is where those proofs stop:
-- That a valid command is carried out. A console that refused them all would keep the session rules.
+- That a valid command is carried out. A console that refused most of them would keep the session
+  rules.
 - Reading books, their `as_of`, a notice's Written day, commands and the menu's keys or numbers,
   refusing a line that isn't an answer, working out a sale's shortfall, and which spellings are one
   borrower or one loan.
@@ -148,8 +177,8 @@ The proofs cover every book and any sequence of commands. They're about commands
 - The search's time and memory, on drawn books of up to 40 loans that have single shares beside up
   to ten all-or-nothing loans, or beside a few large lots. See Speed for the books that are slow.
 
-Generated sessions of two traders, with sales, exclusions, writes, returns, cancellations, reloads,
-restarts and newer books, are also compared with a model after every step.
+Generated sessions of two traders, with sales, exclusions, writes, returns, cancellations, cuts,
+reloads, restarts and newer books, are also compared with a model after every step.
 
 ## Speed
 A book of single shares with up to twenty all-or-nothing loans is quick, whatever its quantities and
