@@ -117,59 +117,71 @@ may have been cut short, so the load is refused and the file is left as it is. A
 line break. **A book that was cut short, or a notices file that lost whole lines, can't be
 detected.**
 
-## What's proved, checked and tested
-The proofs cover every book and any sequence of commands. They're about commands that finish.
+## What's proved and tested
+The proofs cover every book and any sequence of commands. They're about commands that finish, and
+about the loans and notices as the console holds them. Reading and writing the text of files,
+commands and questions is only tested.
 
 **Proved of a proposal:**
 - It recalls whole lots or an entire loan, within the open quantity. It covers the shortfall
   whenever the loans that aren't excluded can, and otherwise has the exact uncovered amount.
 - No valid set of recalls that covers the shortfall loses less rebate, and none of its recalls could
   be smaller and still cover.
-- The check that the search makes of its own answer always passes. It still runs on every sale.
 - The table's rows and the notices each list every recalled loan once, with that loan's own borrower
   and quantity.
 
-**Proved of a session:**
-- The borrowers chosen in the menu are excluded, and those that it offered and weren't chosen are
-  not. Naming one of the book's borrowers excludes it as well, and any other name is refused and
-  changes nothing. No other command changes who is excluded.
+**Proved of exclusions and writing:**
+- An answer to the menu excludes the borrowers that are marked, and lifts the exclusions of the
+  others in it. `exclude NAME` adds one of the book's borrowers, and refuses any other name. Nothing
+  else changes who is excluded.
 - No proposal or new notice recalls from an excluded borrower.
-- The pending proposal was printed, and is the one for the loans and exclusions as they are now.
-- Notices are only written after a yes to that proposal's question. They're its recalls, and once
-  they're written it's no longer pending. They aren't written if the system reports lost output.
+- The proposal that `write` asks about was printed, and is up to date with this session's loans and
+  exclusions.
+- Notices are only written after a yes. They're that proposal's recalls, and it can't be written
+  twice.
 - A script runs no command after one that was refused.
+
+**Proved of returns and cancellations:**
 - Every recalled share is exactly one of due, returned or cancelled.
-- A return or a cancellation is only recorded after a yes to its question, and with no lost output.
-  It's for the notice, shares and day in that question, and changes no other notice. It's never for
-  no shares, for more than are due, or for a day before the notice's Written day, if it has one. A
-  no or a refusal changes nothing, and a pending sale stays pending.
-- Cancelling part of what's due leaves a recall of whole lots or the loan's entire remainder, if the
-  book has the loan. A return or a cancellation that meets these rules always gets its question.
+- A return or a cancellation is only recorded after a yes. It's for the notice, shares and day that
+  you typed, and changes no other notice. That the question shows those same figures is only tested.
+- It's never for no shares, for more than are due, or for a day before the notice's Written day.
+- If the book has the loan, a cut leaves the notice's Recalled less Cancelled at whole lots, or at
+  the loan's entire remainder. That's as of the cut: a notice for a remainder stays as it is when
+  another notice is cancelled.
+- You're always asked about one that meets these rules. A no, or a refusal before asking, changes
+  nothing.
 - If all of the notices fit the book, a cancellation adds just its shares to its loan's open
   quantity, and changes no other loan's.
-- A loan's open quantity is the figure read from the book, less its shares that are due or were
-  returned after the book's day, and less nothing else. The exception is a loan whose notices don't
-  fit, or whose id looks the same as such a loan's, which has nothing open. An undated book is never
-  loaded with notices that don't fit.
-- What's saved keeps every earlier notice in its place, with its returns and cancelled shares. New
-  notices recall no more of a loan than is open.
+
+**Proved of loading and saving:**
+- A loan's open quantity is the book's figure, less its shares that are due or were returned after
+  the book's day. But a loan whose notices don't fit has nothing open, and an undated book with such
+  a loan is refused.
+- A notice only fits a loan with exactly its id. If the id has changed in spacing or invisible
+  characters, that loan has nothing open. **After any other change, even of case or of how an accent
+  is encoded, a dated book has all of that loan's shares open.**
+- A save keeps every earlier notice in its place, with its returns and cancelled shares. New notices
+  recall no more of a loan than is open.
 - A book is never loaded with a notices file that doesn't end with a line break.
-- Notices are only saved if the book and the notices, read again just before, are as the console
-  last saw them. Nothing else changes a file, apart from the history of commands.
+- Nothing is saved if the book or its notices have changed since the console last saw them, or if
+  the system reports that output was lost. Nothing else changes a file, apart from the history of
+  commands.
 
 **Only tested,** which is where those proofs stop:
-- That a valid command is carried out. A console that refused most of them would keep the session
-  rules.
+- That other valid commands are carried out. A console that refused every `load`, `sell` or `write`
+  would keep the rules above.
 - Reading books, their `as_of`, a notice's Written day, commands and the menu's keys or numbers,
   refusing a line that isn't an answer, working out a sale's shortfall, and which spellings are one
   borrower or one loan.
-- Laying the rows out as a table, the list of notices, the "Check loan" lines, the wording of the
-  questions, and the other amounts that are printed.
-- That the notices file reads back as it was written, with its returns and cancellations, and is
-  found again for its book. The rule against recalling shares twice relies on that from one load to
-  the next.
+- Laying the rows out as a table, the list of notices, the "Check loan" lines, the questions and
+  the figures in them, and the other amounts that are printed.
+- That the notices file holds the notices that were saved, reads back with their returns and
+  cancellations, and is found again for its book. The rule against recalling shares twice relies on
+  that from one load to the next.
 - That notices, returns and cancellations are saved whole or not at all, through crashes, power cuts
-  and two traders at once.
+  and two traders at once. A save that reports an error may still have been made, so load the book
+  again to see.
 - That the search ends with an answer, and doesn't stop at an overflow or another failed assumption.
   It's compared with plain models on up to 100 loans, and on fewer with up to a trillion shares. On
   books of up to 100,000 loans, each notice is checked, and the loss is only compared with that of
