@@ -88,3 +88,94 @@ has 950 shares in lots of 100.
 - A script that's run twice recalls for its sale twice.
 - At a terminal with the output sent to a file, `write` asks and writes, though the proposal never
   appeared on the screen.
+
+## 2027-01-07, second review, of commit f752c90
+I found three more bugs: a needless recall at 0%, an exclusion that misses a loan, and a sale that
+takes over 12 GB. No code has changed since the review above, so its three are still open.
+
+### What I tried
+All of it was on the built console, and went well except as listed below.
+- Ties at 0%, one borrower spelled in 14 pairs of ways, and 41,030 ids made of quotes, formula signs
+  and invisible characters, through a write, a cut and a reload.
+- Paths that are long, not UTF-8, or have a backslash or `..` after a link. Books that are pipes,
+  closed and full outputs, a save that can't be written, and notices edited by hand.
+- At a terminal: the menu's search, a command typed at a question, Ctrl-Z, a hang-up, `TERM=dumb`,
+  output through `tee`, and a history file that was cut short.
+- The times of 4,000 drawn books with one lot size or all different rates, of 30 to 80
+  all-or-nothing loans, and of 100,000 borrowers or loans to check.
+
+### Bugs
+**4. At a rate of 0%, a sale of 900 recalls 1,000,000 shares, though 900 would do.** On this book,
+type `sell 900`, `write` and `y`:
+
+    loan,borrower,open_quantity,rebate_rate,lot_size
+    L1,Alder,5000000,0,1000000
+    L2,Birch,1000,0,100
+    L3,Cedar,10,1,1
+
+- **Right:** 900 from Birch, which covers it exactly and loses nothing. Rule 6 says that "no borrower
+  is asked for shares that the sale could do without". After `exclude Cedar`, who is in neither
+  answer, the console proposes just that.
+- **Seen:** a notice to Alder for 1,000,000, "with 999,100 shares to spare". With L1 at 50,000 in
+  lots of 5,000, `sell 100` recalls 5,000. Both lose the least rebate, and they meet README.md's
+  narrower promise that no one recall could be smaller.
+
+**5. An excluded borrower gets a notice if its Turkish name is also in the book in capitals.**
+
+    printf '%s\n' loan,borrower,open_quantity,rebate_rate,lot_size 'L1,Yapı Kredi,1000,0.1,100' \
+      'L2,YAPI KREDİ,1000,0.2,100' L3,Alder,1000,0.3,100 > book.csv
+    printf 'load book.csv\nexclude Yapı Kredi\nsell 500\nwrite\ny\n' | tmp/main
+
+- **Right:** 500 from Alder, by rule 3. NOTES.md says that names that differ only in case are one
+  borrower, as Société Générale and SOCIÉTÉ GÉNÉRALE are, and Großbank and GROSSBANK.
+- **Seen:** `Excluded: Yapı Kredi`, and then a notice to YAPI KREDİ for 500, with exit code 0. It's
+  the same for İş Bankası and İŞ BANKASI, and for Akbank Yatırım and AKBANK YATIRIM. Such books will
+  be rare.
+
+**6. Selling 100 shares on a book of thirty all-or-nothing loans takes over 12 GB.**
+
+    awk 'BEGIN { print "loan,borrower,open_quantity,rebate_rate,lot_size"
+      for (n = 1; n <= 30; n++) print "L" n ",Alder," 1000000 + n^7 * 7919 % 48999991 ",0.25,50000000"
+    }' > book.csv
+    printf 'load book.csv\nsell 100\n' | tmp/main    # Be ready to stop it.
+
+- **Right:** L1's 1,007,919 shares, at once. Any one loan covers the sale, and that's the smallest.
+  README.md does call this kind of book slow, but gives 2 s and 800 MB for forty loans.
+- **Seen:** no answer when I stopped it at 12 GB, after 15 s. The first 25 loans took 2.5 GB. I had
+  to stop two more at 12 GB: `sell 732,791,345`, whose only cover is the whole book, and `sell 100`
+  with every rate at 0, where any cover loses nothing. A sale of one share more than the book took
+  0.01 s.
+
+### For the owner to decide
+I saw each of these, and the review above has none of them.
+
+**Rates.**
+- One negative rebate rate refuses the whole book, and hard-to-borrow loans often have one.
+- Low rates are recalled first. A desk that pays the rebate, and loads its rates as they are, gives
+  up its best loans first. Only NOTES.md warns of that.
+
+**An exclusion can miss.**
+- These pairs are two borrowers, so excluding one by name leaves the other to be recalled: O'Neil
+  and O’Neil, a plain and a non-breaking hyphen, SMBC and ＳＭＢＣ, and capitals that drop their
+  accents, as in SOCIETE GENERALE or ΠΕΙΡΑΙΩΣ.
+- README.md says that Space marks a borrower in the menu. But once you've typed part of a name, it's
+  Tab, as the menu's hint says. `Bar`, Space, Enter and Enter end in "No borrower is excluded."
+
+**Notices.**
+- A notice's number is just its row. Sorting the file in a spreadsheet renumbers them, so `cancel 1`
+  means another notice. A row that's pasted twice counts as two notices.
+- If a spreadsheet has rewritten `written_at` as `1/7/2027 14:30`, a return dated 2026 for 2027 is
+  accepted. Its shares are open again at once, though the book doesn't reflect them.
+- The Written day is in UTC. A notice from 16:30 on 7 January in Los Angeles is dated the 8th, and
+  a return on the 7th is refused.
+
+**Scripts and terminals.**
+- A script exits with 0 when its sale is uncovered, and when it ends at `write` with no answer, so
+  that nothing is written.
+- With `tmp/main | tee log` at a terminal, most proposals came out as a staircase, with figures
+  under the wrong headings. The log itself is right.
+- `write` hangs after the yes if the book is a named pipe.
+
+**Speed.** README.md gives 0.3 to 0.5 s for 100,000 loans in ordinary lots. In lots of 1,000 they
+took 6 s, both at one rate and at eleven. 5,000 loans at one rate in lots of 10,000 took 10 s and
+2 GB. Forty loans at different rates, in lots of 1, 100 and 1,000,000, took over 15 s.
