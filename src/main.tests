@@ -1136,6 +1136,132 @@ test "a cut opens no shares that the book doesn't have" with scenarios {
   })
 }
 
+test "a loan whose id has lost its zeros has nothing open until its notice is cancelled"
+    with scenarios {
+  with_book(() => {
+    write_file(
+      "book.csv",
+      """
+        loan,borrower,open_quantity,rebate_rate,lot_size,as_of
+        123,Alder,950,1,100,2026-12-08
+        124,Birch,1000,2,100,2026-12-08
+        """,
+    )
+    write_file(
+      "book.notices.csv",
+      """
+        written_at,loan,borrower,quantity
+        2026-12-07T10:00:00Z,00123,Alder,900
+
+        """,
+    )
+    expect session("book\nsell 900\ncancel 1\ny\n") == CommandResult {
+      stdout: """
+        Loaded 2 loans, 1,000 shares open.
+        That's after 950 shares already recalled in book.notices.csv.
+        Check loan 00123: its notices don't fit the book.
+        Loan  Borrower   Open  Lot  Rate
+        123   Alder         0  100    1%
+        124   Birch     1,000  100    2%
+        2 loans, 1,000 shares open.
+        Selling 900 with 0 on hand: the shortfall is 900 shares.
+        Loan  Borrower   Open  Lot  Rate  Recall  Rebate lost
+        124   Birch     1,000  100    2%     900           18
+        Recalling 900 shares loses 18 of rebate a year for each 1.00 of share price.
+        Covered exactly.
+        Cancel 900 shares of notice 1 to Alder? [y/N]
+        Notice 1 has 0 shares due.
+        Selling 900 with 0 on hand: the shortfall is 900 shares.
+        Loan  Borrower  Open  Lot  Rate  Recall  Rebate lost
+        123   Alder      950  100    1%     900            9
+        Recalling 900 shares loses 9 of rebate a year for each 1.00 of share price.
+        Covered exactly.
+
+        """,
+    }
+  })
+}
+
+test "nor has one whose id has changed in case, or in how an accent is encoded" with scenarios {
+  with_book(() => {
+    write_file(
+      "book.csv",
+      """
+        loan,borrower,open_quantity,rebate_rate,lot_size,as_of
+        l1,Alder,950,1,100,2026-12-08
+        é2,Birch,950,2,100,2026-12-08
+        L3,Cedar,500,3,100,2026-12-08
+        """,
+    )
+    write_file(
+      "book.notices.csv",
+      """
+        written_at,loan,borrower,quantity
+        2026-12-07T10:00:00Z,L1,Alder,900
+        2026-12-07T10:00:00Z,e\u{301}2,Birch,900
+
+        """,
+    )
+    expect session("book\nsell 900\n") == CommandResult {
+      stdout: """
+        Loaded 3 loans, 500 shares open.
+        That's after 1,900 shares already recalled in book.notices.csv.
+        Check loan L1: its notices don't fit the book.
+        Check loan e\u{301}2: its notices don't fit the book.
+        Loan  Borrower  Open  Lot  Rate
+        l1    Alder        0  100    1%
+        é2    Birch        0  100    2%
+        L3    Cedar      500  100    3%
+        3 loans, 500 shares open.
+        Selling 900 with 0 on hand: the shortfall is 900 shares.
+        Loan  Borrower  Open  Lot  Rate  Recall  Rebate lost
+        L3    Cedar      500  100    3%     500           15
+        Recalling 500 shares loses 15 of rebate a year for each 1.00 of share price.
+        UNCOVERED: 400 shares.
+
+        """,
+    }
+  })
+}
+
+test "a notice with a loan's exact id leaves alone the loans that look the same" with scenarios {
+  with_book(() => {
+    write_file(
+      "book.csv",
+      """
+        loan,borrower,open_quantity,rebate_rate,lot_size,as_of
+        0123,Alder,300,1,100,2026-12-08
+        123,Alder,300,2,100,2026-12-08
+        L1,Birch,500,3,100,2026-12-08
+        l1,Birch,500,4,100,2026-12-08
+        """,
+    )
+    write_file(
+      "book.notices.csv",
+      """
+        written_at,loan,borrower,quantity
+        2026-12-07T10:00:00Z,123,Alder,100
+        2026-12-07T10:00:00Z,L1,Birch,900
+
+        """,
+    )
+    expect session("book\n") == CommandResult {
+      stdout: """
+        Loaded 4 loans, 1,000 shares open.
+        That's after 600 shares already recalled in book.notices.csv.
+        Check loan L1: its notices don't fit the book.
+        Loan  Borrower  Open  Lot  Rate
+        0123  Alder      300  100    1%
+        123   Alder      200  100    2%
+        L1    Birch        0  100    3%
+        l1    Birch      500  100    4%
+        4 loans, 1,000 shares open.
+
+        """,
+    }
+  })
+}
+
 test "any session of two traders keeps the rules" (steps: sessions.Steps) with scenarios {
   scenarios.run(main, autostart: false, () => _ = sessions.play(steps))
 }
