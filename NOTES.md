@@ -1,18 +1,9 @@
 # Notes
 
-## Open questions about the spec
-- May `cancel NOTICE SHARES` leave a recall that isn't whole lots? The ticket takes any number of
-  due shares, but doesn't lift rule 2. So such a cut is refused: of 2,000 in lots of 500, you can
-  cancel 500 but not 300. Cancelling all that's due is never refused for this.
-- After a return of an odd number, which figure has to be whole lots? It's Recalled less Cancelled,
-  and not Due. Of 3,000 in lots of 100, with 130 returned, you can cancel 100 but not 70.
-- Which lot does a cut go by? A notice doesn't record one, so it's the loaded book's, for the loan
-  whose id is or looks the same. If a dated book lacks the loan, any cut is accepted.
-
 ## Rules that must always hold
 1. No loan is recalled for more than its open quantity, even over several sales.
-2. Each recall is a whole number of lots, unless it takes the loan's entire remainder. That holds of
-   what's left when part of its due shares are cancelled, too.
+2. Each recall is a whole number of lots, unless it takes the loan's entire remainder. A notice is
+   held to that when it's written or cut, and not later.
 3. A borrower whom I excluded, by name or in the menu, isn't disturbed, whoever else is in the book.
 4. If the other loans can cover my shortfall, the recalls cover it. If they can't, I'm told exactly
    how many shares are uncovered.
@@ -21,8 +12,9 @@
 7. No notice is written until I've said yes, and the notices are the recalls that I was shown.
 8. A notices file that ends in the middle of a line is never believed.
 9. Every recalled share is exactly one of due, returned or cancelled.
-10. A share that's due, or returned after the book's day, is never offered for recall again. A
-    cancelled share, or a return that the book reflects, is never taken off.
+10. A share that's due, or returned after the book's day, is never offered for recall again, even
+    if its loan's id is respelled to one that looks the same. A cancelled share, or a return that
+    the book reflects, is never taken off.
 11. No return or cancellation is recorded until I've said yes, and it's what I was asked.
 12. No notice is ever erased or renumbered.
 13. A cancellation frees just the shares that I was asked about, and changes no other notice.
@@ -50,12 +42,16 @@
 - A book with an `as_of` column and no rows is dated, and reflects no returns.
 - If a notice's `written_at` doesn't start with YYYY-MM-DD, `notices` shows that text as it is, and a
   return may be on any real day.
-- If a loan's id differs from its notices' only in spacing or invisible characters, they don't fit.
-  In a dated book that loan has nothing open.
 - The loans to check are in the order of their first notices, even ones with nothing to take off.
 - `returned` and `cancel` work for excluded borrowers too. They're refused before asking for an
   unknown notice, one with nothing due, zero shares or more than are due, or a date that isn't real
   or is before the notice's Written day. A date in the future is accepted.
+- A cut that would leave a recall of part of a lot is refused: of 2,000 in lots of 500, you can
+  cancel 500 but not 300. Cancelling all that's due is never refused for this.
+- It's Recalled less Cancelled that has to be whole lots, and not Due. Of 3,000 in lots of 100, with
+  130 returned, you can cancel 100 but not 70.
+- A cut goes by the loaded book's lot for the loan with the notice's id. If a dated book lacks that
+  id, it goes by the lot of each loan that looks the same, and with none, any cut is accepted.
 - A notice can be cut more than once, and keeps its number, its Written day and its Recalled figure.
   Only the total that's cancelled is kept.
 - After a yes to `returned` or `cancel`, the pending sale is proposed again, with no "Excluded"

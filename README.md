@@ -74,6 +74,12 @@ it or has too few shares, an undated book is refused. A dated book loads, and sa
 `Check loan L1: its notices don't fit the book.` That loan has nothing open until returns or
 cancellations make its notices fit.
 
+Two ids **look the same** if they differ only in case, spacing, invisible characters, zeros at the
+start or how an accent is encoded, as 00123 and 123 do. If a dated book lacks a notice's exact id,
+each loan that looks the same has nothing open while that notice has shares to take off. A book may
+list both 0123 and 123, and then a notice with either id affects that loan alone. **Other changes of
+id aren't caught.** If L007 becomes L7, you're told to check L007, but all of L7's shares are open.
+
 ## When a sale is cut
 On Monday you recalled 3,000 shares of a loan of 5,000. On Tuesday the sale is cut to 2,000:
 
@@ -158,9 +164,8 @@ commands and questions is only tested.
 - A loan's open quantity is the book's figure, less its shares that are due or were returned after
   the book's day. But a loan whose notices don't fit has nothing open, and an undated book with such
   a loan is refused.
-- A notice only fits a loan with exactly its id. If the id has changed in spacing or invisible
-  characters, that loan has nothing open. **After any other change, even of case or of how an accent
-  is encoded, a dated book has all of that loan's shares open.**
+- A notice only fits a loan with exactly its id. If it has shares to take off and the book lacks
+  that id, each loan that looks the same has nothing open. Which ids look the same is only tested.
 - A save keeps every earlier notice in its place, with its returns and cancelled shares. New notices
   recall no more of a loan than is open.
 - A book is never loaded with a notices file that doesn't end with a line break.

@@ -124,7 +124,13 @@ pub fn parse(text: Str) -> Book {
 }
 
 // One book can't have two ids that differ only in spacing or invisible characters.
-pub fn loan_key(id: Str) -> Text { visible_part(id) }
+fn loan_key(id: Str) -> Text { visible_part(id) }
+
+// Ids look the same if they differ only in spacing, invisible characters, case, zeros at the start
+// or how an accent is encoded. A spreadsheet may turn one into another, but a book may list both.
+pub fn look_of(id: Str) -> Text {
+  unicode.split_prefix_where(unicode.name_key(visible_part(id)), char => char is '0' | ' ').1
+}
 
 // Names that differ only in case, spacing or invisible characters are the same borrower.
 pub fn borrower_key(name: Str) -> Text { unicode.name_key(visible_part(name)) }

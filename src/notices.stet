@@ -2,7 +2,7 @@
 // been recalled from it, and of what has since been returned or cancelled.
 import csv
 import time { Date }
-import ./book { BadFile, Book, borrower_key, loan_key, parse_shares }
+import ./book { BadFile, Book, borrower_key, look_of, parse_shares }
 import ./loans { Loan, Shares, has_unique_ids }
 import ./proposal { Proposal }
 
@@ -227,6 +227,12 @@ spec fn Notice.is_about(self, loan: Loan) -> Bool {
   @loan == loan.id and borrower_key(@borrower) == borrower_key(loan.borrower)
 }
 
+// A notice with this id may be for the loan. It's the loan's own id, or else it looks the same and
+// no loan has it.
+pub spec fn may_name(id: Str, loan: Loan, loans: [Loan]) -> Bool {
+  id == loan.id or (look_of(id) == look_of(loan.id) and every other in loans { other.id != id })
+}
+
 // Each notice is about one of the loans, and together they recall no more of a loan than is open.
 pub spec fn are_open(notices: [Notice], loans: [Loan]) -> Bool {
   every notice in notices {
@@ -259,13 +265,41 @@ pub spec fn fit_no_worse(later: [Notice], earlier: [Notice], listed: Book) -> Bo
   }
 }
 
+// The loans that some notices may be for. `looks` are those of the ids that the book lacks.
+data Named { ids: Set<Text>, looks: Set<Text> }
+
+fn Named.new(ids: [Text], loans: [Loan]) -> Named {
+  claim every loan in loans {
+    result.has(loan) == any id in ids { may_name(id, loan, loans) }
+  }
+
+  listed = Set.of(loans.map(loan => loan.id))
+  prove every id: Text {
+    listed.has(id) == any loan in loans { loan.id == id }
+  }
+
+  var looks = Set<Text>()
+  for done, id in ids {
+    invariant every look: Text {
+      looks.has(look)
+        == any earlier in ids[..done] { not listed.has(earlier) and look_of(earlier) == look }
+    }
+
+    if not listed.has(id) { looks.add(look_of(id)) }
+  }
+
+  Named { ids: Set.of(ids), looks }
+}
+
+fn Named.has(self, loan: Loan) -> Bool { @ids.has(loan.id) or @looks.has(look_of(loan.id)) }
+
 // A cut cancels some of a notice's due shares but not all, and what it leaves is still a recall. So
 // that's whole lots, unless the loan's notices then take exactly what the book has of it.
 pub spec fn keeps_lots(notices: [Notice], at: Size, settlement: Settlement, listed: Book) -> Bool {
   notice = notices[at]
   if settlement.outcome is :cancelled and settlement.shares < notice.due {
     every loan in listed.loans {
-      loan_key(loan.id) != loan_key(notice.loan)
+      not may_name(notice.loan, loan, listed.loans)
         or (notice.quantity - notice.cancelled - settlement.shares) % loan.lot == 0
         or recalled(notices, notice.loan, listed.as_of) - settlement.shares == loan.open
     }
@@ -286,9 +320,9 @@ pub fn lot_objection(notices: [Notice], at: Size, settlement: Settlement, listed
     if other.loan == notice.loan { other.shares_to_take_off(listed.as_of) } else { 0 }
   })
 
-  key = loan_key(notice.loan)
+  named = Named.new([notice.loan], listed.loans)
   broken = try listed.loans.first_where(loan => {
-    loan_key(loan.id) == key and left % loan.lot != 0 and taken_off - settlement.shares != loan.open
+    named.has(loan) and left % loan.lot != 0 and taken_off - settlement.shares != loan.open
   })
 
   "would be left recalling {left.with_noun("share")}, which isn't whole lots of {broken.lot.with_commas()}"
@@ -307,7 +341,7 @@ pub spec fn is_net(net: Net, listed: Book, notices: [Notice]) -> Bool {
     and every at, loan in listed.loans {
       net.loans[at] == Loan { ..loan, open: net.loans[at].open }
         and net.loans[at].open
-          == if any id in net.misfits { loan_key(id) == loan_key(loan.id) } {
+          == if any id in net.misfits { may_name(id, loan, listed.loans) } {
             0
           } else {
             loan.open - recalled(notices, loan.id, listed.as_of)
@@ -323,19 +357,15 @@ fn in_order_of_first_notices(ids: Set<Text>, notices: [Notice]) -> List<Text> {
   Set.of(notices.map(notice => notice.loan)).keys().filter(id => ids.has(id))
 }
 
-// Leaves nothing open of the loans that have these ids, or ids that look the same.
+// Leaves nothing open of the loans that notices with these ids may be for.
 fn close(loans: [Loan], ids: [Text]) -> List<Loan> {
   claim result.size == loans.size and every at, loan in loans {
     result[at]
-      == if any id in ids { loan_key(id) == loan_key(loan.id) } {
-        Loan { ..loan, open: 0 }
-      } else {
-        loan
-      }
+      == if any id in ids { may_name(id, loan, loans) } { Loan { ..loan, open: 0 } } else { loan }
   }
 
-  keys = Set.of(ids.map(id => loan_key(id)))
-  loans.map(loan => if keys.has(loan_key(loan.id)) { Loan { ..loan, open: 0 } } else { loan })
+  named = Named.new(ids, loans)
+  loans.map(loan => if named.has(loan) { Loan { ..loan, open: 0 } } else { loan })
 }
 
 // Takes the recalled shares that the book doesn't reflect off each loan's open quantity. The
@@ -344,6 +374,15 @@ pub fn deduct(listed: Book, notices: [Notice]) -> Net {
   proved require has_unique_ids(listed.loans)
   claim succeeds == (listed.is_dated or fit(notices, listed.loans, listed.as_of))
   claim if succeeds { is_net(result, listed, notices) }
+
+  // If the book lacks the id of a notice that's due, nothing is open under one that looks the same.
+  claim if succeeds {
+    every notice in notices {
+      if notice.due > 0 and every loan in listed.loans { loan.id != notice.loan } {
+        every loan in result.loans { look_of(loan.id) != look_of(notice.loan) or loan.open == 0 }
+      }
+    }
+  }
 
   loans = listed.loans
   var positions = Map<Text, Size>(), left = copy loans, misfits = Set<Text>()
@@ -392,10 +431,8 @@ pub fn deduct(listed: Book, notices: [Notice]) -> Net {
 
   ordered = in_order_of_first_notices(misfits, notices)
   prove every id: Text { ordered.has(id) == misfits.has(id) }
-  prove every loan in loans {
-    if misfits.has(loan.id) {
-      any id in ordered { loan_key(id) == loan_key(loan.id) }
-    }
+  prove every at, loan in loans {
+    every id in ordered { may_name(id, left[at], left) == may_name(id, loan, loans) }
   }
 
   Net { loans: close(left, ordered), misfits: ordered }
