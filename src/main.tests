@@ -1262,6 +1262,51 @@ test "a notice with a loan's exact id leaves alone the loans that look the same"
   })
 }
 
+test "a Turkish name in capitals is the same borrower, and is excluded with it" with scenarios {
+  with_book(() => {
+    write_file(
+      "book.csv",
+      """
+        loan,borrower,open_quantity,rebate_rate,lot_size
+        L1,Yapı Kredi,1000,0.1,100
+        L2,YAPI KREDİ,1000,0.2,100
+        L3,Akbank Yatırım,1000,0.3,100
+        L4,AKBANK YATIRIM,1000,0.4,100
+        L5,Cedar,1000,0.5,100
+        """,
+    )
+    expect session("exclude Yapı Kredi\nsell 500\nexclude AKBANK YATIRIM\nwrite\ny\nbook\n")
+      == CommandResult {
+        stdout: """
+          Loaded 5 loans, 5,000 shares open.
+          Excluded: Yapı Kredi
+          Excluded: Yapı Kredi
+          Selling 500 with 0 on hand: the shortfall is 500 shares.
+          Loan  Borrower         Open  Lot  Rate  Recall  Rebate lost
+          L3    Akbank Yatırım  1,000  100  0.3%     500          1.5
+          Recalling 500 shares loses 1.5 of rebate a year for each 1.00 of share price.
+          Covered exactly.
+          Excluded: Akbank Yatırım; Yapı Kredi
+          Selling 500 with 0 on hand: the shortfall is 500 shares.
+          Loan  Borrower   Open  Lot  Rate  Recall  Rebate lost
+          L5    Cedar     1,000  100  0.5%     500          2.5
+          Recalling 500 shares loses 2.5 of rebate a year for each 1.00 of share price.
+          Covered exactly.
+          Write 1 recall notice for 500 shares? [y/N]
+          Wrote 1 recall notice to book.notices.csv.
+          Loan  Borrower         Open  Lot  Rate
+          L1    Yapı Kredi      1,000  100  0.1%
+          L2    Yapı Kredi      1,000  100  0.2%
+          L3    Akbank Yatırım  1,000  100  0.3%
+          L4    Akbank Yatırım  1,000  100  0.4%
+          L5    Cedar             500  100  0.5%
+          5 loans, 4,500 shares open.
+
+          """,
+      }
+  })
+}
+
 test "any session of two traders keeps the rules" (steps: sessions.Steps) with scenarios {
   scenarios.run(main, autostart: false, () => _ = sessions.play(steps))
 }
