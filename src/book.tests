@@ -1,3 +1,5 @@
+import ./exclusions { Exclusions }
+
 const header = "loan,borrower,open_quantity,rebate_rate,lot_size\n"
 
 fn refusal(text: Str) -> Text {
@@ -17,6 +19,48 @@ test "reads loans as a spreadsheet saves them" {
 test "one borrower has one spelling" {
   book = parse("{header}L1,Alder Bank,1,1,1\nL2,ALDER  bank,1,1,1\nL3,Alder,1,1,1\n")
   expect book.loans.map(loan => loan.borrower) == ["Alder Bank", "Alder Bank", "Alder"]
+}
+
+// Whether a book takes the two names for one borrower, and excluding the first covers the second.
+fn are_one_borrower(name: Str, other: Str) -> Bool {
+  loans = parse("{header}L1,{name},1,1,1\nL2,{other},1,1,1\n").loans
+  var excluded = Exclusions.new()
+  excluded.add(name)
+  expect excluded.has(other) == (loans[0].borrower == loans[1].borrower)
+  excluded.has(other)
+}
+
+// The name in each case, by Unicode's usual rules and by those of Turkish, in each encoding.
+fn in_every_case(name: Str) -> List<Text> {
+  [unicode.nfc(name), unicode.nfd(name)]
+    .flat_map(text => [
+      unicode.upper(text),
+      unicode.lower(text),
+      unicode.upper(text.replace("i", "İ")),
+      unicode.lower(text.replace("İ", "i").replace("I", "ı")),
+    ])
+    .flat_map(text => [unicode.nfc(text), unicode.nfd(text)])
+}
+
+test "no change of case makes a new borrower, whatever the letter and its accent" {
+  accent = each("", "\u{301}", "\u{307}", "\u{323}")
+  for code in Set.of(unicode.case_pairs()) {
+    name = "B{Char.of(u32(code)) else panic("it's a letter")}{accent}k"
+    for other in Set.of(in_every_case(name)) { expect are_one_borrower(name, other) }
+  }
+}
+
+test "another accent, apostrophe or hyphen makes another borrower" {
+  (name, other) = each(
+    ("İş Bankası", "Is Bankasi"),
+    ("Société", "SOCIETE"),
+    ("Crédit Líder", "Crédit Lider"),
+    ("Żiraat", "Ziraat"),
+    ("Iż", "Iz"),
+    ("O'Neil", "O’Neil"),
+    ("Alder-Birch", "Alder\u{2011}Birch"),
+  )
+  expect not are_one_borrower(name, other)
 }
 
 test "a character that can't be seen makes no new borrower, loan or name" {

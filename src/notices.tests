@@ -226,6 +226,7 @@ const spellings: List<List<Text>> = [
   ["é1", "e\u{301}1", "É1", "E\u{301}1"],
   ["e1", "E1"],
   ["maß 1", "MASS 1"],
+  ["ıi", "II", "Iİ"],
 ]
 
 // An id from one of two neighboring rows, and that row.
