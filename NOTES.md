@@ -4,7 +4,8 @@
 1. No loan is recalled for more than its open quantity, even over several sales.
 2. Each recall is a whole number of lots, unless it takes the loan's entire remainder. A notice is
    held to that when it's written or cut, and not later.
-3. A borrower whom I excluded, by name or in the menu, isn't disturbed, whoever else is in the book.
+3. A borrower whom I excluded, by name or in the menu, isn't disturbed, whatever the case of its
+   name and whoever else is in the book.
 4. If the other loans can cover my shortfall, the recalls cover it. If they can't, I'm told exactly
    how many shares are uncovered.
 5. No other valid set of recalls that covers my shortfall loses less rebate.
@@ -31,7 +32,8 @@
   always the one with the fewest notices.
 - Borrowers' names that differ only in case, spacing or invisible characters are one borrower.
   Spacing is the amount and kind of space around words, so "AlderBank" isn't "Alder Bank". Loan ids
-  must differ in more than spacing or invisible characters.
+  in one book must differ in more than spacing or invisible characters.
+- In loan ids too, i, ı, I and İ differ only in case.
 - One bad row, such as one with a negative rate, refuses the whole book. So does a notice with
   more returned and cancelled than it recalled, or with a return before its Written day.
 - A loan's notices don't fit if some of their shares are to be taken off, and the book lacks the

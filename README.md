@@ -33,6 +33,11 @@ mean someone else in the next book. A script stops at the first line that's refu
 
     printf 'load sample/book.csv\nexclude Birch Capital\nsell 12030\nwrite\ny\n' | tmp/main
 
+Names that differ only in case or spacing are one borrower, and i, ı, I and İ count as one letter,
+so excluding Yapı Kredi excludes YAPI KREDİ. **Any other dropped accent, or another style of
+apostrophe or hyphen, makes two borrowers,** as with Société and SOCIETE, or O'Neil and O’Neil.
+Excluding one leaves the other to be recalled, so look for both in the menu.
+
 ## A recall over two days
 On 7 January, book.csv is as of the day before, and has one loan of 1,000 shares. Recall 300:
 

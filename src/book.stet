@@ -123,14 +123,30 @@ pub fn parse(text: Str) -> Book {
   Book { loans: book, is_dated, as_of }
 }
 
+// The visible part, whatever its case or encoding. Turkish pairs i with İ and ı with I, where other
+// languages pair i with I, so all four are one letter here.
+fn caseless(text: Str) -> Text {
+  folded = unicode.name_key(visible_part(text))
+  if folded.is_ascii() { return folded }
+  dot_above = '\u{307}'
+  var key = "", is_on_i = false
+  for char in unicode.nfd(folded).replace("ı", "i").chars {
+    // Another accent may come between a letter and its dot.
+    if unicode.category(char) is not :nonspacing_mark { is_on_i = char == 'i' }
+    if not (is_on_i and char == dot_above) { key.push_char(char) }
+  }
+
+  unicode.nfc(key)
+}
+
 // One book can't have two ids that differ only in spacing or invisible characters.
 fn loan_key(id: Str) -> Text { visible_part(id) }
 
 // Ids look the same if they differ only in spacing, invisible characters, case, zeros at the start
 // or how an accent is encoded. A spreadsheet may turn one into another, but a book may list both.
 pub fn look_of(id: Str) -> Text {
-  unicode.split_prefix_where(unicode.name_key(visible_part(id)), char => char is '0' | ' ').1
+  unicode.split_prefix_where(caseless(id), char => char is '0' | ' ').1
 }
 
 // Names that differ only in case, spacing or invisible characters are the same borrower.
-pub fn borrower_key(name: Str) -> Text { unicode.name_key(visible_part(name)) }
+pub fn borrower_key(name: Str) -> Text { caseless(name) }

@@ -46,6 +46,9 @@ test "no change of case makes a new borrower, whatever the letter and its accent
   accent = each("", "\u{301}", "\u{307}", "\u{323}")
   for code in Set.of(unicode.case_pairs()) {
     name = "B{Char.of(u32(code)) else panic("it's a letter")}{accent}k"
+
+    // In capitals, a Greek iota subscript is a letter, and the accent would move onto it.
+    if not accent.is_empty() and unicode.nfd(name).contains("\u{345}") { continue }
     for other in Set.of(in_every_case(name)) { expect are_one_borrower(name, other) }
   }
 }
