@@ -1,3 +1,5 @@
+import tasks
+
 const book: List<Loan> = [
   Loan { id: "L1", borrower: "Alder", open: 250, rate: 10, lot: 100 },
   Loan { id: "L2", borrower: "Birch", open: 500, rate: 20, lot: 100 },
@@ -24,3 +26,23 @@ test "a sale that's too large takes all that it may, and states the rest" {
 }
 
 test "no shortfall, no recalls" { expect propose(book, Set(), 0).recalls().is_empty() }
+
+test "two hundred loans that are excluded, or have nothing open, add no memory to a sale" {
+  (open, excluded) = each((1000, "Birch"), (0, "Nobody"))
+  alder = List.filled_by(20, at => {
+    size = 1_000_000 + Int(at + 1).pow(5) * 7919 % 3_999_971
+    Loan { id: "A{at + 1}", borrower: "Alder", open: Shares(size), rate: 2500, lot: 5_000_000 }
+  })
+
+  birch = List.filled_by(200, at => {
+    Loan { id: "B{at + 1}", borrower: "Birch", open: Shares(open), rate: 2500, lot: 1 }
+  })
+
+  // Alder's loans alone take nearly this much.
+  proposal = tasks.isolated(limits: tasks.Limits { memory: 160 << 20 }, () => {
+    propose(alder + birch, Set.of([excluded]), 10_000_000)
+  })
+
+  expect proposal.recalls().map(recall => recall.loan.id) == ["A1", "A4", "A13", "A14", "A15"]
+  expect proposal.total() == 10_000_939
+}
