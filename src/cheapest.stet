@@ -405,6 +405,8 @@ fn share_out(
 }
 
 fn solve(loans: [Loan], need: Shares) -> Answer {
+  // Each loan costs time and memory here, even one that can't be recalled.
+  proved require every loan in loans { loan.open > 0 }
   claim is_valid_plan(loans, result.quantities) and result.quantities.sum() >= need
   claim rebate_lost(loans, result.quantities) == result.least_loss
   claim every plan: List<Int> {

@@ -271,3 +271,26 @@ test "loans of a few large lots beside single shares are covered best, quickly" 
   var rng = random.new(seed)
   check_mixed_book(edit rng, in_lots: 1 + rng.below(4), most_lots: 6)
 }
+
+// Whether their rates are below, at or above the others', and wherever they are in the book.
+test "loans with nothing open change no recall, and take no room in the search" {
+  var rng = random.new(each(0..5))
+  rates = each(0..3)
+  terms = List.filled_by(14, _ => {
+    open = 1 + rng.below(5_000_000)
+    (open, draw_rate(edit rng, rates), open)
+  })
+
+  var padded = List<(Int, Int, Int)>()
+  for term in terms {
+    padded.push(term)
+    for _ in 0..rng.below(200) {
+      padded.push((0, draw_rate(edit rng, rates) + rng.below(3) - 1, [1, 100][rng.below(2)]))
+    }
+  }
+
+  need = Shares(1 + rng.below(terms.sum(term => term.0)))
+  quantities = cover_quickly(book_of(padded), need)
+  positions = List.filled_by(padded.size, at => at).filter(at => padded[at].0 > 0)
+  expect positions.map(at => quantities[at]) == cover(book_of(terms), need)
+}
