@@ -28,6 +28,7 @@
 - What a script wrote before it was stopped stays written.
 - A sale takes under a second and 100 MB on a book of up to 40 loans of up to 50 million shares, if
   up to ten are all-or-nothing and the rest are in single shares.
+- Loans that are excluded or have nothing open add nothing noticeable to a sale's time or memory.
 - If several sets of recalls lose the same rebate, the same book always gets the same one. It isn't
   always the one with the fewest notices.
 - Borrowers' names that differ only in case, spacing or invisible characters are one borrower.

@@ -404,7 +404,7 @@ fn share_out(
   }
 }
 
-fn solve(loans: [Loan], need: Shares) -> Answer {
+fn solve_open(loans: [Loan], need: Shares) -> Answer {
   // Each loan costs time and memory here, even one that can't be recalled.
   proved require every loan in loans { loan.open > 0 }
   claim is_valid_plan(loans, result.quantities) and result.quantities.sum() >= need
@@ -445,6 +445,39 @@ fn solve(loans: [Loan], need: Shares) -> Answer {
   prove every slot in tiers.tied { net_change(changes, slot.at) == 0 }
   share_out(proof_only(loans), tiers, layers, target + search.surplus() - added, edit quantities)
   Answer { quantities, least_loss: ideal_loss + search.regret() }
+}
+
+// Leaves the loans with nothing open out of the search. An excluded borrower's are among them.
+fn solve(loans: [Loan], need: Shares) -> Answer {
+  claim is_valid_plan(loans, result.quantities) and result.quantities.sum() >= need
+  claim rebate_lost(loans, result.quantities) == result.least_loss
+  claim every plan: List<Int> {
+    if is_valid_plan(loans, plan) and plan.sum() >= need {
+      result.least_loss <= rebate_lost(loans, plan)
+    }
+  }
+
+  slots = List.filled_by(loans.size, at => Slot { at, loan: loans[at] })
+  kept = slots.filter(slot => slot.loan.open > 0)
+  open_loans = kept.map(slot => slot.loan)
+  found = solve_open(open_loans, need)
+  prove every plan: List<Int> {
+    if is_valid_plan(loans, plan) and plan.sum() >= need {
+      found.least_loss <= rebate_lost(loans, plan)
+    }
+  } by {
+    slots_add_up(loans, slots, plan, loans.size)
+    prove fits(slots, plan)
+    only_open_count(slots, plan)
+    spec recalls = kept.map(slot => slot.taken(plan))
+    prove is_valid_plan(open_loans, recalls)
+    part_adds_up(kept, plan, open_loans, recalls, kept.size)
+  }
+
+  var quantities = List.filled(loans.size, 0)
+  proof choices.lost_is_rebate(kept, open_loans, found.quantities, kept.size)
+  choices.place(proof_only(loans), kept, found.quantities, edit quantities)
+  Answer { quantities, least_loss: found.least_loss }
 }
 
 // Hands back the shares that the need can do without. A loan that earns no rebate is free to

@@ -127,7 +127,12 @@ fn best_choice(in_lots: [Slot], singles: Singles, need: Shares) -> Choice? {
 }
 
 // Gives these loans their recalls. They have none yet.
-fn place(loans: ProofOnly<List<Loan>>, slots: [Slot], recalls: [Int], edit quantities: List<Int>) {
+pub fn place(
+  loans: ProofOnly<List<Loan>>,
+  slots: [Slot],
+  recalls: [Int],
+  edit quantities: List<Int>,
+) {
   proved require are_from(slots, loans) and are_valid(slots, recalls)
   proved require is_valid_plan(loans, quantities)
     and every slot in slots { quantities[slot.at] == 0 }

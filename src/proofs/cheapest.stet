@@ -207,3 +207,20 @@ pub proof fn loss_after_change(loans: [Loan], plan: [Int], at: Int, quantity: In
     i => loans[i].rate * (plan.get(i) else 0),
   )
 }
+
+proof fn only_open_count(slots: [Slot], plan: [Int]) {
+  require fits(slots, plan)
+  claim shares_taken(slots, plan) == shares_taken(slots.filter(slot => slot.loan.open > 0), plan)
+  claim cost(slots, plan) == cost(slots.filter(slot => slot.loan.open > 0), plan)
+}
+
+// `recalls` are the plan's from these slots, as a plan for a book of just their loans.
+proof fn part_adds_up(slots: [Slot], plan: [Int], loans: [Loan], recalls: [Int], count: Int) {
+  require loans.size == slots.size and recalls.size == slots.size and 0 <= count <= slots.size
+  require every at, slot in slots { loans[at] == slot.loan and recalls[at] == slot.taken(plan) }
+  claim shares_taken(slots[..count], plan) == recalls[..count].sum()
+  claim cost(slots[..count], plan)
+    == range_list(0, count).sum(at => loans[at].rate * (recalls.get(at) else 0))
+
+  if count > 0 { part_adds_up(slots, plan, loans, recalls, count - 1) }
+}
