@@ -123,6 +123,20 @@ test "a huge all-or-nothing loan beside four dearer ones is covered quickly" {
   expect cover_quickly(book, 18_000_000) == [0, 5_000_000, 5_000_000, 5_000_000, 3_000_000]
 }
 
+test "large lots, lots of 100 and single shares at one rate are covered exactly, quickly" {
+  (large_lot, hundreds) = each((10_000_000, 25_000_000), (1_000_000, 17_000_000))
+  need = each(50, 60_000_050, 70_000_050, 57_999_950 + hundreds)
+  book = book_of([(40_000_000, 2500, large_lot), (hundreds, 2500, 100), (18_000_000, 2500, 1)])
+  quantities = cover_quickly(book, Shares(need))
+  expect quantities.sum() == need and every at, loan in book { loan.allows(quantities[at]) }
+}
+
+test "the same loans at different rates are covered quickly" {
+  book = book_of([(40_000_000, 2500, 10_000_000), (25_000_000, 2700, 100), (3_000_000, 2600, 1)])
+  expect cover_quickly(book, 19_000_050) == [10_000_000, 6_000_100, 2_999_950]
+  expect cover_quickly(book, 19_900_050) == [20_000_000, 0, 0]
+}
+
 test "the last check refuses too much, a broken lot, too little and a missing loan" {
   book = book_of([(250, 10, 100)])
   expect is_cover(book, [200], 150)
