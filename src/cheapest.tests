@@ -308,3 +308,54 @@ test "loans with nothing open change no recall, and take no room in the search" 
   positions = List.filled_by(padded.size, at => at).filter(at => padded[at].0 > 0)
   expect positions.map(at => quantities[at]) == cover(book_of(terms), need)
 }
+
+const large_lots = [10_000, 50_000, 250_000, 1_000_000, 3_333_333, 10_000_000]
+const small_lots = [10, 73, 100, 100, 500, 1000]
+
+// Up to 50 million shares, which may end in odd shares.
+fn draw_terms(edit rng: random.Rng, rates: Int, lot: Int) -> (Int, Int, Int) {
+  open = rng.below([50, 50_000, 3_000_000, 50_000_000, 50_000_000, 50_000_000][rng.below(6)])
+  (
+    max(if rng.below(2) == 0 { open } else { open / lot * lot }, lot),
+    draw_rate(edit rng, rates),
+    lot,
+  )
+}
+
+fn draw_needs(edit rng: random.Rng, book: [Loan]) -> List<Int> {
+  all = book.sum(loan => loan.open)
+  [50, all - 50, all] + List.filled_by(5, _ => 1 + rng.below(all))
+}
+
+// Expects a cover in a second and well under 100 MB, and returns its loss.
+fn timed_loss(book: [Loan], need: Int) -> Int {
+  limits = tasks.Limits { cpu: :total(1s), memory: 64 << 20 }
+  quantities = tasks.isolated(limits: limits, () => cover(book, Shares(need)))
+  expect quantities.sum() >= need and every at, loan in book { loan.allows(quantities[at]) }
+  loss(book, quantities)
+}
+
+test "large lots, small lots and single shares are covered best, quickly, at any rates" {
+  var rng = random.new(each(0..60))
+  rates = each(0..4)
+  lots = [large_lots[rng.below(6)], small_lots[rng.below(6)], 1]
+  three = book_of(lots.map(lot => draw_terms(edit rng, rates, lot)))
+  var book = copy three
+  rng.shuffle(edit book)
+  for need in draw_needs(edit rng, book) {
+    expect timed_loss(book, need) == model.least_loss_of_three(three[0], three[1], three[2], need)
+  }
+}
+
+// The single shares can make up for any lot, so an exact cover exists, and none loses less.
+test "up to forty loans in any lots at one rate are covered exactly, quickly" {
+  var rng = random.new(each(0..40))
+  var terms = List.filled_by(2 + rng.below([4, 38][rng.below(2)]), _ => {
+    draw_terms(edit rng, 0, [large_lots, small_lots][rng.below(2)][rng.below(6)])
+  })
+
+  terms.push((10_000_000 + rng.below(10_000_000), terms[0].1, 1))
+  rng.shuffle(edit terms)
+  book = book_of(terms)
+  for need in draw_needs(edit rng, book) { expect timed_loss(book, need) == need * book[0].rate }
+}

@@ -55,6 +55,25 @@ pub fn least_loss_with_singles(book: [Loan], need: Int) -> Int {
   least
 }
 
+// The least loss for a loan of large lots, one of too many lots to try, and one of single shares.
+// Beside each recall of the first, the loss only changes its slope in the second's recall where the
+// single shares run out or stop being needed. So the best is next to one of those, or is the most.
+pub fn least_loss_of_three(large: Loan, small: Loan, singles: Loan, need: Int) -> Int {
+  var least = Int.max_value()
+  for first in valid_recalls(large) {
+    for turn in [need - first - singles.open, need - first, small.open] {
+      for lots in [0, 1] {
+        second = min((turn.clamp(0, small.open) / small.lot + lots) * small.lot, small.open)
+        third = max(need - first - second, 0)
+        if third > singles.open { continue }
+        least = min(least, first * large.rate + second * small.rate + third * singles.rate)
+      }
+    }
+  }
+
+  least
+}
+
 // Expects valid recalls that cover the need, lose `least_loss` and have no shares to hand back.
 pub fn check_cover(book: [Loan], need: Int, quantities: [Int], least_loss: Int) {
   total = quantities.sum()
