@@ -7,6 +7,7 @@
 // instead (choices.stet).
 import ./choices
 import ./drafts { Point, Prices, Problem, Search, net_change }
+import ./layout { Layout }
 import ./loans { Loan, Lot, Rate, Shares, max_rate }
 import ./totals { Totals }
 
@@ -15,8 +16,9 @@ part proofs/cheapest
 // A loan and its position in the caller's list.
 pub data Slot { at: Size, loan: Loan }
 
-// The loans below, at and above the marginal rate, each in the order that they're tried.
-data Tiers { margin: Rate, cheaper: List<Slot>, tied: List<Slot>, dearer: List<Slot> }
+// The loans below, at and above the marginal rate, each in the order that they're tried. `step`
+// is for the totals of the tied ones.
+data Tiers { margin: Rate, step: Lot, cheaper: List<Slot>, tied: List<Slot>, dearer: List<Slot> }
 
 // Some recalls, and a loss that no cover can beat.
 pub data Answer { quantities: List<Int>, least_loss: Int }
@@ -75,21 +77,6 @@ fn marginal_rate(loans: [Loan], need: Shares) -> Rate {
   panic("the loans can cover the need")
 }
 
-// The distance from one lot to all of the lots. It's 0 for a loan that's all or nothing.
-fn spread(loan: Loan) -> Int { max(loan.whole_lots() - 1, 0) * loan.lot }
-
-// Totals join into runs a lot apart if the first loan has many lots. If no loan has several, they
-// only join once they fill in every multiple of what the quantities have in common.
-fn run_step(tied: [Slot]) -> Lot {
-  if spread(tied[0].loan) > 0 { return tied[0].loan.lot }
-  var common = 0
-  for slot in tied {
-    common = common.gcd(slot.loan.open).gcd(slot.loan.odd_shares())
-  }
-
-  common
-}
-
 fn tiers_around(loans: [Loan], margin: Rate) -> Tiers {
   claim result.margin == margin and result.are_ordered() and result.divide(loans)
   claim every plan: List<Int> {
@@ -105,11 +92,12 @@ fn tiers_around(loans: [Loan], margin: Rate) -> Tiers {
   }
 
   slots = List.filled_by(loans.size, at => Slot { at, loan: loans[at] })
+  layout = Layout.new(slots.filter(slot => slot.loan.rate == margin))
   tiers = Tiers {
     margin,
+    step: layout.step,
     cheaper: slots.filter(slot => slot.loan.rate < margin).sorted_by(slot => -slot.loan.rate),
-    // With the largest first, the totals soon join into runs, and fewer loans are recalled.
-    tied: slots.filter(slot => slot.loan.rate == margin).sorted_by(slot => -spread(slot.loan)),
+    tied: slots.filter(slot => slot.loan.rate == margin).sorted_by(slot => layout.rank(slot)),
     dearer: slots.filter(slot => slot.loan.rate > margin).sorted_by(slot => slot.loan.rate),
   }
 
@@ -148,13 +136,13 @@ fn tiers_around(loans: [Loan], margin: Rate) -> Tiers {
 }
 
 // The totals of the first 0, 1, 2, … tied loans, until `target` is one of them.
-fn tied_totals(tied: [Slot], target: Int) -> List<Totals> {
+fn tied_totals(tied: [Slot], step: Lot, target: Int) -> List<Totals> {
   claim are_layers(result, tied)
   claim result[result.size - 1].includes(target) or every plan: List<Int> {
     if fits(tied, plan) { result[result.size - 1].includes(shares_taken(tied, plan)) }
   }
 
-  var layers: List<Totals> = [Totals.new(run_step(tied))]
+  var layers: List<Totals> = [Totals.new(step)]
   for at, slot in tied {
     invariant layers.size == at + 1 and are_layers(layers, tied)
     invariant every plan: List<Int> {
@@ -424,7 +412,7 @@ fn solve_open(loans: [Loan], need: Shares) -> Answer {
 
   target = need - tiers.cheaper.sum(slot => slot.loan.open)
   ideal_loss = tiers.cheaper.sum(slot => slot.loan.rate * slot.loan.open) + tiers.margin * target
-  layers = tied_totals(tiers.tied, target)
+  layers = tied_totals(tiers.tied, tiers.step, target)
   search = explore(proof_only(loans), tiers, layers[layers.size - 1], target)
   prove every plan: List<Int> {
     if is_valid_plan(loans, plan) and plan.sum() >= need {

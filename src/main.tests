@@ -1307,6 +1307,38 @@ test "a Turkish name in capitals is the same borrower, and is excluded with it" 
   })
 }
 
+test "a sale on large lots, lots of 100 and single shares is covered exactly" with scenarios {
+  with_book(() => {
+    write_file(
+      "book.csv",
+      """
+        loan,borrower,open_quantity,rebate_rate,lot_size
+        L1,Alder,40000000,0.25,10000000
+        L2,Birch,25000000,0.25,100
+        L3,Cedar,18000000,0.25,1
+        """,
+    )
+    expect session("sell 50\nsell 82,999,950\n") == CommandResult {
+      stdout: """
+        Loaded 3 loans, 83,000,000 shares open.
+        Selling 50 with 0 on hand: the shortfall is 50 shares.
+        Loan  Borrower        Open  Lot   Rate  Recall  Rebate lost
+        L3    Cedar     18,000,000    1  0.25%      50        0.125
+        Recalling 50 shares loses 0.125 of rebate a year for each 1.00 of share price.
+        Covered exactly.
+        Selling 82,999,950 with 0 on hand: the shortfall is 82,999,950 shares.
+        Loan  Borrower        Open         Lot   Rate      Recall  Rebate lost
+        L1    Alder     40,000,000  10,000,000  0.25%  40,000,000      100,000
+        L2    Birch     25,000,000         100  0.25%  25,000,000       62,500
+        L3    Cedar     18,000,000           1  0.25%  17,999,950   44,999.875
+        Recalling 82,999,950 shares loses 207,499.875 of rebate a year for each 1.00 of share price.
+        Covered exactly.
+
+        """,
+    }
+  })
+}
+
 test "any session of two traders keeps the rules" (steps: sessions.Steps) with scenarios {
   scenarios.run(main, autostart: false, () => _ = sessions.play(steps))
 }
