@@ -27,7 +27,8 @@
 - `book` shares the notices of a `book.csv` beside it, and a hard link to a book starts with none.
 - What a script wrote before it was stopped stays written.
 - A sale takes under a second and 100 MB on a book of up to 40 loans of up to 50 million shares, if
-  up to ten are all-or-nothing and the rest are in single shares.
+  up to ten are all-or-nothing and the rest are in single shares. So does one on three such loans,
+  in large lots, small lots and single shares, whatever their rates.
 - Loans that are excluded or have nothing open add nothing noticeable to a sale's time or memory.
 - If several sets of recalls lose the same rebate, the same book always gets the same one. It isn't
   always the one with the fewest notices.

@@ -4,7 +4,9 @@
 // one at which the cheapest shares add up to the need. The loans at that rate cost the same per
 // share, so only their totals matter (totals.stet). The others are then tried one at a time
 // (drafts.stet). If the book has single shares and only a few lots, each choice of lots is tried
-// instead (choices.stet).
+// instead (choices.stet). So is each recall of a loan with very large lots, where it would take too
+// many drafts (blocks.stet).
+import ./blocks
 import ./choices
 import ./drafts { Point, Prices, Problem, Search, net_change }
 import ./layout { Layout }
@@ -392,7 +394,7 @@ fn share_out(
   }
 }
 
-fn solve_open(loans: [Loan], need: Shares) -> Answer {
+pub fn solve_open(loans: [Loan], need: Shares) -> Answer {
   // Each loan costs time and memory here, even one that can't be recalled.
   proved require every loan in loans { loan.open > 0 }
   claim is_valid_plan(loans, result.quantities) and result.quantities.sum() >= need
@@ -404,16 +406,15 @@ fn solve_open(loans: [Loan], need: Shares) -> Answer {
   }
 
   tiers = tiers_around(loans, marginal_rate(loans, need))
-
-  // If the tied loans are all single shares, going by rate is best, and the search ends at once.
-  if tiers.tied.any(slot => slot.loan.is_in_lots()) and choices.suit(loans) {
-    return choices.solve(loans, need)
-  }
-
   target = need - tiers.cheaper.sum(slot => slot.loan.open)
   ideal_loss = tiers.cheaper.sum(slot => slot.loan.rate * slot.loan.open) + tiers.margin * target
   layers = tied_totals(tiers.tied, tiers.step, target)
-  search = explore(proof_only(loans), tiers, layers[layers.size - 1], target)
+  totals = layers[layers.size - 1]
+  if blocks.to_try(loans, tiers.margin, totals.gap_around(target)) is some(at) {
+    return blocks.solve(loans, at, need)
+  }
+
+  search = explore(proof_only(loans), tiers, totals, target)
   prove every plan: List<Int> {
     if is_valid_plan(loans, plan) and plan.sum() >= need {
       ideal_loss + search.exact_regret() <= rebate_lost(loans, plan)
@@ -435,6 +436,13 @@ fn solve_open(loans: [Loan], need: Shares) -> Answer {
   Answer { quantities, least_loss: ideal_loss + search.regret() }
 }
 
+// If the tied loans are all single shares, going by rate is best, and the search ends at once.
+fn suits_choices(loans: [Loan], need: Shares) -> Bool {
+  if not choices.suit(loans) { return false }
+  margin = marginal_rate(loans, need)
+  loans.any(loan => loan.rate == margin and loan.is_in_lots())
+}
+
 // Leaves the loans with nothing open out of the search. An excluded borrower's are among them.
 fn solve(loans: [Loan], need: Shares) -> Answer {
   claim is_valid_plan(loans, result.quantities) and result.quantities.sum() >= need
@@ -448,7 +456,12 @@ fn solve(loans: [Loan], need: Shares) -> Answer {
   slots = List.filled_by(loans.size, at => Slot { at, loan: loans[at] })
   kept = slots.filter(slot => slot.loan.open > 0)
   open_loans = kept.map(slot => slot.loan)
-  found = solve_open(open_loans, need)
+  found = if suits_choices(open_loans, need) {
+    choices.solve(open_loans, need)
+  } else {
+    solve_open(open_loans, need)
+  }
+
   prove every plan: List<Int> {
     if is_valid_plan(loans, plan) and plan.sum() >= need {
       found.least_loss <= rebate_lost(loans, plan)

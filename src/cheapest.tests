@@ -137,6 +137,11 @@ test "the same loans at different rates are covered quickly" {
   expect cover_quickly(book, 19_900_050) == [20_000_000, 0, 0]
 }
 
+test "a few single shares beside two loans at nearly their rate take little memory" {
+  book = book_of([(47, 42_500, 1), (48_000_000, 42_503, 1_000_000), (44_145_000, 42_502, 500)])
+  expect cover_in_little_memory(book, 17_680_657) == [0, 0, 17_681_000]
+}
+
 test "the last check refuses too much, a broken lot, too little and a missing loan" {
   book = book_of([(250, 10, 100)])
   expect is_cover(book, [200], 150)
@@ -167,6 +172,18 @@ test "small books with single shares match the model at every need" (seed: Int) 
   var rng = random.new(seed)
   terms = List.filled_by(7, _ => (rng.below(30), rng.below(6), [1, 1, 7, 12, 30][rng.below(5)]))
   check_against_model(book_of(terms), 1)
+}
+
+test "trying each recall of any one loan matches the model" (seed: Int) {
+  var rng = random.new(seed)
+  book = book_of(List.filled_by(5, _ => (1 + rng.below(30), rng.below(6), 1 + rng.below(12))))
+  at = rng.below(book.size)
+  least = model.least_losses(book)
+  for need in 1..least.size {
+    answer = blocks.solve(book, at, Shares(need))
+    expect is_cover(book, answer.quantities, Shares(need))
+    expect loss(book, answer.quantities) == least[need] and answer.least_loss == least[need]
+  }
 }
 
 test "books with close rates and large lots match the model" {

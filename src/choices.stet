@@ -17,7 +17,7 @@ const max_choices = 1 << 20
 data Sum { shares: Int, loss: Int }
 
 // The loans of single shares, cheapest first. `sums[n]` is for all of the first n loans.
-type Singles { slots: List<Slot>, sums: List<Sum> }
+pub type Singles { pub readonly slots: List<Slot>, sums: List<Sum> }
   claim every slot in @slots { not slot.loan.is_in_lots() }
   claim are_cheapest_first(@slots) and are_sums(@sums, @slots)
 
@@ -25,7 +25,7 @@ type Singles { slots: List<Slot>, sums: List<Sum> }
 data Choice { recalls: List<Int>, left: Shares, loss: Int }
 
 // Any odd shares count as one more lot.
-fn most_lots(loan: Loan) -> Shares { loan.open.ceil_div(loan.lot) }
+pub fn most_lots(loan: Loan) -> Shares { loan.open.ceil_div(loan.lot) }
 
 // Whether the book has single shares, and few enough choices of lots to try them all.
 pub fn suit(loans: [Loan]) -> Bool {
@@ -55,8 +55,35 @@ fn Singles.new(unsorted: [Slot]) -> Singles {
   Singles { slots, sums }
 }
 
+// Takes every loan for single shares, which allows each valid plan and more.
+pub fn Singles.ignoring_lots(loans: [Loan]) -> Singles {
+  claim every plan: List<Int> {
+    if is_valid_plan(loans, plan) {
+      fits(result.slots, plan)
+        and shares_taken(result.slots, plan) == plan.sum()
+        and cost(result.slots, plan) == rebate_lost(loans, plan)
+    }
+  }
+
+  slots = List.filled_by(loans.size, at => Slot { at, loan: Loan { ..loans[at], lot: 1 } })
+  singles = Singles.new(slots)
+  prove every plan: List<Int> {
+    if is_valid_plan(loans, plan) {
+      fits(singles.slots, plan)
+        and shares_taken(singles.slots, plan) == plan.sum()
+        and cost(singles.slots, plan) == rebate_lost(loans, plan)
+    }
+  } by {
+    cheapest.slots_add_up(loans, slots, plan, loans.size)
+    prove fits(slots, plan)
+    cheapest.order_is_ignored(singles.slots, slots, plan)
+  }
+
+  singles
+}
+
 // Returns none if the loans can't cover the need.
-fn Singles.least_loss(self, need: Shares) -> Int? {
+pub fn Singles.least_loss(self, need: Shares) -> Int? {
   claim if result is some(least) { @by_rate_loses(need, least) }
   claim every plan: List<Int> {
     if fits(@slots, plan) and shares_taken(@slots, plan) >= need {

@@ -20,7 +20,10 @@ pub fn Layout.new(tied: [Slot]) -> Layout {
   in_lots = tied.filter(slot => spread(slot.loan) > 0)
   largest = in_lots.min_by(slot => -spread(slot.loan)) else {
     var common = 0
-    for slot in tied { common = common.gcd(slot.loan.open).gcd(slot.loan.odd_shares()) }
+    for slot in tied {
+      common = common.gcd(slot.loan.open).gcd(slot.loan.odd_shares())
+    }
+
     return Layout { step: common }
   }
 
@@ -54,7 +57,9 @@ fn likely_runs(by_lot: [Slot], shares: Int) -> Map<Lot, Int> {
     // lots then spread those over the residues.
     strays = if lot == 1 { 0 } else { (1 + most_larger_lots) * (lot / by_lot[0].loan.lot) }
     runs[lot] = shares / lots + strays
-    for slot in same { most_larger_lots = max(most_larger_lots, slot.loan.whole_lots()) }
+    for slot in same {
+      most_larger_lots = max(most_larger_lots, slot.loan.whole_lots())
+    }
   }
 
   runs

@@ -83,6 +83,11 @@ pub fn Totals.greatest_to(self, high: Int) -> Int? {
   greatest
 }
 
+// The distance between the totals on either side of `total`, or 0 if it's one of them.
+pub fn Totals.gap_around(self, total: Int) -> Int {
+  (@least_from(total) else total) - (@greatest_to(total) else total)
+}
+
 pub fn Totals.has(self, total: Int) -> Bool {
   claim result == @includes(total)
 
