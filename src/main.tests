@@ -1339,6 +1339,68 @@ test "a sale on large lots, lots of 100 and single shares is covered exactly" wi
   })
 }
 
+test "loans at 0% supply the fewest shares that cover a sale" with scenarios {
+  with_book(() => {
+    write_file(
+      "book.csv",
+      """
+        loan,borrower,open_quantity,rebate_rate,lot_size
+        L1,Alder,5000000,0,1000000
+        L2,Birch,1000,0,100
+        L3,Cedar,10,1,1
+        """,
+    )
+    expect session("sell 900\nsell 1,000,050\nsell 1,005\n") == CommandResult {
+      stdout: """
+        Loaded 3 loans, 5,001,010 shares open.
+        Selling 900 with 0 on hand: the shortfall is 900 shares.
+        Loan  Borrower   Open  Lot  Rate  Recall  Rebate lost
+        L2    Birch     1,000  100    0%     900            0
+        Recalling 900 shares loses 0 of rebate a year for each 1.00 of share price.
+        Covered exactly.
+        Selling 1,000,050 with 0 on hand: the shortfall is 1,000,050 shares.
+        Loan  Borrower       Open        Lot  Rate     Recall  Rebate lost
+        L1    Alder     5,000,000  1,000,000    0%  1,000,000            0
+        L2    Birch         1,000        100    0%        100            0
+        Recalling 1,000,100 shares loses 0 of rebate a year for each 1.00 of share price.
+        Covered, with 50 shares to spare.
+        Selling 1,005 with 0 on hand: the shortfall is 1,005 shares.
+        Loan  Borrower       Open        Lot  Rate     Recall  Rebate lost
+        L1    Alder     5,000,000  1,000,000    0%  1,000,000            0
+        Recalling 1,000,000 shares loses 0 of rebate a year for each 1.00 of share price.
+        Covered, with 998,995 shares to spare.
+
+        """,
+    }
+  })
+}
+
+test "loans at 0% supply the fewest shares that complete another loan's cover" with scenarios {
+  with_book(() => {
+    write_file(
+      "book.csv",
+      """
+        loan,borrower,open_quantity,rebate_rate,lot_size
+        L1,Alder,100,0,100
+        L2,Birch,1000,0,1000
+        L3,Cedar,5000,1,5000
+        """,
+    )
+    expect session("sell 5,050\n") == CommandResult {
+      stdout: """
+        Loaded 3 loans, 6,100 shares open.
+        Selling 5,050 with 0 on hand: the shortfall is 5,050 shares.
+        Loan  Borrower   Open    Lot  Rate  Recall  Rebate lost
+        L1    Alder       100    100    0%     100            0
+        L3    Cedar     5,000  5,000    1%   5,000           50
+        Recalling 5,100 shares loses 50 of rebate a year for each 1.00 of share price.
+        Covered, with 50 shares to spare.
+
+        """,
+    }
+  })
+}
+
 test "any session of two traders keeps the rules" (steps: sessions.Steps) with scenarios {
   scenarios.run(main, autostart: false, () => _ = sessions.play(steps))
 }
