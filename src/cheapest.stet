@@ -51,6 +51,11 @@ pub spec fn is_needed(loan: Loan, quantity: Int, surplus: Int) -> Bool {
   }
 }
 
+// The plans differ only in their recalls of loans at 0%.
+pub spec fn pay_alike(loans: [Loan], plan: [Int], other: [Int]) -> Bool {
+  every at, loan in loans { loan.rate == 0 or plan.get(at) == other.get(at) }
+}
+
 // The rebate that the recalls lose, in shares times millionths.
 pub fn loss(loans: [Loan], quantities: [Int]) -> Int {
   claim result == rebate_lost(loans, quantities)
@@ -511,6 +516,12 @@ pub fn cover(loans: [Loan], need: Shares) -> List<Int> {
   claim every plan: List<Int> {
     if is_valid_plan(loans, plan) and plan.sum() >= need {
       rebate_lost(loans, result) <= rebate_lost(loans, plan)
+    }
+  }
+
+  claim every plan: List<Int> {
+    if is_valid_plan(loans, plan) and plan.sum() >= need and pay_alike(loans, plan, result) {
+      result.sum() <= plan.sum()
     }
   }
 

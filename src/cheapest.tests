@@ -174,6 +174,15 @@ test "small books with single shares match the model at every need" (seed: Int) 
   check_against_model(book_of(terms), 1)
 }
 
+test "books with many loans at 0% match the model at every need" {
+  var rng = random.new(each(0..60))
+  terms = List.filled_by(6, _ => {
+    (rng.below(40), [0, 0, 0, 1, 2][rng.below(5)], [1, 5, 7, 12, 40][rng.below(5)])
+  })
+
+  check_against_model(book_of(terms), 1)
+}
+
 test "trying each recall of any one loan matches the model" (seed: Int) {
   var rng = random.new(seed)
   book = book_of(List.filled_by(5, _ => (1 + rng.below(30), rng.below(6), 1 + rng.below(12))))
@@ -290,6 +299,7 @@ fn check_mixed_book(edit rng: random.Rng, in_lots: Int, most_lots: Int) {
     quantities = cover_quickly(book, Shares(need))
     expect quantities.sum() >= need and every at, loan in book { loan.allows(quantities[at]) }
     expect loss(book, quantities) == model.least_loss_with_singles(book, need)
+    model.check_free_shares(book, need, quantities)
   }
 }
 

@@ -74,6 +74,27 @@ pub fn least_loss_of_three(large: Loan, small: Loan, singles: Loan, need: Int) -
   least
 }
 
+// Expects the loans at 0% to supply the fewest shares that complete the other recalls' cover.
+pub fn check_free_shares(book: [Loan], need: Int, quantities: [Int]) {
+  var wanted = need, supplied = 0, singles = 0, totals = Set.of([0])
+  for at, loan in book {
+    if loan.rate > 0 {
+      wanted -= quantities[at]
+      continue
+    }
+
+    supplied += quantities[at]
+    if loan.lot == 1 {
+      singles += loan.open
+    } else {
+      totals = Set.of(totals.keys().flat_map(total => valid_recalls(loan).map(more => total + more)))
+    }
+  }
+
+  enough = totals.keys().filter(total => total + singles >= wanted)
+  expect enough.map(total => max(total, wanted)).min() == supplied
+}
+
 // Expects valid recalls that cover the need, lose `least_loss` and have no shares to hand back.
 pub fn check_cover(book: [Loan], need: Int, quantities: [Int], least_loss: Int) {
   total = quantities.sum()
@@ -88,4 +109,5 @@ pub fn check_cover(book: [Loan], need: Int, quantities: [Int], least_loss: Int) 
   }
 
   expect lost == least_loss
+  check_free_shares(book, need, quantities)
 }

@@ -1,5 +1,5 @@
 // Decides what to recall for a sale.
-import ./cheapest { is_all_needed, is_valid_plan, is_valid_recall, rebate_lost }
+import ./cheapest { is_all_needed, is_valid_plan, is_valid_recall, pay_alike, rebate_lost }
 import ./loans { Loan, Shares }
 
 pub data Recall { loan: Loan, quantity: Shares }
@@ -41,6 +41,15 @@ pub fn propose(book: [Loan], excluded: Set<Text>, shortfall: Shares) -> Proposal
 
   // Nobody is asked for shares that the sale could do without.
   claim is_all_needed(book, result.quantities, shortfall)
+
+  // With the other recalls as they are, the loans at 0% couldn't complete the cover with fewer.
+  claim every plan: List<Int> {
+    if is_permitted(book, excluded, plan)
+        and plan.sum() >= shortfall
+        and pay_alike(book, plan, result.quantities) {
+      result.quantities.sum() <= plan.sum()
+    }
+  }
 
   usable =
     book.map(loan => if excluded.has(loan.borrower) { Loan { ..loan, open: 0 } } else { loan })
