@@ -9,7 +9,8 @@
 4. If the other loans can cover my shortfall, the recalls cover it. If they can't, I'm told exactly
    how many shares are uncovered.
 5. No other valid set of recalls that covers my shortfall loses less rebate.
-6. No borrower is asked for shares that the sale could do without.
+6. No borrower is asked for shares that the sale could do without. With the other recalls as
+   proposed, the loans at 0% supply the fewest shares that complete the cover.
 7. No notice is written until I've said yes, and the notices are the recalls that I was shown.
 8. A notices file that ends in the middle of a line is never believed.
 9. Every recalled share is exactly one of due, returned or cancelled.

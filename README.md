@@ -138,6 +138,8 @@ commands and questions is only tested.
   whenever the loans that aren't excluded can, and otherwise has the exact uncovered amount.
 - No valid set of recalls that covers the shortfall loses less rebate, and none of its recalls could
   be smaller and still cover.
+- With the other recalls as proposed, the loans at 0% supply the fewest shares that complete the
+  cover. Another cover that loses the same rebate may have fewer shares in all.
 - The table's rows and the notices each list every recalled loan once, with that loan's own borrower
   and quantity.
 

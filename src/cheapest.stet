@@ -458,6 +458,8 @@ fn solve(loans: [Loan], need: Shares) -> Answer {
     }
   }
 
+  var quantities = List.filled(loans.size, 0)
+  if need == 0 { return Answer { quantities, least_loss: 0 } }
   slots = List.filled_by(loans.size, at => Slot { at, loan: loans[at] })
   kept = slots.filter(slot => slot.loan.open > 0)
   open_loans = kept.map(slot => slot.loan)
@@ -480,7 +482,6 @@ fn solve(loans: [Loan], need: Shares) -> Answer {
     part_adds_up(kept, plan, open_loans, recalls, kept.size)
   }
 
-  var quantities = List.filled(loans.size, 0)
   proof choices.lost_is_rebate(kept, open_loans, found.quantities, kept.size)
   choices.place(proof_only(loans), kept, found.quantities, edit quantities)
   Answer { quantities, least_loss: found.least_loss }
@@ -506,6 +507,40 @@ fn trim(loans: [Loan], edit quantities: List<Int>, need: Shares) {
     surplus -= quantities[at] - kept
     quantities[at] = kept
   }
+}
+
+// Fewer shares may do if they come from other loans at 0%. Those all lose the same, so they're
+// searched again as a book of their own, in which each share loses 1.
+fn spare_free_loans(loans: [Loan], edit quantities: List<Int>, need: Shares) {
+  proved require is_valid_plan(loans, quantities) and quantities.sum() >= need
+  claim is_valid_plan(loans, quantities) and need <= quantities.sum() <= (old quantities).sum()
+  claim pay_alike(loans, quantities, old quantities)
+  claim every plan: List<Int> {
+    if is_valid_plan(loans, plan)
+        and plan.sum() >= need
+        and pay_alike(loans, plan, old quantities) {
+      quantities.sum() <= plan.sum()
+    }
+  }
+
+  if quantities.sum() == need { return }
+  paid = List.filled_by(loans.size, at => if loans[at].rate > 0 { quantities[at] } else { 0 })
+  free =
+    loans.map(loan => Loan { ..loan, open: if loan.rate > 0 { 0 } else { loan.open }, rate: 1 })
+  fewest = solve(free, Shares(max(need - paid.sum(), 0)))
+  prove every plan: List<Int> {
+    if is_valid_plan(loans, plan) and plan.sum() >= need and pay_alike(loans, plan, quantities) {
+      paid.sum() + fewest.least_loss <= plan.sum()
+    }
+  } by {
+    spec unpaid = range_list(0, loans.size).map(at => plan[at] - paid[at])
+    prove is_valid_plan(free, unpaid)
+    free_shares_add_up(free, paid, unpaid, plan, loans.size)
+  }
+
+  spared = List.filled_by(loans.size, at => paid[at] + fewest.quantities[at])
+  proof free_shares_add_up(free, paid, fewest.quantities, spared, loans.size)
+  if spared.sum() < quantities.sum() { quantities = spared }
 }
 
 // Returns the quantity to recall from each loan.
@@ -534,5 +569,9 @@ pub fn cover(loans: [Loan], need: Shares) -> List<Int> {
 
   var quantities = found
   trim(loans, edit quantities, need)
+  spec trimmed = quantities
+  spare_free_loans(loans, edit quantities, need)
+  proof same_loss(loans, quantities, trimmed)
+  prove is_all_needed(loans, quantities, need) by { stays_needed(loans, trimmed, quantities, need) }
   quantities
 }

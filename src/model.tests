@@ -87,7 +87,8 @@ pub fn check_free_shares(book: [Loan], need: Int, quantities: [Int]) {
     if loan.lot == 1 {
       singles += loan.open
     } else {
-      totals = Set.of(totals.keys().flat_map(total => valid_recalls(loan).map(more => total + more)))
+      totals =
+        Set.of(totals.keys().flat_map(total => valid_recalls(loan).map(more => total + more)))
     }
   }
 
