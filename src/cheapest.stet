@@ -142,22 +142,32 @@ fn tiers_around(loans: [Loan], margin: Rate) -> Tiers {
   tiers
 }
 
-// The totals of the first 0, 1, 2, … tied loans, until `target` is one of them.
-fn tied_totals(tied: [Slot], step: Lot, target: Int) -> List<Totals> {
+// The totals of the first 0, 1, 2, … tied loans, until `target` is one of them. They may lack those
+// that the later loans couldn't bring up to `low`.
+fn tied_totals(tied: [Slot], step: Lot, target: Int, low: Int) -> List<Totals> {
   claim are_layers(result, tied)
   claim result[result.size - 1].includes(target) or every plan: List<Int> {
-    if fits(tied, plan) { result[result.size - 1].includes(shares_taken(tied, plan)) }
+    if reaches(tied, plan, low) { result[result.size - 1].includes(shares_taken(tied, plan)) }
   }
 
   var layers: List<Totals> = [Totals.new(step)]
+  var later = tied.sum(slot => slot.loan.open)
   for at, slot in tied {
     invariant layers.size == at + 1 and are_layers(layers, tied)
+    invariant later == tied[at..].sum(next => next.loan.open)
     invariant every plan: List<Int> {
-      if fits(tied, plan) { layers[at].includes(shares_taken(tied[..at], plan)) }
+      if reaches(tied, plan, low) { layers[at].includes(shares_taken(tied[..at], plan)) }
     }
 
     if layers[at].has(target) { break }
-    layers.push(layers[at].with_loan(slot.loan))
+    later -= slot.loan.open
+    prove every plan: List<Int> {
+      if reaches(tied, plan, low) { shares_taken(tied[..at + 1], plan) >= low - later }
+    } by {
+      rest_is_at_most_open(tied, plan, at + 1)
+    }
+
+    layers.push(layers[at].with_loan(slot.loan).without_runs_below(low - later))
   }
 
   layers
@@ -204,7 +214,9 @@ fn Tiers.useful_surpluses(self, prices: Prices, regret: Int) -> (Int, Int) {
 fn explore(loans: ProofOnly<List<Loan>>, tiers: Tiers, totals: Totals, target: Int) -> Search {
   proved require tiers.are_ordered() and tiers.divide(loans)
   proved require totals.includes(target) or every plan: List<Int> {
-    if fits(tiers.tied, plan) { totals.includes(shares_taken(tiers.tied, plan)) }
+    if reaches(tiers.tied, plan, tiers.least_total(target)) {
+      totals.includes(shares_taken(tiers.tied, plan))
+    }
   }
 
   claim identical(result.problem, Problem { loans, margin: tiers.margin, totals, target })
@@ -258,6 +270,9 @@ fn explore(loans: ProofOnly<List<Loan>>, tiers: Tiers, totals: Totals, target: I
     if tiers.beats(plan, target, regret) { has_seen(search, tiers.point(plan, target, 0, 0)) }
   } by {
     spec tied_total = shares_taken(tiers.tied, plan)
+    raises_cost(tiers.dearer, plan, tiers.margin, prices.raise)
+    cuts_cost(tiers.cheaper, plan, tiers.margin, prices.cut)
+    prove reaches(tiers.tied, plan, tiers.least_total(target))
     prove totals.includes(tied_total)
     prove tiers.point(plan, target, 0, 0) == Point { surplus: tied_total - target, penalty: 0 }
     prove least <= tied_total - target <= most
@@ -413,7 +428,8 @@ pub fn solve_open(loans: [Loan], need: Shares) -> Answer {
   tiers = tiers_around(loans, marginal_rate(loans, need))
   target = need - tiers.cheaper.sum(slot => slot.loan.open)
   ideal_loss = tiers.cheaper.sum(slot => slot.loan.rate * slot.loan.open) + tiers.margin * target
-  layers = tied_totals(tiers.tied, tiers.step, target)
+  can_raise = tiers.dearer.sum(slot => slot.loan.open)
+  layers = tied_totals(tiers.tied, tiers.step, target, target - can_raise)
   totals = layers[layers.size - 1]
   if blocks.to_try(loans, tiers.margin, totals.gap_around(target)) is some(at) {
     return blocks.solve(loans, at, need)

@@ -142,6 +142,16 @@ test "a few single shares beside two loans at nearly their rate take little memo
   expect cover_in_little_memory(book, 17_680_657) == [0, 0, 17_681_000]
 }
 
+// The second search of the loans at 0% can only hand back what the last lot of the other spares.
+test "forty all-or-nothing loans at 0% beside a dearer one are covered quickly" {
+  free =
+    List.filled_by(40, at => (1_000_000 + Int(at + 1).pow(7) * 7919 % 48_999_991, 0, 50_000_000))
+  lot = each(100, 10_000_000)
+  need = Shares(free.sum(term => term.0) + 150)
+  quantities = cover_quickly(book_of(free + [(50_000_000, 2500, lot)]), need)
+  expect quantities[40] == Int(150).round_up(lot) and quantities.sum() >= need
+}
+
 test "the last check refuses too much, a broken lot, too little and a missing loan" {
   book = book_of([(250, 10, 100)])
   expect is_cover(book, [200], 150)

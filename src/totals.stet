@@ -238,6 +238,19 @@ pub fn Totals.with_loan(self, loan: Loan) -> Totals {
   in_lots.with_shifted(self, loan.open)
 }
 
+// Drops the runs that end below `low`.
+pub fn Totals.without_runs_below(self, low: Int) -> Totals {
+  claim every total: Int {
+    if total >= low and @includes(total) { result.includes(total) }
+  }
+
+  claim every total: Int {
+    if result.includes(total) { @includes(total) }
+  }
+
+  Totals { step: @step, runs: @runs.filter(run => run.last >= low) }
+}
+
 // Undoes `with_loan`: returns a quantity of `loan` that makes up `total` with one of these totals.
 // It leaves the loan alone if it can, and otherwise takes all of it if it can, for fewer recalls.
 pub fn Totals.share_of(self, loan: Loan, total: Int) -> Int {

@@ -11,6 +11,10 @@ pub spec fn fits(slots: [Slot], plan: [Int]) -> Bool {
 
 pub spec fn shares_taken(slots: [Slot], plan: [Int]) -> Int { slots.sum(slot => slot.taken(plan)) }
 
+spec fn reaches(slots: [Slot], plan: [Int], low: Int) -> Bool {
+  fits(slots, plan) and shares_taken(slots, plan) >= low
+}
+
 spec fn shares_left(slots: [Slot], plan: [Int]) -> Int {
   slots.sum(slot => slot.loan.open - slot.taken(plan))
 }
@@ -71,6 +75,9 @@ spec fn are_layers(layers: [Totals], tied: [Slot]) -> Bool {
       }
     }
 }
+
+// No cover has fewer shares from the tied loans, since the dearer ones couldn't make up the rest.
+spec fn Tiers.least_total(self, target: Int) -> Int { target - @dearer.sum(slot => slot.loan.open) }
 
 spec fn Tiers.fit(self, plan: [Int]) -> Bool {
   fits(@cheaper, plan) and fits(@tied, plan) and fits(@dearer, plan)
@@ -154,6 +161,15 @@ proof fn cost_from_ideal(slots: [Slot], plan: [Int], margin: Int) {
       + cut_penalty(slots, plan, margin)
 
   if slots.size > 0 { cost_from_ideal(slots[..slots.size - 1], plan, margin) }
+}
+
+proof fn rest_is_at_most_open(slots: [Slot], plan: [Int], count: Int) {
+  require fits(slots, plan) and 0 <= count <= slots.size
+  claim shares_taken(slots, plan)
+    <= shares_taken(slots[..count], plan) + slots[count..].sum(slot => slot.loan.open)
+  decreases slots.size - count
+
+  if count < slots.size { rest_is_at_most_open(slots, plan, count + 1) }
 }
 
 proof fn penalty_is_not_negative(tiers: Tiers, plan: [Int]) {
