@@ -76,3 +76,16 @@ try_book 200 '1 + n * n * 7919 % 100000' 4.25 1000000
 # Twenty huge all-or-nothing loans at one rate, beside many dearer loans of single shares.
 try_book 20000 '(n <= 20 ? 20000000 + n * n * n * 104729 % 30000000 : n * 7919 % 2000)' \
   '(n <= 20 ? 0.25 : 0.26 + n % 40 / 100)' '(n <= 20 ? 50000000 : 1)'
+
+# Two in five loans are at 0%, so they're searched twice.
+try_book 100000 'n * 7919 % 200000' '(n % 5 < 2 ? 0 : n % 7 / 10 + 0.1)' 100
+
+# Twenty all-or-nothing loans beside 100,000 that are excluded.
+awk 'BEGIN {
+  print "loan,borrower,open_quantity,rebate_rate,lot_size"
+  for (n = 1; n <= 20; n++) print "A" n ",Alder," 1000000 + n^5 * 7919 % 3999971 ",0.25,5000000"
+  for (n = 1; n <= 100000; n++) print "B" n ",Birch,1000,0.2" n % 10 ",1"
+}' > book.csv
+rm book.notices.csv
+printf 'load book.csv\nexclude Birch\nsell 10,000,000\n' | timeout 10 "$PROGRAM" > out
+grep -qx 'Covered, with 939 shares to spare.' out
