@@ -159,9 +159,9 @@ commands and questions is only tested.
 - A return or a cancellation is only recorded after a yes. It's for the notice, shares and day that
   you typed, and changes no other notice. That the question shows those same figures is only tested.
 - It's never for no shares, for more than are due, or for a day before the notice's Written day.
-- If the book has the loan, a cut leaves the notice's Recalled less Cancelled at whole lots, or at
-  the loan's entire remainder. That's as of the cut: a notice for a remainder stays as it is when
-  another notice is cancelled.
+- If the book has the loan, or one that looks the same in its place, a cut leaves the notice's
+  Recalled less Cancelled at whole lots, or at the loan's entire remainder. That's as of the cut: a
+  notice for a remainder stays as it is when another notice is cancelled.
 - You're always asked about one that meets these rules. A no, or a refusal before asking, changes
   nothing.
 - If all of the notices fit the book, a cancellation adds just its shares to its loan's open
@@ -199,27 +199,40 @@ commands and questions is only tested.
   books of up to 100,000 loans, each notice is checked, and the loss is only compared with that of
   going by rate.
 - The search's time and memory, on drawn books of up to 40 loans that have single shares beside up
-  to ten all-or-nothing loans, or beside a few large lots. See Speed for the books that are slow.
+  to ten all-or-nothing loans, beside a few large lots, or beside any lots at one rate. It's also
+  tested on three loans of large lots, small lots and single shares at any rates, and beside loans
+  with nothing open. See Speed for the books that are slow.
 
 Generated sessions of two traders, with sales, exclusions, writes, returns, cancellations, cuts,
 reloads, restarts and newer books, are also compared with a model after every step.
 
 ## Speed
-A book of single shares with up to twenty all-or-nothing loans is quick, whatever its quantities and
-rates. Books of 40 loans took 5 ms with ten of those, and 60 ms with twenty. A few loans in lots can
-take their place, so long as there are at most 1,048,576 ways to recall all that isn't single
-shares. Books of 100,000 loans took 0.3 to 0.5 s, whether they were like that or had ordinary lots.
-Loading one with 100,000 notices and recording a cancellation took 0.5 s.
+Loans that are excluded or have nothing open take no part in the search. These books are quick:
+- Single shares with up to twenty all-or-nothing loans, whatever their quantities and rates. Books
+  of 40 loans took 5 ms with ten of those, and 60 ms with twenty. A few loans in lots can take their
+  place, so long as there are at most 1,048,576 ways to recall all that isn't single shares. With
+  all twenty at 0%, a sale took 0.2 s and 90 MB.
+- Three loans, in large lots, small lots and single shares, whatever their rates. Drawn books with
+  up to 50 million shares a loan took under 0.2 s and 30 MB.
+- Up to 40 loans at one rate in a mix of lots, if single shares can make up the largest lot.
+- 100,000 loans in lots of 100 took 0.3 to 0.5 s at many rates, and 1.3 s and 170 MB at one. Loading
+  such a book with 100,000 notices and recording a cancellation took 0.5 s.
 
-But the search is exact and this is a knapsack problem, so some books are still slow, and it has no
-limit on time or memory:
-- Large all-or-nothing loans beside loans in small lots. Of books with ten of up to 50 million
-  shares and thirty loans in lots of 100, one in ten took over 5 s, and some took gigabytes.
-- Large all-or-nothing loans beside single shares, if there are more ways than that. With 21 of them
-  in 40 loans, over one book in ten took over 5 s. One of 50 million shares took 24 s and 1.7 GB
-  beside four loans of single shares and two of 2,000 lots each.
-- Forty large all-or-nothing loans at one rate took 2 s and 800 MB.
-- Thousands of loans with rates 0.0001% apart took over 5 s, and 3,000 at one rate with mixed lots
-  took 3 s.
+But the search is exact and this is a knapsack problem, so other books can be slow. **It has no
+limit on time or memory, and can use all of the machine's.** These figures are what was seen, and
+aren't the worst that can happen:
+- Large all-or-nothing loans at one rate. Each one more doubles the time and memory, even for `sell
+  100`. With up to 50 million shares each, 20 took 0.1 s and 90 MB, and 25 took 3 s and 2.5 GB.
+  **Thirty and forty were stopped at 8 GB, with no answer.** Thirty at 0% did the same beside a
+  dearer loan whose one lot could stand in for most of them.
+- More than twenty large all-or-nothing loans beside single shares, at different rates. With 21 in
+  40 loans, one book in eight was stopped at 5 s or 3 GB.
+- Several large lots or all-or-nothing loans beside loans in small lots, at different rates. Of
+  books of six or forty such loans, up to one in fifty took over a second, and some took over 5 s or
+  1 GB.
+- Rates that are 0.0001% apart, with mixed lots. Some books of three or four loans took seconds, and
+  one was stopped at 1.6 GB. Thousands of such loans have taken over 5 s.
+- Thousands of loans that have odd shares and one rate, which may be 0%. In lots of 1,000, 100,000
+  loans took 6 s and 800 MB. In lots of 10,000, 5,000 loans have taken from 3 s to 10 s, and 2 GB.
 
 Ctrl-C during a search ends the console, and writes nothing.
