@@ -49,14 +49,7 @@ pub fn Exclusions.set(edit self, offered: [Text], chosen: [Size]) {
   claim @follow_menu(old self, offered, chosen)
   claim every at in chosen { @has(offered[at]) }
 
-  for done, borrower in offered {
-    invariant every key: Text {
-      @keys.has(key)
-        == ((old @keys).has(key) and every other in offered[..done] { borrower_key(other) != key })
-    }
-
-    _ = @keys.swap_remove(borrower_key(borrower))
-  }
+  for borrower in offered { _ = @keys.swap_remove(borrower_key(borrower)) }
 
   for at in chosen { @keys.add(borrower_key(offered[at])) }
 }

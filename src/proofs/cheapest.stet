@@ -279,6 +279,5 @@ proof fn stays_needed(loans: [Loan], earlier: [Int], later: [Int], need: Int) {
   } by {
     spec smaller = later.with_item_at(at, less)
     prove is_valid_plan(loans, smaller) and pay_alike(loans, smaller, earlier)
-    prove smaller.sum() == later.sum() - later[at] + less
   }
 }

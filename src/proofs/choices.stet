@@ -89,6 +89,7 @@ proof fn first_loans_cost(singles: Singles, plan: [Int], last: Int, count: Int) 
       if count <= last {
         prove (margin - slot.loan.rate) * (slot.loan.open - taken) >= 0
       } else {
+        // A dearer loan's shares lose at least the marginal rate.
         prove (slot.loan.rate - margin) * taken >= 0
       }
     }

@@ -29,6 +29,4 @@ proof fn adding_fits_loan(added: [Notice], earlier: [Notice], listed: Book, net:
   prove if more > 0 {
     any loan in listed.loans { loan.id == id }
   }
-
-  prove if more > 0 { not net.misfits.has(id) }
 }
