@@ -1,42 +1,21 @@
 // These tests run the real main on a simulated machine.
-import extra/tui
 import server/scenarios {
-  CommandResult, HostProcess, becomes_true, check_all_or_nothing, read_file, read_file_bytes,
-  run_command, remove_file, set_disk_fault, start_command, write_file,
+  CommandResult, becomes_true, check_all_or_nothing, read_file, read_file_bytes, run_command,
+  remove_file, set_disk_fault, start_command, write_file,
+}
+import ./scenes/console {
+  backspace, console_with_book, ctrl_c, ctrl_d, down, enter, press, screen, session,
+  start_plain_console, typed_session, up,
+}
+import ./scenes/fixtures {
+  book, dated_header, loaded, notices, recorded, redraw_two_loans, with_book, with_records,
+  with_two_notices,
 }
 import ./sessions
 
-const book = """
-  loan,borrower,open_quantity,rebate_rate,lot_size
-  L1,Alder,950,0.10,100
-  L2,Birch,5000,0.11,1000
-  L3,Cedar,2000,2.5,100
-  """
-
-const loaded = "Loaded 3 loans, 7,950 shares open.\n"
-
-fn with_book(scene: fn()) {
-  scenarios.run(
-    main,
-    autostart: false,
-    settings: ["XDG_STATE_HOME=state"],
-    files: [("book.csv", book)],
-    scene,
-  )
-}
-
-// Runs a script that loads the book, and then has these lines.
-fn session(lines: Str) -> CommandResult { run_command("", input: "load book.csv\n{lines}") }
-
-// The same, but typed by a trader, who goes on after a refusal and then quits.
-fn typed_session(lines: Str) -> CommandResult {
-  console = sessions.start_plain_console()
-  (stdout, stderr) = sessions.enter(console, "load book.csv\n{lines}")
-  console.type_text("quit\nbook\n")
-  printed = console.stdout()
-  exit_code = console.wait_for_exit(1s) else panic("quit ends the console")
-  expect console.stdout() == printed
-  CommandResult { exit_code, stdout, stderr }
+// Runs the scene on a machine that has the console installed, and these settings and files.
+pub fn on_machine(settings: [Str] = [], files: [(Str, [u8])] = [], scene: fn()) {
+  scenarios.run(main, autostart: false, settings: settings, files: files, scene)
 }
 
 test "shows the book" with scenarios {
@@ -262,12 +241,6 @@ test "a number is a borrower's name, and never its place in the menu" with scena
   })
 }
 
-// The notices file's rows, without their times.
-fn notices() -> List<Text> {
-  text = read_file("book.notices.csv") else return []
-  text.lines().map(line => Text(line.cut(',').1 else panic("a row has several cells")))
-}
-
 test "writes the proposed notices after a yes" with scenarios {
   with_book(() => {
     result = session("sell 1170\nwrite\nYes\nwrite\n")
@@ -376,8 +349,6 @@ test "files that a spreadsheet saved can still be written to" with scenarios {
     expect notices() == ["loan,borrower,quantity", "L1,Alder,900", "L1,Alder,50"]
   })
 }
-
-const dated_header = "loan,borrower,open_quantity,rebate_rate,lot_size,as_of\n"
 
 test "a return that the book reflects isn't taken off again" with scenarios {
   with_book(() => {
@@ -512,28 +483,13 @@ test "whatever fails, all of a sale's notices are written or none" with scenario
 test "saying yes again after a failed write recalls the shares once" with scenarios {
   fault = each(scenarios.DiskFault.full, :error, :error_after(1))
   with_book(() => {
-    console = sessions.start_plain_console()
-    _ = sessions.enter(console, "load book.csv\nsell 400\nwrite")
+    console = start_plain_console()
+    _ = enter(console, "load book.csv\nsell 400\nwrite")
     set_disk_fault(fault)
-    expect sessions.enter(console, "y").1.contains("to see whether the notices")
+    expect enter(console, "y").1.contains("to see whether the notices")
     set_disk_fault(:ok)
-    _ = sessions.enter(console, "write\ny")
+    _ = enter(console, "write\ny")
     expect notices()[1..] == ["L1,Alder,400"]
-  })
-}
-
-// Notice 1 has 300 shares due, and notice 2 has none.
-const recorded = """
-  written_at,loan,borrower,quantity,returned,cancelled
-  2026-03-02T14:05:09Z,L1,Alder,400,100 on 2026-03-03,0
-  2026-03-02T14:05:09Z,L2,Birch,1000,,1000
-
-  """
-
-fn with_records(scene: fn()) {
-  with_book(() => {
-    write_file("book.notices.csv", recorded)
-    scene()
   })
 }
 
@@ -614,12 +570,12 @@ test "whatever fails, a return or a cancellation is recorded whole or not at all
 test "saying yes again after a failed save records the shares once" with scenarios {
   fault = each(scenarios.DiskFault.full, :error, :error_after(1))
   with_records(() => {
-    console = sessions.start_plain_console()
-    _ = sessions.enter(console, "load book.csv\nreturned 1 50 on 2026-03-04")
+    console = start_plain_console()
+    _ = enter(console, "load book.csv\nreturned 1 50 on 2026-03-04")
     set_disk_fault(fault)
-    expect sessions.enter(console, "y").1.contains("to see whether the notices")
+    expect enter(console, "y").1.contains("to see whether the notices")
     set_disk_fault(:ok)
-    _ = sessions.enter(console, "returned 1 50 on 2026-03-04\ny")
+    _ = enter(console, "returned 1 50 on 2026-03-04\ny")
     expect notices()[1] == "L1,Alder,400,100 on 2026-03-03 and 50 on 2026-03-04,0"
   })
 }
@@ -927,40 +883,9 @@ test "a book of two days is refused" with scenarios {
   })
 }
 
-// Notice 1 recalls 3,000 shares from Alder Bank, and notice 2 recalls 2,000 from Birch Capital.
-fn with_two_notices(alder_open: Int, scene: fn()) {
-  with_book(() => {
-    write_file(
-      "book.csv",
-      """
-        loan,borrower,open_quantity,rebate_rate,lot_size
-        L1,Alder Bank,{alder_open},0.1,100
-        L2,Birch Capital,4000,0.25,500
-        """,
-    )
-    write_file(
-      "book.notices.csv",
-      """
-        written_at,loan,borrower,quantity
-        2026-03-02T14:05:09.120433Z,L1,Alder Bank,3000
-        2026-03-02T14:05:09.120433Z,L2,Birch Capital,2000
-
-        """,
-    )
-    scene()
-  })
-}
-
-fn write_dated_book(alder_open: Int, as_of: Str) {
-  write_file(
-    "book.csv",
-    "{dated_header}L1,Alder Bank,{alder_open},0.1,100,{as_of}\nL2,Birch Capital,4000,0.25,500,{as_of}\n",
-  )
-}
-
 test "a notice is cut several times, and the rest is returned" with scenarios {
   with_two_notices(5000, () => {
-    write_dated_book(5000, "2026-03-02")
+    redraw_two_loans(5000, "2026-03-02")
     expect session("cancel 1 1,000\nn\ncancel 1 1,000\ny\nnotices\nbook\n") == CommandResult {
       stdout: """
         Loaded 2 loans, 4,000 shares open.
@@ -1003,7 +928,7 @@ test "a notice is cut several times, and the rest is returned" with scenarios {
         """,
     }
 
-    write_dated_book(3800, "2026-03-03")
+    redraw_two_loans(3800, "2026-03-03")
     next_day = "returned 1 on 2026-03-04\ny\ncancel 2 2000\ny\nnotices\nbook\n"
     expect session(next_day) == CommandResult {
       stdout: """
@@ -1129,7 +1054,7 @@ test "a cut of no shares or of two numbers changes nothing" with scenarios {
 
 test "a cut opens no shares that the book doesn't have" with scenarios {
   with_two_notices(5000, () => {
-    write_dated_book(2500, "2026-03-02")
+    redraw_two_loans(2500, "2026-03-02")
     first = session("cancel 1 400\ny\nbook\n").stdout
     expect first.contains("Check loan L1") and first.contains("\nL1    Alder Bank         0  100")
     expect session("cancel 1 400\ny\nbook\n").stdout.contains("\nL1    Alder Bank       300  100")
@@ -1402,49 +1327,22 @@ test "loans at 0% supply the fewest shares that complete another loan's cover" w
 }
 
 test "any session of two traders keeps the rules" (steps: sessions.Steps) with scenarios {
-  scenarios.run(main, autostart: false, () => _ = sessions.play(steps))
+  on_machine(() => _ = sessions.play(steps))
 }
 
 test "long sessions keep the rules" with scenarios {
   steps = sessions.long_session(each(0..12))
-  scenarios.run(main, autostart: false, () => expect sessions.play(steps).written >= 3)
+  on_machine(() => expect sessions.play(steps).written >= 3)
 }
 
 test "long sessions of returns and cancellations keep the rules" with scenarios {
   steps = sessions.session_of_returns(each(0..12))
-  scenarios.run(main, autostart: false, () => expect sessions.play(steps).recorded >= 3)
+  on_machine(() => expect sessions.play(steps).recorded >= 3)
 }
 
 test "long sessions of cuts keep the rules" with scenarios {
   steps = sessions.session_of_cuts(each(0..12))
-  scenarios.run(main, autostart: false, () => expect sessions.play(steps).cuts >= 1)
-}
-
-// The rest of the tests type at a terminal.
-
-const up = "\u{1b}[A"
-const down = "\u{1b}[B"
-const backspace = "\u{7f}"
-const ctrl_c = "\u{3}"
-const ctrl_d = "\u{4}"
-
-fn screen(console: HostProcess) -> Text {
-  var pane = tui.Pane.new(80, 60, 0)
-  _ = pane.push(console.terminal_output().bytes)
-  pane.frame(0).text()
-}
-
-// Types the keys, and waits for the screen to show the text.
-fn press(console: HostProcess, keys: Str, expected: Str) {
-  console.type_text(keys)
-  _ = becomes_true(1s, () => screen(console).contains(expected))
-  expect screen(console).contains(expected)
-}
-
-fn console_with_book() -> HostProcess {
-  console = start_command("", has_terminal: true)
-  press(console, "load book.csv\r", "Loaded 3 loans")
-  console
+  on_machine(() => expect sessions.play(steps).cuts >= 1)
 }
 
 test "a past command can be recalled and edited" with scenarios {
@@ -1574,16 +1472,10 @@ test "nothing is written once the notices have been moved away" with scenarios {
 }
 
 test "history is kept under the home folder by default" with scenarios {
-  scenarios.run(
-    main,
-    autostart: false,
-    settings: ["HOME=home"],
-    files: [("book.csv", book)],
-    () => {
-      _ = console_with_book()
-      expect read_file("home/.local/state/recall/history") == "load book.csv\n"
-    },
-  )
+  on_machine(settings: ["HOME=home"], files: [("book.csv", book)], () => {
+    _ = console_with_book()
+    expect read_file("home/.local/state/recall/history") == "load book.csv\n"
+  })
 }
 
 test "commands can be recalled in a later session" with scenarios {

@@ -1,9 +1,10 @@
 // Plays whole sessions at two consoles that share two books, for main.tests. After every step it
 // compares what was printed, and the notices on the disk, with a model.
 import random
-import server/scenarios { HostProcess, read_file, remove_file, start_command, wait, write_file }
+import server/scenarios { HostProcess, read_file, remove_file, write_file }
 import ./loans { Loan, Lot, Rate, Shares }
 import ./model
+import ./scenes/console { enter, start_plain_console }
 
 pub type Trader = ann | bo
 pub type Book = east | west
@@ -164,22 +165,6 @@ data Seat {
   view: View? = none,
   excluded: Set<Text> = Set(),
   shown: Shown? = none,
-}
-
-// A trader at a terminal that only shows plain lines. Unlike a script, it goes on after a refusal.
-pub fn start_plain_console() -> HostProcess {
-  console = start_command("TERM=dumb", has_piped_output: true, has_terminal: true)
-  wait(1s)
-  console
-}
-
-// Types the lines, and returns what they print and what they report as errors.
-pub fn enter(console: HostProcess, lines: Str) -> (Text, Text) {
-  (printed, reported) = (console.stdout().size, console.terminal_output().size)
-  console.type_text("{lines}\n")
-  wait(1s)
-  expect console.exit_code() is none
-  (console.stdout()[printed..], console.terminal_output()[reported..].replace("\r\n", "\n"))
 }
 
 fn Seat.enter(self, lines: Str) -> (Text, Text) { enter(@console, lines) }
