@@ -8,8 +8,8 @@ import ./scenes/console {
   start_plain_console, typed_session, up,
 }
 import ./scenes/fixtures {
-  book, dated_header, loaded, notices, recorded, redraw_two_loans, with_book, with_records,
-  with_two_notices,
+  book, header, loaded, notices, notices_header, recorded, redraw_two_loans, with_book,
+  with_records, with_two_notices, write_book, write_dated_book, write_notices, write_records,
 }
 import ./sessions
 
@@ -87,7 +87,7 @@ test "a script stops at a bad command" with scenarios {
 
 test "the largest amounts are printed exactly" with scenarios {
   with_book(() => {
-    write_file("book.csv", "{book.lines()[0]}\nL1,Alder,1000000000000,99.9999,1\n")
+    write_book("L1,Alder,1000000000000,99.9999,1\n")
     expect session("sell 999,999,999,999").stdout.ends_with("""
       Recalling 999,999,999,999 shares loses 999,998,999,999.000001 of rebate a year for each 1.00 of share price.
       Covered exactly.
@@ -98,7 +98,7 @@ test "the largest amounts are printed exactly" with scenarios {
 
 test "an empty book leaves all of a sale uncovered" with scenarios {
   with_book(() => {
-    write_file("book.csv", book.lines()[0])
+    write_file("book.csv", header)
     result = typed_session("exclude\nsell 5\nwrite\nload")
     expect result.stdout.ends_with("No recalls.\nUNCOVERED: 5 shares.\n")
     expect result.stderr == """
@@ -172,7 +172,6 @@ test "a zero-width space in a name doesn't get a borrower past its exclusion" wi
 }
 
 const banks = """
-  loan,borrower,open_quantity,rebate_rate,lot_size
   L1,Alder Bank,950,0.10,100
   L2,Birch Capital,2000,0.20,500
   L3,Cedar,600,0.50,100
@@ -182,7 +181,7 @@ const banks = """
 test "each name adds an exclusion and proposes the sale again, and the menu lifts one"
     with scenarios {
   with_book(() => {
-    write_file("book.csv", banks)
+    write_book(banks)
     anyone = session("sell 900").stdout.cut('\n').1 else panic("a proposal follows the load")
     from_birch = """
       Excluded: Alder Bank
@@ -220,7 +219,7 @@ test "each name adds an exclusion and proposes the sale again, and the menu lift
 
 test "a part of a name is refused" with scenarios {
   with_book(() => {
-    write_file("book.csv", banks)
+    write_book(banks)
     expect session("exclude Alder\nsell 900\nwrite\ny\n") == CommandResult {
       exit_code: 1,
       stdout: "Loaded 4 loans, 3,950 shares open.\n",
@@ -231,10 +230,7 @@ test "a part of a name is refused" with scenarios {
 
 test "a number is a borrower's name, and never its place in the menu" with scenarios {
   with_book(() => {
-    write_file(
-      "book.csv",
-      "{book.lines()[0]}\nL1,2,500,0.10,100\nL2,10,500,0.20,100\nL3,Cedar,500,0.30,100",
-    )
+    write_book("L1,2,500,0.10,100\nL2,10,500,0.20,100\nL3,Cedar,500,0.30,100")
     result = session("exclude 2\nsell 200\nexclude 3\n")
     expect result.stdout.contains("\nExcluded: 2\n") and result.stdout.contains("\nL2    10  ")
     expect result.exit_code == 1 and result.stderr == "error: the book has no borrower \"3\"\n"
@@ -281,10 +277,7 @@ test "a script that fails to exclude a borrower doesn't recall from it" with sce
 test "a script protects the borrower that it names, whoever else is in the book" with scenarios {
   alder = each("", "L0,Alder,1000,0.90,100\n")
   with_book(() => {
-    write_file(
-      "book.csv",
-      "{book.lines()[0]}\n{alder}L1,Birch,1000,0.10,100\nL2,Cedar,1000,0.50,100",
-    )
+    write_book("{alder}L1,Birch,1000,0.10,100\nL2,Cedar,1000,0.50,100")
     result = session("exclude Birch\nsell 300\nwrite\ny\n")
     expect result.stderr == "" and result.exit_code == 0
     expect result.stdout.lines()[1..4] == [
@@ -341,10 +334,7 @@ test "shares aren't recalled twice, in this session or a later one" with scenari
 test "files that a spreadsheet saved can still be written to" with scenarios {
   with_book(() => {
     write_file("book.csv", "\u{feff}{book.replace("\n", "\r\n")}")
-    write_file(
-      "book.notices.csv",
-      "\u{feff}written_at,loan,borrower,quantity\r\nnoon,L1,Alder,900\r\n",
-    )
+    write_file("book.notices.csv", "\u{feff}{notices_header}\r\nnoon,L1,Alder,900\r\n")
     expect session("sell 50\nwrite\ny\n").exit_code == 0
     expect notices() == ["loan,borrower,quantity", "L1,Alder,900", "L1,Alder,50"]
   })
@@ -352,21 +342,16 @@ test "files that a spreadsheet saved can still be written to" with scenarios {
 
 test "a return that the book reflects isn't taken off again" with scenarios {
   with_book(() => {
-    write_file(
-      "book.notices.csv",
-      """
-        written_at,loan,borrower,quantity,returned,cancelled
-        2026-03-02T14:05:09Z,L1,Alder,300,300 on 2026-03-04,0
-
-        """,
-    )
-    write_file("book.csv", "{dated_header}L1,Alder,1000,0.10,100,2026-03-03\n")
+    write_records("""
+      2026-03-02T14:05:09Z,L1,Alder,300,300 on 2026-03-04,0
+      """)
+    write_dated_book("L1,Alder,1000,0.10,100,2026-03-03\n")
     expect session("").stdout == """
       Loaded 1 loan, 700 shares open.
       That's after 300 shares already recalled in book.notices.csv.
 
       """
-    write_file("book.csv", "{dated_header}L1,Alder,700,0.10,100,2026-03-04\n")
+    write_dated_book("L1,Alder,700,0.10,100,2026-03-04\n")
     expect session("").stdout == "Loaded 1 loan, 700 shares open.\n"
   })
 }
@@ -374,10 +359,7 @@ test "a return that the book reflects isn't taken off again" with scenarios {
 test "notices that don't fit refuse an undated book, and are pointed out in a dated one"
     with scenarios {
   with_book(() => {
-    write_file(
-      "book.notices.csv",
-      "written_at,loan,borrower,quantity\n,L\u{1b},Birch,5\n,L1,Alder,951\n",
-    )
+    write_notices(",L\u{1b},Birch,5\n,L1,Alder,951")
     refused = session("")
     expect refused.exit_code == 1 and refused.stdout == ""
     expect refused.stderr.ends_with(
@@ -388,10 +370,10 @@ test "notices that don't fit refuse an undated book, and are pointed out in a da
       Check loan L1: its notices don't fit the book.
 
       """
-    write_file("book.csv", "{dated_header}L1,Alder,950,0.10,100,2026-03-04\n")
+    write_dated_book("L1,Alder,950,0.10,100,2026-03-04\n")
     expect session("").stdout
       == "Loaded 1 loan, 0 shares open.\nThat's after 950 shares already recalled in book.notices.csv.\n{checks}"
-    write_file("book.csv", dated_header)
+    write_dated_book("")
     expect session("").stdout == "Loaded 0 loans, 0 shares open.\n{checks}"
   })
 }
@@ -400,15 +382,10 @@ test "lists the notices in the order written, whatever their cells hold" with sc
   with_book(() => {
     expect run_command("", input: "notices").stderr == "error: no book is loaded. Type load FILE\n"
     expect session("notices").stdout == "{loaded}No notices.\n"
-    write_file(
-      "book.notices.csv",
-      """
-        written_at,loan,borrower,quantity,returned,cancelled
-        2026-03-02T23:30:00-05:00,L2,Birch,4000,30 on 2026-03-04 and 1000 on 2026-03-03,0
-        noon\u{7},L\u{1b},"Do\nve",1500,,1500
-
-        """,
-    )
+    write_records("""
+      2026-03-02T23:30:00-05:00,L2,Birch,4000,30 on 2026-03-04 and 1000 on 2026-03-03,0
+      noon\u{7},L\u{1b},"Do\nve",1500,,1500
+      """)
     expect session("sell 100\nwrite\ny\nnotices").stdout.ends_with("""
       Notice  Written     Loan  Borrower  Recalled  Returned  Cancelled    Due
       1       2026-03-02  L2    Birch        4,000     1,030          0  2,970
@@ -422,7 +399,7 @@ test "lists the notices in the order written, whatever their cells hold" with sc
 
 test "damaged notices stop the book from loading" with scenarios {
   with_book(() => {
-    write_file("book.notices.csv", "written_at,loan,borrower,quantity\n,L1,Alder,lots\n")
+    write_notices(",L1,Alder,lots")
     expect session("").stderr
       .ends_with("book.notices.csv: line 2: quantity must be a number of shares\n")
     write_file("book.notices.csv", [0xff, '\n'])
@@ -438,12 +415,9 @@ fn expect_cut_short(result: CommandResult) {
 }
 
 test "a notice that lost its last digits doesn't free the rest of its loan" with scenarios {
-  cut = "written_at,loan,borrower,quantity\n2027-01-07T13:47:53.507598Z,L-101,Alder Bank,95"
+  cut = "{notices_header}\n2027-01-07T13:47:53.507598Z,L-101,Alder Bank,95"
   with_book(() => {
-    write_file(
-      "book.csv",
-      "{book.lines()[0]}\nL-101,Alder Bank,9550,0.10,100\nL-102,Birch Capital,50000,0.15,5000\n",
-    )
+    write_book("L-101,Alder Bank,9550,0.10,100\nL-102,Birch Capital,50000,0.15,5000\n")
     write_file("book.notices.csv", cut)
     expect_cut_short(session("sell 9400\n"))
     expect read_file("book.notices.csv") == cut
@@ -597,24 +571,15 @@ test "records that are cut at any byte only load if whole lines are left" with s
 
 test "a recall is followed over three days' books" with scenarios {
   with_book(() => {
-    write_file(
-      "book.csv",
-      """
-        loan,borrower,open_quantity,rebate_rate,lot_size,as_of
-        L1,Alder Bank,1000,0.10,100,2026-03-02
-        L2,Birch,2000,0.25,500,2026-03-02
-        L3,Cedar,600,0.90,100,2026-03-02
-        """,
-    )
-    write_file(
-      "book.notices.csv",
-      """
-        written_at,loan,borrower,quantity
-        2026-03-02T14:05:09.120433Z,L1,Alder Bank,300
-        2026-03-02T14:05:09.120433Z,L2,Birch,1000
-
-        """,
-    )
+    write_dated_book("""
+      L1,Alder Bank,1000,0.10,100,2026-03-02
+      L2,Birch,2000,0.25,500,2026-03-02
+      L3,Cedar,600,0.90,100,2026-03-02
+      """)
+    write_notices("""
+      2026-03-02T14:05:09.120433Z,L1,Alder Bank,300
+      2026-03-02T14:05:09.120433Z,L2,Birch,1000
+      """)
     script = "notices\nreturned 1 130 on 2026-03-03\ny\nreturned 1 on 2026-03-04\n"
       + "y\nreturned 2 500 on 2026-03-03\nn\nnotices\nbook\n"
     expect session(script) == CommandResult {
@@ -645,15 +610,11 @@ test "a recall is followed over three days' books" with scenarios {
     }
 
     // The next book reflects only the first return.
-    write_file(
-      "book.csv",
-      """
-        loan,borrower,open_quantity,rebate_rate,lot_size,as_of
-        L1,Alder Bank,870,0.10,100,2026-03-03
-        L2,Birch,2000,0.25,500,2026-03-03
-        L3,Cedar,600,0.90,100,2026-03-03
-        """,
-    )
+    write_dated_book("""
+      L1,Alder Bank,870,0.10,100,2026-03-03
+      L2,Birch,2000,0.25,500,2026-03-03
+      L3,Cedar,600,0.90,100,2026-03-03
+      """)
     expect session("book\nsell 700\n") == CommandResult {
       stdout: """
         Loaded 3 loans, 2,300 shares open.
@@ -673,15 +634,11 @@ test "a recall is followed over three days' books" with scenarios {
     }
 
     // A return that the book already reflects covers the pending sale.
-    write_file(
-      "book.csv",
-      """
-        loan,borrower,open_quantity,rebate_rate,lot_size,as_of
-        L1,Alder Bank,700,0.10,100,2026-03-04
-        L2,Birch,1200,0.25,500,2026-03-04
-        L3,Cedar,600,0.90,100,2026-03-04
-        """,
-    )
+    write_dated_book("""
+      L1,Alder Bank,700,0.10,100,2026-03-04
+      L2,Birch,1200,0.25,500,2026-03-04
+      L3,Cedar,600,0.90,100,2026-03-04
+      """)
     expect session(
       "sell 1700\nreturned 2 800 on 2026-03-04\ny\nnotices\nreturned 2 201 on 2026-03-05\ny\n"
     )
@@ -718,15 +675,11 @@ test "a recall is followed over three days' books" with scenarios {
 
 test "cancelled shares are open again at once" with scenarios {
   with_book(() => {
-    write_file(
-      "book.csv",
-      """
-        loan,borrower,open_quantity,rebate_rate,lot_size
-        L1,Alder Bank,1000,0.10,100
-        L2,Birch,2000,0.25,500
-        L3,Cedar,600,0.90,100
-        """,
-    )
+    write_book("""
+      L1,Alder Bank,1000,0.10,100
+      L2,Birch,2000,0.25,500
+      L3,Cedar,600,0.90,100
+      """)
     script = "notices\nsell 1500\nwrite\ny\nsell 800\ncancel 1\nn\ncancel 1\ny\n"
       + "write\ny\nexclude Birch\ncancel 2\ny\nbook\ncancel 1\ny\n"
     expect session(script) == CommandResult {
@@ -775,25 +728,16 @@ test "cancelled shares are open again at once" with scenarios {
 
 test "returns and cancellations make a loan's notices fit" with scenarios {
   with_book(() => {
-    write_file(
-      "book.csv",
-      """
-        loan,borrower,open_quantity,rebate_rate,lot_size,as_of
-        L1,Alder Bank,200,0.10,100,2026-03-04
-        L3,Dogwood,600,0.90,100,2026-03-04
-        L4,Elm,400,1.50,100,2026-03-04
-        """,
-    )
-    write_file(
-      "book.notices.csv",
-      """
-        written_at,loan,borrower,quantity
-        2026-03-02T14:05:09.120433Z,L2,Birch,2000
-        2026-03-02T14:05:09.120433Z,L1,Alder Bank,800
-        2026-03-03T09:30:00.000125Z,L3,Cedar,100
-
-        """,
-    )
+    write_dated_book("""
+      L1,Alder Bank,200,0.10,100,2026-03-04
+      L3,Dogwood,600,0.90,100,2026-03-04
+      L4,Elm,400,1.50,100,2026-03-04
+      """)
+    write_notices("""
+      2026-03-02T14:05:09.120433Z,L2,Birch,2000
+      2026-03-02T14:05:09.120433Z,L1,Alder Bank,800
+      2026-03-03T09:30:00.000125Z,L3,Cedar,100
+      """)
     script = "book\nreturned 1 on 2026-03-04\ny\nreturned 2 700 on 2026-03-03\n"
       + "y\ncancel 3\ny\nload book.csv\nsell 300\nnotices\n"
     expect session(script) == CommandResult {
@@ -832,14 +776,10 @@ test "returns and cancellations make a loan's notices fit" with scenarios {
     }
 
     // An undated book reflects no returns.
-    write_file(
-      "book.csv",
-      """
-        loan,borrower,open_quantity,rebate_rate,lot_size
-        L1,Alder Bank,1000,0.10,100
-        L2,Birch,2000,0.25,500
-        """,
-    )
+    write_book("""
+      L1,Alder Bank,1000,0.10,100
+      L2,Birch,2000,0.25,500
+      """)
     expect session("book\nreturned 2 on 2026-03-01\ny\n") == CommandResult {
       exit_code: 1,
       stderr: "error: notice 2 wasn't written until 2026-03-02\n",
@@ -854,13 +794,9 @@ test "returns and cancellations make a loan's notices fit" with scenarios {
         """,
     }
 
-    write_file(
-      "book.csv",
-      """
-        loan,borrower,open_quantity,rebate_rate,lot_size
-        L1,Alder Bank,1000,0.10,100
-        """,
-    )
+    write_book("""
+      L1,Alder Bank,1000,0.10,100
+      """)
     refused = session("notices\n")
     expect refused.exit_code == 1 and refused.stdout == ""
     expect refused.stderr.contains("L2") and refused.stderr.contains("as_of")
@@ -869,14 +805,10 @@ test "returns and cancellations make a loan's notices fit" with scenarios {
 
 test "a book of two days is refused" with scenarios {
   with_book(() => {
-    write_file(
-      "book.csv",
-      """
-        loan,borrower,open_quantity,rebate_rate,lot_size,as_of
-        L1,Alder Bank,1000,0.10,100,2026-03-02
-        L2,Birch,2000,0.25,500,2026-03-03
-        """,
-    )
+    write_dated_book("""
+      L1,Alder Bank,1000,0.10,100,2026-03-02
+      L2,Birch,2000,0.25,500,2026-03-03
+      """)
     refused = session("book\n")
     expect refused.exit_code == 1 and refused.stdout == ""
     expect refused.stderr.contains("as_of")
@@ -1064,22 +996,13 @@ test "a cut opens no shares that the book doesn't have" with scenarios {
 test "a loan whose id has lost its zeros has nothing open until its notice is cancelled"
     with scenarios {
   with_book(() => {
-    write_file(
-      "book.csv",
-      """
-        loan,borrower,open_quantity,rebate_rate,lot_size,as_of
-        123,Alder,950,1,100,2026-12-08
-        124,Birch,1000,2,100,2026-12-08
-        """,
-    )
-    write_file(
-      "book.notices.csv",
-      """
-        written_at,loan,borrower,quantity
-        2026-12-07T10:00:00Z,00123,Alder,900
-
-        """,
-    )
+    write_dated_book("""
+      123,Alder,950,1,100,2026-12-08
+      124,Birch,1000,2,100,2026-12-08
+      """)
+    write_notices("""
+      2026-12-07T10:00:00Z,00123,Alder,900
+      """)
     expect session("book\nsell 900\ncancel 1\ny\n") == CommandResult {
       stdout: """
         Loaded 2 loans, 1,000 shares open.
@@ -1109,24 +1032,15 @@ test "a loan whose id has lost its zeros has nothing open until its notice is ca
 
 test "nor has one whose id has changed in case, or in how an accent is encoded" with scenarios {
   with_book(() => {
-    write_file(
-      "book.csv",
-      """
-        loan,borrower,open_quantity,rebate_rate,lot_size,as_of
-        l1,Alder,950,1,100,2026-12-08
-        é2,Birch,950,2,100,2026-12-08
-        L3,Cedar,500,3,100,2026-12-08
-        """,
-    )
-    write_file(
-      "book.notices.csv",
-      """
-        written_at,loan,borrower,quantity
-        2026-12-07T10:00:00Z,L1,Alder,900
-        2026-12-07T10:00:00Z,e\u{301}2,Birch,900
-
-        """,
-    )
+    write_dated_book("""
+      l1,Alder,950,1,100,2026-12-08
+      é2,Birch,950,2,100,2026-12-08
+      L3,Cedar,500,3,100,2026-12-08
+      """)
+    write_notices("""
+      2026-12-07T10:00:00Z,L1,Alder,900
+      2026-12-07T10:00:00Z,e\u{301}2,Birch,900
+      """)
     expect session("book\nsell 900\n") == CommandResult {
       stdout: """
         Loaded 3 loans, 500 shares open.
@@ -1151,25 +1065,16 @@ test "nor has one whose id has changed in case, or in how an accent is encoded" 
 
 test "a notice with a loan's exact id leaves alone the loans that look the same" with scenarios {
   with_book(() => {
-    write_file(
-      "book.csv",
-      """
-        loan,borrower,open_quantity,rebate_rate,lot_size,as_of
-        0123,Alder,300,1,100,2026-12-08
-        123,Alder,300,2,100,2026-12-08
-        L1,Birch,500,3,100,2026-12-08
-        l1,Birch,500,4,100,2026-12-08
-        """,
-    )
-    write_file(
-      "book.notices.csv",
-      """
-        written_at,loan,borrower,quantity
-        2026-12-07T10:00:00Z,123,Alder,100
-        2026-12-07T10:00:00Z,L1,Birch,900
-
-        """,
-    )
+    write_dated_book("""
+      0123,Alder,300,1,100,2026-12-08
+      123,Alder,300,2,100,2026-12-08
+      L1,Birch,500,3,100,2026-12-08
+      l1,Birch,500,4,100,2026-12-08
+      """)
+    write_notices("""
+      2026-12-07T10:00:00Z,123,Alder,100
+      2026-12-07T10:00:00Z,L1,Birch,900
+      """)
     expect session("book\n") == CommandResult {
       stdout: """
         Loaded 4 loans, 1,000 shares open.
@@ -1189,17 +1094,13 @@ test "a notice with a loan's exact id leaves alone the loans that look the same"
 
 test "a Turkish name in capitals is the same borrower, and is excluded with it" with scenarios {
   with_book(() => {
-    write_file(
-      "book.csv",
-      """
-        loan,borrower,open_quantity,rebate_rate,lot_size
-        L1,Yapı Kredi,1000,0.1,100
-        L2,YAPI KREDİ,1000,0.2,100
-        L3,Akbank Yatırım,1000,0.3,100
-        L4,AKBANK YATIRIM,1000,0.4,100
-        L5,Cedar,1000,0.5,100
-        """,
-    )
+    write_book("""
+      L1,Yapı Kredi,1000,0.1,100
+      L2,YAPI KREDİ,1000,0.2,100
+      L3,Akbank Yatırım,1000,0.3,100
+      L4,AKBANK YATIRIM,1000,0.4,100
+      L5,Cedar,1000,0.5,100
+      """)
     expect session("exclude Yapı Kredi\nsell 500\nexclude AKBANK YATIRIM\nwrite\ny\nbook\n")
       == CommandResult {
         stdout: """
@@ -1234,15 +1135,11 @@ test "a Turkish name in capitals is the same borrower, and is excluded with it" 
 
 test "a sale on large lots, lots of 100 and single shares is covered exactly" with scenarios {
   with_book(() => {
-    write_file(
-      "book.csv",
-      """
-        loan,borrower,open_quantity,rebate_rate,lot_size
-        L1,Alder,40000000,0.25,10000000
-        L2,Birch,25000000,0.25,100
-        L3,Cedar,18000000,0.25,1
-        """,
-    )
+    write_book("""
+      L1,Alder,40000000,0.25,10000000
+      L2,Birch,25000000,0.25,100
+      L3,Cedar,18000000,0.25,1
+      """)
     expect session("sell 50\nsell 82,999,950\n") == CommandResult {
       stdout: """
         Loaded 3 loans, 83,000,000 shares open.
@@ -1266,15 +1163,11 @@ test "a sale on large lots, lots of 100 and single shares is covered exactly" wi
 
 test "loans at 0% supply the fewest shares that cover a sale" with scenarios {
   with_book(() => {
-    write_file(
-      "book.csv",
-      """
-        loan,borrower,open_quantity,rebate_rate,lot_size
-        L1,Alder,5000000,0,1000000
-        L2,Birch,1000,0,100
-        L3,Cedar,10,1,1
-        """,
-    )
+    write_book("""
+      L1,Alder,5000000,0,1000000
+      L2,Birch,1000,0,100
+      L3,Cedar,10,1,1
+      """)
     expect session("sell 900\nsell 1,000,050\nsell 1,005\n") == CommandResult {
       stdout: """
         Loaded 3 loans, 5,001,010 shares open.
@@ -1302,15 +1195,11 @@ test "loans at 0% supply the fewest shares that cover a sale" with scenarios {
 
 test "loans at 0% supply the fewest shares that complete another loan's cover" with scenarios {
   with_book(() => {
-    write_file(
-      "book.csv",
-      """
-        loan,borrower,open_quantity,rebate_rate,lot_size
-        L1,Alder,100,0,100
-        L2,Birch,1000,0,1000
-        L3,Cedar,5000,1,5000
-        """,
-    )
+    write_book("""
+      L1,Alder,100,0,100
+      L2,Birch,1000,0,1000
+      L3,Cedar,5000,1,5000
+      """)
     expect session("sell 5,050\n") == CommandResult {
       stdout: """
         Loaded 3 loans, 6,100 shares open.
