@@ -1,10 +1,10 @@
 // These tests run the real main on a simulated machine.
 import server/scenarios {
-  CommandResult, becomes_true, check_all_or_nothing, read_file, read_file_bytes, run_command,
-  remove_file, set_disk_fault, start_command, write_file,
+  CommandResult, check_all_or_nothing, read_file, read_file_bytes, run_command, remove_file,
+  set_disk_fault, start_command, write_file,
 }
 import ./scenes/console {
-  backspace, console_with_book, ctrl_c, ctrl_d, down, enter, press, screen, session,
+  backspace, console_with_book, ctrl_c, ctrl_d, down, enter, press, race_to_save, screen, session,
   start_plain_console, typed_session, up,
 }
 import ./scenes/fixtures {
@@ -1278,14 +1278,8 @@ test "Enter or Ctrl-C at the question writes nothing, and a yes still can" with 
 
 test "of two traders who say yes at once, only one recalls the shares" with scenarios {
   with_book(() => {
-    consoles = [console_with_book(), console_with_book()]
-    for console in consoles { press(console, "sell 900\rwrite\r", "for 900 shares?") }
-    for console in consoles { console.type_text("y\r") }
-    expect becomes_true(
-      5s,
-      () => consoles.count(console => screen(console).contains("nothing was written")) == 1,
-    )
-    expect consoles.count(console => screen(console).contains("Wrote 1 recall notice")) == 1
+    sale = ("sell 900\rwrite\r", "for 900 shares?")
+    _ = race_to_save(sale, sale, "Wrote 1 recall notice")
     expect notices()[1..] == ["L1,Alder,900"]
   })
 }
@@ -1293,17 +1287,13 @@ test "of two traders who say yes at once, only one recalls the shares" with scen
 test "of a return and a cancellation of the same shares at once, only one is recorded"
     with scenarios {
   with_records(() => {
-    consoles = [console_with_book(), console_with_book()]
-    press(consoles[0], "returned 1 on 2026-03-04\r", "Record 300 shares of notice 1")
-    press(consoles[1], "cancel 1\r", "Cancel 300 shares of notice 1")
-    for console in consoles { console.type_text("y\r") }
-    expect becomes_true(
-      5s,
-      () => consoles.count(console => screen(console).contains("nothing was written")) == 1,
+    winner = race_to_save(
+      ("returned 1 on 2026-03-04\r", "Record 300 shares of notice 1"),
+      ("cancel 1\r", "Cancel 300 shares of notice 1"),
+      "Notice 1 has 0 shares due.",
     )
-    expect consoles.count(console => screen(console).contains("Notice 1 has 0 shares due.")) == 1
     expect notices()[1]
-      == if screen(consoles[0]).contains("0 shares due.") {
+      == if winner == 0 {
         "L1,Alder,400,100 on 2026-03-03 and 300 on 2026-03-04,0"
       } else {
         "L1,Alder,400,100 on 2026-03-03,300"
@@ -1313,17 +1303,8 @@ test "of a return and a cancellation of the same shares at once, only one is rec
 
 test "of two cuts of one notice at once, only one is recorded" with scenarios {
   with_records(() => {
-    consoles = [console_with_book(), console_with_book()]
-    for console in consoles {
-      press(console, "cancel 1 100\r", "Cancel 100 shares of notice 1")
-    }
-
-    for console in consoles { console.type_text("y\r") }
-    expect becomes_true(
-      5s,
-      () => consoles.count(console => screen(console).contains("nothing was written")) == 1,
-    )
-    expect consoles.count(console => screen(console).contains("Notice 1 has 200 shares due.")) == 1
+    cut = ("cancel 1 100\r", "Cancel 100 shares of notice 1")
+    _ = race_to_save(cut, cut, "Notice 1 has 200 shares due.")
     expect notices()[1] == "L1,Alder,400,100 on 2026-03-03,100"
   })
 }

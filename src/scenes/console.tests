@@ -58,3 +58,17 @@ pub fn console_with_book() -> HostProcess {
   press(console, "load book.csv\r", "Loaded 3 loans")
   console
 }
+
+// Two traders each type some keys and are asked a question, and then both say yes at once. Expects
+// one to be refused and just one to be told `saved`, and returns the position of that one.
+pub fn race_to_save(first: (Str, Str), second: (Str, Str), saved: Str) -> Int {
+  consoles = [console_with_book(), console_with_book()]
+  for at, (keys, question) in [first, second] { press(consoles[at], keys, question) }
+  for console in consoles { console.type_text("y\r") }
+  expect becomes_true(
+    5s,
+    () => consoles.count(console => screen(console).contains("nothing was written")) == 1,
+  )
+  expect consoles.count(console => screen(console).contains(saved)) == 1
+  if screen(consoles[0]).contains(saved) { 0 } else { 1 }
+}
