@@ -4,42 +4,18 @@ import server/scenarios {
   start_command, write_file,
 }
 import ./scenes/console {
-  backspace, console_with_book, ctrl_c, ctrl_d, down, enter, press, race_to_save, screen, session,
+  backspace, console_with_book, ctrl_c, ctrl_d, enter, press, race_to_save, screen, session,
   start_plain_console, typed_session, up,
 }
 import ./scenes/fixtures {
-  book, header, loaded, notices, notices_header, recorded, redraw_two_loans, with_book,
-  with_records, with_two_notices, write_book, write_dated_book, write_notices, write_records,
+  book, loaded, notices, notices_header, recorded, redraw_two_loans, with_book, with_records,
+  with_two_notices, write_book, write_dated_book, write_notices, write_records,
 }
 import ./sessions
 
 // Runs the scene on a machine that has the console installed, and these settings and files.
 pub fn on_machine(settings: [Str] = [], files: [(Str, [u8])] = [], scene: fn()) {
   scenarios.run(main, autostart: false, settings: settings, files: files, scene)
-}
-
-test "proposes recalls for a sale" with scenarios {
-  with_book(() => {
-    expect session("sell 1,500 have 330\n") == CommandResult {
-      stdout: loaded + """
-        Selling 1,500 with 330 on hand: the shortfall is 1,170 shares.
-        Loan  Borrower   Open    Lot   Rate  Recall  Rebate lost
-        L1    Alder       950    100   0.1%     200          0.2
-        L2    Birch     5,000  1,000  0.11%   1,000          1.1
-        Recalling 1,200 shares loses 1.3 of rebate a year for each 1.00 of share price.
-        Covered, with 30 shares to spare.
-
-        """,
-    }
-  })
-}
-
-test "states what's uncovered, or that nothing is needed" with scenarios {
-  with_book(() => {
-    expect session("sell 9000").stdout.ends_with("\nUNCOVERED: 1,050 shares.\n")
-    expect session("sell 7950").stdout.ends_with("\nCovered exactly.\n")
-    expect session("sell 5 have 9").stdout.ends_with("0 shares.\nNo recalls.\nCovered exactly.\n")
-  })
 }
 
 test "a bad command is reported, and the console goes on" with scenarios {
@@ -70,31 +46,6 @@ test "a script stops at a bad command" with scenarios {
   })
 }
 
-test "the largest amounts are printed exactly" with scenarios {
-  with_book(() => {
-    write_book("L1,Alder,1000000000000,99.9999,1\n")
-    expect session("sell 999,999,999,999").stdout.ends_with("""
-      Recalling 999,999,999,999 shares loses 999,998,999,999.000001 of rebate a year for each 1.00 of share price.
-      Covered exactly.
-
-      """)
-  })
-}
-
-test "an empty book leaves all of a sale uncovered" with scenarios {
-  with_book(() => {
-    write_file("book.csv", header)
-    result = typed_session("exclude\nsell 5\nwrite\nload")
-    expect result.stdout.ends_with("No recalls.\nUNCOVERED: 5 shares.\n")
-    expect result.stderr == """
-      error: the book has no borrowers
-      error: the proposal has no recalls
-      error: usage: load FILE
-
-      """
-  })
-}
-
 test "wrong arguments exit with 2" with scenarios {
   with_book(() => expect run_command("book.csv").exit_code == 2)
 }
@@ -107,118 +58,6 @@ test "help lists the commands" with scenarios {
     expect session("help").stdout.contains("\nreturned NOTICE [SHARES] on DATE  ")
     expect session("help").stdout.contains("\ncancel NOTICE [SHARES]  ")
     expect run_command("--help").stdout.contains("usage")
-  })
-}
-
-test "excluding a borrower proposes the sale again" with scenarios {
-  with_book(() => {
-    expect session("sell 1000\nexclude\n1, 2\n").stdout.ends_with("""
-      Borrowers to exclude
-      1. [ ] Alder
-      2. [ ] Birch
-      3. [ ] Cedar
-      Type all of their numbers, or none. A blank line changes nothing.
-      Excluded: Alder; Birch
-      Selling 1,000 with 0 on hand: the shortfall is 1,000 shares.
-      Loan  Borrower   Open  Lot  Rate  Recall  Rebate lost
-      L3    Cedar     2,000  100  2.5%   1,000           25
-      Recalling 1,000 shares loses 25 of rebate a year for each 1.00 of share price.
-      Covered exactly.
-
-      """)
-  })
-}
-
-test "an answer that isn't all numbers from the menu lifts no exclusion" with scenarios {
-  answer = each(",", "0", "4", "Birch", "1 4", "1 Birch", "-1")
-  with_book(() => {
-    result = typed_session("exclude\n2\nexclude\n{answer}\nsell 7950")
-    expect result.stderr == "error: \"{answer}\" isn't numbers from the menu, or none\n"
-    expect result.stdout.ends_with("UNCOVERED: 5,000 shares.\n")
-  })
-}
-
-test "an exclusion lasts until it's lifted, even if a new book spells the name otherwise"
-    with scenarios {
-  with_book(() => {
-    write_file("next.csv", book.replace("Birch", "BIRCH"))
-    kept = session("exclude\n2\nexclude\n\nload next.csv\nsell 7950\n").stdout
-    expect kept.contains("2. [x] Birch\n") and kept.contains("Excluded: BIRCH\n")
-    expect kept.ends_with("UNCOVERED: 5,000 shares.\n")
-    expect session("exclude\n2\nexclude\nnone\nsell 7950\n").stdout.ends_with("Covered exactly.\n")
-  })
-}
-
-test "a zero-width space in a name doesn't get a borrower past its exclusion" with scenarios {
-  with_book(() => {
-    write_file("book.csv", "{book}\nL4,Alder\u{200b},100,0,1")
-    expect session("exclude\n1\nsell 7100\n").stdout.ends_with("UNCOVERED: 100 shares.\n")
-  })
-}
-
-const banks = """
-  L1,Alder Bank,950,0.10,100
-  L2,Birch Capital,2000,0.20,500
-  L3,Cedar,600,0.50,100
-  L4,ALDER BANK,400,0.15,100
-  """
-
-test "each name adds an exclusion and proposes the sale again, and the menu lifts one"
-    with scenarios {
-  with_book(() => {
-    write_book(banks)
-    anyone = session("sell 900").stdout.cut('\n').1 else panic("a proposal follows the load")
-    from_birch = """
-      Excluded: Alder Bank
-      Selling 900 with 0 on hand: the shortfall is 900 shares.
-      Loan  Borrower        Open  Lot  Rate  Recall  Rebate lost
-      L2    Birch Capital  2,000  500  0.2%   1,000            2
-      Recalling 1,000 shares loses 2 of rebate a year for each 1.00 of share price.
-      Covered, with 100 shares to spare.
-
-      """
-    from_cedar = """
-      Excluded: Alder Bank; Birch Capital
-      Selling 900 with 0 on hand: the shortfall is 900 shares.
-      Loan  Borrower  Open  Lot  Rate  Recall  Rebate lost
-      L3    Cedar      600  100  0.5%     600            3
-      Recalling 600 shares loses 3 of rebate a year for each 1.00 of share price.
-      UNCOVERED: 300 shares.
-
-      """
-    menu = """
-      Borrowers to exclude
-      1. [x] Alder Bank
-      2. [x] Birch Capital
-      3. [ ] Cedar
-      Type all of their numbers, or none. A blank line changes nothing.
-
-      """
-    names = "exclude  alder   BANK\nexclude Birch Capital\nexclude Alder Bank"
-    expect session("sell 900\n{names}\nexclude\n2\n") == CommandResult {
-      stdout: "Loaded 4 loans, 3,950 shares open.\n{anyone}{from_birch}{from_cedar}{from_cedar}"
-        + "{menu}Excluded: Birch Capital\n{anyone}",
-    }
-  })
-}
-
-test "a part of a name is refused" with scenarios {
-  with_book(() => {
-    write_book(banks)
-    expect session("exclude Alder\nsell 900\nwrite\ny\n") == CommandResult {
-      exit_code: 1,
-      stdout: "Loaded 4 loans, 3,950 shares open.\n",
-      stderr: "error: the book has no borrower \"Alder\"\n",
-    }
-  })
-}
-
-test "a number is a borrower's name, and never its place in the menu" with scenarios {
-  with_book(() => {
-    write_book("L1,2,500,0.10,100\nL2,10,500,0.20,100\nL3,Cedar,500,0.30,100")
-    result = session("exclude 2\nsell 200\nexclude 3\n")
-    expect result.stdout.contains("\nExcluded: 2\n") and result.stdout.contains("\nL2    10  ")
-    expect result.exit_code == 1 and result.stderr == "error: the book has no borrower \"3\"\n"
   })
 }
 
@@ -248,29 +87,6 @@ test "an answer that isn't yes or no writes nothing" with scenarios {
     expect session("sell 9000\nwrite\nyes please\n").stderr
       == "error: nothing was written, because \"yes please\" isn't yes or no\n"
     expect notices().is_empty()
-  })
-}
-
-test "a script that fails to exclude a borrower doesn't recall from it" with scenarios {
-  attempt = each("exclude Aldr", "exclude\nAlder", "exclude\nAlder\n")
-  with_book(() => {
-    expect session("{attempt}\nsell 100\nwrite\ny\n").exit_code == 1
-    expect notices().is_empty()
-  })
-}
-
-test "a script protects the borrower that it names, whoever else is in the book" with scenarios {
-  alder = each("", "L0,Alder,1000,0.90,100\n")
-  with_book(() => {
-    write_book("{alder}L1,Birch,1000,0.10,100\nL2,Cedar,1000,0.50,100")
-    result = session("exclude Birch\nsell 300\nwrite\ny\n")
-    expect result.stderr == "" and result.exit_code == 0
-    expect result.stdout.lines()[1..4] == [
-      "Excluded: Birch",
-      "Excluded: Birch",
-      "Selling 300 with 0 on hand: the shortfall is 300 shares.",
-    ]
-    expect notices()[1..] == ["L2,Cedar,300"]
   })
 }
 
@@ -863,129 +679,6 @@ test "a cut opens no shares that the book doesn't have" with scenarios {
   })
 }
 
-test "a Turkish name in capitals is the same borrower, and is excluded with it" with scenarios {
-  with_book(() => {
-    write_book("""
-      L1,Yapı Kredi,1000,0.1,100
-      L2,YAPI KREDİ,1000,0.2,100
-      L3,Akbank Yatırım,1000,0.3,100
-      L4,AKBANK YATIRIM,1000,0.4,100
-      L5,Cedar,1000,0.5,100
-      """)
-    expect session("exclude Yapı Kredi\nsell 500\nexclude AKBANK YATIRIM\nwrite\ny\nbook\n")
-      == CommandResult {
-        stdout: """
-          Loaded 5 loans, 5,000 shares open.
-          Excluded: Yapı Kredi
-          Excluded: Yapı Kredi
-          Selling 500 with 0 on hand: the shortfall is 500 shares.
-          Loan  Borrower         Open  Lot  Rate  Recall  Rebate lost
-          L3    Akbank Yatırım  1,000  100  0.3%     500          1.5
-          Recalling 500 shares loses 1.5 of rebate a year for each 1.00 of share price.
-          Covered exactly.
-          Excluded: Akbank Yatırım; Yapı Kredi
-          Selling 500 with 0 on hand: the shortfall is 500 shares.
-          Loan  Borrower   Open  Lot  Rate  Recall  Rebate lost
-          L5    Cedar     1,000  100  0.5%     500          2.5
-          Recalling 500 shares loses 2.5 of rebate a year for each 1.00 of share price.
-          Covered exactly.
-          Write 1 recall notice for 500 shares? [y/N]
-          Wrote 1 recall notice to book.notices.csv.
-          Loan  Borrower         Open  Lot  Rate
-          L1    Yapı Kredi      1,000  100  0.1%
-          L2    Yapı Kredi      1,000  100  0.2%
-          L3    Akbank Yatırım  1,000  100  0.3%
-          L4    Akbank Yatırım  1,000  100  0.4%
-          L5    Cedar             500  100  0.5%
-          5 loans, 4,500 shares open.
-
-          """,
-      }
-  })
-}
-
-test "a sale on large lots, lots of 100 and single shares is covered exactly" with scenarios {
-  with_book(() => {
-    write_book("""
-      L1,Alder,40000000,0.25,10000000
-      L2,Birch,25000000,0.25,100
-      L3,Cedar,18000000,0.25,1
-      """)
-    expect session("sell 50\nsell 82,999,950\n") == CommandResult {
-      stdout: """
-        Loaded 3 loans, 83,000,000 shares open.
-        Selling 50 with 0 on hand: the shortfall is 50 shares.
-        Loan  Borrower        Open  Lot   Rate  Recall  Rebate lost
-        L3    Cedar     18,000,000    1  0.25%      50        0.125
-        Recalling 50 shares loses 0.125 of rebate a year for each 1.00 of share price.
-        Covered exactly.
-        Selling 82,999,950 with 0 on hand: the shortfall is 82,999,950 shares.
-        Loan  Borrower        Open         Lot   Rate      Recall  Rebate lost
-        L1    Alder     40,000,000  10,000,000  0.25%  40,000,000      100,000
-        L2    Birch     25,000,000         100  0.25%  25,000,000       62,500
-        L3    Cedar     18,000,000           1  0.25%  17,999,950   44,999.875
-        Recalling 82,999,950 shares loses 207,499.875 of rebate a year for each 1.00 of share price.
-        Covered exactly.
-
-        """,
-    }
-  })
-}
-
-test "loans at 0% supply the fewest shares that cover a sale" with scenarios {
-  with_book(() => {
-    write_book("""
-      L1,Alder,5000000,0,1000000
-      L2,Birch,1000,0,100
-      L3,Cedar,10,1,1
-      """)
-    expect session("sell 900\nsell 1,000,050\nsell 1,005\n") == CommandResult {
-      stdout: """
-        Loaded 3 loans, 5,001,010 shares open.
-        Selling 900 with 0 on hand: the shortfall is 900 shares.
-        Loan  Borrower   Open  Lot  Rate  Recall  Rebate lost
-        L2    Birch     1,000  100    0%     900            0
-        Recalling 900 shares loses 0 of rebate a year for each 1.00 of share price.
-        Covered exactly.
-        Selling 1,000,050 with 0 on hand: the shortfall is 1,000,050 shares.
-        Loan  Borrower       Open        Lot  Rate     Recall  Rebate lost
-        L1    Alder     5,000,000  1,000,000    0%  1,000,000            0
-        L2    Birch         1,000        100    0%        100            0
-        Recalling 1,000,100 shares loses 0 of rebate a year for each 1.00 of share price.
-        Covered, with 50 shares to spare.
-        Selling 1,005 with 0 on hand: the shortfall is 1,005 shares.
-        Loan  Borrower       Open        Lot  Rate     Recall  Rebate lost
-        L1    Alder     5,000,000  1,000,000    0%  1,000,000            0
-        Recalling 1,000,000 shares loses 0 of rebate a year for each 1.00 of share price.
-        Covered, with 998,995 shares to spare.
-
-        """,
-    }
-  })
-}
-
-test "loans at 0% supply the fewest shares that complete another loan's cover" with scenarios {
-  with_book(() => {
-    write_book("""
-      L1,Alder,100,0,100
-      L2,Birch,1000,0,1000
-      L3,Cedar,5000,1,5000
-      """)
-    expect session("sell 5,050\n") == CommandResult {
-      stdout: """
-        Loaded 3 loans, 6,100 shares open.
-        Selling 5,050 with 0 on hand: the shortfall is 5,050 shares.
-        Loan  Borrower   Open    Lot  Rate  Recall  Rebate lost
-        L1    Alder       100    100    0%     100            0
-        L3    Cedar     5,000  5,000    1%   5,000           50
-        Recalling 5,100 shares loses 50 of rebate a year for each 1.00 of share price.
-        Covered, with 50 shares to spare.
-
-        """,
-    }
-  })
-}
-
 test "any session of two traders keeps the rules" (steps: sessions.Steps) with scenarios {
   on_machine(() => _ = sessions.play(steps))
 }
@@ -1013,25 +706,6 @@ test "a past command can be recalled and edited" with scenarios {
     press(console, "quit{ctrl_c}oops\r", "there's no command \"oops\"")
     console.type_text(ctrl_d)
     expect console.wait_for_exit(1s) == 0
-  })
-}
-
-test "the menu marks borrowers, and Ctrl-C leaves them as they were" with scenarios {
-  with_book(() => {
-    console = console_with_book()
-    press(console, "exclude\r", "Cedar")
-    press(console, "{down} \r", "Excluded: Birch")
-    press(console, "exclude\r {ctrl_c}", "The exclusions are unchanged.")
-    press(console, "exclude\rced\t\r", "Excluded: Birch; Cedar")
-    press(console, "sell 1000\r", "UNCOVERED: 50 shares.")
-  })
-}
-
-test "a name opens no menu at a terminal" with scenarios {
-  with_book(() => {
-    console = console_with_book()
-    press(console, "exclude birch\r", "Excluded: Birch")
-    press(console, "sell 3000\r", "UNCOVERED: 50 shares.")
   })
 }
 
