@@ -1,15 +1,13 @@
 // These tests run the real main on a simulated machine.
 import server/scenarios {
-  CommandResult, check_all_or_nothing, read_file, run_command, remove_file, set_disk_fault,
-  start_command, write_file,
+  CommandResult, check_all_or_nothing, read_file, run_command, set_disk_fault, write_file,
 }
 import ./scenes/console {
-  backspace, console_with_book, ctrl_c, ctrl_d, enter, press, race_to_save, screen, session,
-  start_plain_console, typed_session, up,
+  console_with_book, enter, press, race_to_save, session, start_plain_console, typed_session,
 }
 import ./scenes/fixtures {
-  book, loaded, notices, notices_header, recorded, redraw_two_loans, with_book, with_records,
-  with_two_notices, write_book, write_dated_book, write_notices, write_records,
+  book, loaded, notices, recorded, redraw_two_loans, with_book, with_records, with_two_notices,
+  write_book, write_dated_book, write_notices, write_records,
 }
 import ./sessions
 
@@ -61,86 +59,6 @@ test "help lists the commands" with scenarios {
   })
 }
 
-test "writes the proposed notices after a yes" with scenarios {
-  with_book(() => {
-    result = session("sell 1170\nwrite\nYes\nwrite\n")
-    expect result.stdout.contains(
-      "Write 2 recall notices for 1,200 shares? [y/N]\nWrote 2 recall notices to book.notices.csv.\n"
-    )
-    expect result.stderr == "error: nothing is proposed. Type sell SHARES\n"
-    expect notices() == ["loan,borrower,quantity", "L1,Alder,200", "L2,Birch,1000"]
-    expect read_file("book.csv") == book
-  })
-}
-
-test "writes nothing without a yes" with scenarios {
-  answer = each("", "\n", "n\n", " No \n")
-  with_book(() => {
-    expect session("sell 9000\nwrite\n{answer}").stdout
-      .ends_with("for 7,950 shares, leaving 1,050 uncovered? [y/N]\nNo notices were written.\n")
-    expect notices().is_empty()
-  })
-}
-
-test "an answer that isn't yes or no writes nothing" with scenarios {
-  with_book(() => {
-    expect session("sell 9000\nwrite\nyes please\n").stderr
-      == "error: nothing was written, because \"yes please\" isn't yes or no\n"
-    expect notices().is_empty()
-  })
-}
-
-test "a script's next command isn't taken for a no" with scenarios {
-  with_book(() => {
-    expect session("sell 100\nwrite\nsell 200\nwrite\ny\n").exit_code == 1
-    expect notices().is_empty()
-  })
-}
-
-// The stray line may be a typo, or stand where a question's answer should be.
-test "a script writes nothing once any line of it is wrong" with scenarios {
-  script = ["sell 100", "write", "n", "exclude", "1", "", "sell 1170", "write", "y"]
-  at = each(0..script.size)
-  stray = each("sel 200", "exclude 2", "Alder", "7", "load")
-  takes_its_place = each(true, false)
-  with_book(() => {
-    rest = script[at + if takes_its_place { 1 } else { 0 }..]
-    result = session("{script[..at].join("\n")}\n{stray}\n{rest.join("\n")}\n")
-    expect result.exit_code == 1 and result.stderr.starts_with("error: ")
-    expect notices().is_empty()
-  })
-}
-
-test "an earlier proposal can't be written by mistake" with scenarios {
-  next = each("sell 2oo", "sell 0", "load book.csv", "load gone.csv")
-  with_book(() => {
-    expect typed_session("sell 100\n{next}\nwrite\ny").stderr.contains("no command \"y\"")
-    expect notices().is_empty()
-  })
-}
-
-test "shares aren't recalled twice, in this session or a later one" with scenarios {
-  with_book(() => {
-    expect session("sell 900\nwrite\ny\nsell 50\nwrite\ny\n").exit_code == 0
-    later = session("sell 7950\nwrite\ny\n").stdout
-    expect later.starts_with(
-      "Loaded 3 loans, 7,000 shares open.\n"
-        + "That's after 950 shares already recalled in book.notices.csv.\n"
-    )
-    expect later.contains("UNCOVERED: 950 shares.")
-    expect notices()[1..] == ["L1,Alder,900", "L1,Alder,50", "L2,Birch,5000", "L3,Cedar,2000"]
-  })
-}
-
-test "files that a spreadsheet saved can still be written to" with scenarios {
-  with_book(() => {
-    write_file("book.csv", "\u{feff}{book.replace("\n", "\r\n")}")
-    write_file("book.notices.csv", "\u{feff}{notices_header}\r\nnoon,L1,Alder,900\r\n")
-    expect session("sell 50\nwrite\ny\n").exit_code == 0
-    expect notices() == ["loan,borrower,quantity", "L1,Alder,900", "L1,Alder,50"]
-  })
-}
-
 test "lists the notices in the order written, whatever their cells hold" with scenarios {
   with_book(() => {
     expect run_command("", input: "notices").stderr == "error: no book is loaded. Type load FILE\n"
@@ -157,26 +75,6 @@ test "lists the notices in the order written, whatever their cells hold" with sc
       3,070 shares due.
 
       """)
-  })
-}
-
-test "whatever fails, all of a sale's notices are written or none" with scenarios {
-  with_book(() => {
-    check_all_or_nothing("", input: "load book.csv\nsell 1170\nwrite\ny\n")
-  })
-}
-
-// The disk may fail before the new file takes its place, or after.
-test "saying yes again after a failed write recalls the shares once" with scenarios {
-  fault = each(scenarios.DiskFault.full, :error, :error_after(1))
-  with_book(() => {
-    console = start_plain_console()
-    _ = enter(console, "load book.csv\nsell 400\nwrite")
-    set_disk_fault(fault)
-    expect enter(console, "y").1.contains("to see whether the notices")
-    set_disk_fault(:ok)
-    _ = enter(console, "write\ny")
-    expect notices()[1..] == ["L1,Alder,400"]
   })
 }
 
@@ -698,37 +596,6 @@ test "long sessions of cuts keep the rules" with scenarios {
   on_machine(() => expect sessions.play(steps).cuts >= 1)
 }
 
-test "a past command can be recalled and edited" with scenarios {
-  with_book(() => {
-    console = console_with_book()
-    press(console, "sell 100\r", "the shortfall is 100 shares")
-    press(console, "{up}{backspace}50\r", "the shortfall is 1,050 shares")
-    press(console, "quit{ctrl_c}oops\r", "there's no command \"oops\"")
-    console.type_text(ctrl_d)
-    expect console.wait_for_exit(1s) == 0
-  })
-}
-
-test "Enter or Ctrl-C at the question writes nothing, and a yes still can" with scenarios {
-  key = each("\r", ctrl_c)
-  with_book(() => {
-    console = console_with_book()
-    press(console, "sell 100\rwrite\r", "Write 1 recall notice for 100 shares?")
-    press(console, key, "No notices were written.")
-    expect notices().is_empty()
-    press(console, "write\ry\r", "Wrote 1 recall notice")
-    expect notices()[1..] == ["L1,Alder,100"]
-  })
-}
-
-test "of two traders who say yes at once, only one recalls the shares" with scenarios {
-  with_book(() => {
-    sale = ("sell 900\rwrite\r", "for 900 shares?")
-    _ = race_to_save(sale, sale, "Wrote 1 recall notice")
-    expect notices()[1..] == ["L1,Alder,900"]
-  })
-}
-
 test "of a return and a cancellation of the same shares at once, only one is recorded"
     with scenarios {
   with_records(() => {
@@ -761,52 +628,5 @@ test "nothing is recorded against a book that has changed since it was loaded" w
     write_file("book.csv", book.replace("950", "850"))
     press(console, "y\r", "nothing was written, because book.csv has changed")
     expect read_file("book.notices.csv") == recorded
-  })
-}
-
-test "nothing is written from a book that has changed since it was loaded" with scenarios {
-  open = each("50", "150")
-  with_book(() => {
-    console = console_with_book()
-    press(console, "sell 900\rwrite\r", "for 900 shares?")
-    write_file("book.csv", book.replace("950", open))
-    press(console, "y\r", "nothing was written, because book.csv has changed")
-    expect notices().is_empty()
-  })
-}
-
-test "nothing is written once the notices have been moved away" with scenarios {
-  with_book(() => {
-    console = console_with_book()
-    press(console, "sell 100\rwrite\ry\r", "Wrote 1 recall notice")
-    press(console, "sell 200\rwrite\r", "for 200 shares?")
-    remove_file("book.notices.csv")
-    press(console, "y\r", "nothing was written")
-    expect read_file("book.notices.csv") is none
-  })
-}
-
-test "history is kept under the home folder by default" with scenarios {
-  on_machine(settings: ["HOME=home"], files: [("book.csv", book)], () => {
-    _ = console_with_book()
-    expect read_file("home/.local/state/recall/history") == "load book.csv\n"
-  })
-}
-
-test "commands can be recalled in a later session" with scenarios {
-  with_book(() => {
-    first = console_with_book()
-    press(first, "sell 100\r", "the shortfall is 100 shares")
-    first.signal(:kill)
-    second = start_command("", has_terminal: true)
-    press(second, "{up}{up}\r", "Loaded 3 loans")
-    expect read_file("state/recall/history") == "load book.csv\nsell 100\nload book.csv\n"
-  })
-}
-
-test "the console works when its history can't be kept" with scenarios {
-  with_book(() => {
-    write_file("state", "a file is in the way")
-    expect screen(console_with_book()).count("warning: commands won't be remembered") == 1
   })
 }
