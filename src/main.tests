@@ -1,8 +1,8 @@
-// These tests run the real main on a simulated machine.
+// A scene is a test that runs the real main on a simulated machine. Those here are about the
+// console as a whole, and each command's are in scenes/.
 import server/scenarios { CommandResult, run_command, write_file }
 import ./scenes/console { session, typed_session }
 import ./scenes/fixtures { book, loaded, with_book }
-import ./sessions
 
 // Runs the scene on a machine that has the console installed, and these settings and files.
 pub fn on_machine(settings: [Str] = [], files: [(Str, [u8])] = [], scene: fn()) {
@@ -50,23 +50,4 @@ test "help lists the commands" with scenarios {
     expect session("help").stdout.contains("\ncancel NOTICE [SHARES]  ")
     expect run_command("--help").stdout.contains("usage")
   })
-}
-
-test "any session of two traders keeps the rules" (steps: sessions.Steps) with scenarios {
-  on_machine(() => _ = sessions.play(steps))
-}
-
-test "long sessions keep the rules" with scenarios {
-  steps = sessions.long_session(each(0..12))
-  on_machine(() => expect sessions.play(steps).written >= 3)
-}
-
-test "long sessions of returns and cancellations keep the rules" with scenarios {
-  steps = sessions.session_of_returns(each(0..12))
-  on_machine(() => expect sessions.play(steps).recorded >= 3)
-}
-
-test "long sessions of cuts keep the rules" with scenarios {
-  steps = sessions.session_of_cuts(each(0..12))
-  on_machine(() => expect sessions.play(steps).cuts >= 1)
 }

@@ -1,37 +1,39 @@
-// Plays whole sessions at two consoles that share two books, for main.tests. After every step it
-// compares what was printed, and the notices on the disk, with a model.
+// Plays whole sessions at two consoles that share two books. After every step it compares what was
+// printed, and the notices on the disk, with a model. The rules' numbers are those of NOTES.md.
 import random
 import server/scenarios { HostProcess, read_file, remove_file, write_file }
-import ./loans { Loan, Lot, Rate, Shares }
-import ./model
-import ./scenes/console { enter, start_plain_console }
+import ../loans { Loan, Lot, Rate, Shares }
+import ../main { on_machine }
+import ../model
+import ./console { enter, start_plain_console }
+import ./fixtures { header }
 
-pub type Trader = ann | bo
-pub type Book = east | west
-pub type SaleSize = Int where 0 <= it <= 150
+type Trader = ann | bo
+type Book = east | west
+type SaleSize = Int where 0 <= it <= 150
 
 // Notices are all written on day 1, when the simulated clock starts.
-pub type Day = Int where 0 <= it <= 4
+type Day = Int where 0 <= it <= 4
 
 fn date_of(day: Day) -> Text {
   if day == 0 { "2027-02-28" } else { "2027-03-0{day}" }
 }
 
 // What a trader may type after `exclude`, and the borrower that it means in a book that has one.
-pub table Name | typed: Str             | meant: Str {
-  alder        | "Alder Bank"           | "alder bank"
-  spaced       | " ALDER \t\u{a0}bank " | "alder bank"
-  hidden       | "Bir\u{200b}ch"        | "birch"
-  cedar        | "cedar"                | "cedar"
-  dove         | "Dove"                 | "dove"
-  part         | "Alder"                | "alder"
-  unspaced     | "AlderBank"            | "alderbank"
-  two          | "Birch Cedar"          | "birch cedar"
-  number       | "1"                    | "1"
-  invisible    | "\u{200b}"             | ""
+table Name  | typed: Str             | meant: Str {
+  alder     | "Alder Bank"           | "alder bank"
+  spaced    | " ALDER \t\u{a0}bank " | "alder bank"
+  hidden    | "Bir\u{200b}ch"        | "birch"
+  cedar     | "cedar"                | "cedar"
+  dove      | "Dove"                 | "dove"
+  part      | "Alder"                | "alder"
+  unspaced  | "AlderBank"            | "alderbank"
+  two       | "Birch Cedar"          | "birch cedar"
+  number    | "1"                    | "1"
+  invisible | "\u{200b}"             | ""
 }
 
-pub type Action =
+type Action =
   | load(Book)
   | load_missing
   | sell(shares: SaleSize, on_hand: SaleSize)
@@ -47,7 +49,7 @@ pub type Action =
   | list_notices
   | redraw(Book, as_of: Day, is_halved: Bool)  // A dated book arrives, and the notices stay.
 
-pub type Steps = List<(Trader, Action)> where it.size <= 24
+type Steps = List<(Trader, Action)> where it.size <= 24
 
 // Each row is a loan's id, borrower, open quantity, rate in percent and lot size. The books share
 // ids and some borrowers, which they spell in different ways.
@@ -121,7 +123,7 @@ fn Files.can_cut(self, number: Int, shares: Int) -> Bool {
 
 fn Files.save_book(self, book: Book) {
   (heading, cell) = if @as_of is some(day) { (",as_of", ",{date_of(day)}") } else { ("", "") }
-  var text = "loan,borrower,open_quantity,rebate_rate,lot_size{heading}\n"
+  var text = "{header}{heading}\n"
   for at, (id, name, _, percent, lot) in rows_of(book) {
     text.add("{id},{name},{@listed[at].open},{percent},{lot}{cell}\n")
   }
@@ -393,10 +395,10 @@ fn Seat.load(edit self, book: Book, files: Files) {
 
 // The numbers of sales that were written, and of returns and cancellations that were recorded.
 // `cuts` counts the cancellations among them that named their shares.
-pub data Saves { written: Int = 0, recorded: Int = 0, cuts: Int = 0 }
+data Saves { written: Int = 0, recorded: Int = 0, cuts: Int = 0 }
 
 // Both traders start with the east book loaded.
-pub fn play(steps: [(Trader, Action)]) -> Saves {
+fn play(steps: [(Trader, Action)]) -> Saves {
   var books = Book.all.map(book => Files.new(book)), saves = Saves {}
   for book in Book.all { books[Int(book)].save_book(book) }
   var seats = Trader.all.map(_ => Seat { console: start_plain_console() })
@@ -459,7 +461,7 @@ pub fn play(steps: [(Trader, Action)]) -> Saves {
 
 // Generated steps seldom write twice, so these are mostly sales and writes. A trader often takes
 // several steps in a row. Each name is tried once along the way.
-pub fn long_session(seed: Int) -> List<(Trader, Action)> {
+fn long_session(seed: Int) -> List<(Trader, Action)> {
   var rng = random.new(seed), steps = List<(Trader, Action)>(), trader = Trader.ann
   for step in 0..120 {
     if rng.below(6) == 0 { trader = Trader.all[rng.below(2)] }
@@ -487,7 +489,7 @@ pub fn long_session(seed: Int) -> List<(Trader, Action)> {
 }
 
 // The same for returns and cancellations, as dated books of the east arrive.
-pub fn session_of_returns(seed: Int) -> List<(Trader, Action)> {
+fn session_of_returns(seed: Int) -> List<(Trader, Action)> {
   var rng = random.new(seed), steps = List<(Trader, Action)>(), trader = Trader.ann
   for _ in 0..80 {
     if rng.below(10) == 0 { trader = Trader.all[rng.below(2)] }
@@ -513,7 +515,7 @@ pub fn session_of_returns(seed: Int) -> List<(Trader, Action)> {
 }
 
 // The same for cuts. Few numbers leave whole lots, so most of those tried are a lot of some loan.
-pub fn session_of_cuts(seed: Int) -> List<(Trader, Action)> {
+fn session_of_cuts(seed: Int) -> List<(Trader, Action)> {
   var rng = random.new(seed), trader = Trader.ann
   var steps: List<(Trader, Action)> = [(trader, :sell(150, 0)), (trader, :write(true))]
   for _ in 0..80 {
@@ -536,4 +538,23 @@ pub fn session_of_cuts(seed: Int) -> List<(Trader, Action)> {
   }
 
   steps
+}
+
+test "any session of two traders keeps the rules" (steps: Steps) with scenarios {
+  on_machine(() => _ = play(steps))
+}
+
+test "long sessions keep the rules" with scenarios {
+  steps = long_session(each(0..12))
+  on_machine(() => expect play(steps).written >= 3)
+}
+
+test "long sessions of returns and cancellations keep the rules" with scenarios {
+  steps = session_of_returns(each(0..12))
+  on_machine(() => expect play(steps).recorded >= 3)
+}
+
+test "long sessions of cuts keep the rules" with scenarios {
+  steps = session_of_cuts(each(0..12))
+  on_machine(() => expect play(steps).cuts >= 1)
 }
