@@ -51,3 +51,24 @@ test "help lists the commands" with scenarios {
     expect run_command("--help").stdout.contains("usage")
   })
 }
+
+test "a blank line is skipped, a command may be in capitals, and nothing follows quit"
+    with scenarios {
+  with_book(() => {
+    expect run_command("", input: "\nHELP\nquit\nbook\n") == CommandResult {
+      stdout: """
+        load FILE                         Load a book of open loans from a CSV file
+        book                              Show the loans
+        sell SHARES [have SHARES]         Propose recalls for a sale, less any shares on hand
+        exclude [NAME]                    Choose the borrowers who must not be disturbed
+        write                             Write the proposed recall notices, after asking
+        notices                           List the notices, and the shares that are due
+        returned NOTICE [SHARES] on DATE  Record shares that came back, after asking
+        cancel NOTICE [SHARES]            Withdraw shares that are due, after asking
+        help                              Show these commands
+        quit                              Leave
+
+        """,
+    }
+  })
+}

@@ -259,6 +259,25 @@ fn Seat.exclude_named(edit self, name: Name) {
   }
 }
 
+// Answers the question that comes before a save, and returns what a yes prints. It's none if
+// nothing is saved, as after a no, which prints `declined`, or if the files have changed since the
+// load.
+fn Seat.answer(self, files: Files, says_yes: Bool, declined: Str) -> Text? {
+  view = @view else panic("a question is about a book")
+  files.check_notices(view.book)
+  if not says_yes {
+    expect @enter("n").0 == declined
+    return none
+  }
+
+  if files.version != view.files.version {
+    @expect_refusal("y", "nothing was written")
+    return none
+  }
+
+  @enter("y").0
+}
+
 // Returns whether notices were written.
 fn Seat.write(edit self, edit books: [Files], says_yes: Bool) -> Bool {
   recalls = @shown?.recalls else []
@@ -272,18 +291,8 @@ fn Seat.write(edit self, edit books: [Files], says_yes: Bool) -> Bool {
   total = recalls.sum(recall => recall.1)
   expect @enter("write").0
     .starts_with("Write {recalls.size.with_noun("recall notice")} for {total.with_noun("share")}")
-  files.check_notices(view.book)
-  if not says_yes {
-    expect @enter("n").0 == "No notices were written.\n"
-    return false
-  }
-
-  if files.version != view.files.version {
-    @expect_refusal("y", "nothing was written")
-    return false
-  }
-
-  expect @enter("y").0.starts_with("Wrote {recalls.size.with_noun("recall notice")} to ")
+  printed = @answer(files, says_yes, "No notices were written.\n") else return false
+  expect printed.starts_with("Wrote {recalls.size.with_noun("recall notice")} to ")
   files.notices.append(recalls.map(((id, quantity)) => Sent { id, quantity }))
   files.version += 1
   (@view, @shown) = (View { book: view.book, files }, none)
@@ -331,23 +340,12 @@ fn Seat.settle(
     }
 
   edit files = books[Int(view.book)]
-  files.check_notices(view.book)
-  if not says_yes {
-    expect @enter("n").0 == "Nothing was recorded.\n"
-    return false
-  }
-
-  if files.version != view.files.version {
-    @expect_refusal("y", "nothing was written")
-    return false
-  }
-
+  printed = @answer(files, says_yes, "Nothing was recorded.\n") else return false
   edit sent = files.notices[number - 1]
   if day is some(on) { sent.returns.push((shares, on)) } else { sent.cancelled += shares }
   files.version += 1
   @view = View { book: view.book, files }
-  (printed, heading) =
-    (@enter("y").0, "Notice {number} has {(due - shares).with_noun("share")} due.\n")
+  heading = "Notice {number} has {(due - shares).with_noun("share")} due.\n"
   if @shown is some(earlier) {
     expect printed.starts_with("{heading}Selling ")
     @shown = @read_proposal(files.open_loans(), earlier.shortfall, printed)
@@ -488,56 +486,61 @@ fn long_session(seed: Int) -> List<(Trader, Action)> {
   steps
 }
 
-// The same for returns and cancellations, as dated books of the east arrive.
-fn session_of_returns(seed: Int) -> List<(Trader, Action)> {
+// What's drawn for each turn of a long session, for its actions to use.
+data Turn { pick: u8, day: Day, says_yes: Bool, sale: Action }
+
+// Eighty turns, mostly by the trader who took the last one. `draw` gives each turn's actions.
+fn draw_turns(
+  seed: Int,
+  draw: fn(edit random.Rng, Turn) -> List<Action>,
+) -> List<(Trader, Action)> {
   var rng = random.new(seed), steps = List<(Trader, Action)>(), trader = Trader.ann
   for _ in 0..80 {
     if rng.below(10) == 0 { trader = Trader.all[rng.below(2)] }
-    (pick, day, says_yes) = (u8(rng.below(256)), Day(rng.below(5)), rng.below(6) > 0)
-    sale: Action = :sell(SaleSize(rng.below(150)), 0)
-    actions: List<Action> = match rng.below(20) {
-      0 => [:restart, :load(:east)]
-      1 => [:load(:east)]
-      2 => [:exclude([rng.below(3) == 0, rng.below(3) == 0, rng.below(3) == 0])]
-      3..=4 => [:list_notices]
-      5..=6 => [:redraw(:east, day, rng.below(2) == 0), :load(:east)]
-      7..=8 => [sale]
-      9..=11 => [sale, :write(true)]
-      12..=13 => [:cancel(pick, none, says_yes)]
-      14..=15 => [:give_back(pick, none, day, says_yes)]
-      else => [:give_back(pick, SaleSize(rng.below(30)), day, says_yes)]
+    turn = Turn {
+      pick: u8(rng.below(256)),
+      day: Day(rng.below(5)),
+      says_yes: rng.below(6) > 0,
+      sale: :sell(SaleSize(rng.below(150)), 0),
     }
 
-    for action in actions { steps.push((trader, action)) }
+    for action in draw(edit rng, turn) { steps.push((trader, action)) }
   }
 
   steps
 }
 
-// The same for cuts. Few numbers leave whole lots, so most of those tried are a lot of some loan.
-fn session_of_cuts(seed: Int) -> List<(Trader, Action)> {
-  var rng = random.new(seed), trader = Trader.ann
-  var steps: List<(Trader, Action)> = [(trader, :sell(150, 0)), (trader, :write(true))]
-  for _ in 0..80 {
-    if rng.below(10) == 0 { trader = Trader.all[rng.below(2)] }
-    (pick, day, says_yes) = (u8(rng.below(256)), Day(rng.below(5)), rng.below(6) > 0)
-    sale: Action = :sell(SaleSize(rng.below(150)), 0)
-    actions: List<Action> = match rng.below(20) {
-      0 => [:restart, :load(:east)]
-      1..=2 => [:load(:east), :list_notices]
-      3 => [:redraw(:east, day, rng.below(2) == 0), :load(:east)]
-      4 => [sale]
-      5..=6 => [sale, :write(true)]
-      7..=8 => [:give_back(pick, SaleSize(rng.below(15)), day, says_yes)]
-      9 => [:cancel(pick, none, says_yes)]
-      10..=13 => [:cancel(pick, SaleSize(rng.below(30)), says_yes)]
-      else => [:cancel(pick, SaleSize([10, 10, 25][rng.below(3)]), says_yes)]
-    }
-
-    for action in actions { steps.push((trader, action)) }
+// Mostly returns and cancellations, as dated books of the east arrive.
+fn turn_of_returns(edit rng: random.Rng, turn: Turn) -> List<Action> {
+  Turn { pick, day, says_yes, sale } = turn
+  match rng.below(20) {
+    0 => [:restart, :load(:east)]
+    1 => [:load(:east)]
+    2 => [:exclude([rng.below(3) == 0, rng.below(3) == 0, rng.below(3) == 0])]
+    3..=4 => [:list_notices]
+    5..=6 => [:redraw(:east, day, rng.below(2) == 0), :load(:east)]
+    7..=8 => [sale]
+    9..=11 => [sale, :write(true)]
+    12..=13 => [:cancel(pick, none, says_yes)]
+    14..=15 => [:give_back(pick, none, day, says_yes)]
+    else => [:give_back(pick, SaleSize(rng.below(30)), day, says_yes)]
   }
+}
 
-  steps
+// Mostly cuts. Few numbers leave whole lots, so most of those tried are a lot of some loan.
+fn turn_of_cuts(edit rng: random.Rng, turn: Turn) -> List<Action> {
+  Turn { pick, day, says_yes, sale } = turn
+  match rng.below(20) {
+    0 => [:restart, :load(:east)]
+    1..=2 => [:load(:east), :list_notices]
+    3 => [:redraw(:east, day, rng.below(2) == 0), :load(:east)]
+    4 => [sale]
+    5..=6 => [sale, :write(true)]
+    7..=8 => [:give_back(pick, SaleSize(rng.below(15)), day, says_yes)]
+    9 => [:cancel(pick, none, says_yes)]
+    10..=13 => [:cancel(pick, SaleSize(rng.below(30)), says_yes)]
+    else => [:cancel(pick, SaleSize([10, 10, 25][rng.below(3)]), says_yes)]
+  }
 }
 
 test "any session of two traders keeps the rules" (steps: Steps) with scenarios {
@@ -550,11 +553,12 @@ test "long sessions keep the rules" with scenarios {
 }
 
 test "long sessions of returns and cancellations keep the rules" with scenarios {
-  steps = session_of_returns(each(0..12))
+  steps = draw_turns(each(0..12), turn_of_returns)
   on_machine(() => expect play(steps).recorded >= 3)
 }
 
 test "long sessions of cuts keep the rules" with scenarios {
-  steps = session_of_cuts(each(0..12))
+  first_sale: List<(Trader, Action)> = [(:ann, :sell(150, 0)), (:ann, :write(true))]
+  steps = first_sale + draw_turns(each(0..12), turn_of_cuts)
   on_machine(() => expect play(steps).cuts >= 1)
 }

@@ -1,5 +1,7 @@
 // `write`: asking first, and saving each notice once, whatever fails or changes meanwhile.
-import server/scenarios { check_all_or_nothing, read_file, remove_file, set_disk_fault, write_file }
+import server/scenarios {
+  CommandResult, check_all_or_nothing, read_file, remove_file, set_disk_fault, write_file,
+}
 import ./console {
   console_with_book, ctrl_c, enter, press, race_to_save, session, start_plain_console,
   typed_session,
@@ -15,6 +17,43 @@ test "writes the proposed notices after a yes" with scenarios {
     expect result.stderr == "error: nothing is proposed. Type sell SHARES\n"
     expect notices() == ["loan,borrower,quantity", "L1,Alder,200", "L2,Birch,1000"]
     expect read_file("book.csv") == book
+  })
+}
+
+test "an uncovered sale can be written, and one with no recalls can't" with scenarios {
+  with_book(() => {
+    expect session(
+      "sell 1,500 have 330\nsell 9,000 have 50\nwrite\ny\nsell 100\nsell 5 have 9\nwrite\ny\n"
+    )
+      == CommandResult {
+        exit_code: 1,
+        stderr: "error: the proposal has no recalls\n",
+        stdout: """
+          Loaded 3 loans, 7,950 shares open.
+          Selling 1,500 with 330 on hand: the shortfall is 1,170 shares.
+          Loan  Borrower   Open    Lot   Rate  Recall  Rebate lost
+          L1    Alder       950    100   0.1%     200          0.2
+          L2    Birch     5,000  1,000  0.11%   1,000          1.1
+          Recalling 1,200 shares loses 1.3 of rebate a year for each 1.00 of share price.
+          Covered, with 30 shares to spare.
+          Selling 9,000 with 50 on hand: the shortfall is 8,950 shares.
+          Loan  Borrower   Open    Lot   Rate  Recall  Rebate lost
+          L1    Alder       950    100   0.1%     950         0.95
+          L2    Birch     5,000  1,000  0.11%   5,000          5.5
+          L3    Cedar     2,000    100   2.5%   2,000           50
+          Recalling 7,950 shares loses 56.45 of rebate a year for each 1.00 of share price.
+          UNCOVERED: 1,000 shares.
+          Write 3 recall notices for 7,950 shares, leaving 1,000 uncovered? [y/N]
+          Wrote 3 recall notices to book.notices.csv.
+          Selling 100 with 0 on hand: the shortfall is 100 shares.
+          No recalls.
+          UNCOVERED: 100 shares.
+          Selling 5 with 9 on hand: the shortfall is 0 shares.
+          No recalls.
+          Covered exactly.
+
+          """,
+      }
   })
 }
 
