@@ -9,6 +9,24 @@ fn book_of(terms: [(Int, Int, Int)]) -> List<Loan> {
   })
 }
 
+const little_memory = tasks.Limits { memory: 16 << 20 }
+const quick = tasks.Limits { ..little_memory, cpu: :total(1s) }
+
+// This is still well under the 100 MB that NOTES.md allows.
+const quick_with_room = tasks.Limits { ..quick, memory: 64 << 20 }
+
+// Expects the search to stay within the limits, and its recalls to be valid and cover the need.
+fn cover_within(limits: tasks.Limits, book: [Loan], need: Int) -> List<Int> {
+  quantities = tasks.isolated(limits: limits, () => cover(book, Shares(need)))
+  expect quantities.sum() >= need and every at, loan in book { loan.allows(quantities[at]) }
+  quantities
+}
+
+// Counted in pairs, the same book has no single shares, so it's left to the drafts.
+fn in_units(book: [Loan], unit: Int) -> List<Loan> {
+  book.map(loan => Loan { ..loan, open: Shares(loan.open * unit), lot: Lot(loan.lot * unit) })
+}
+
 test "the cheapest shares go first" {
   expect cover(book_of([(500, 30, 100), (200, 10, 100), (500, 20, 100)]), 400) == [0, 200, 200]
 }
@@ -44,24 +62,11 @@ test "the largest book at the highest rate, with single shares" {
   expect cover(book, 1_000_000_000_000) == [600_000_000_000, 400_000_000_000]
 }
 
-fn cover_in_little_memory(book: [Loan], need: Shares) -> List<Int> {
-  tasks.isolated(limits: tasks.Limits { memory: 16 << 20 }, () => cover(book, need))
-}
-
-// Counted in pairs, the same book has no single shares, so it's left to the drafts.
-fn in_units(book: [Loan], unit: Int) -> List<Loan> {
-  book.map(loan => Loan { ..loan, open: Shares(loan.open * unit), lot: Lot(loan.lot * unit) })
-}
-
 test "a block loan beside a loan of single shares takes little memory" {
   unit = each(1, 2)
   book = book_of([(50_000_000, 42_500, 250_000), (2_000_000, 42_600, 1)])
-  expect cover_in_little_memory(in_units(book, unit), Shares(45_125_001 * unit))
+  expect cover_within(little_memory, in_units(book, unit), 45_125_001 * unit)
     == [45_000_000 * unit, 125_001 * unit]
-}
-
-fn cover_quickly(book: [Loan], need: Shares) -> List<Int> {
-  tasks.isolated(limits: tasks.Limits { cpu: :total(1s) }, () => cover_in_little_memory(book, need))
 }
 
 test "ten loans, of which three are all or nothing, are covered quickly" {
@@ -78,7 +83,7 @@ test "ten loans, of which three are all or nothing, are covered quickly" {
     (197_000, 4400, 197_000),
   ])
 
-  expect cover_quickly(book, 1_305_819) == [0, 0, 0, 0, 0, 0, 0, 0, 2_334_000, 0]
+  expect cover_within(quick, book, 1_305_819) == [0, 0, 0, 0, 0, 0, 0, 0, 2_334_000, 0]
 }
 
 test "twenty loans, of which five are all or nothing, are covered quickly" {
@@ -105,7 +110,7 @@ test "twenty loans, of which five are all or nothing, are covered quickly" {
     (1502, 5600, 1),
   ])
 
-  expect cover_quickly(book, 6_995_294) == [
+  expect cover_within(quick, book, 6_995_294) == [
     830_000, 57_571, 31_733, 381_000, 17_653, 45_622, 191_000, 4049, 24_703, 712_458,
     0, 68_464, 32_663, 1770, 4_538_000, 0, 28_925, 11_189, 16_992, 1502,
   ]
@@ -120,26 +125,25 @@ test "a huge all-or-nothing loan beside four dearer ones is covered quickly" {
     (5_000_000, 4500, 1),
   ])
 
-  expect cover_quickly(book, 18_000_000) == [0, 5_000_000, 5_000_000, 5_000_000, 3_000_000]
+  expect cover_within(quick, book, 18_000_000) == [0, 5_000_000, 5_000_000, 5_000_000, 3_000_000]
 }
 
 test "large lots, lots of 100 and single shares at one rate are covered exactly, quickly" {
   (large_lot, hundreds) = each((10_000_000, 25_000_000), (1_000_000, 17_000_000))
   need = each(50, 60_000_050, 70_000_050, 57_999_950 + hundreds)
   book = book_of([(40_000_000, 2500, large_lot), (hundreds, 2500, 100), (18_000_000, 2500, 1)])
-  quantities = cover_quickly(book, Shares(need))
-  expect quantities.sum() == need and every at, loan in book { loan.allows(quantities[at]) }
+  expect cover_within(quick, book, need).sum() == need
 }
 
 test "the same loans at different rates are covered quickly" {
   book = book_of([(40_000_000, 2500, 10_000_000), (25_000_000, 2700, 100), (3_000_000, 2600, 1)])
-  expect cover_quickly(book, 19_000_050) == [10_000_000, 6_000_100, 2_999_950]
-  expect cover_quickly(book, 19_900_050) == [20_000_000, 0, 0]
+  expect cover_within(quick, book, 19_000_050) == [10_000_000, 6_000_100, 2_999_950]
+  expect cover_within(quick, book, 19_900_050) == [20_000_000, 0, 0]
 }
 
 test "a few single shares beside two loans at nearly their rate take little memory" {
   book = book_of([(47, 42_500, 1), (48_000_000, 42_503, 1_000_000), (44_145_000, 42_502, 500)])
-  expect cover_in_little_memory(book, 17_680_657) == [0, 0, 17_681_000]
+  expect cover_within(little_memory, book, 17_680_657) == [0, 0, 17_681_000]
 }
 
 // The second search of the loans at 0% can only hand back what the last lot of the other spares.
@@ -147,9 +151,9 @@ test "forty all-or-nothing loans at 0% beside a dearer one are covered quickly" 
   free =
     List.filled_by(40, at => (1_000_000 + Int(at + 1).pow(7) * 7919 % 48_999_991, 0, 50_000_000))
   lot = each(100, 10_000_000)
-  need = Shares(free.sum(term => term.0) + 150)
-  quantities = cover_quickly(book_of(free + [(50_000_000, 2500, lot)]), need)
-  expect quantities[40] == Int(150).round_up(lot) and quantities.sum() >= need
+  need = free.sum(term => term.0) + 150
+  quantities = cover_within(quick, book_of(free + [(50_000_000, 2500, lot)]), need)
+  expect quantities[40] == Int(150).round_up(lot)
 }
 
 test "the last check refuses too much, a broken lot, too little and a missing loan" {
@@ -158,8 +162,7 @@ test "the last check refuses too much, a broken lot, too little and a missing lo
   expect not is_cover(book, [each(300, 150, 100)], 150) and not is_cover(book, [], 0)
 }
 
-// The rest compares `cover` with a model that's written from the spec's words.
-
+// The model is written from the spec's words, and needs a book of few shares.
 fn check_against_model(book: [Loan], every_nth_need: Int) {
   least = model.least_losses(book)
   for need in 1..least.size by every_nth_need {
@@ -276,8 +279,7 @@ test "blocks and single shares at two rates are covered best, in little memory" 
     else panic("all of the book covers the need")
 
   for unit in [1, 2] {
-    quantities = cover_in_little_memory(in_units(book, unit), Shares(need * unit))
-    expect quantities.sum() >= need * unit
+    quantities = cover_within(little_memory, in_units(book, unit), need * unit)
     expect quantities[0] * 42_500 + quantities[1] * rate == least * unit
   }
 }
@@ -306,8 +308,7 @@ fn check_mixed_book(edit rng: random.Rng, in_lots: Int, most_lots: Int) {
   book = book_of(terms)
   all = book.sum(loan => loan.open)
   for need in [1, all] + List.filled_by(4, _ => 1 + rng.below(all)) {
-    quantities = cover_quickly(book, Shares(need))
-    expect quantities.sum() >= need and every at, loan in book { loan.allows(quantities[at]) }
+    quantities = cover_within(quick, book, need)
     expect loss(book, quantities) == model.least_loss_with_singles(book, need)
     model.check_free_shares(book, need, quantities)
   }
@@ -341,7 +342,7 @@ test "loans with nothing open change no recall, and take no room in the search" 
   }
 
   need = Shares(1 + rng.below(terms.sum(term => term.0)))
-  quantities = cover_quickly(book_of(padded), need)
+  quantities = cover_within(quick, book_of(padded), need)
   positions = List.filled_by(padded.size, at => at).filter(at => padded[at].0 > 0)
   expect positions.map(at => quantities[at]) == cover(book_of(terms), need)
 }
@@ -364,14 +365,6 @@ fn draw_needs(edit rng: random.Rng, book: [Loan]) -> List<Int> {
   [50, all - 50, all] + List.filled_by(5, _ => 1 + rng.below(all))
 }
 
-// Expects a cover in a second and well under 100 MB, and returns its loss.
-fn timed_loss(book: [Loan], need: Int) -> Int {
-  limits = tasks.Limits { cpu: :total(1s), memory: 64 << 20 }
-  quantities = tasks.isolated(limits: limits, () => cover(book, Shares(need)))
-  expect quantities.sum() >= need and every at, loan in book { loan.allows(quantities[at]) }
-  loss(book, quantities)
-}
-
 test "large lots, small lots and single shares are covered best, quickly, at any rates" {
   var rng = random.new(each(0..60))
   rates = each(0..4)
@@ -380,7 +373,8 @@ test "large lots, small lots and single shares are covered best, quickly, at any
   var book = copy three
   rng.shuffle(edit book)
   for need in draw_needs(edit rng, book) {
-    expect timed_loss(book, need) == model.least_loss_of_three(three[0], three[1], three[2], need)
+    expect loss(book, cover_within(quick_with_room, book, need))
+      == model.least_loss_of_three(three[0], three[1], three[2], need)
   }
 }
 
@@ -394,5 +388,7 @@ test "up to forty loans in any lots at one rate are covered exactly, quickly" {
   terms.push((10_000_000 + rng.below(10_000_000), terms[0].1, 1))
   rng.shuffle(edit terms)
   book = book_of(terms)
-  for need in draw_needs(edit rng, book) { expect timed_loss(book, need) == need * book[0].rate }
+  for need in draw_needs(edit rng, book) {
+    expect loss(book, cover_within(quick_with_room, book, need)) == need * book[0].rate
+  }
 }
