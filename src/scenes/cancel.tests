@@ -4,6 +4,7 @@ import server/scenarios { CommandResult, read_file }
 import ./console { race_to_save, session }
 import ./fixtures {
   notices, recorded, redraw_two_loans, with_book, with_records, with_two_notices, write_book,
+  write_dated_book, write_notices, write_records,
 }
 
 test "cancelled shares are open again at once" with scenarios {
@@ -245,6 +246,79 @@ test "a cut opens no shares that the book doesn't have" with scenarios {
     first = session("cancel 1 400\ny\nbook\n").stdout
     expect first.contains("Check loan L1") and first.contains("\nL1    Alder Bank         0  100")
     expect session("cancel 1 400\ny\nbook\n").stdout.contains("\nL1    Alder Bank       300  100")
+  })
+}
+
+test "a cut may leave a loan's entire remainder, and returned shares count toward its lots"
+    with scenarios {
+  with_book(() => {
+    write_dated_book("""
+      L1,Alder,250,0.1,100,2026-03-02
+      L2,Birch,5000,0.2,100,2026-03-02
+      """)
+    write_records("""
+      2026-03-02T14:05:09Z,L1,Alder,300,,0
+      2026-03-02T14:05:09Z,L2,Birch,3000,30 on 2026-03-03 and 100 on 2026-03-04,0
+      """)
+    script = "cancel 1 50\ny\ncancel 2 100\ny\nnotices\nbook\ncancel 2 70\ny\n"
+    expect session(script) == CommandResult {
+      exit_code: 1,
+      stderr: "error: notice 2 would be left recalling 2,830 shares, which isn't whole lots of 100\n",
+      stdout: """
+        Loaded 2 loans, 2,000 shares open.
+        That's after 3,250 shares already recalled in book.notices.csv.
+        Check loan L1: its notices don't fit the book.
+        Cancel 50 shares of notice 1 to Alder? [y/N]
+        Notice 1 has 250 shares due.
+        Cancel 100 shares of notice 2 to Birch? [y/N]
+        Notice 2 has 2,770 shares due.
+        Notice  Written     Loan  Borrower  Recalled  Returned  Cancelled    Due
+        1       2026-03-02  L1    Alder          300         0         50    250
+        2       2026-03-02  L2    Birch        3,000       130        100  2,770
+        3,020 shares due.
+        Loan  Borrower   Open  Lot  Rate
+        L1    Alder         0  100  0.1%
+        L2    Birch     2,100  100  0.2%
+        2 loans, 2,100 shares open.
+
+        """,
+    }
+  })
+}
+
+test "a cut goes by the lot of every loan that looks the same, and by none if there's no such loan"
+    with scenarios {
+  with_book(() => {
+    write_dated_book("""
+      0123,Alder,1000,0.1,100,2026-12-08
+      123,Alder,1000,0.2,250,2026-12-08
+      L7,Birch,400,0.3,100,2026-12-08
+      """)
+    write_notices("""
+      2026-12-07T10:00:00Z,00123,Alder,1000
+      2026-12-07T10:00:00Z,L007,Birch,300
+      """)
+    script = "book\ncancel 2 37\ny\ncancel 1 500\ny\ncancel 1 100\ny\n"
+    expect session(script) == CommandResult {
+      exit_code: 1,
+      stderr: "error: notice 1 would be left recalling 400 shares, which isn't whole lots of 250\n",
+      stdout: """
+        Loaded 3 loans, 400 shares open.
+        That's after 2,000 shares already recalled in book.notices.csv.
+        Check loan 00123: its notices don't fit the book.
+        Check loan L007: its notices don't fit the book.
+        Loan  Borrower  Open  Lot  Rate
+        0123  Alder        0  100  0.1%
+        123   Alder        0  250  0.2%
+        L7    Birch      400  100  0.3%
+        3 loans, 400 shares open.
+        Cancel 37 shares of notice 2 to Birch? [y/N]
+        Notice 2 has 263 shares due.
+        Cancel 500 shares of notice 1 to Alder? [y/N]
+        Notice 1 has 500 shares due.
+
+        """,
+    }
   })
 }
 

@@ -1,7 +1,7 @@
 // `exclude`: by name, by the plain menu, and by the menu at a terminal.
 import server/scenarios { CommandResult, write_file }
 import ./console { console_with_book, ctrl_c, down, press, session, typed_session }
-import ./fixtures { book, notices, with_book, write_book }
+import ./fixtures { book, header, notices, with_book, write_book }
 
 const banks = """
   L1,Alder Bank,950,0.10,100
@@ -169,6 +169,44 @@ test "an exclusion lasts until it's lifted, even if a new book spells the name o
     expect kept.contains("2. [x] Birch\n") and kept.contains("Excluded: BIRCH\n")
     expect kept.ends_with("UNCOVERED: 5,000 shares.\n")
     expect session("exclude\n2\nexclude\nnone\nsell 7950\n").stdout.ends_with("Covered exactly.\n")
+  })
+}
+
+test "the menu lifts no exclusion of a borrower that isn't in the book" with scenarios {
+  with_book(() => {
+    write_book("L1,Alder,500,0.1,100\nL2,Birch,500,0.2,100\nL3,Cedar,500,0.3,100\n")
+    write_file("next.csv", "{header}\nL2,BIRCH,500,0.2,100\nL4,Dove,500,0.4,100\n")
+    script = "exclude\n1, 2\nload next.csv\nexclude\n\nexclude\nnone\nload book.csv\nsell 200\n"
+    expect session(script) == CommandResult {
+      stdout: """
+        Loaded 3 loans, 1,500 shares open.
+        Borrowers to exclude
+        1. [ ] Alder
+        2. [ ] Birch
+        3. [ ] Cedar
+        Type all of their numbers, or none. A blank line changes nothing.
+        Excluded: Alder; Birch
+        Loaded 2 loans, 1,000 shares open.
+        Borrowers to exclude
+        1. [x] BIRCH
+        2. [ ] Dove
+        Type all of their numbers, or none. A blank line changes nothing.
+        The exclusions are unchanged.
+        Borrowers to exclude
+        1. [x] BIRCH
+        2. [ ] Dove
+        Type all of their numbers, or none. A blank line changes nothing.
+        No borrower is excluded.
+        Loaded 3 loans, 1,500 shares open.
+        Excluded: Alder
+        Selling 200 with 0 on hand: the shortfall is 200 shares.
+        Loan  Borrower  Open  Lot  Rate  Recall  Rebate lost
+        L2    Birch      500  100  0.2%     200          0.4
+        Recalling 200 shares loses 0.4 of rebate a year for each 1.00 of share price.
+        Covered exactly.
+
+        """,
+    }
   })
 }
 

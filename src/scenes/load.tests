@@ -1,9 +1,9 @@
 // `load` and `book`: reading a book and its notices, and what the notices leave open.
-import server/scenarios { CommandResult, read_file, read_file_bytes, write_file }
+import server/scenarios { CommandResult, read_file, read_file_bytes, run_command, write_file }
 import ./console { session }
 import ./fixtures {
-  book, loaded, notices_header, recorded, with_book, write_book, write_dated_book, write_notices,
-  write_records,
+  book, header, loaded, notices_header, recorded, with_book, write_book, write_dated_book,
+  write_notices, write_records,
 }
 
 fn expect_cut_short(result: CommandResult) {
@@ -21,6 +21,35 @@ test "shows the book" with scenarios {
         L2    Birch     5,000  1,000  0.11%
         L3    Cedar     2,000    100   2.5%
         3 loans, 7,950 shares open.
+
+        """,
+    }
+  })
+}
+
+test "a spreadsheet's book loads, and one negative rate refuses another" with scenarios {
+  with_book(() => {
+    write_file(
+      "my book.csv",
+      "\u{feff}Borrower, Loan,lot_size,Rebate_Rate,open_quantity\r\n"
+        + "\"Alder, Inc\", L1 ,100,1.25%,\"2,550\"\r\n\r\nBirch,L2,1,0.0001,30",
+    )
+    write_file("bad.csv", "{header}\nL1,Alder,100,0.1,100\nL2,Birch,100,-0.25,100\n")
+    script = "load my book.csv\nbook\nsell 2,531\nload bad.csv\nbook\n"
+    expect run_command("", input: script) == CommandResult {
+      exit_code: 1,
+      stderr: "error: bad.csv: line 3: rebate_rate must be a percentage from 0 to 100, with at most 4 decimals\n",
+      stdout: """
+        Loaded 2 loans, 2,580 shares open.
+        Loan  Borrower     Open  Lot     Rate
+        L1    Alder, Inc  2,550  100    1.25%
+        L2    Birch          30    1  0.0001%
+        2 loans, 2,580 shares open.
+        Selling 2,531 with 0 on hand: the shortfall is 2,531 shares.
+        Loan  Borrower     Open  Lot   Rate  Recall  Rebate lost
+        L1    Alder, Inc  2,550  100  1.25%   2,550       31.875
+        Recalling 2,550 shares loses 31.875 of rebate a year for each 1.00 of share price.
+        Covered, with 19 shares to spare.
 
         """,
     }

@@ -1,5 +1,5 @@
 // `sell`: the proposal that a trader sees. The tests of the search itself are beside its code.
-import server/scenarios { CommandResult, write_file }
+import server/scenarios { CommandResult, run_command, write_file }
 import ./console { session, typed_session }
 import ./fixtures { header, loaded, with_book, write_book }
 
@@ -127,6 +127,84 @@ test "loans at 0% supply the fewest shares that complete another loan's cover" w
         L1    Alder       100    100    0%     100            0
         L3    Cedar     5,000  5,000    1%   5,000           50
         Recalling 5,100 shares loses 50 of rebate a year for each 1.00 of share price.
+        Covered, with 50 shares to spare.
+
+        """,
+    }
+  })
+}
+
+// Each book has one rate, so other covers lose just as much. Between them, they take every route of
+// the search.
+test "where covers tie, each book gets the same one as before" with scenarios {
+  with_book(() => {
+    write_file(
+      "lots.csv",
+      """
+        {header}
+        L1,Alder,1000,0.25,100
+        L2,Birch,3000,0.25,100
+        L3,Cedar,2050,0.25,100
+        """,
+    )
+    write_file(
+      "singles.csv",
+      """
+        {header}
+        L1,Alder,700,0.25,700
+        L2,Birch,400,0.25,1
+        L3,Cedar,900,0.25,1
+        """,
+    )
+    write_file(
+      "large.csv",
+      """
+        {header}
+        L1,Alder,40000000,0.25,10000000
+        L2,Birch,25000000,0.25,100
+        L3,Cedar,18000000,0.25,1
+        """,
+    )
+    write_file(
+      "blocks.csv",
+      """
+        {header}
+        L1,Alder,40000000,0.25,10000000
+        L2,Birch,25000000,0.25,100
+        """,
+    )
+    script = "load lots.csv\nsell 3,500\nload singles.csv\nsell 1,000\n"
+      + "load large.csv\nsell 70,000,050\nload blocks.csv\nsell 30,000,050\n"
+    expect run_command("", input: script) == CommandResult {
+      stdout: """
+        Loaded 3 loans, 6,050 shares open.
+        Selling 3,500 with 0 on hand: the shortfall is 3,500 shares.
+        Loan  Borrower   Open  Lot   Rate  Recall  Rebate lost
+        L2    Birch     3,000  100  0.25%   3,000          7.5
+        L3    Cedar     2,050  100  0.25%     500         1.25
+        Recalling 3,500 shares loses 8.75 of rebate a year for each 1.00 of share price.
+        Covered exactly.
+        Loaded 3 loans, 2,000 shares open.
+        Selling 1,000 with 0 on hand: the shortfall is 1,000 shares.
+        Loan  Borrower  Open  Lot   Rate  Recall  Rebate lost
+        L2    Birch      400    1  0.25%     100         0.25
+        L3    Cedar      900    1  0.25%     900         2.25
+        Recalling 1,000 shares loses 2.5 of rebate a year for each 1.00 of share price.
+        Covered exactly.
+        Loaded 3 loans, 83,000,000 shares open.
+        Selling 70,000,050 with 0 on hand: the shortfall is 70,000,050 shares.
+        Loan  Borrower        Open         Lot   Rate      Recall  Rebate lost
+        L1    Alder     40,000,000  10,000,000  0.25%  40,000,000      100,000
+        L2    Birch     25,000,000         100  0.25%  25,000,000       62,500
+        L3    Cedar     18,000,000           1  0.25%   5,000,050   12,500.125
+        Recalling 70,000,050 shares loses 175,000.125 of rebate a year for each 1.00 of share price.
+        Covered exactly.
+        Loaded 2 loans, 65,000,000 shares open.
+        Selling 30,000,050 with 0 on hand: the shortfall is 30,000,050 shares.
+        Loan  Borrower        Open         Lot   Rate      Recall  Rebate lost
+        L1    Alder     40,000,000  10,000,000  0.25%  10,000,000       25,000
+        L2    Birch     25,000,000         100  0.25%  20,000,100    50,000.25
+        Recalling 30,000,100 shares loses 75,000.25 of rebate a year for each 1.00 of share price.
         Covered, with 50 shares to spare.
 
         """,
