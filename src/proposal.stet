@@ -1,5 +1,5 @@
 // Decides what to recall for a sale.
-import ./cheapest { is_all_needed, is_valid_plan, is_valid_recall, pay_alike, rebate_lost }
+import ./search/cheapest { is_all_needed, is_valid_plan, is_valid_recall, pay_alike, rebate_lost }
 import ./loans { Loan, Shares }
 
 pub data Recall { loan: Loan, quantity: Shares }

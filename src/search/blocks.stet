@@ -6,7 +6,7 @@
 import ./cheapest { Answer, Slot, is_valid_plan, is_valid_recall, rebate_lost }
 import ./choices { Singles, most_lots }
 import ./layout { spread }
-import ./loans { Loan, Rate, Shares }
+import ../loans { Loan, Rate, Shares }
 
 part proofs/blocks
 

@@ -1,4 +1,4 @@
-import ./loans { Lot, Shares }
+import ../loans { Lot, Shares }
 
 fn loan_of(open: Shares, rate: Rate, lot: Lot) -> Loan {
   Loan { id: "L", borrower: "B", open, rate, lot }

@@ -1,6 +1,6 @@
 import random
 import tasks
-import ./model
+import ../model
 
 // Each loan is its open quantity, its rate and its lot size.
 fn book_of(terms: [(Int, Int, Int)]) -> List<Loan> {

@@ -3,7 +3,7 @@
 // Any step and any order give the same totals, but not in the same number of runs. A step of ten
 // million takes a run for each single share, and a step of one takes a run for each lot of 100.
 import ./cheapest { Slot }
-import ./loans { Loan, Lot }
+import ../loans { Loan, Lot }
 
 // `fillers` are the positions of the loans that go first, to fill the gaps between larger lots.
 pub type Layout { pub readonly step: Lot, fillers: Set<Size> = Set() }

@@ -10,7 +10,7 @@ import ./blocks
 import ./choices
 import ./drafts { Point, Prices, Problem, Search, net_change }
 import ./layout { Layout }
-import ./loans { Loan, Lot, Rate, Shares, max_rate }
+import ../loans { Loan, Lot, Rate, Shares, max_rate }
 import ./totals { Totals }
 
 part proofs/cheapest

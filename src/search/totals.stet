@@ -2,7 +2,7 @@
 //
 // Loans with millions of shares reach millions of totals, but mostly in unbroken runs a lot apart.
 // So the set is kept as runs, and its size depends on the lot size and not on the quantities.
-import ./loans { Loan, Lot }
+import ../loans { Loan, Lot }
 
 // The totals from `first` to `last` that leave `residue` when they're divided by the set's step.
 data Run { residue: Int, first: Int, last: Int }

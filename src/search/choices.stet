@@ -6,7 +6,7 @@
 import ./cheapest {
   Answer, Slot, are_from, cost, fits, is_valid_plan, is_valid_recall, rebate_lost, shares_taken,
 }
-import ./loans { Loan, Shares }
+import ../loans { Loan, Shares }
 
 part proofs/choices
 
