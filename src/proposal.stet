@@ -1,6 +1,7 @@
 // Decides what to recall for a sale.
-import ./search/cheapest { is_all_needed, is_valid_plan, is_valid_recall, pay_alike, rebate_lost }
 import ./loans { Loan, Shares }
+import ./plans { is_all_needed, is_valid_plan, is_valid_recall, pay_alike, rebate_lost }
+import ./search/cheapest
 
 pub data Recall { loan: Loan, quantity: Shares }
 
@@ -98,4 +99,4 @@ pub fn Proposal.recalls(self) -> List<Recall> {
 
 pub fn Proposal.total(self) -> Int { @quantities.sum() }
 
-pub fn Proposal.loss(self) -> Int { cheapest.loss(@book, @quantities) }
+pub fn Proposal.loss(self) -> Int { plans.loss(@book, @quantities) }

@@ -3,12 +3,11 @@
 // Drafts suit that badly, since it takes one for each small lot that could stand in for part of the
 // block's. So this tries the block's recalls, and leaves the rest of the need to the other loans.
 // Going by rate is never beaten, so that rules out most recalls without a search.
-import ./cheapest { Answer, Slot, is_valid_plan, is_valid_recall, rebate_lost }
+import ./cheapest { Slot }
 import ./choices { Singles, most_lots }
 import ./layout { spread }
 import ../loans { Loan, Rate, Shares }
-
-part proofs/blocks
+import ../plans { Answer, covers, is_valid_recall, rebate_lost, splits_at }
 
 // A block's lots are at least this many of the book's smallest.
 const block_ratio = 10_000
@@ -65,13 +64,7 @@ fn floor(block: Loan, recall: Shares, by_rate: Singles, need: Shares) -> Int? {
 // `at` is the block's position.
 pub fn solve(loans: [Loan], at: Size, need: Shares) -> Answer {
   proved require at < loans.size and every loan in loans { loan.open > 0 }
-  claim is_valid_plan(loans, result.quantities) and result.quantities.sum() >= need
-  claim rebate_lost(loans, result.quantities) == result.least_loss
-  claim every plan: List<Int> {
-    if is_valid_plan(loans, plan) and plan.sum() >= need {
-      result.least_loss <= rebate_lost(loans, plan)
-    }
-  }
+  claim result.is_best(loans, need)
 
   block = loans[at]
   others = loans[..at] + loans[at + 1..]

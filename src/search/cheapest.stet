@@ -11,6 +11,10 @@ import ./choices
 import ./drafts { Point, Prices, Problem, Search, net_change }
 import ./layout { Layout }
 import ../loans { Loan, Lot, Rate, Shares, max_rate }
+import ../plans {
+  Answer, is_all_needed, is_cover, is_needed, is_valid_plan, is_valid_recall, loss,
+  loss_after_change, pay_alike, rebate_lost, same_loss,
+}
 import ./totals { Totals }
 
 part proofs/cheapest
@@ -21,58 +25,6 @@ pub data Slot { at: Size, loan: Loan }
 // The loans below, at and above the marginal rate, each in the order that they're tried. `step`
 // is for the totals of the tied ones.
 data Tiers { margin: Rate, step: Lot, cheaper: List<Slot>, tied: List<Slot>, dearer: List<Slot> }
-
-// Some recalls, and a loss that no cover can beat.
-pub data Answer { quantities: List<Int>, least_loss: Int }
-
-// The spec's rule for one recall: within the open quantity, and whole lots or all that's left.
-pub spec fn is_valid_recall(loan: Loan, quantity: Int) -> Bool {
-  0 <= quantity <= loan.open and (quantity % loan.lot == 0 or quantity == loan.open)
-}
-
-// A plan has a quantity for each loan.
-pub spec fn is_valid_plan(loans: [Loan], plan: [Int]) -> Bool {
-  plan.size == loans.size and every at in 0..loans.size { is_valid_recall(loans[at], plan[at]) }
-}
-
-pub spec fn rebate_lost(loans: [Loan], plan: [Int]) -> Int {
-  range_list(0, loans.size).sum(at => loans[at].rate * (plan.get(at) else 0))
-}
-
-// No recall could be dropped, or cut to a smaller valid one, and still leave the need covered.
-pub spec fn is_all_needed(loans: [Loan], plan: [Int], need: Int) -> Bool {
-  plan.size == loans.size
-    and every at in 0..loans.size { is_needed(loans[at], plan[at], plan.sum() - need) }
-}
-
-pub spec fn is_needed(loan: Loan, quantity: Int, surplus: Int) -> Bool {
-  every less in 0..quantity {
-    if is_valid_recall(loan, less) { quantity - less > surplus }
-  }
-}
-
-// The plans differ only in their recalls of loans at 0%.
-pub spec fn pay_alike(loans: [Loan], plan: [Int], other: [Int]) -> Bool {
-  every at, loan in loans { loan.rate == 0 or plan.get(at) == other.get(at) }
-}
-
-// The rebate that the recalls lose, in shares times millionths.
-pub fn loss(loans: [Loan], quantities: [Int]) -> Int {
-  claim result == rebate_lost(loans, quantities)
-
-  var total = 0
-  for at, loan in loans { total += loan.rate * quantities[at] }
-
-  total
-}
-
-fn is_cover(loans: [Loan], quantities: [Int], need: Shares) -> Bool {
-  claim result == (is_valid_plan(loans, quantities) and quantities.sum() >= need)
-
-  quantities.size == loans.size
-    and every at, loan in loans { loan.allows(quantities[at]) }
-    and quantities.sum() >= need
-}
 
 fn marginal_rate(loans: [Loan], need: Shares) -> Rate {
   var shares = 0
@@ -417,13 +369,7 @@ fn share_out(
 pub fn solve_open(loans: [Loan], need: Shares) -> Answer {
   // Each loan costs time and memory here, even one that can't be recalled.
   proved require every loan in loans { loan.open > 0 }
-  claim is_valid_plan(loans, result.quantities) and result.quantities.sum() >= need
-  claim rebate_lost(loans, result.quantities) == result.least_loss
-  claim every plan: List<Int> {
-    if is_valid_plan(loans, plan) and plan.sum() >= need {
-      result.least_loss <= rebate_lost(loans, plan)
-    }
-  }
+  claim result.is_best(loans, need)
 
   tiers = tiers_around(loans, marginal_rate(loans, need))
   target = need - tiers.cheaper.sum(slot => slot.loan.open)
@@ -466,13 +412,7 @@ fn suits_choices(loans: [Loan], need: Shares) -> Bool {
 
 // Leaves the loans with nothing open out of the search. An excluded borrower's are among them.
 fn solve(loans: [Loan], need: Shares) -> Answer {
-  claim is_valid_plan(loans, result.quantities) and result.quantities.sum() >= need
-  claim rebate_lost(loans, result.quantities) == result.least_loss
-  claim every plan: List<Int> {
-    if is_valid_plan(loans, plan) and plan.sum() >= need {
-      result.least_loss <= rebate_lost(loans, plan)
-    }
-  }
+  claim result.is_best(loans, need)
 
   var quantities = List.filled(loans.size, 0)
   if need == 0 { return Answer { quantities, least_loss: 0 } }

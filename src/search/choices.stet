@@ -3,10 +3,9 @@
 // Drafts suit such a book badly, since it takes one for each single share that could stand in for
 // part of a lot. But once the lots are chosen, the cheapest single shares are the best way to make
 // up the rest. So this tries each choice of lots, and its time doesn't depend on the quantities.
-import ./cheapest {
-  Answer, Slot, are_from, cost, fits, is_valid_plan, is_valid_recall, rebate_lost, shares_taken,
-}
+import ./cheapest { Slot, are_from, cost, fits, shares_taken }
 import ../loans { Loan, Shares }
+import ../plans { Answer, is_valid_plan, is_valid_recall, loss, loss_after_change, rebate_lost }
 
 part proofs/choices
 
@@ -177,19 +176,13 @@ pub fn place(
       == rebate_lost(loans, old quantities) + lost(slots[..done], recalls[..done])
     invariant every next in done..slots.size { quantities[slots[next].at] == 0 }
 
-    proof cheapest.loss_after_change(loans, quantities, slot.at, recalls[done])
+    proof loss_after_change(loans, quantities, slot.at, recalls[done])
     quantities[slot.at] = recalls[done]
   }
 }
 
 pub fn solve(loans: [Loan], need: Shares) -> Answer {
-  claim is_valid_plan(loans, result.quantities) and result.quantities.sum() >= need
-  claim rebate_lost(loans, result.quantities) == result.least_loss
-  claim every plan: List<Int> {
-    if is_valid_plan(loans, plan) and plan.sum() >= need {
-      result.least_loss <= rebate_lost(loans, plan)
-    }
-  }
+  claim result.is_best(loans, need)
 
   slots = List.filled_by(loans.size, at => Slot { at, loan: loans[at] })
   in_lots = slots.filter(slot => slot.loan.is_in_lots())

@@ -211,19 +211,6 @@ proof fn surplus_is_near(
   claim surplus <= (regret + (margin - prices.cut) * can_cut - 1) / margin
 }
 
-pub proof fn loss_after_change(loans: [Loan], plan: [Int], at: Int, quantity: Int) {
-  require plan.size == loans.size and 0 <= at < loans.size
-  claim rebate_lost(loans, plan.with_item_at(at, quantity))
-    == rebate_lost(loans, plan) + loans[at].rate * (quantity - plan[at])
-
-  sum_differs_at(
-    range_list(0, loans.size),
-    at,
-    i => loans[i].rate * (plan.with_item_at(at, quantity).get(i) else 0),
-    i => loans[i].rate * (plan.get(i) else 0),
-  )
-}
-
 proof fn only_open_count(slots: [Slot], plan: [Int]) {
   require fits(slots, plan)
   claim shares_taken(slots, plan) == shares_taken(slots.filter(slot => slot.loan.open > 0), plan)
@@ -251,11 +238,6 @@ proof fn free_shares_add_up(free: [Loan], paid: [Int], unpaid: [Int], plan: [Int
     == range_list(0, count).sum(at => free[at].rate * (unpaid.get(at) else 0))
 
   if count > 0 { free_shares_add_up(free, paid, unpaid, plan, count - 1) }
-}
-
-proof fn same_loss(loans: [Loan], plan: [Int], other: [Int]) {
-  require pay_alike(loans, plan, other)
-  claim rebate_lost(loans, plan) == rebate_lost(loans, other)
 }
 
 // A paid recall is still needed with less to spare. A smaller free one would make a smaller cover.

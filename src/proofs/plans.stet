@@ -1,14 +1,21 @@
-// Terms and lemmas for the proofs that no cover beats the best of a block's recalls, and that it
-// loses just what it says.
-part of blocks
+// Lemmas on what a plan loses once one of its recalls is changed or set apart.
+part of plans
 
-// The plan is valid and covers the need.
-spec fn covers(plan: [Int], loans: [Loan], need: Int) -> Bool {
-  is_valid_plan(loans, plan) and plan.sum() >= need
+pub proof fn loss_after_change(loans: [Loan], plan: [Int], at: Int, quantity: Int) {
+  require plan.size == loans.size and 0 <= at < loans.size
+  claim rebate_lost(loans, plan.with_item_at(at, quantity))
+    == rebate_lost(loans, plan) + loans[at].rate * (quantity - plan[at])
+
+  sum_differs_at(
+    range_list(0, loans.size),
+    at,
+    i => loans[i].rate * (plan.with_item_at(at, quantity).get(i) else 0),
+    i => loans[i].rate * (plan.get(i) else 0),
+  )
 }
 
 // A plan is its recall of the loan at `at`, and a plan for the other loans.
-proof fn splits_at(loans: [Loan], plan: [Int], at: Int) {
+pub proof fn splits_at(loans: [Loan], plan: [Int], at: Int) {
   require plan.size == loans.size and 0 <= at < loans.size
   claim is_valid_plan(loans, plan)
     == (is_valid_recall(loans[at], plan[at]) and is_valid_plan(loans.without(at), plan.without(at)))
@@ -27,4 +34,9 @@ proof fn loss_splits_at(loans: [Loan], plan: [Int], at: Int, count: Int) {
         .sum(i => loans.without(at)[i].rate * (plan.without(at).get(i) else 0))
 
   if count > 0 { loss_splits_at(loans, plan, at, count - 1) }
+}
+
+pub proof fn same_loss(loans: [Loan], plan: [Int], other: [Int]) {
+  require pay_alike(loans, plan, other)
+  claim rebate_lost(loans, plan) == rebate_lost(loans, other)
 }
