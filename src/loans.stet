@@ -29,6 +29,12 @@ pub fn Loan.is_in_lots(self) -> Bool { @lot > 1 and @open > 0 }
 
 pub fn Loan.whole_lots(self) -> Shares { @open / @lot }
 
+// Any odd shares count as one more lot.
+pub fn Loan.most_lots(self) -> Shares { @open.ceil_div(@lot) }
+
+// The distance from one lot to all of the lots. It's 0 for a loan that's all or nothing.
+pub fn Loan.spread(self) -> Int { max(@whole_lots() - 1, 0) * @lot }
+
 // The shares beyond the last whole lot, which only come back with the entire loan.
 pub fn Loan.odd_shares(self) -> Shares { @open % @lot }
 

@@ -3,11 +3,11 @@
 // Drafts suit that badly, since it takes one for each small lot that could stand in for part of the
 // block's. So this tries the block's recalls, and leaves the rest of the need to the other loans.
 // Going by rate is never beaten, so that rules out most recalls without a search.
-import ./cheapest { Slot }
-import ./choices { Singles, most_lots }
-import ./layout { spread }
 import ../loans { Loan, Rate, Shares }
 import ../plans { Answer, covers, is_valid_recall, rebate_lost, splits_at }
+import ./cheapest
+import ./choices { Singles }
+import ./slots { slots_of }
 
 // A block's lots are at least this many of the book's smallest.
 const block_ratio = 10_000
@@ -24,12 +24,12 @@ fn stride(loan: Loan) -> Int { min(loan.lot, loan.open) }
 pub fn to_try(loans: [Loan], margin: Rate, gap: Int) -> Size? {
   claim if result is some(at) { at < loans.size }
 
-  least = block_ratio * try loans.filter(loan => spread(loan) > 0).map(loan => loan.lot).min()
-  slots = List.filled_by(loans.size, at => Slot { at, loan: loans[at] })
+  least = block_ratio * try loans.filter(loan => loan.spread() > 0).map(loan => loan.lot).min()
+  slots = slots_of(loans)
   blocks = slots.filter(slot => stride(slot.loan) >= least)
   var work = loans.size
   for slot in blocks {
-    work *= most_lots(slot.loan) + 1
+    work *= slot.loan.most_lots() + 1
     if work > max_work { return none }
   }
 
@@ -53,7 +53,7 @@ fn recalls_of(loan: Loan) -> List<Shares> {
     prove result[recall.ceil_div(loan.lot)] == recall
   }
 
-  List.filled_by(most_lots(loan) + 1, lots => Shares(min(lots * loan.lot, loan.open)))
+  List.filled_by(loan.most_lots() + 1, lots => Shares(min(lots * loan.lot, loan.open)))
 }
 
 // No cover with this recall of the block loses less. It's none if there's no such cover.

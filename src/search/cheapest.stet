@@ -6,21 +6,22 @@
 // (drafts.stet). If the book has single shares and only a few lots, each choice of lots is tried
 // instead (choices.stet). So is each recall of a loan with very large lots, where it would take too
 // many drafts (blocks.stet).
-import ./blocks
-import ./choices
-import ./drafts { Point, Prices, Problem, Search, net_change }
-import ./layout { Layout }
 import ../loans { Loan, Lot, Rate, Shares, max_rate }
 import ../plans {
   Answer, is_all_needed, is_cover, is_needed, is_valid_plan, is_valid_recall, loss,
   loss_after_change, pay_alike, rebate_lost, same_loss,
 }
+import ./blocks
+import ./choices
+import ./drafts { Point, Prices, Problem, Search, net_change }
+import ./layout { Layout }
+import ./slots {
+  Slot, are_from, cost, fits, lost_is_rebate, only_open_count, order_is_ignored, part_adds_up,
+  place, shares_taken, slots_add_up, slots_of,
+}
 import ./totals { Totals }
 
 part proofs/cheapest
-
-// A loan and its position in the caller's list.
-pub data Slot { at: Size, loan: Loan }
 
 // The loans below, at and above the marginal rate, each in the order that they're tried. `step`
 // is for the totals of the tied ones.
@@ -50,7 +51,7 @@ fn tiers_around(loans: [Loan], margin: Rate) -> Tiers {
     }
   }
 
-  slots = List.filled_by(loans.size, at => Slot { at, loan: loans[at] })
+  slots = slots_of(loans)
   layout = Layout.new(slots.filter(slot => slot.loan.rate == margin))
   tiers = Tiers {
     margin,
@@ -416,7 +417,7 @@ fn solve(loans: [Loan], need: Shares) -> Answer {
 
   var quantities = List.filled(loans.size, 0)
   if need == 0 { return Answer { quantities, least_loss: 0 } }
-  slots = List.filled_by(loans.size, at => Slot { at, loan: loans[at] })
+  slots = slots_of(loans)
   kept = slots.filter(slot => slot.loan.open > 0)
   open_loans = kept.map(slot => slot.loan)
   found = if suits_choices(open_loans, need) {
@@ -438,8 +439,8 @@ fn solve(loans: [Loan], need: Shares) -> Answer {
     part_adds_up(kept, plan, open_loans, recalls, kept.size)
   }
 
-  proof choices.lost_is_rebate(kept, open_loans, found.quantities, kept.size)
-  choices.place(proof_only(loans), kept, found.quantities, edit quantities)
+  proof lost_is_rebate(kept, open_loans, found.quantities, kept.size)
+  place(proof_only(loans), kept, found.quantities, edit quantities)
   Answer { quantities, least_loss: found.least_loss }
 }
 

@@ -3,9 +3,11 @@
 // Drafts suit such a book badly, since it takes one for each single share that could stand in for
 // part of a lot. But once the lots are chosen, the cheapest single shares are the best way to make
 // up the rest. So this tries each choice of lots, and its time doesn't depend on the quantities.
-import ./cheapest { Slot, are_from, cost, fits, shares_taken }
 import ../loans { Loan, Shares }
-import ../plans { Answer, is_valid_plan, is_valid_recall, loss, loss_after_change, rebate_lost }
+import ../plans { Answer, is_valid_plan, loss, rebate_lost }
+import ./slots {
+  Slot, are_valid, cost, fits, lost, order_is_ignored, place, shares_taken, slots_add_up, slots_of,
+}
 
 part proofs/choices
 
@@ -23,14 +25,11 @@ pub type Singles { pub readonly slots: List<Slot>, sums: List<Sum> }
 // A recall of each loan in lots, the need that's left for single shares, and what they all lose.
 data Choice { recalls: List<Int>, left: Shares, loss: Int }
 
-// Any odd shares count as one more lot.
-pub fn most_lots(loan: Loan) -> Shares { loan.open.ceil_div(loan.lot) }
-
 // Whether the book has single shares, and few enough choices of lots to try them all.
 pub fn suit(loans: [Loan]) -> Bool {
   var count = 1
   for loan in loans {
-    if loan.is_in_lots() { count *= most_lots(loan) + 1 }
+    if loan.is_in_lots() { count *= loan.most_lots() + 1 }
     if count > max_choices { return false }
   }
 
@@ -73,9 +72,9 @@ pub fn Singles.ignoring_lots(loans: [Loan]) -> Singles {
         and cost(singles.slots, plan) == rebate_lost(loans, plan)
     }
   } by {
-    cheapest.slots_add_up(loans, slots, plan, loans.size)
+    slots_add_up(loans, slots, plan, loans.size)
     prove fits(slots, plan)
-    cheapest.order_is_ignored(singles.slots, slots, plan)
+    order_is_ignored(singles.slots, slots, plan)
   }
 
   singles
@@ -132,7 +131,7 @@ fn best_choice(in_lots: [Slot], singles: Singles, need: Shares) -> Choice? {
     else return Choice { recalls: [], left: need, loss: try singles.least_loss(need) }
   others = in_lots[..in_lots.size - 1]
   var best: Choice? = none
-  for lots in 0..most_lots(slot.loan) + 1 {
+  for lots in 0..slot.loan.most_lots() + 1 {
     invariant if best is some(choice) { choice.covers(in_lots, singles, need) }
     invariant every plan: List<Int> {
       if plan_covers(plan, in_lots, singles, need)
@@ -152,49 +151,20 @@ fn best_choice(in_lots: [Slot], singles: Singles, need: Shares) -> Choice? {
   best
 }
 
-// Gives these loans their recalls. They have none yet.
-pub fn place(
-  loans: ProofOnly<List<Loan>>,
-  slots: [Slot],
-  recalls: [Int],
-  edit quantities: List<Int>,
-) {
-  proved require are_from(slots, loans) and are_valid(slots, recalls)
-  proved require is_valid_plan(loans, quantities)
-    and every slot in slots { quantities[slot.at] == 0 }
-  claim is_valid_plan(loans, quantities)
-    and quantities.sum() == (old quantities).sum() + recalls.sum()
-  claim rebate_lost(loans, quantities) == rebate_lost(loans, old quantities) + lost(slots, recalls)
-  claim every at in 0..loans.size {
-    quantities[at] == (old quantities)[at] or any slot in slots { slot.at == at }
-  }
-
-  for done, slot in slots {
-    invariant is_valid_plan(loans, quantities)
-      and quantities.sum() == (old quantities).sum() + recalls[..done].sum()
-    invariant rebate_lost(loans, quantities)
-      == rebate_lost(loans, old quantities) + lost(slots[..done], recalls[..done])
-    invariant every next in done..slots.size { quantities[slots[next].at] == 0 }
-
-    proof loss_after_change(loans, quantities, slot.at, recalls[done])
-    quantities[slot.at] = recalls[done]
-  }
-}
-
 pub fn solve(loans: [Loan], need: Shares) -> Answer {
   claim result.is_best(loans, need)
 
-  slots = List.filled_by(loans.size, at => Slot { at, loan: loans[at] })
+  slots = slots_of(loans)
   in_lots = slots.filter(slot => slot.loan.is_in_lots())
   singles = Singles.new(slots.filter(slot => not slot.loan.is_in_lots()))
   best = best_choice(in_lots, singles, need) else panic("the loans can cover the need")
   prove every plan: List<Int> {
     if is_valid_plan(loans, plan) and plan.sum() >= need { best.loss <= rebate_lost(loans, plan) }
   } by {
-    cheapest.slots_add_up(loans, slots, plan, loans.size)
+    slots_add_up(loans, slots, plan, loans.size)
     splits_by_lot(slots, plan)
     prove fits(slots, plan)
-    cheapest.order_is_ignored(singles.slots, slots.filter(slot => not slot.loan.is_in_lots()), plan)
+    order_is_ignored(singles.slots, slots.filter(slot => not slot.loan.is_in_lots()), plan)
     prove plan_covers(plan, in_lots, singles, need)
   }
 

@@ -7,9 +7,9 @@
 //
 // The search takes one loan at a time, and keeps the draft with the lowest penalty for each total.
 // It drops a draft once no later changes could make it better than the best cover so far.
-import ./cheapest { Slot, are_from }
 import ../loans { Loan, Rate, Shares }
 import ../plans { is_valid_recall }
+import ./slots { Slot, are_from }
 import ./totals { Totals }
 
 part proofs/drafts

@@ -2,8 +2,8 @@
 //
 // Any step and any order give the same totals, but not in the same number of runs. A step of ten
 // million takes a run for each single share, and a step of one takes a run for each lot of 100.
-import ./cheapest { Slot }
-import ../loans { Loan, Lot }
+import ../loans { Lot }
+import ./slots { Slot }
 
 // `fillers` are the positions of the loans that go first, to fill the gaps between larger lots.
 pub type Layout { pub readonly step: Lot, fillers: Set<Size> = Set() }
@@ -11,14 +11,11 @@ pub type Layout { pub readonly step: Lot, fillers: Set<Size> = Set() }
 // This many runs take no noticeable time.
 const few_runs = 10_000
 
-// The distance from one lot to all of the lots. It's 0 for a loan that's all or nothing.
-pub fn spread(loan: Loan) -> Int { max(loan.whole_lots() - 1, 0) * loan.lot }
-
 // Totals join into runs a lot apart if the first loan has many lots. If no loan has several, they
 // only join once they fill in every multiple of what the quantities have in common.
 pub fn Layout.new(tied: [Slot]) -> Layout {
-  in_lots = tied.filter(slot => spread(slot.loan) > 0)
-  largest = in_lots.min_by(slot => -spread(slot.loan)) else {
+  in_lots = tied.filter(slot => slot.loan.spread() > 0)
+  largest = in_lots.min_by(slot => -slot.loan.spread()) else {
     var common = 0
     for slot in tied {
       common = common.gcd(slot.loan.open).gcd(slot.loan.odd_shares())
@@ -27,7 +24,7 @@ pub fn Layout.new(tied: [Slot]) -> Layout {
     return Layout { step: common }
   }
 
-  by_lot = in_lots.sorted_by(slot => (slot.loan.lot, -spread(slot.loan)))
+  by_lot = in_lots.sorted_by(slot => (slot.loan.lot, -slot.loan.spread()))
   runs = likely_runs(by_lot, tied.sum(slot => slot.loan.open))
   best = runs.entry_list().min_by(entry => entry.value) else panic("a loan has several lots")
   if best.key == largest.loan.lot or runs[largest.loan.lot] <= few_runs {
@@ -38,7 +35,7 @@ pub fn Layout.new(tied: [Slot]) -> Layout {
   for slot in by_lot {
     if gap <= 0 { break }
     fillers.add(slot.at)
-    gap -= spread(slot.loan)
+    gap -= slot.loan.spread()
   }
 
   Layout { step: best.key, fillers }
@@ -67,5 +64,5 @@ fn likely_runs(by_lot: [Slot], shares: Int) -> Map<Lot, Int> {
 
 // The fillers go first, smallest lot first. Then with the largest first, fewer loans are recalled.
 pub fn Layout.rank(self, slot: Slot) -> (Int, Int) {
-  (if @fillers.has(slot.at) { slot.loan.lot } else { Int.max_value() }, -spread(slot.loan))
+  (if @fillers.has(slot.at) { slot.loan.lot } else { Int.max_value() }, -slot.loan.spread())
 }

@@ -3,24 +3,12 @@
 // Others are for the proof that the search's own recalls are valid, and lose just that much.
 part of cheapest
 
-pub spec fn Slot.taken(self, plan: [Int]) -> Int { plan.get(@at) else 0 }
-
-pub spec fn fits(slots: [Slot], plan: [Int]) -> Bool {
-  every slot in slots { is_valid_recall(slot.loan, slot.taken(plan)) }
-}
-
-pub spec fn shares_taken(slots: [Slot], plan: [Int]) -> Int { slots.sum(slot => slot.taken(plan)) }
-
 spec fn reaches(slots: [Slot], plan: [Int], low: Int) -> Bool {
   fits(slots, plan) and shares_taken(slots, plan) >= low
 }
 
 spec fn shares_left(slots: [Slot], plan: [Int]) -> Int {
   slots.sum(slot => slot.loan.open - slot.taken(plan))
-}
-
-pub spec fn cost(slots: [Slot], plan: [Int]) -> Int {
-  slots.sum(slot => slot.loan.rate * slot.taken(plan))
 }
 
 spec fn cut_penalty(slots: [Slot], plan: [Int], margin: Int) -> Int {
@@ -40,14 +28,6 @@ spec fn Tiers.are_ordered(self) -> Bool {
     }
     and every j in 0..@dearer.size {
       every i in 0..j { @dearer[i].loan.rate <= @dearer[j].loan.rate }
-    }
-}
-
-// The slots are different loans of the book.
-pub spec fn are_from(slots: [Slot], loans: [Loan]) -> Bool {
-  every slot in slots { slot.at < loans.size and slot.loan == loans[slot.at] }
-    and every j in 0..slots.size {
-      every i in 0..j { slots[i].at != slots[j].at }
     }
 }
 
@@ -129,23 +109,6 @@ proof fn sizes_by_rate(slots: [Slot], margin: Int) {
       + slots.filter(slot => slot.loan.rate > margin).size
 }
 
-pub proof fn order_is_ignored(sorted: [Slot], slots: [Slot], plan: [Int]) {
-  require is_permutation(sorted, slots)
-  claim cost(sorted, plan) == cost(slots, plan)
-    and shares_taken(sorted, plan) == shares_taken(slots, plan)
-  claim if fits(slots, plan) { fits(sorted, plan) }
-}
-
-pub proof fn slots_add_up(loans: [Loan], slots: [Slot], plan: [Int], count: Int) {
-  require slots.size == loans.size and plan.size == loans.size and 0 <= count <= loans.size
-  require every at in 0..slots.size { slots[at].at == at and slots[at].loan.rate == loans[at].rate }
-  claim shares_taken(slots[..count], plan) == plan[..count].sum()
-  claim cost(slots[..count], plan)
-    == range_list(0, count).sum(at => loans[at].rate * (plan.get(at) else 0))
-
-  if count > 0 { slots_add_up(loans, slots, plan, count - 1) }
-}
-
 // The loans of any tier lose the marginal rate on their shares, plus what they lose beyond that.
 proof fn cost_from_margin(slots: [Slot], plan: [Int], margin: Int) {
   claim cost(slots, plan) == margin * shares_taken(slots, plan) + raise_penalty(slots, plan, margin)
@@ -209,23 +172,6 @@ proof fn surplus_is_near(
   require prices.cut * cuts + prices.raise * raises + margin * (surplus - cuts + raises) < regret
   claim -(regret / prices.raise) <= surplus <= regret / prices.cut
   claim surplus <= (regret + (margin - prices.cut) * can_cut - 1) / margin
-}
-
-proof fn only_open_count(slots: [Slot], plan: [Int]) {
-  require fits(slots, plan)
-  claim shares_taken(slots, plan) == shares_taken(slots.filter(slot => slot.loan.open > 0), plan)
-  claim cost(slots, plan) == cost(slots.filter(slot => slot.loan.open > 0), plan)
-}
-
-// `recalls` are the plan's from these slots, as a plan for a book of just their loans.
-proof fn part_adds_up(slots: [Slot], plan: [Int], loans: [Loan], recalls: [Int], count: Int) {
-  require loans.size == slots.size and recalls.size == slots.size and 0 <= count <= slots.size
-  require every at, slot in slots { loans[at] == slot.loan and recalls[at] == slot.taken(plan) }
-  claim shares_taken(slots[..count], plan) == recalls[..count].sum()
-  claim cost(slots[..count], plan)
-    == range_list(0, count).sum(at => loans[at].rate * (recalls.get(at) else 0))
-
-  if count > 0 { part_adds_up(slots, plan, loans, recalls, count - 1) }
 }
 
 // `plan` is the paid recalls and the unpaid ones together, and each share of `free` loses 1.

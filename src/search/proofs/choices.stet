@@ -21,27 +21,6 @@ spec fn are_sums(sums: [Sum], slots: [Slot]) -> Bool {
     }
 }
 
-// There's a valid recall for each slot, in the same order.
-pub spec fn are_valid(slots: [Slot], recalls: [Int]) -> Bool {
-  recalls.size == slots.size
-    and every at in 0..slots.size { is_valid_recall(slots[at].loan, recalls[at]) }
-}
-
-pub spec fn lost(slots: [Slot], recalls: [Int]) -> Int {
-  slot = slots.last() else return 0
-  recall = recalls.last() else return 0
-  lost(slots[..slots.size - 1], recalls[..recalls.size - 1]) + slot.loan.rate * recall
-}
-
-pub proof fn lost_is_rebate(slots: [Slot], loans: [Loan], recalls: [Int], count: Int) {
-  require loans.size == slots.size and recalls.size == slots.size and 0 <= count <= slots.size
-  require every at, slot in slots { loans[at] == slot.loan }
-  claim lost(slots[..count], recalls[..count])
-    == range_list(0, count).sum(at => loans[at].rate * (recalls.get(at) else 0))
-
-  if count > 0 { lost_is_rebate(slots, loans, recalls, count - 1) }
-}
-
 // The cheapest shares add up to the need, and lose this much.
 spec fn Singles.by_rate_loses(self, need: Int, loss: Int) -> Bool {
   (need == 0 and loss == 0) or any last in 0..@slots.size {
