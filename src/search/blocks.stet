@@ -6,7 +6,7 @@
 import ../loans { Loan, Rate, Shares }
 import ../plans { Answer, covers, is_valid_recall, rebate_lost, splits_at }
 import ./cheapest
-import ./choices { Singles }
+import ./singles { Singles }
 import ./slots { slots_of }
 
 // A block's lots are at least this many of the book's smallest.
