@@ -1,5 +1,6 @@
 import random
 import tasks
+import ../loans { Lot, Rate, max_rate }
 import ../model
 
 // Each loan is its open quantity, its rate and its lot size.

@@ -4,7 +4,7 @@
 // part of a lot. But once the lots are chosen, the cheapest single shares are the best way to make
 // up the rest. So this tries each choice of lots, and its time doesn't depend on the quantities.
 import ../loans { Loan, Shares }
-import ../plans { Answer, is_valid_plan, loss, rebate_lost }
+import ../plans { Answer, is_valid_plan, rebate_lost }
 import ./singles { Singles }
 import ./slots {
   Slot, are_valid, cost, fits, lost, order_is_ignored, place, shares_taken, slots_add_up, slots_of,
