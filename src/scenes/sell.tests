@@ -134,8 +134,7 @@ test "loans at 0% supply the fewest shares that complete another loan's cover" w
   })
 }
 
-// Each book has one rate, so other covers lose just as much. Between them, they take every route of
-// the search.
+// Each book has one rate, so other covers lose just as much.
 test "where covers tie, each book gets the same one as before" with scenarios {
   with_book(() => {
     write_file(

@@ -1,11 +1,10 @@
-// Finds the best cover of a book with a block, or loan of very large lots, near the marginal rate.
+// Sets apart a block, which is a loan of very large lots, at or near the marginal rate.
 //
 // Drafts suit that badly, since it takes one for each small lot that could stand in for part of the
-// block's. So this tries the block's recalls, and leaves the rest of the need to the other loans.
-// Going by rate is never beaten, so that rules out most recalls without a search.
+// block's. So routes.stet tries the block's recalls, and leaves the rest of the need to the other
+// loans. Going by rate is never beaten, so that rules out most recalls without a search.
 import ../loans { Loan, Rate, Shares }
 import ../plans { Answer, covers, is_valid_recall, rebate_lost, splits_at }
-import ./cheapest
 import ./singles { Singles }
 import ./slots { slots_of }
 
@@ -44,7 +43,40 @@ pub fn to_try(loans: [Loan], margin: Rate, gap: Int) -> Size? {
   blocks.first_where(slot => 0 < least * (slot.loan.rate - margin).abs() < margin * gap)?.at
 }
 
-// Every valid recall of the loan.
+// One loan of a book, which is at position `at`, and the others.
+pub type Block {
+  pub readonly book: ProofOnly<List<Loan>>,
+  pub readonly at: Size,
+  loan: Loan,
+  pub readonly others: List<Loan>,
+  by_rate: Singles,
+}
+  claim @at < @book.size and @loan == @book[@at] and @others == @book.without(@at)
+  claim @by_rate.allow_every_plan(@others)
+
+pub fn Block.new(loans: [Loan], at: Size) -> Block {
+  proved require at < loans.size
+  claim result.book == loans and result.at == at
+
+  others = loans[..at] + loans[at + 1..]
+  by_rate = Singles.ignoring_lots(others)
+  Block { book: proof_only(loans), at, loan: loans[at], others, by_rate }
+}
+
+// No cover with this recall of the block loses less. It's none if there's no such cover.
+pub fn Block.floor(self, recall: Shares, need: Shares) -> Int? {
+  claim every plan: List<Int> {
+    if covers(plan, @book, need) and plan[@at] == recall {
+      result is some(least) and least <= rebate_lost(@book, plan)
+    }
+  } by {
+    splits_at(@book, plan, @at)
+    prove covers(plan.without(@at), @others, max(need - recall, 0))
+  }
+
+  @loan.rate * recall + try @by_rate.least_loss(Shares(max(need - recall, 0)))
+}
+
 fn recalls_of(loan: Loan) -> List<Shares> {
   claim every recall in result { is_valid_recall(loan, recall) }
   claim every recall in 0..=loan.open {
@@ -56,66 +88,36 @@ fn recalls_of(loan: Loan) -> List<Shares> {
   List.filled_by(loan.most_lots() + 1, lots => Shares(min(lots * loan.lot, loan.open)))
 }
 
-// No cover with this recall of the block loses less. It's none if there's no such cover.
-fn floor(block: Loan, recall: Shares, by_rate: Singles, need: Shares) -> Int? {
-  block.rate * recall + try by_rate.least_loss(Shares(max(need - recall, 0)))
-}
-
-// `at` is the block's position.
-pub fn solve(loans: [Loan], at: Size, need: Shares) -> Answer {
-  proved require at < loans.size and every loan in loans { loan.open > 0 }
-  claim result.is_best(loans, need)
-
-  block = loans[at]
-  others = loans[..at] + loans[at + 1..]
-  prove others == loans.without(at)
-  by_rate = Singles.ignoring_lots(others)
-  recalls =
-    recalls_of(block).sorted_by(recall => floor(block, recall, by_rate, need) else Int.max_value())
-
-  var best: Answer? = none
-  for done, recall in recalls {
-    invariant if best is some(kept) {
-      covers(kept.quantities, loans, need)
-        and rebate_lost(loans, kept.quantities) == kept.least_loss
-    }
-
-    invariant every plan: List<Int> {
-      if covers(plan, loans, need) and any tried in recalls[..done] { tried == plan[at] } {
-        best is some(kept) and kept.least_loss <= rebate_lost(loans, plan)
-      }
-    }
-
-    bound = floor(block, recall, by_rate, need)
-    prove every plan: List<Int> {
-      if covers(plan, loans, need) and plan[at] == recall {
-        bound is some(least) and least <= rebate_lost(loans, plan)
-      }
-    } by {
-      splits_at(loans, plan, at)
-      prove covers(plan.without(at), others, max(need - recall, 0))
-    }
-
-    least = bound else continue
-    if best is some(kept) and kept.least_loss <= least { continue }
-    var answer = cheapest.solve_open(others, Shares(max(need - recall, 0)))
-    prove every plan: List<Int> {
-      if covers(plan, loans, need) and plan[at] == recall {
-        answer.least_loss + block.rate * recall <= rebate_lost(loans, plan)
-      }
-    } by {
-      splits_at(loans, plan, at)
-      prove covers(plan.without(at), others, max(need - recall, 0))
-    }
-
-    spec rest = answer.quantities
-    answer.quantities.insert(at, recall)
-    answer.least_loss += block.rate * recall
-    prove answer.quantities.without(at) == rest
-    proof splits_at(loans, answer.quantities, at)
-    if best is some(kept) and kept.least_loss <= answer.least_loss { continue }
-    best = answer
+// Every valid recall of the block, with the lowest floor first.
+pub fn Block.recalls(self, need: Shares) -> List<Shares> {
+  claim every recall in result { is_valid_recall(@book[@at], recall) }
+  claim every recall in 0..=@book[@at].open {
+    if is_valid_recall(@book[@at], recall) { result.has(recall) }
   }
 
-  best else panic("the loans can cover the need")
+  recalls_of(@loan).sorted_by(recall => @floor(recall, need) else Int.max_value())
+}
+
+// Turns the other loans' best cover of what this recall leaves into the book's best with it.
+pub fn Block.added_to(self, take rest: Answer, recall: Shares, need: ProofOnly<Shares>) -> Answer {
+  proved require is_valid_recall(@book[@at], recall)
+    and rest.is_best(@others, max(need - recall, 0))
+  claim covers(result.quantities, @book, need)
+    and rebate_lost(@book, result.quantities) == result.least_loss
+  claim every plan: List<Int> {
+    if covers(plan, @book, need) and plan[@at] == recall {
+      result.least_loss <= rebate_lost(@book, plan)
+    }
+  } by {
+    splits_at(@book, plan, @at)
+    prove covers(plan.without(@at), @others, max(need - recall, 0))
+  }
+
+  spec others = rest.quantities
+  var answer = rest
+  answer.quantities.insert(@at, recall)
+  answer.least_loss += @loan.rate * recall
+  prove answer.quantities.without(@at) == others
+  proof splits_at(@book, answer.quantities, @at)
+  answer
 }

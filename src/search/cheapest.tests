@@ -4,7 +4,7 @@ import ../loans { Lot, Rate, max_rate }
 import ../model
 
 // Each loan is its open quantity, its rate and its lot size.
-fn book_of(terms: [(Int, Int, Int)]) -> List<Loan> {
+pub fn book_of(terms: [(Int, Int, Int)]) -> List<Loan> {
   terms.map(((open, rate, lot)) => {
     Loan { id: "L", borrower: "B", open: Shares(open), rate: Rate(rate), lot: Lot(lot) }
   })
@@ -195,18 +195,6 @@ test "books with many loans at 0% match the model at every need" {
   })
 
   check_against_model(book_of(terms), 1)
-}
-
-test "trying each recall of any one loan matches the model" (seed: Int) {
-  var rng = random.new(seed)
-  book = book_of(List.filled_by(5, _ => (1 + rng.below(30), rng.below(6), 1 + rng.below(12))))
-  at = rng.below(book.size)
-  least = model.least_losses(book)
-  for need in 1..least.size {
-    answer = blocks.solve(book, at, Shares(need))
-    expect is_cover(book, answer.quantities, Shares(need))
-    expect loss(book, answer.quantities) == least[need] and answer.least_loss == least[need]
-  }
 }
 
 test "books with close rates and large lots match the model" {

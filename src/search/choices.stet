@@ -3,7 +3,7 @@
 // Drafts suit such a book badly, since it takes one for each single share that could stand in for
 // part of a lot. But once the lots are chosen, the cheapest single shares are the best way to make
 // up the rest. So this tries each choice of lots, and its time doesn't depend on the quantities.
-import ../loans { Loan, Shares }
+import ../loans { Loan, Rate, Shares }
 import ../plans { Answer, is_valid_plan, rebate_lost }
 import ./singles { Singles }
 import ./slots {
@@ -18,8 +18,9 @@ const max_choices = 1 << 20
 // A recall of each loan in lots, the need that's left for single shares, and what they all lose.
 data Choice { recalls: List<Int>, left: Shares, loss: Int }
 
-// Whether the book has single shares, and few enough choices of lots to try them all.
-pub fn suit(loans: [Loan]) -> Bool {
+// Whether the book has single shares, and few enough choices of lots to try them all. But if the
+// loans at the marginal rate are all single shares, going by rate is best, and drafts end at once.
+pub fn suit(loans: [Loan], margin: Rate) -> Bool {
   var count = 1
   for loan in loans {
     if loan.is_in_lots() { count *= loan.most_lots() + 1 }
@@ -27,6 +28,7 @@ pub fn suit(loans: [Loan]) -> Bool {
   }
 
   loans.any(loan => loan.lot == 1 and loan.open > 0)
+    and loans.any(loan => loan.rate == margin and loan.is_in_lots())
 }
 
 // Returns none if the loans can't cover the need.

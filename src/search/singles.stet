@@ -32,13 +32,7 @@ pub fn Singles.new(unsorted: [Slot]) -> Singles {
 
 // Takes every loan for single shares, which allows each valid plan and more.
 pub fn Singles.ignoring_lots(loans: [Loan]) -> Singles {
-  claim every plan: List<Int> {
-    if is_valid_plan(loans, plan) {
-      fits(result.slots, plan)
-        and shares_taken(result.slots, plan) == plan.sum()
-        and cost(result.slots, plan) == rebate_lost(loans, plan)
-    }
-  }
+  claim result.allow_every_plan(loans)
 
   slots = List.filled_by(loans.size, at => Slot { at, loan: Loan { ..loans[at], lot: 1 } })
   singles = Singles.new(slots)

@@ -20,6 +20,17 @@ spec fn are_sums(sums: [Sum], slots: [Slot]) -> Bool {
     }
 }
 
+// Any valid plan for the loans is one for these too, with the same shares and the same loss.
+pub spec fn Singles.allow_every_plan(self, loans: [Loan]) -> Bool {
+  every plan: List<Int> {
+    if is_valid_plan(loans, plan) {
+      fits(@slots, plan)
+        and shares_taken(@slots, plan) == plan.sum()
+        and cost(@slots, plan) == rebate_lost(loans, plan)
+    }
+  }
+}
+
 // The cheapest shares add up to the need, and lose this much.
 pub spec fn Singles.by_rate_loses(self, need: Int, loss: Int) -> Bool {
   (need == 0 and loss == 0) or any last in 0..@slots.size {
