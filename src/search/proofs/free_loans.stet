@@ -1,5 +1,5 @@
 // Lemmas for the proofs that the loans at 0% supply no more shares than they have to.
-part of cheapest
+part of free_loans
 
 // `plan` is the paid recalls and the unpaid ones together, and each share of `free` loses 1.
 proof fn free_shares_add_up(free: [Loan], paid: [Int], unpaid: [Int], plan: [Int], count: Int) {
