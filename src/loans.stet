@@ -25,7 +25,7 @@ pub fn Loan.allows(self, quantity: Int) -> Bool {
 }
 
 // If not, it may be recalled for any number of its open shares.
-pub fn Loan.is_in_lots(self) -> Bool { @lot > 1 and @open > 0 }
+pub fn Loan.is_in_lots(self) -> Bool { @lot > 1 }
 
 pub fn Loan.whole_lots(self) -> Shares { @open / @lot }
 

@@ -2,13 +2,17 @@
 //
 // Drafts suit that badly, since it takes one for each small lot that could stand in for part of the
 // block's. So routes.stet tries the block's recalls, and leaves the rest of the need to the other
-// loans. Going by rate is never beaten, so that rules out most recalls without a search.
+// loans. Going by rate is never beaten, so that rules out most recalls without a search. The tied
+// loans are those at the marginal rate (tiers.stet).
 import ../loans { Loan, Rate, Shares }
 import ../plans { Answer, covers, is_valid_recall, rebate_lost, splits_at }
 import ./singles { Singles }
-import ./slots { slots_of }
+import ./slots { Slot, slots_of }
 
-// A block's lots are at least this many of the book's smallest.
+// A block's lot is at least this many of the book's smallest, which is about how many drafts it
+// would take. Fewer than this take no noticeable time, so they aren't worth a search for each
+// recall. The figure is a round one, but changing it sends some books another way, which can change
+// their ties.
 const block_ratio = 10_000
 
 // The most ways to recall the blocks, times the loans to search for each. Books with more are left
@@ -18,29 +22,47 @@ const max_work = 1 << 20
 // The most shares that one more lot adds.
 fn stride(loan: Loan) -> Int { min(loan.lot, loan.open) }
 
+// Whether it's quick to search a book of this many loans for each way to recall the blocks.
+fn are_few(blocks: [Slot], loan_count: Size) -> Bool {
+  var work: Int = loan_count
+  for slot in blocks {
+    work *= slot.loan.most_lots() + 1
+    if work > max_work { return false }
+  }
+
+  true
+}
+
+// The tied blocks are to blame for a gap that's wider than the lots of every other tied loan.
+fn is_left_by_blocks(gap: Int, loans: [Loan], margin: Rate, block_size: Int) -> Bool {
+  gap > 0 and loans.all(loan => {
+    loan.rate != margin or stride(loan) >= block_size or stride(loan) < gap
+  })
+}
+
+// Whether a block at another rate could beat the tied loans. Moving its shares costs the difference
+// in rates, and saves at most what the shares of the gap lose.
+fn could_save(block: Loan, margin: Rate, gap: Int, block_size: Int) -> Bool {
+  block.rate != margin and block_size * (block.rate - margin).abs() < margin * gap
+}
+
 // The position of a block that would take many drafts, if there's one and it's quick to try. `gap`
-// is between the totals of the loans at the marginal rate that are on either side of their target.
+// is between the tied loans' totals on either side of their target.
 pub fn to_try(loans: [Loan], margin: Rate, gap: Int) -> Size? {
   claim if result is some(at) { at < loans.size }
 
-  least = block_ratio * try loans.filter(loan => loan.spread() > 0).map(loan => loan.lot).min()
-  slots = slots_of(loans)
-  blocks = slots.filter(slot => stride(slot.loan) >= least)
-  var work = loans.size
-  for slot in blocks {
-    work *= slot.loan.most_lots() + 1
-    if work > max_work { return none }
-  }
-
-  // Blocks at the marginal rate are to blame for a gap that's wider than the other lots there.
-  if gap > 0 and not loans.any(loan => loan.rate == margin and gap <= stride(loan) < least) {
+  smallest_lot = try loans.filter(loan => loan.spread() > 0).map(loan => loan.lot).min()
+  block_size = block_ratio * smallest_lot
+  blocks = slots_of(loans).filter(slot => stride(slot.loan) >= block_size)
+  if not are_few(blocks, loans.size) { return none }
+  if is_left_by_blocks(gap, loans, margin, block_size) {
     return blocks.filter(slot => slot.loan.rate == margin).max_by(slot => stride(slot.loan))?.at
   }
 
-  // A block at another rate matters if it's near enough to save some of what the gap loses. Many of
-  // its recalls may need a search, which is only sure to be quick for one other loan in lots.
+  // Many recalls of a block at another rate may need a search. That's only sure to be quick if just
+  // one other loan is in lots.
   if loans.count(loan => loan.is_in_lots()) > 2 { return none }
-  blocks.first_where(slot => 0 < least * (slot.loan.rate - margin).abs() < margin * gap)?.at
+  blocks.first_where(slot => could_save(slot.loan, margin, gap, block_size))?.at
 }
 
 // One loan of a book, which is at position `at`, and the others.

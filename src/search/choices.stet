@@ -21,13 +21,15 @@ data Choice { recalls: List<Int>, left: Shares, loss: Int }
 // Whether the book has single shares, and few enough choices of lots to try them all. But if the
 // loans at the marginal rate are all single shares, going by rate is best, and drafts end at once.
 pub fn suit(loans: [Loan], margin: Rate) -> Bool {
+  proved require every loan in loans { loan.open > 0 }
+
   var count = 1
   for loan in loans {
     if loan.is_in_lots() { count *= loan.most_lots() + 1 }
     if count > max_choices { return false }
   }
 
-  loans.any(loan => loan.lot == 1 and loan.open > 0)
+  loans.any(loan => not loan.is_in_lots())
     and loans.any(loan => loan.rate == margin and loan.is_in_lots())
 }
 
