@@ -1,64 +1,15 @@
 // Reads the book of open loans, which is a CSV file for one security.
-import csv
 import time { Date }
 import unicode
-import ./loans { Loan, Lot, Rate, Shares, has_unique_ids, max_shares }
-
-pub type Percent = Decimal(4)
-
-// What's wrong with a file, in words for the trader.
-pub data BadFile { message: Text }
+import ./loans { Loan, Lot, Shares, has_unique_ids, max_shares }
+import ./numbers { parse_rate, parse_shares }
+import ./rows { BadFile, each_row }
 
 // A dated book has an `as_of` column, which gives the day at whose close it was drawn. If it has no
 // rows, it has no day.
 pub data Book { loans: List<Loan>, is_dated: Bool = false, as_of: Date? = none }
 
 const columns: List<Text> = ["loan", "borrower", "open_quantity", "rebate_rate", "lot_size"]
-
-// Passes each row's cells to `handle`, trimmed and in the order of `required` and then `optional`.
-// A file has all of the optional columns or none, and this returns whether it has them. An unknown
-// column is refused, since ignoring one such as "security" would recall the wrong shares.
-pub fn each_row(
-  text: Str,
-  required: [Text],
-  optional: [Text],
-  handle: fn([Text]) fails BadFile,
-) -> Bool {
-  var has_optional = false
-  {
-    var reader = csv.named_reader(text, ',')
-    reader.rename_columns(name => name.trim().lower_ascii())
-    has_optional = optional.any(name => reader.names.has(name))
-    names = if has_optional { required + optional } else { copy required }
-    if reader.names.sorted() != names.sorted() {
-      fail BadFile { message: "the first line must name these columns: {names.join(",")}" }
-    }
-
-    while reader.next() {
-      cells = names.map(name => Text(unicode.trim(reader.get(name) else panic("it was checked"))))
-      handle(cells) catch e { fail BadFile { message: "line {reader.line}: {e.message}" } }
-    }
-  } catch csv.ParseError(e) {
-    if has_optional and e.kind is :wrong_cell_count {
-      fail BadFile {
-        message: "{e}. Each row needs every column, including {optional.join(" and ")}",
-      }
-    }
-
-    fail BadFile { message: "{e}" }
-  }
-
-  has_optional
-}
-
-// Reads a number of shares, such as 2500 or 2,500.
-pub fn parse_shares(text: Str) -> Shares? {
-  shares = try Shares.of(try text.replace(",", "").parse_digits(10))
-  if text.has(',') and text != shares.with_commas() { return none }
-  shares
-}
-
-fn parse_rate(text: Str) -> Rate? { Rate.of((try Percent.read(text.trim_suffix("%"))).units) }
 
 // Pasted text may have characters that can't be seen, such as a zero-width space.
 fn visible_part(text: Str) -> Text {

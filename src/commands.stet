@@ -1,8 +1,8 @@
 // The commands that the trader types.
 import time { Date }
-import ./book { parse_shares }
 import ./loans { Shares }
 import ./notices { Outcome }
+import ./numbers { parse_shares }
 
 // Why a command wasn't carried out, in words for the trader.
 pub data Refusal { message: Text }

@@ -2,9 +2,11 @@
 // been recalled from it, and of what has since been returned or cancelled.
 import csv
 import time { Date }
-import ./book { BadFile, Book, borrower_key, look_of, parse_shares }
+import ./book { Book, borrower_key, look_of }
 import ./loans { Loan, Shares, has_unique_ids }
+import ./numbers { parse_shares }
 import ./proposal { Proposal }
+import ./rows { BadFile, each_row }
 
 part proofs/notices
 
@@ -193,7 +195,7 @@ fn parse_notice(cells: [Text]) -> Notice {
 
 pub fn parse(text: Str) -> List<Notice> {
   var notices = List<Notice>()
-  _ = book.each_row(text, columns, settled_columns, cells => notices.push(parse_notice(cells)))
+  _ = each_row(text, columns, settled_columns, cells => notices.push(parse_notice(cells)))
   notices
 }
 

@@ -1,10 +1,10 @@
 // What the console prints. No text here ends with a line break.
 import printf
 import unicode
-import ./book { Percent }
 import ./commands { Sale, Verb }
 import ./loans { Loan, Rate }
 import ./notices { Notice, Settlement }
+import ./numbers { Percent }
 import ./proposal { Proposal, Recall }
 
 // Shares times a rate: the rebate in a year, for each 1.00 of the share price.
