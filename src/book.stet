@@ -1,29 +1,15 @@
 // Reads the book of open loans, which is a CSV file for one security.
 import time { Date }
-import unicode
 import ./loans { Loan, Lot, Shares, has_unique_ids, max_shares }
 import ./numbers { parse_rate, parse_shares }
 import ./rows { BadFile, each_row }
+import ./spelling { borrower_key, duplicate_key, is_name }
 
 // A dated book has an `as_of` column, which gives the day at whose close it was drawn. If it has no
 // rows, it has no day.
 pub data Book { loans: List<Loan>, is_dated: Bool = false, as_of: Date? = none }
 
 const columns: List<Text> = ["loan", "borrower", "open_quantity", "rebate_rate", "lot_size"]
-
-// Pasted text may have characters that can't be seen, such as a zero-width space.
-fn visible_part(text: Str) -> Text {
-  var visible = ""
-  for char in text.chars {
-    if not unicode.is_default_ignorable(char) { visible.push_char(char) }
-  }
-
-  unicode.words(visible).join(" ")
-}
-
-fn is_name(text: Str) -> Bool {
-  not visible_part(text).is_empty() and not text.chars.any(char => char.is_unsafe_to_print())
-}
 
 fn bad_cell(column: Str, expected: Str) -> BadFile {
   BadFile { message: "{column} must be {expected}" }
@@ -59,11 +45,13 @@ pub fn parse(text: Str) -> Book {
   var book = List<Loan>(), ids = Set<Text>(), spellings = Map<Text, Text>(), total: Shares = 0
   var as_of: Date? = none
   is_dated = each_row(text, columns, ["as_of"], cells => {
-    invariant has_unique_ids(book) and every listed in book { ids.has(loan_key(listed.id)) }
+    invariant has_unique_ids(book) and every listed in book { ids.has(duplicate_key(listed.id)) }
 
     var loan = parse_loan(cells[..columns.size])
     if cells[columns.size..] is [day] { as_of = parse_as_of(day, as_of) }
-    if not ids.add(loan_key(loan.id)) { fail BadFile { message: "loan {loan.id} is listed twice" } }
+    if not ids.add(duplicate_key(loan.id)) {
+      fail BadFile { message: "loan {loan.id} is listed twice" }
+    }
 
     total = Shares.of(total + loan.open)
       else fail BadFile { message: "the book has more than {max_shares.with_commas()} shares" }
@@ -73,31 +61,3 @@ pub fn parse(text: Str) -> Book {
 
   Book { loans: book, is_dated, as_of }
 }
-
-// The visible part, whatever its case or encoding. Turkish pairs i with İ and ı with I, where other
-// languages pair i with I, so all four are one letter here.
-fn caseless(text: Str) -> Text {
-  folded = unicode.name_key(visible_part(text))
-  if folded.is_ascii() { return folded }
-  dot_above = '\u{307}'
-  var key = "", is_on_i = false
-  for char in unicode.nfd(folded).replace("ı", "i").chars {
-    // Another accent may come between a letter and its dot.
-    if unicode.category(char) is not :nonspacing_mark { is_on_i = char == 'i' }
-    if not (is_on_i and char == dot_above) { key.push_char(char) }
-  }
-
-  unicode.nfc(key)
-}
-
-// One book can't have two ids that differ only in spacing or invisible characters.
-fn loan_key(id: Str) -> Text { visible_part(id) }
-
-// Ids look the same if they differ only in spacing, invisible characters, case, zeros at the start
-// or how an accent is encoded. A spreadsheet may turn one into another, but a book may list both.
-pub fn look_of(id: Str) -> Text {
-  unicode.split_prefix_where(caseless(id), char => char is '0' | ' ').1
-}
-
-// Names that differ only in case, spacing or invisible characters are the same borrower.
-pub fn borrower_key(name: Str) -> Text { caseless(name) }

@@ -1,6 +1,5 @@
 // The state of the console, and what each command does to it.
 import time
-import ./book { borrower_key }
 import ./commands { Command, Refusal, Request, Sale, Verb }
 import ./exclusions { Exclusions }
 import ./files { Ledger }
@@ -9,6 +8,7 @@ import ./loans { Loan }
 import ./notices { Settlement }
 import ./proposal { Proposal, propose }
 import ./report
+import ./spelling { borrower_key }
 
 // A sale, and the recalls that the trader was last shown for it.
 type Pending { sale: Sale, excluded: ProofOnly<Set<Text>>, proposal: Proposal }

@@ -1,6 +1,6 @@
 // The borrowers who mustn't be disturbed.
-import ./book { borrower_key }
 import ./loans { Loan }
+import ./spelling { borrower_key }
 
 // It outlasts a book, so it holds keys and not spellings, and may name borrowers with no loans.
 pub type Exclusions { keys: Set<Text> }

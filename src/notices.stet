@@ -2,11 +2,12 @@
 // been recalled from it, and of what has since been returned or cancelled.
 import csv
 import time { Date }
-import ./book { Book, borrower_key, look_of }
+import ./book { Book }
 import ./loans { Loan, Shares, has_unique_ids }
 import ./numbers { parse_shares }
 import ./proposal { Proposal }
 import ./rows { BadFile, each_row }
+import ./spelling { borrower_key, lookalike_key }
 
 part proofs/notices
 
@@ -232,7 +233,8 @@ spec fn Notice.is_about(self, loan: Loan) -> Bool {
 // A notice with this id may be for the loan. It's the loan's own id, or else it looks the same and
 // no loan has it.
 pub spec fn may_name(id: Str, loan: Loan, loans: [Loan]) -> Bool {
-  id == loan.id or (look_of(id) == look_of(loan.id) and every other in loans { other.id != id })
+  id == loan.id
+    or (lookalike_key(id) == lookalike_key(loan.id) and every other in loans { other.id != id })
 }
 
 // Each notice is about one of the loans, and together they recall no more of a loan than is open.
@@ -284,16 +286,16 @@ fn Named.new(ids: [Text], loans: [Loan]) -> Named {
   for done, id in ids {
     invariant every look: Text {
       looks.has(look)
-        == any earlier in ids[..done] { not listed.has(earlier) and look_of(earlier) == look }
+        == any earlier in ids[..done] { not listed.has(earlier) and lookalike_key(earlier) == look }
     }
 
-    if not listed.has(id) { looks.add(look_of(id)) }
+    if not listed.has(id) { looks.add(lookalike_key(id)) }
   }
 
   Named { ids: Set.of(ids), looks }
 }
 
-fn Named.has(self, loan: Loan) -> Bool { @ids.has(loan.id) or @looks.has(look_of(loan.id)) }
+fn Named.has(self, loan: Loan) -> Bool { @ids.has(loan.id) or @looks.has(lookalike_key(loan.id)) }
 
 // A cut cancels some of a notice's due shares but not all, and what it leaves is still a recall. So
 // that's whole lots, unless the loan's notices then take exactly what the book has of it.
@@ -381,7 +383,9 @@ pub fn deduct(listed: Book, notices: [Notice]) -> Net {
   claim if succeeds {
     every notice in notices {
       if notice.due > 0 and every loan in listed.loans { loan.id != notice.loan } {
-        every loan in result.loans { look_of(loan.id) != look_of(notice.loan) or loan.open == 0 }
+        every loan in result.loans {
+          lookalike_key(loan.id) != lookalike_key(notice.loan) or loan.open == 0
+        }
       }
     }
   }
