@@ -18,8 +18,8 @@ pub type Desk { ledger: Ledger? = none, exclusions: Exclusions, pending: Pending
   // A proposal never outlives the loans or the exclusions that it was made for.
   claim if @pending is some(pending) {
     @ledger is some(ledger)
-      and pending.proposal.book == ledger.net.loans
-      and every loan in ledger.net.loans {
+      and pending.proposal.book == ledger.open_book.loans
+      and every loan in ledger.open_book.loans {
         pending.excluded.has(loan.borrower) == @exclusions.has(loan.borrower)
       }
   }
@@ -37,7 +37,7 @@ fn no_book() -> Refusal { Refusal { message: "no book is loaded. Type load FILE"
 
 fn Desk.loans(self) -> [Loan] {
   ledger = @ledger else fail no_book()
-  ledger.net.loans
+  ledger.open_book.loans
 }
 
 // Whatever was loaded is dropped first, so that a mistyped name can't leave the wrong book in use.
@@ -48,12 +48,12 @@ fn Desk.load(edit self, name: Str) {
   @pending = none
   if name.is_empty() { fail Verb.load.misuse() }
   ledger = files.load(name)
-  Console.print("Loaded {report.book_size(ledger.net.loans)}")
+  Console.print("Loaded {report.book_size(ledger.open_book.loans)}")
   if ledger.taken_off() > 0 {
     Console.print(report.earlier_notices(ledger.taken_off(), ledger.notices_name))
   }
 
-  for id in ledger.net.misfits { Console.print(report.misfit(id)) }
+  for id in ledger.open_book.misfits { Console.print(report.misfit(id)) }
   @ledger = ledger
 }
 
@@ -107,7 +107,7 @@ fn Desk.exclude_by_menu(edit self, keyboard: Keyboard) {
   // The menu has every borrower, and starts with just the excluded ones marked.
   claim before Keyboard.choose(_, _, offered, ticked) {
     old @ledger is some(ledger)
-      and every loan in ledger.net.loans { offered.has(loan.borrower) }
+      and every loan in ledger.open_book.loans { offered.has(loan.borrower) }
       and every at in 0..offered.size { ticked.has(at) == (old @exclusions).has(offered[at]) }
   }
 
@@ -242,7 +242,7 @@ pub fn Desk.run(edit self, command: Command, keyboard: Keyboard) -> Bool {
 
   // Any of the book's borrowers can be excluded by name. Any other name changes nothing.
   claim if command.verb is :exclude and not command.operand.is_empty() {
-    if old @ledger is some(ledger) and any loan in ledger.net.loans {
+    if old @ledger is some(ledger) and any loan in ledger.open_book.loans {
       borrower_key(loan.borrower) == borrower_key(command.operand)
     } {
       succeeds

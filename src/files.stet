@@ -4,7 +4,9 @@ import system
 import ./book { Book }
 import ./commands { Refusal }
 import ./loans { has_unique_ids }
-import ./notices { Net, Notice, Settlement, fit, fit_no_worse, is_net, keeps, keeps_lots }
+import ./notices {
+  Notice, OpenBook, Settlement, fit, fit_no_worse, is_open_book, leaves_whole_lots, preserves,
+}
 
 // A book and its notices. The files' bytes are kept to tell whether anyone has changed them since.
 pub type Ledger {
@@ -14,7 +16,7 @@ pub type Ledger {
   pub readonly notices_name: Text,
   notices_text: Text?,
   pub readonly notices: List<Notice>,
-  pub readonly net: Net,
+  pub readonly open_book: OpenBook,
 }
   claim book.parse(@book_text) == @listed and has_unique_ids(@listed.loans)
 
@@ -30,12 +32,12 @@ pub type Ledger {
 
   // However many sales there have been, no loan is recalled for more than its open quantity.
   claim @listed.is_dated or fit(@notices, @listed.loans, @listed.as_of)
-  claim is_net(@net, @listed, @notices)
+  claim is_open_book(@open_book, @listed, @notices)
 
   // Whatever the dates, and whether or not the notices fit, a share that's due is never open.
   claim every at, loan in @listed.loans {
-    @net.loans[at].open == 0
-      or @net.loans[at].open
+    @open_book.loans[at].open == 0
+      or @open_book.loans[at].open
           + @notices.sum(notice => if notice.loan == loan.id { notice.due } else { 0 })
         <= loan.open
   }
@@ -77,8 +79,8 @@ fn read_ledger(book_name: Str) -> Ledger {
 
   {
     written = if notices_text is some(text) { notices.parse(text) } else { [] }
-    net = notices.deduct(listed, written)
-    Ledger { book_name, book_text, listed, notices_name, notices_text, notices: written, net }
+    open_book = notices.deduct(listed, written)
+    Ledger { book_name, book_text, listed, notices_name, notices_text, notices: written, open_book }
   } catch e {
     fail Refusal { message: "{notices_name}: {e.message}" }
   }
@@ -95,7 +97,7 @@ fn changed(name: Str) -> Refusal {
 // Replaces the notices file in one step, unless it or the book is no longer what was loaded.
 fn Ledger.save_if_unchanged(self, all: [Notice]) -> Text {
   // What's saved keeps each earlier notice, and never recalls more of a loan than is open.
-  proved require keeps(all, @notices) and fit_no_worse(all, @notices, @listed)
+  proved require preserves(all, @notices) and fit_no_worse(all, @notices, @listed)
   claim if succeeds { result == notices.encode(all) and io.update returned _ }
   claim if succeeds { result.ends_with("\n") }
 
@@ -123,12 +125,12 @@ fn Ledger.save_if_unchanged(self, all: [Notice]) -> Text {
 
 // The shares that the notices take off the book's figures.
 pub fn Ledger.taken_off(self) -> Int {
-  @listed.loans.sum(loan => loan.open) - @net.loans.sum(loan => loan.open)
+  @listed.loans.sum(loan => loan.open) - @open_book.loans.sum(loan => loan.open)
 }
 
 // Saves all of these notices or none of them.
 pub fn Ledger.add_notices(edit self, added: [Notice]) {
-  proved require notices.are_open(added, @net.loans)
+  proved require notices.are_open(added, @open_book.loans)
   claim notices.deduct never failed
   claim if succeeds { @notices == old @notices + added } else { identical(self, old self) }
   claim if succeeds {
@@ -137,14 +139,14 @@ pub fn Ledger.add_notices(edit self, added: [Notice]) {
 
   claim @book_text == old @book_text
 
-  proof notices.adding_fits(added, @notices, @listed, @net)
+  proof notices.adding_fits(added, @notices, @listed, @open_book)
   @replace_notices(@notices + added)
 }
 
 pub spec fn Ledger.allows(self, at: Size, settlement: Settlement) -> Bool {
   at < @notices.size
     and @notices[at].allows(settlement)
-    and keeps_lots(@notices, at, settlement, @listed)
+    and leaves_whole_lots(@notices, at, settlement, @listed)
 }
 
 // Why the notice at that position can't be settled so, in words that follow the notice's name.
@@ -167,16 +169,16 @@ pub fn Ledger.settle(edit self, at: Size, settlement: Settlement) {
   }
 
   // Where the notices fit, a cancellation opens just its own shares, and only of its own loan.
-  claim if succeeds and settlement.outcome is :cancelled and (old @net).misfits.is_empty() {
-    every position, loan in (old @net).loans {
-      @net.loans[position].open
+  claim if succeeds and settlement.outcome is :cancelled and (old @open_book).misfits.is_empty() {
+    every position, loan in (old @open_book).loans {
+      @open_book.loans[position].open
         == loan.open + if loan.id == @notices[at].loan { settlement.shares } else { 0 }
     }
   }
 
   // After a cut, the borrower is never left to return part of a lot of a loan that has shares open.
   claim if succeeds and settlement.outcome is :cancelled and @notices[at].due > 0 {
-    every loan in @net.loans {
+    every loan in @open_book.loans {
       if loan.id == @notices[at].loan and loan.open > 0 {
         (@notices[at].due + @notices[at].returns.sum(part => part.shares)) % loan.lot == 0
       }
@@ -195,7 +197,7 @@ pub fn Ledger.settle(edit self, at: Size, settlement: Settlement) {
 }
 
 fn Ledger.replace_notices(edit self, take all: List<Notice>) {
-  proved require keeps(all, @notices) and fit_no_worse(all, @notices, @listed)
+  proved require preserves(all, @notices) and fit_no_worse(all, @notices, @listed)
   claim notices.deduct never failed
   claim if succeeds { identical(@notices, all) } else { identical(self, old self) }
   claim if succeeds {
@@ -204,7 +206,7 @@ fn Ledger.replace_notices(edit self, take all: List<Notice>) {
 
   claim @book_text == old @book_text
 
-  net = notices.deduct(@listed, all) catch _ { panic("no change makes notices stop fitting") }
+  open_book = notices.deduct(@listed, all) catch _ { panic("no change makes notices stop fitting") }
   text = @save_if_unchanged(all) catch io.Error(e) {
     fail Refusal {
       message: "{e.unquoted()}. Load the book again to see whether the notices were written",
@@ -213,5 +215,5 @@ fn Ledger.replace_notices(edit self, take all: List<Notice>) {
 
   @notices = all
   @notices_text = text
-  @net = net
+  @open_book = open_book
 }

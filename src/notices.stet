@@ -86,7 +86,7 @@ pub fn Notice.settle(edit self, settlement: Settlement) {
 
   // Whatever the book, this frees the shares just if they're cancelled or were back by its day.
   claim every as_of: Date? {
-    (old self).unreflected(as_of) - @unreflected(as_of) == match settlement.outcome {
+    (old self).taken_off(as_of) - @taken_off(as_of) == match settlement.outcome {
       :returned(day) if as_of is some(drawn) and day <= drawn => settlement.shares
       :returned(_) => 0
       :cancelled => settlement.shares
@@ -101,7 +101,7 @@ pub fn Notice.settle(edit self, settlement: Settlement) {
 }
 
 // No notice is erased or renumbered, and nor is anything that was recorded of it.
-pub spec fn keeps(later: [Notice], earlier: [Notice]) -> Bool {
+pub spec fn preserves(later: [Notice], earlier: [Notice]) -> Bool {
   earlier.size <= later.size and every at, notice in earlier {
     later[at].is_same_recall(notice)
       and notice.returns.is_prefix_of(later[at].returns)
@@ -207,14 +207,15 @@ fn mismatch(problem: Str) -> BadFile {
 }
 
 // The shares to take off a book of that day: those that are due, or were returned after it.
-pub spec fn Notice.unreflected(self, as_of: Date?) -> Int {
+pub spec fn Notice.taken_off(self, as_of: Date?) -> Int {
   @due + @returns.sum(part => {
     if (as_of is some(drawn) and part.day > drawn) or as_of is none { part.shares } else { 0 }
   })
 }
 
-fn Notice.shares_to_take_off(self, as_of: Date?) -> Shares {
-  claim result == @unreflected(as_of)
+// The code's way to work that out. It starts from the other end, and the claim compares the two.
+fn Notice.count_taken_off(self, as_of: Date?) -> Shares {
+  claim result == @taken_off(as_of)
 
   reflected =
     @returns.sum(part => if as_of is some(drawn) and part.day <= drawn { part.shares } else { 0 })
@@ -222,8 +223,8 @@ fn Notice.shares_to_take_off(self, as_of: Date?) -> Shares {
 }
 
 // The shares that the notices take off one loan, all together.
-pub spec fn recalled(notices: [Notice], id: Str, as_of: Date?) -> Int {
-  notices.sum(notice => if notice.loan == id { notice.unreflected(as_of) } else { 0 })
+pub spec fn taken_off(notices: [Notice], id: Str, as_of: Date?) -> Int {
+  notices.sum(notice => if notice.loan == id { notice.taken_off(as_of) } else { 0 })
 }
 
 spec fn Notice.is_about(self, loan: Loan) -> Bool {
@@ -241,7 +242,7 @@ pub spec fn may_name(id: Str, loan: Loan, loans: [Loan]) -> Bool {
 pub spec fn are_open(notices: [Notice], loans: [Loan]) -> Bool {
   every notice in notices {
     any loan in loans { notice.is_about(loan) }
-  } and every loan in loans { recalled(notices, loan.id, none) <= loan.open }
+  } and every loan in loans { taken_off(notices, loan.id, none) <= loan.open }
 }
 
 // The notices for this id have shares to take off, and the book lacks the loan, has another
@@ -249,9 +250,9 @@ pub spec fn are_open(notices: [Notice], loans: [Loan]) -> Bool {
 pub spec fn is_misfit(notices: [Notice], loans: [Loan], as_of: Date?, id: Str) -> Bool {
   any notice in notices {
     notice.loan == id
-      and notice.unreflected(as_of) > 0
+      and notice.taken_off(as_of) > 0
       and not any loan in loans { notice.is_about(loan) }
-  } or any loan in loans { loan.id == id and recalled(notices, id, as_of) > loan.open }
+  } or any loan in loans { loan.id == id and taken_off(notices, id, as_of) > loan.open }
 }
 
 pub spec fn fit(notices: [Notice], loans: [Loan], as_of: Date?) -> Bool {
@@ -264,7 +265,7 @@ pub spec fn fit_no_worse(later: [Notice], earlier: [Notice], listed: Book) -> Bo
   every id: Text {
     if is_misfit(later, listed.loans, listed.as_of, id) {
       is_misfit(earlier, listed.loans, listed.as_of, id)
-        and recalled(later, id, listed.as_of) <= recalled(earlier, id, listed.as_of)
+        and taken_off(later, id, listed.as_of) <= taken_off(earlier, id, listed.as_of)
     }
   }
 }
@@ -299,13 +300,18 @@ fn Named.has(self, loan: Loan) -> Bool { @ids.has(loan.id) or @looks.has(lookali
 
 // A cut cancels some of a notice's due shares but not all, and what it leaves is still a recall. So
 // that's whole lots, unless the loan's notices then take exactly what the book has of it.
-pub spec fn keeps_lots(notices: [Notice], at: Size, settlement: Settlement, listed: Book) -> Bool {
+pub spec fn leaves_whole_lots(
+  notices: [Notice],
+  at: Size,
+  settlement: Settlement,
+  listed: Book,
+) -> Bool {
   notice = notices[at]
   if settlement.outcome is :cancelled and settlement.shares < notice.due {
     every loan in listed.loans {
       not may_name(notice.loan, loan, listed.loans)
         or (notice.quantity - notice.cancelled - settlement.shares) % loan.lot == 0
-        or recalled(notices, notice.loan, listed.as_of) - settlement.shares == loan.open
+        or taken_off(notices, notice.loan, listed.as_of) - settlement.shares == loan.open
     }
   }
 }
@@ -315,40 +321,40 @@ pub spec fn keeps_lots(notices: [Notice], at: Size, settlement: Settlement, list
 // change.
 pub fn lot_objection(notices: [Notice], at: Size, settlement: Settlement, listed: Book) -> Text? {
   require at < notices.size
-  claim (result is none) == keeps_lots(notices, at, settlement, listed)
+  claim (result is none) == leaves_whole_lots(notices, at, settlement, listed)
 
   notice = notices[at]
   if settlement.outcome is not :cancelled or settlement.shares >= notice.due { return none }
   left = notice.quantity - notice.cancelled - settlement.shares
-  taken_off = notices.sum(other => {
-    if other.loan == notice.loan { other.shares_to_take_off(listed.as_of) } else { 0 }
+  total_taken_off = notices.sum(other => {
+    if other.loan == notice.loan { other.count_taken_off(listed.as_of) } else { 0 }
   })
 
   named = Named.new([notice.loan], listed.loans)
   broken = try listed.loans.first_where(loan => {
-    named.has(loan) and left % loan.lot != 0 and taken_off - settlement.shares != loan.open
+    named.has(loan) and left % loan.lot != 0 and total_taken_off - settlement.shares != loan.open
   })
 
   "would be left recalling {left.with_noun("share")}, which isn't whole lots of {broken.lot.with_commas()}"
 }
 
 // A book's loans after its notices, and the ids of those whose notices don't fit.
-pub data Net { loans: List<Loan>, misfits: List<Text> = [] }
+pub data OpenBook { loans: List<Loan>, misfits: List<Text> = [] }
 
 // It has the book's loans, each less what the notices take off it. A loan has nothing open if its
 // notices don't fit, or if they may be among those that don't, under an id that looks the same.
-pub spec fn is_net(net: Net, listed: Book, notices: [Notice]) -> Bool {
+pub spec fn is_open_book(open_book: OpenBook, listed: Book, notices: [Notice]) -> Bool {
   every id: Text {
-    net.misfits.has(id) == is_misfit(notices, listed.loans, listed.as_of, id)
+    open_book.misfits.has(id) == is_misfit(notices, listed.loans, listed.as_of, id)
   }
-    and net.loans.size == listed.loans.size
+    and open_book.loans.size == listed.loans.size
     and every at, loan in listed.loans {
-      net.loans[at] == Loan { ..loan, open: net.loans[at].open }
-        and net.loans[at].open
-          == if any id in net.misfits { may_name(id, loan, listed.loans) } {
+      open_book.loans[at] == Loan { ..loan, open: open_book.loans[at].open }
+        and open_book.loans[at].open
+          == if any id in open_book.misfits { may_name(id, loan, listed.loans) } {
             0
           } else {
-            loan.open - recalled(notices, loan.id, listed.as_of)
+            loan.open - taken_off(notices, loan.id, listed.as_of)
           }
     }
 }
@@ -374,10 +380,10 @@ fn close(loans: [Loan], ids: [Text]) -> List<Loan> {
 
 // Takes the recalled shares that the book doesn't reflect off each loan's open quantity. The
 // misfits are in the order of their first notices, and only a dated book may have any.
-pub fn deduct(listed: Book, notices: [Notice]) -> Net {
+pub fn deduct(listed: Book, notices: [Notice]) -> OpenBook {
   proved require has_unique_ids(listed.loans)
   claim succeeds == (listed.is_dated or fit(notices, listed.loans, listed.as_of))
-  claim if succeeds { is_net(result, listed, notices) }
+  claim if succeeds { is_open_book(result, listed, notices) }
 
   // If the book lacks the id of a notice that's due, nothing is open under one that looks the same.
   claim if succeeds {
@@ -408,10 +414,10 @@ pub fn deduct(listed: Book, notices: [Notice]) -> Net {
     invariant left.size == loans.size and every at, loan in loans {
       left[at] == Loan { ..loan, open: left[at].open }
         and (misfits.has(loan.id)
-          or left[at].open == loan.open - recalled(notices[..done], loan.id, listed.as_of))
+          or left[at].open == loan.open - taken_off(notices[..done], loan.id, listed.as_of))
     }
 
-    shares = notice.shares_to_take_off(listed.as_of)
+    shares = notice.count_taken_off(listed.as_of)
     if shares == 0 { continue }
     problem = match positions.get(notice.loan) {
       none => "isn't in the book"
@@ -430,7 +436,7 @@ pub fn deduct(listed: Book, notices: [Notice]) -> Net {
     misfits.add(notice.loan)
   }
 
-  if misfits.is_empty() { return Net { loans: left } }
+  if misfits.is_empty() { return OpenBook { loans: left } }
   prove every id in misfits {
     any notice in notices { notice.loan == id }
   }
@@ -441,5 +447,5 @@ pub fn deduct(listed: Book, notices: [Notice]) -> Net {
     every id in ordered { may_name(id, left[at], left) == may_name(id, loan, loans) }
   }
 
-  Net { loans: close(left, ordered), misfits: ordered }
+  OpenBook { loans: close(left, ordered), misfits: ordered }
 }

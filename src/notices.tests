@@ -143,8 +143,8 @@ test "a book reflects the returns up to its day, and cancelled shares are never 
 
 test "a notice with nothing to take off always fits" {
   stray = each(notice("L9", "Alder", 900), notice("L2", "Alder", 900), notice("L1", "Alder", 900))
-  expect deduct(undated, [stray.after([cancelled(900)])]) == Net { loans: open_loans }
-  expect deduct(dated(8), [stray.after([returned(900, 8)])]) == Net { loans: open_loans }
+  expect deduct(undated, [stray.after([cancelled(900)])]) == OpenBook { loans: open_loans }
+  expect deduct(dated(8), [stray.after([returned(900, 8)])]) == OpenBook { loans: open_loans }
   expect deduct(undated, [stray.after([returned(900, 8)])]) fails BadFile { .. }
 }
 
@@ -156,7 +156,7 @@ test "in a dated book, a loan whose notices don't fit has nothing open" {
     notice("L2", "Birch", 100),
     notice("L1", "Alder", 100),
   ]
-  expect deduct(dated(7), notices) == Net {
+  expect deduct(dated(7), notices) == OpenBook {
     loans: [Loan { ..open_loans[0], open: 0 }, Loan { ..open_loans[1], open: 400 }],
     misfits: ["L1"],
   }
@@ -176,13 +176,16 @@ test "each misfit is listed once, in the order of the loans' first notices" {
 test "a loan's new borrower can be recalled from once the old one has returned its shares" {
   notices = [notice("L1", "Cedar", 900).after([returned(900, 8)]), notice("L1", "Alder", 100)]
   expect deduct(dated(8), notices)
-    == Net { loans: [Loan { ..open_loans[0], open: 150 }, open_loans[1]] }
+    == OpenBook { loans: [Loan { ..open_loans[0], open: 150 }, open_loans[1]] }
 }
 
 test "an invisible character in a loan's id doesn't free the shares that are due" {
   notices = [notice("L\u{200b}1", "Alder", 100)]
-  expect deduct(dated(7), notices)
-    == Net { loans: [Loan { ..open_loans[0], open: 0 }, open_loans[1]], misfits: ["L\u{200b}1"] }
+  expect deduct(dated(7), notices) == OpenBook {
+    loans: [Loan { ..open_loans[0], open: 0 }, open_loans[1]],
+    misfits: ["L\u{200b}1"],
+  }
+
   expect deduct(undated, notices) fails BadFile { .. }
 }
 
@@ -277,11 +280,11 @@ test "however ids are spelled, a notice holds back just the loans that it may be
   // A cut goes by the lots of those same loans.
   (first, meant) = sent[0]
   for shares in 10..first.due by 10 {
-    taken_off = notices.sum(one => {
-      if one.loan == first.loan { one.shares_to_take_off(listed.as_of) } else { 0 }
+    total_taken_off = notices.sum(one => {
+      if one.loan == first.loan { one.count_taken_off(listed.as_of) } else { 0 }
     })
 
     expect (lot_objection(notices, 0, cancelled(Shares(shares)), listed) is none)
-      == (taken_off - shares == 950 or meant.all(at => (first.due - shares) % lots[at] == 0))
+      == (total_taken_off - shares == 950 or meant.all(at => (first.due - shares) % lots[at] == 0))
   }
 }
