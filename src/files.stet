@@ -7,6 +7,7 @@ import ./loans { has_unique_ids }
 import ./notices {
   Notice, OpenBook, Settlement, fit, fit_no_worse, is_open_book, leaves_whole_lots, preserves,
 }
+import ./notices_file
 
 // A book and its notices. The files' bytes are kept to tell whether anyone has changed them since.
 pub type Ledger {
@@ -22,7 +23,8 @@ pub type Ledger {
 
   // The notices are those that were read from their file, or last saved to it.
   claim if @notices_text is some(text) {
-    text == notices.encode(@notices) or notices.parse(text) returns written and written == @notices
+    text == notices_file.encode(@notices)
+      or notices_file.parse(text) returns written and written == @notices
   } else {
     @notices.is_empty()
   }
@@ -78,7 +80,7 @@ fn read_ledger(book_name: Str) -> Ledger {
   notices_text = read_notices(notices_name)
 
   {
-    written = if notices_text is some(text) { notices.parse(text) } else { [] }
+    written = if notices_text is some(text) { notices_file.parse(text) } else { [] }
     open_book = notices.deduct(listed, written)
     Ledger { book_name, book_text, listed, notices_name, notices_text, notices: written, open_book }
   } catch e {
@@ -98,7 +100,7 @@ fn changed(name: Str) -> Refusal {
 fn Ledger.save_if_unchanged(self, all: [Notice]) -> Text {
   // What's saved keeps each earlier notice, and never recalls more of a loan than is open.
   proved require preserves(all, @notices) and fit_no_worse(all, @notices, @listed)
-  claim if succeeds { result == notices.encode(all) and io.update returned _ }
+  claim if succeeds { result == notices_file.encode(all) and io.update returned _ }
   claim if succeeds { result.ends_with("\n") }
 
   // It only writes to the notices' file, and only once it has found the book unchanged.
@@ -109,7 +111,7 @@ fn Ledger.save_if_unchanged(self, all: [Notice]) -> Text {
       and contents == @book_text.bytes
   }
 
-  text = notices.encode(all)
+  text = notices_file.encode(all)
   if io.read(path_of(@book_name)) != @book_text.bytes { fail changed(@book_name) }
   io.update(path_of(@notices_name), had => {
     claim if succeeds {

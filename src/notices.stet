@@ -1,12 +1,10 @@
-// Recall notices. A book's notices are kept in one CSV file, which is also the record of what has
-// been recalled from it, and of what has since been returned or cancelled.
-import csv
+// A recall notice, and its settlements: the returns and cancellations of the shares that it
+// recalls.
 import time { Date }
 import ./book { Book }
 import ./loans { Loan, Shares, has_unique_ids }
-import ./numbers { parse_shares }
 import ./proposal { Proposal }
-import ./rows { BadFile, each_row }
+import ./rows { BadFile }
 import ./spelling { borrower_key, lookalike_key }
 
 part proofs/notices
@@ -109,11 +107,6 @@ pub spec fn preserves(later: [Notice], earlier: [Notice]) -> Bool {
   }
 }
 
-const columns: List<Text> = ["written_at", "loan", "borrower", "quantity"]
-
-// The file only has these once something is returned or cancelled.
-const settled_columns: List<Text> = ["returned", "cancelled"]
-
 // There's one notice for each recalled loan, with that loan's own borrower and quantity.
 pub spec fn are_for(notices: [Notice], proposal: Proposal) -> Bool {
   notices.size == proposal.positions().size and every row, at in proposal.positions() {
@@ -131,73 +124,6 @@ pub fn for_proposal(proposal: Proposal, written_at: Str) -> List<Notice> {
   proposal.recalls().map(recall => {
     Notice.new(written_at, recall.loan.id, recall.loan.borrower, recall.quantity)
   })
-}
-
-// People open this file in a spreadsheet, so a name that looks like a formula is escaped.
-pub fn encode(notices: [Notice]) -> Text {
-  claim result.ends_with("\n")
-
-  has_settlements = notices.any(notice => notice.due < notice.quantity)
-  var writer = csv.Writer.for_people(',', line_ending: :lf)
-  writer.write_row(if has_settlements { columns + settled_columns } else { columns })
-  for notice in notices {
-    var cells: List<Text> = [notice.written_at, notice.loan, notice.borrower, "{notice.quantity}"]
-    if has_settlements {
-      cells.push(notice.returns.map(part => "{part.shares} on {part.day}").join(" and "))
-      cells.push("{notice.cancelled}")
-    }
-
-    writer.write_row(cells)
-  }
-
-  writer.take_text()
-}
-
-fn parse_return(text: Str) -> Settlement? {
-  [shares, "on", day] = text.words().list() else return none
-  Settlement { shares: try parse_shares(shares), outcome: :returned(try Date.parse(day)) }
-}
-
-fn parse_settlements(returned: Str, cancelled: Str) -> List<Settlement> {
-  var settlements = List<Settlement>()
-  if not returned.is_empty() {
-    for part in returned.split_text(" and ") {
-      settlement = parse_return(part)
-        else fail BadFile { message: "returned must be SHARES on DATE, or several joined by and" }
-      settlements.push(settlement)
-    }
-  }
-
-  shares = parse_shares(cancelled)
-    else fail BadFile { message: "cancelled must be a number of shares" }
-  if shares > 0 { settlements.push(Settlement { shares, outcome: :cancelled }) }
-  settlements
-}
-
-fn parse_notice(cells: [Text]) -> Notice {
-  [written_at, loan, borrower, quantity, ..] = cells else panic("there's a cell for each column")
-  var notice = Notice.new(
-    csv.unescape_formula(written_at),
-    csv.unescape_formula(loan),
-    csv.unescape_formula(borrower),
-    parse_shares(quantity) else fail BadFile { message: "quantity must be a number of shares" },
-  )
-  [returned, cancelled] = cells[columns.size..] else return notice
-  for settlement in parse_settlements(returned, cancelled) {
-    if notice.objection(settlement) is some(reason) {
-      fail BadFile { message: "a return or cancellation is wrong, since the notice {reason}" }
-    }
-
-    notice.settle(settlement)
-  }
-
-  notice
-}
-
-pub fn parse(text: Str) -> List<Notice> {
-  var notices = List<Notice>()
-  _ = each_row(text, columns, settled_columns, cells => notices.push(parse_notice(cells)))
-  notices
 }
 
 fn mismatch(problem: Str) -> BadFile {

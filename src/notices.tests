@@ -11,21 +11,21 @@ fn dated(day: Int) -> Book {
   Book { loans: open_loans, is_dated: true, as_of: january(day) }
 }
 
-fn notice(loan: Str, borrower: Str, quantity: Shares) -> Notice {
+pub fn notice(loan: Str, borrower: Str, quantity: Shares) -> Notice {
   Notice.new("2027-01-07T09:00:00Z", loan, borrower, quantity)
 }
 
-fn january(day: Int) -> Date { Date.of(2027, 1, day) else panic("it's in the month") }
+pub fn january(day: Int) -> Date { Date.of(2027, 1, day) else panic("it's in the month") }
 
-fn returned(shares: Shares, day: Int) -> Settlement {
+pub fn returned(shares: Shares, day: Int) -> Settlement {
   Settlement { shares, outcome: :returned(january(day)) }
 }
 
-fn cancelled(shares: Shares) -> Settlement { Settlement { shares, outcome: :cancelled } }
+pub fn cancelled(shares: Shares) -> Settlement { Settlement { shares, outcome: :cancelled } }
 
 // Leaves out the settlements that would be refused.
-fn Notice.after(self, settlements: [Settlement]) -> Notice {
-  var settled = self
+pub fn settled_by(written: Notice, settlements: [Settlement]) -> Notice {
+  var settled = written
   for settlement in settlements {
     if settled.objection(settlement) is none { settled.settle(settlement) }
   }
@@ -33,92 +33,10 @@ fn Notice.after(self, settlements: [Settlement]) -> Notice {
   settled
 }
 
-table Piece  | text: Str {
-  letter     | "a"
-  digits     | "007"
-  equals     | "="
-  minus      | "-"
-  at_sign    | "@"
-  apostrophe | "'"
-  quote      | "\""
-  comma      | ","
-  semicolon  | ";"
-  accent     | "é"
-  spaced     | "a b"
-}
-
-test "notices read back as they were written" (names: List<List<Piece>>, quantity: Shares) {
-  written = names.map(pieces => {
-    name = pieces.map(piece => piece.text).join("")
-    notice(name, name, quantity)
-  })
-
-  expect parse(encode(written)) == written
-}
-
-test "returns and cancellations read back as they were written" (
-  histories: List<(Shares, List<Settlement>)>,
-) {
-  written = histories.map(((quantity, settlements)) => {
-    Notice.new("0000-01-01", "L1", "Alder", quantity).after(settlements)
-  })
-
-  expect parse(encode(written)) == written
-}
-
-const settled_header = "written_at,loan,borrower,quantity,returned,cancelled\n"
-
-test "a notice keeps its one row as its shares are returned and cancelled" {
-  settled = notice("L1", "Alder", 300).after([returned(130, 9), returned(20, 7), cancelled(150)])
-  text = settled_header + """
-    2027-01-07T09:00:00Z,L1,Alder,300,130 on 2027-01-09 and 20 on 2027-01-07,150
-    2027-01-07T09:00:00Z,L2,Birch,500,,0
-
-    """
-  expect encode([settled, notice("L2", "Birch", 500)]) == text
-  expect parse(text).map(read_back => read_back.due) == [0, 500]
-}
-
-test "a record that the console couldn't have made is refused" {
-  cells = each(
-    "301 on 2027-01-08,0",
-    "200 on 2027-01-08 and 101 on 2027-01-09,0",
-    "200 on 2027-01-08,101",
-    "0 on 2027-01-08,0",
-    "1 on 2027-01-06,0",
-    "1 on 2027-02-30,0",
-    "1 on 2027-01-08 and,0",
-    "130,0",
-    ",-1",
-    ",",
-  )
-  expect parse("{settled_header}2027-01-07T09:00:00Z,L1,Alder,300,{cells}\n") fails BadFile { .. }
-}
-
 test "the day of a notice is the start of its time, whatever follows" {
   expect Notice.new("2027-01-07T23:30:00-05:00", "L1", "Alder", 1).written_on() == january(7)
   expect Notice.new(each("", "noon", "7/1/2027 9:00"), "L1", "Alder", 1).written_on() is none
 }
-
-// A notice whose names changed on the way would stop its book from loading again.
-test "a notice comes off its loan, whatever names the book gives it" (
-  start: List<Piece>,
-  middle: Text,
-  end: List<Piece>,
-) {
-  name = "{start.map(piece => piece.text).join(" ")}{middle}{end.map(piece => piece.text).join("")}"
-  cell = "\"{name.replace("\"", "\"\"")}\""
-  text = "loan,borrower,open_quantity,rebate_rate,lot_size\n{cell},{cell},250,1,100\n"
-  listed = book.parse(text) catch e {
-    expect e.message.ends_with("loan must be a printable name")
-    return
-  }
-
-  written = for_proposal(proposal.propose(listed.loans, Set(), 150), "2027-01-07T09:00:00Z")
-  expect deduct(listed, parse(encode(written))).loans == [Loan { ..listed.loans[0], open: 50 }]
-}
-
-test "a name can't run as a formula" { expect encode([notice("L1", "=1+1", 5)]).contains("'=1+1") }
 
 test "every notice for a loan comes off its open quantity" {
   left = deduct(undated, [notice("L1", "Alder", 100), notice("L1", "ALDER", 150)])
@@ -132,8 +50,8 @@ test "notices that don't fit an undated book are refused" {
 
 test "a book reflects the returns up to its day, and cancelled shares are never taken off" {
   notices = [
-    notice("L1", "Alder", 200).after([returned(30, 10), returned(100, 8)]),
-    notice("L2", "Birch", 500).after([returned(7, 9), cancelled(493)]),
+    settled_by(notice("L1", "Alder", 200), [returned(30, 10), returned(100, 8)]),
+    settled_by(notice("L2", "Birch", 500), [returned(7, 9), cancelled(493)]),
   ]
   opens = [undated, dated(7), dated(8), dated(9), dated(10)].map(
     listed => deduct(listed, notices).loans.map(loan => Int(loan.open))
@@ -143,9 +61,9 @@ test "a book reflects the returns up to its day, and cancelled shares are never 
 
 test "a notice with nothing to take off always fits" {
   stray = each(notice("L9", "Alder", 900), notice("L2", "Alder", 900), notice("L1", "Alder", 900))
-  expect deduct(undated, [stray.after([cancelled(900)])]) == OpenBook { loans: open_loans }
-  expect deduct(dated(8), [stray.after([returned(900, 8)])]) == OpenBook { loans: open_loans }
-  expect deduct(undated, [stray.after([returned(900, 8)])]) fails BadFile { .. }
+  expect deduct(undated, [settled_by(stray, [cancelled(900)])]) == OpenBook { loans: open_loans }
+  expect deduct(dated(8), [settled_by(stray, [returned(900, 8)])]) == OpenBook { loans: open_loans }
+  expect deduct(undated, [settled_by(stray, [returned(900, 8)])]) fails BadFile { .. }
 }
 
 test "in a dated book, a loan whose notices don't fit has nothing open" {
@@ -164,7 +82,7 @@ test "in a dated book, a loan whose notices don't fit has nothing open" {
 
 test "each misfit is listed once, in the order of the loans' first notices" {
   notices = [
-    notice("L2", "Birch", 5).after([cancelled(5)]),
+    settled_by(notice("L2", "Birch", 5), [cancelled(5)]),
     notice("L9", "Alder", 1),
     notice("L1", "Alder", 251),
     notice("L9", "Alder", 1),
@@ -174,7 +92,7 @@ test "each misfit is listed once, in the order of the loans' first notices" {
 }
 
 test "a loan's new borrower can be recalled from once the old one has returned its shares" {
-  notices = [notice("L1", "Cedar", 900).after([returned(900, 8)]), notice("L1", "Alder", 100)]
+  notices = [settled_by(notice("L1", "Cedar", 900), [returned(900, 8)]), notice("L1", "Alder", 100)]
   expect deduct(dated(8), notices)
     == OpenBook { loans: [Loan { ..open_loans[0], open: 150 }, open_loans[1]] }
 }
@@ -199,18 +117,19 @@ fn cancellable(notices: [Notice], listed: Book) -> List<Int> {
 test "a cut leaves whole lots, and all that's due can always be cancelled" {
   expect cancellable([notice("L2", "Birch", 300)], undated) == [100, 200, 300]
   expect cancellable([notice("L1", "Alder", 250)], undated) == [50, 150, 250]
-  expect cancellable([notice("L1", "Alder", 250).after([cancelled(50)])], undated) == [100, 200]
+  expect cancellable([settled_by(notice("L1", "Alder", 250), [cancelled(50)])], undated)
+    == [100, 200]
 }
 
 test "returned shares count toward the lots that a cut leaves, and needn't be whole lots" {
-  notices = [notice("L2", "Birch", 400).after([returned(130, 8)])]
+  notices = [settled_by(notice("L2", "Birch", 400), [returned(130, 8)])]
   expect cancellable(notices, each(undated, dated(7), dated(8))) == [100, 200, 270]
   expect lot_objection(notices, 0, returned(1, 8), undated) is none
 }
 
 test "a cut may leave the entire remainder of a loan that has shrunk" {
   expect cancellable([notice("L1", "Alder", 300)], dated(7)) == [50, 100, 200, 300]
-  notices = [notice("L1", "Alder", 200), notice("L1", "Alder", 100).after([returned(30, 8)])]
+  notices = [notice("L1", "Alder", 200), settled_by(notice("L1", "Alder", 100), [returned(30, 8)])]
   expect cancellable(notices, dated(7)) == [50, 100, 200]
   expect cancellable(notices, dated(8)) == [20, 100, 200]
 }
@@ -261,7 +180,7 @@ test "however ids are spelled, a notice holds back just the loans that it may be
     positions = List.filled_by(ids.size, at => at)
     exact = positions.filter(at => ids[at].0 == spelled)
     meant = if exact.is_empty() { positions.filter(at => ids[at].1 == row) } else { exact }
-    (notice(spelled, "Alder", 490).after(fates[rng.below(fates.size)]), meant)
+    (settled_by(notice(spelled, "Alder", 490), fates[rng.below(fates.size)]), meant)
   })
 
   notices = sent.map(pair => pair.0)
