@@ -3,10 +3,9 @@ import io
 import system
 import ./book { Book }
 import ./commands { Refusal }
+import ./cuts { leaves_whole_lots }
 import ./loans { has_unique_ids }
-import ./notices {
-  Notice, OpenBook, Settlement, fit, fit_no_worse, is_open_book, leaves_whole_lots, preserves,
-}
+import ./notices { Notice, OpenBook, Settlement, fit, fit_no_worse, is_open_book, preserves }
 import ./notices_file
 
 // A book and its notices. The files' bytes are kept to tell whether anyone has changed them since.
@@ -156,7 +155,7 @@ pub fn Ledger.objection(self, at: Size, settlement: Settlement) -> Text? {
   require at < @notices.size
   claim (result is none) == @allows(at, settlement)
 
-  @notices[at].objection(settlement) else notices.lot_objection(@notices, at, settlement, @listed)
+  @notices[at].objection(settlement) else cuts.lot_objection(@notices, at, settlement, @listed)
 }
 
 // Records a return or a cancellation of the notice at that position, or changes nothing.

@@ -3,6 +3,7 @@
 import time { Date }
 import ./book { Book }
 import ./loans { Loan, Shares, has_unique_ids }
+import ./matching { Named, may_name }
 import ./proposal { Proposal }
 import ./rows { BadFile }
 import ./spelling { borrower_key, lookalike_key }
@@ -140,7 +141,7 @@ pub spec fn Notice.taken_off(self, as_of: Date?) -> Int {
 }
 
 // The code's way to work that out. It starts from the other end, and the claim compares the two.
-fn Notice.count_taken_off(self, as_of: Date?) -> Shares {
+pub fn Notice.count_taken_off(self, as_of: Date?) -> Shares {
   claim result == @taken_off(as_of)
 
   reflected =
@@ -155,13 +156,6 @@ pub spec fn taken_off(notices: [Notice], id: Str, as_of: Date?) -> Int {
 
 spec fn Notice.is_about(self, loan: Loan) -> Bool {
   @loan == loan.id and borrower_key(@borrower) == borrower_key(loan.borrower)
-}
-
-// A notice with this id may be for the loan. It's the loan's own id, or else it looks the same and
-// no loan has it.
-pub spec fn may_name(id: Str, loan: Loan, loans: [Loan]) -> Bool {
-  id == loan.id
-    or (lookalike_key(id) == lookalike_key(loan.id) and every other in loans { other.id != id })
 }
 
 // Each notice is about one of the loans, and together they recall no more of a loan than is open.
@@ -194,74 +188,6 @@ pub spec fn fit_no_worse(later: [Notice], earlier: [Notice], listed: Book) -> Bo
         and taken_off(later, id, listed.as_of) <= taken_off(earlier, id, listed.as_of)
     }
   }
-}
-
-// The loans that some notices may be for. `looks` are those of the ids that the book lacks.
-data Named { ids: Set<Text>, looks: Set<Text> }
-
-fn Named.new(ids: [Text], loans: [Loan]) -> Named {
-  claim every loan in loans {
-    result.has(loan) == any id in ids { may_name(id, loan, loans) }
-  }
-
-  listed = Set.of(loans.map(loan => loan.id))
-  prove every id: Text {
-    listed.has(id) == any loan in loans { loan.id == id }
-  }
-
-  var looks = Set<Text>()
-  for done, id in ids {
-    invariant every look: Text {
-      looks.has(look)
-        == any earlier in ids[..done] { not listed.has(earlier) and lookalike_key(earlier) == look }
-    }
-
-    if not listed.has(id) { looks.add(lookalike_key(id)) }
-  }
-
-  Named { ids: Set.of(ids), looks }
-}
-
-fn Named.has(self, loan: Loan) -> Bool { @ids.has(loan.id) or @looks.has(lookalike_key(loan.id)) }
-
-// A cut cancels some of a notice's due shares but not all, and what it leaves is still a recall. So
-// that's whole lots, unless the loan's notices then take exactly what the book has of it.
-pub spec fn leaves_whole_lots(
-  notices: [Notice],
-  at: Size,
-  settlement: Settlement,
-  listed: Book,
-) -> Bool {
-  notice = notices[at]
-  if settlement.outcome is :cancelled and settlement.shares < notice.due {
-    every loan in listed.loans {
-      not may_name(notice.loan, loan, listed.loans)
-        or (notice.quantity - notice.cancelled - settlement.shares) % loan.lot == 0
-        or taken_off(notices, notice.loan, listed.as_of) - settlement.shares == loan.open
-    }
-  }
-}
-
-// Why the book's lots rule out a settlement of the notice at that position, in words that follow
-// the notice's name. Notices that are read from their file aren't held to this, since lots can
-// change.
-pub fn lot_objection(notices: [Notice], at: Size, settlement: Settlement, listed: Book) -> Text? {
-  require at < notices.size
-  claim (result is none) == leaves_whole_lots(notices, at, settlement, listed)
-
-  notice = notices[at]
-  if settlement.outcome is not :cancelled or settlement.shares >= notice.due { return none }
-  left = notice.quantity - notice.cancelled - settlement.shares
-  total_taken_off = notices.sum(other => {
-    if other.loan == notice.loan { other.count_taken_off(listed.as_of) } else { 0 }
-  })
-
-  named = Named.new([notice.loan], listed.loans)
-  broken = try listed.loans.first_where(loan => {
-    named.has(loan) and left % loan.lot != 0 and total_taken_off - settlement.shares != loan.open
-  })
-
-  "would be left recalling {left.with_noun("share")}, which isn't whole lots of {broken.lot.with_commas()}"
 }
 
 // A book's loans after its notices, and the ids of those whose notices don't fit.
