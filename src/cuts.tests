@@ -1,5 +1,6 @@
+import ./deductions { dated, undated }
 import ./loans { Shares }
-import ./notices { cancelled, dated, notice, returned, settled_by, undated }
+import ./notices { cancelled, notice, returned, settled_by }
 
 // Those numbers of shares that can be cancelled of the first notice.
 fn cancellable(notices: [Notice], listed: Book) -> List<Int> {

@@ -4,8 +4,9 @@ import system
 import ./book { Book }
 import ./commands { Refusal }
 import ./cuts { leaves_whole_lots }
+import ./deductions { OpenBook, fit, fit_no_worse, is_open_book }
 import ./loans { has_unique_ids }
-import ./notices { Notice, OpenBook, Settlement, fit, fit_no_worse, is_open_book, preserves }
+import ./notices { Notice, Settlement, preserves }
 import ./notices_file
 
 // A book and its notices. The files' bytes are kept to tell whether anyone has changed them since.
@@ -80,7 +81,7 @@ fn read_ledger(book_name: Str) -> Ledger {
 
   {
     written = if notices_text is some(text) { notices_file.parse(text) } else { [] }
-    open_book = notices.deduct(listed, written)
+    open_book = deductions.deduct(listed, written)
     Ledger { book_name, book_text, listed, notices_name, notices_text, notices: written, open_book }
   } catch e {
     fail Refusal { message: "{notices_name}: {e.message}" }
@@ -132,7 +133,7 @@ pub fn Ledger.taken_off(self) -> Int {
 // Saves all of these notices or none of them.
 pub fn Ledger.add_notices(edit self, added: [Notice]) {
   proved require notices.are_open(added, @open_book.loans)
-  claim notices.deduct never failed
+  claim deductions.deduct never failed
   claim if succeeds { @notices == old @notices + added } else { identical(self, old self) }
   claim if succeeds {
     any Ledger.save_if_unchanged(_, saved) returned _ { saved == @notices }
@@ -140,7 +141,7 @@ pub fn Ledger.add_notices(edit self, added: [Notice]) {
 
   claim @book_text == old @book_text
 
-  proof notices.adding_fits(added, @notices, @listed, @open_book)
+  proof deductions.adding_fits(added, @notices, @listed, @open_book)
   @replace_notices(@notices + added)
 }
 
@@ -161,7 +162,7 @@ pub fn Ledger.objection(self, at: Size, settlement: Settlement) -> Text? {
 // Records a return or a cancellation of the notice at that position, or changes nothing.
 pub fn Ledger.settle(edit self, at: Size, settlement: Settlement) {
   proved require @allows(at, settlement)
-  claim notices.deduct never failed
+  claim deductions.deduct never failed
   claim if succeeds {
     @notices == (old @notices).with_item_at(at, @notices[at])
       and @notices[at].follows(old @notices[at], settlement)
@@ -199,7 +200,7 @@ pub fn Ledger.settle(edit self, at: Size, settlement: Settlement) {
 
 fn Ledger.replace_notices(edit self, take all: List<Notice>) {
   proved require preserves(all, @notices) and fit_no_worse(all, @notices, @listed)
-  claim notices.deduct never failed
+  claim deductions.deduct never failed
   claim if succeeds { identical(@notices, all) } else { identical(self, old self) }
   claim if succeeds {
     any Ledger.save_if_unchanged(_, saved) returned _ { saved == @notices }
@@ -207,7 +208,10 @@ fn Ledger.replace_notices(edit self, take all: List<Notice>) {
 
   claim @book_text == old @book_text
 
-  open_book = notices.deduct(@listed, all) catch _ { panic("no change makes notices stop fitting") }
+  open_book = deductions.deduct(@listed, all) catch _ {
+    panic("no change makes notices stop fitting")
+  }
+
   text = @save_if_unchanged(all) catch io.Error(e) {
     fail Refusal {
       message: "{e.unquoted()}. Load the book again to see whether the notices were written",

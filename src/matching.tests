@@ -1,8 +1,9 @@
 import random
 import ./book
 import ./cuts { lot_objection }
+import ./deductions { deduct }
 import ./loans { Shares }
-import ./notices { Settlement, cancelled, deduct, january, notice, returned, settled_by }
+import ./notices { Settlement, cancelled, january, notice, returned, settled_by }
 
 // Each row has some spellings of one id, and no two rows look the same.
 const spellings: List<List<Text>> = [

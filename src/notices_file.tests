@@ -1,6 +1,7 @@
 import ./book
+import ./deductions { deduct }
 import ./loans { Loan, Shares }
-import ./notices { cancelled, deduct, for_proposal, notice, returned, settled_by }
+import ./notices { cancelled, for_proposal, notice, returned, settled_by }
 import ./proposal
 
 table Piece  | text: Str {

@@ -1,5 +1,5 @@
 // Lemmas for the proofs that a save never recalls more of a loan than is open.
-part of notices
+part of deductions
 
 // Notices that fit what's open of a book leave its earlier notices fitting no worse.
 pub proof fn adding_fits(added: [Notice], earlier: [Notice], listed: Book, open_book: OpenBook) {
