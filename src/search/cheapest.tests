@@ -50,6 +50,12 @@ test "a free loan isn't recalled for nothing" {
   expect cover(book_of([(500, 0, 100), (900, 0, 100)]), 150) == [0, 200]
 }
 
+// The second search alone would take 200 and 300 from the first two loans.
+test "trimmed recalls at 0% stand, unless other loans could supply fewer shares" {
+  book = book_of([(300, 0, 200), (300, 0, 200), (500, 0, 500), (1000, 10_000, 1000)])
+  expect cover(book, 1450) == [0, 0, 500, 1000]
+}
+
 test "the largest book at the highest rate" {
   book = book_of([(999_999_999_963, 1_000_000, 100), (37, 999_999, 1000)])
   expect cover(book, 999_999_999_937) == [999_999_999_900, 37]
