@@ -24,8 +24,6 @@
 
 ## Other rules
 ### Sales
-- The rebate that's lost is the shares recalled times the loan's rate, so low rates are recalled
-  first. A desk that pays the rebate has to put what it earns on each loan in the rate column.
 - A sale that can't be covered recalls everything that isn't excluded.
 - If several sets of recalls lose the same rebate, the same book always gets the same one. It isn't
   always the one with the fewest notices.
@@ -48,18 +46,18 @@
 
 ### Returns and cancellations
 - `returned` and `cancel` are refused before asking for an unknown notice, or a date that isn't
-  real. A date in the future is accepted, and so is an excluded borrower's notice.
+  real. They aren't refused because the notice's borrower is excluded.
 - If a dated book lacks a notice's id, a cut has to leave whole lots of each loan that looks the
   same. With no such loan, any cut is accepted.
 - Of a notice's cuts, only the total is kept.
 - After a yes to `returned` or `cancel`, the pending sale is proposed again, with no "Excluded"
-  line.
+  line. A no or a refusal leaves the proposal as it was.
 - If a notice's `written_at` doesn't start with YYYY-MM-DD, `notices` shows that text as it is, and
   a return may be on any real day.
 
 ### Files
-- One bad row, such as one with a negative rate, refuses the whole book. So does a notice with
-  more returned and cancelled than it recalled, or with a return before its Written day.
+- A book is refused if one of its notices has more returned and cancelled than it recalled, or has a
+  return before its Written day.
 - A notices file that's empty, or that ends with a CR alone, counts as cut short.
 - A book with an `as_of` column and no rows is dated, and reflects no returns.
 - If a loan's notices don't fit a dated book, all of its shares count in the "That's after" line.
@@ -73,5 +71,3 @@
 - What a script wrote before it was stopped stays written.
 - Commands typed at a terminal are kept in `$XDG_STATE_HOME/recall/history`, or else under
   `~/.local/state`, and the last 10,000 can be recalled.
-- The exit code is 1 if a script was stopped, and 2 if the arguments are wrong or the input or
-  terminal fails.
