@@ -35,8 +35,3 @@ proof fn loss_splits_at(loans: [Loan], plan: [Int], at: Int, count: Int) {
 
   if count > 0 { loss_splits_at(loans, plan, at, count - 1) }
 }
-
-pub proof fn same_loss(loans: [Loan], plan: [Int], other: [Int]) {
-  require pay_alike(loans, plan, other)
-  claim rebate_lost(loans, plan) == rebate_lost(loans, other)
-}

@@ -135,11 +135,9 @@ pub fn Block.added_to(self, take rest: Answer, recall: Shares, need: ProofOnly<S
     prove covers(plan.without(@at), @others, max(need - recall, 0))
   }
 
-  spec others = rest.quantities
   var answer = rest
   answer.quantities.insert(@at, recall)
   answer.least_loss += @loan.rate * recall
-  prove answer.quantities.without(@at) == others
   proof splits_at(@book, answer.quantities, @at)
   answer
 }

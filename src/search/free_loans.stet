@@ -3,7 +3,6 @@
 import ../loans { Loan, Shares }
 import ../plans {
   covers, is_all_needed, is_needed, is_valid_plan, is_valid_recall, pay_alike, rebate_lost,
-  same_loss,
 }
 import ./routes
 
@@ -26,7 +25,6 @@ pub fn spare(loans: [Loan], edit quantities: List<Int>, need: Shares) {
   trim(loans, edit quantities, need)
   spec trimmed = quantities
   search_again(loans, edit quantities, need)
-  proof same_loss(loans, quantities, trimmed)
   prove is_all_needed(loans, quantities, need) by { stays_needed(loans, trimmed, quantities, need) }
 }
 

@@ -7,9 +7,7 @@ import ../loans { Loan, Shares }
 import ../plans { Answer, covers, is_valid_plan, rebate_lost }
 import ./blocks { Block }
 import ./choices
-import ./slots {
-  fits, lost_is_rebate, only_open_count, part_adds_up, place, slots_add_up, slots_of,
-}
+import ./slots { lost_is_rebate, only_open_count, part_adds_up, place, slots_add_up, slots_of }
 import ./tiers { Ideal, marginal_rate }
 
 // A book takes the first of these that suits it.
@@ -94,7 +92,6 @@ pub fn solve(loans: [Loan], need: Shares) -> Answer {
     if covers(plan, loans, need) { found.least_loss <= rebate_lost(loans, plan) }
   } by {
     slots_add_up(loans, slots, plan, loans.size)
-    prove fits(slots, plan)
     only_open_count(slots, plan)
     spec recalls = kept.map(slot => slot.taken(plan))
     prove is_valid_plan(open_loans, recalls)

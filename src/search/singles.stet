@@ -44,7 +44,6 @@ pub fn Singles.ignoring_lots(loans: [Loan]) -> Singles {
     }
   } by {
     slots_add_up(loans, slots, plan, loans.size)
-    prove fits(slots, plan)
     order_is_ignored(singles.slots, slots, plan)
   }
 
